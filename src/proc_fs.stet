@@ -1,0 +1,59 @@
+// The real provider of `Processes`, which reads /proc.
+import io
+import unix
+import ./processes { Identity, Pid, Place, Processes, Sighting, Status }
+
+pub data ProcFs {}
+
+pub ProcFs is Processes {
+  fn here(self) -> Processes.here {
+    // A /proc that was mounted for another namespace has other numbers than signals do.
+    own = parse_status(read("/proc/self/stat") else return :unknown) else return :unknown
+    if own.identity.pid != Process.pid() { return :unknown }
+
+    :ok(host) = Process.host_name() else return :unknown
+    boot = read("/proc/sys/kernel/random/boot_id") else return :unknown
+    init_started: Int? = if sighting_of(1) is :seen(init) { init.identity.started } else { none }
+    :known(Place { host, boot: boot.trim(), init_started })
+  }
+
+  fn look(self, pid: Pid) -> Processes.look { :ok(sighting_of(pid)) }
+
+  fn shares_numbers(self, pid: Pid) -> Processes.shares_numbers {
+    status = read("/proc/{pid}/status") else return :ok(false)
+
+    // NSpid has the process's number in each namespace, from this one inward.
+    :ok(not status.lines().any(line => line.starts_with("NSpid:") and line.words().count() > 2))
+  }
+}
+
+// Returns none if the file can't be read, which doesn't show that its process has gone.
+fn read(path: Path) -> Text? {
+  bytes = io.read(path) catch _ { return none }
+  bytes.utf8_lossy()
+}
+
+fn sighting_of(pid: Pid) -> Sighting {
+  if read("/proc/{pid}/stat") is some(line) and parse_status(line) is some(status) {
+    return :seen(status)
+  }
+
+  // With hidepid, /proc leaves out a process that has become another user, so ask the kernel too.
+  if Process.is_alive(pid) { :unreadable } else { :absent }
+}
+
+// Reads /proc/PID/stat. A process chooses its own name, which may have spaces and parentheses.
+fn parse_status(line: Str) -> Status? {
+  (pid, _) = line.cut(' ')
+  (_, after_name) = line.cut_last(')')
+  fields = (try after_name).words().list()
+  if fields.size < 20 { return none }
+
+  Status {
+    identity: Identity { pid: try Pid.of(try pid.to_int()), started: try fields[19].to_int() },
+    parent: try fields[1].to_int(),
+    session: try fields[3].to_int(),
+    // A process also shows as a zombie if its first thread has exited while others still work.
+    has_exited: fields[0] == "Z" and fields[17] == "1",
+  }
+}

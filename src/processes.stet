@@ -1,0 +1,59 @@
+// What the daemon can know about other processes, and the rule for when one has gone.
+
+// Linux never hands out a number above 2^22.
+pub type Pid = Int where 1 <= it <= 1 << 22
+
+// One process. A number is reused, but not together with its start time, which is in clock ticks
+// since the boot.
+pub data Identity { pid: Pid, started: Int }
+
+// Where an Identity has its meaning. `init_started` tells containers on one kernel apart, and is
+// none if /proc hides process 1.
+pub data Place { host: Text, boot: Text, init_started: Int? }
+
+// What /proc says of a process. One that `has_exited` is only waiting for its parent to collect it.
+pub data Status { identity: Identity, parent: Int, session: Int, has_exited: Bool }
+
+// What was found under a number. After :unreadable, a process may or may not have it.
+pub type Sighting = seen(Status) | absent | unreadable
+
+pub port Processes {
+  here() within forever -> known(Place) | unknown
+  look(pid: Pid) within forever -> Sighting
+
+  // Whether a number means the same to that process as to the daemon, which it doesn't inside a
+  // container.
+  shares_numbers(pid: Pid) within forever -> Bool
+}
+
+pub fn look(pid: Pid) -> Sighting {
+  if Processes.look(pid) is :ok(sighting) { sighting } else { :unreadable }
+}
+
+// Whether what was found under a process's number shows that the process has gone.
+pub fn shows_gone(sighting: Sighting, process: Identity) -> Bool {
+  // A process that's seen running hasn't gone, and doubt never counts against it.
+  claim if sighting is :seen(status) and status.identity == process and not status.has_exited {
+    not result
+  }
+
+  claim if sighting is :unreadable { not result }
+
+  // A newcomer under the same number doesn't stand in for it.
+  claim if sighting is :seen(status) and status.identity.started != process.started { result }
+  claim if sighting is :absent { result }
+
+  match sighting {
+    :seen(status) => status.has_exited or status.identity != process
+    :absent => true
+    :unreadable => false
+  }
+}
+
+// Whether a process that was registered at `place` is known to have gone.
+pub fn has_gone(process: Identity, place: Place, here: Place) -> Bool {
+  if place == here { return shows_gone(look(process.pid), process) }
+
+  // Nothing outlives a reboot, but the processes of another machine or container can't be seen.
+  place.host == here.host and place.boot != here.boot
+}
