@@ -1,0 +1,62 @@
+// A run is the scratch resources that one set of processes, its owners, uses.
+import server/store
+import ./processes { Identity, Place }
+
+// A run goes through these in order, and is then forgotten.
+pub type Stage =
+  | in_use    // an owner may still be alive
+  | waiting   // its folders are waiting for their turn to be removed
+  | removing  // its folders are being removed
+
+pub type Outcome = unreported | succeeded | failed
+
+pub type Run {
+  pub readonly place: Place,
+  pub readonly owners: List<Identity>,
+  pub readonly stage: Stage = :in_use,
+  pub readonly outcome: Outcome = :unreported,
+  pub readonly since: Moment,  // when it was opened, and later when its last owner was found gone
+}
+  // Cleaning hasn't begun while a run has an owner, and has begun once it has none.
+  claim (@stage is :in_use) == (@owners.size > 0)
+
+pub Run is store.Row
+pub Run is Equal
+
+pub fn Run.new(owner: Identity, place: Place, now: Moment) -> Run {
+  claim result.owners == [owner] and result.outcome is :unreported
+
+  Run { place, owners: [owner], since: now }
+}
+
+pub fn Run.add_owner(edit self, owner: Identity) {
+  require @stage is :in_use
+  claim @owners.has(owner)
+  claim every earlier in old @owners { @owners.has(earlier) }
+
+  @owners.push_unique(owner)
+}
+
+// Ends the run if these were its last owners. Others may have joined since they were looked for.
+pub fn Run.drop_owners(edit self, gone: [Identity], now: Moment) {
+  require @stage is :in_use
+  claim every owner in old @owners { @owners.has(owner) == not gone.has(owner) }
+  claim (@stage is :in_use) == any owner in old @owners { not gone.has(owner) }
+
+  @owners.retain(owner => not gone.has(owner))
+  if @owners.is_empty() { (@stage, @since) = (:waiting, now) }
+}
+
+// One owner's success doesn't hide another's failure.
+pub fn Run.report(edit self, outcome: Outcome) {
+  claim @outcome == if old @outcome is :failed { Outcome.failed } else { outcome }
+
+  if @outcome is not :failed { @outcome = outcome }
+}
+
+// The store's rules see to it that this is the next stage.
+pub fn Run.advance_to(edit self, stage: Stage) {
+  require @stage is not :in_use and stage is not :in_use
+
+  @stage = stage
+}
