@@ -1,0 +1,40 @@
+// Sends one request to the daemon and prints its reply, for a shell script or a person.
+import error
+import json
+import net
+import sockets
+import streams
+import system
+import unix
+import ./protocol { Listed, Refused, Reply, Request }
+import ./root { Root }
+
+pub fn send(root: Root, request: Request) {
+  reply = exchange(root, request)
+  if reply.error is some(reason) { fail Refused { reason } }
+  if reply.run is some(run) { Console.print(run) }
+  if reply.runs is some(runs) {
+    for run in runs { print_run(run) }
+  }
+}
+
+fn exchange(root: Root, request: Request) -> Reply {
+  connection = net.connect_at(root.socket()) catch e {
+    fail Refused { reason: "can't reach the daemon (is `scratch serve` running?): {e}" }
+  }
+
+  if not (Sockets.peer_credentials(connection) is :known(peer) and peer.user == Process.user()) {
+    fail Refused { reason: "this daemon is another user's" }
+  }
+
+  // A daemon that refuses may close before it has read everything, and its reply then says why.
+  _ = Net.write(connection, "{json.encode(request)}\n")
+  var lines = streams.LineReader.new(system.no_limit)
+  if not connection.next_line(edit lines) { fail error.other("the daemon didn't reply") }
+  json.decode<Reply>(lines.line())
+}
+
+fn print_run(listed: Listed) {
+  Console.print("{listed.run} {listed.stage.name} {listed.outcome.name} {listed.since}")
+  for pid in listed.owners { Console.print("  owner {pid}") }
+}

@@ -1,0 +1,100 @@
+// Listens on the socket, and runs the cleaning beside that.
+import error
+import json
+import net
+import sockets
+import system
+import tasks
+import unix
+import server/listener
+import server/saved_state
+import ./owners
+import ./processes { Pid, Place, Processes }
+import ./protocol { Refused, Reply, Request, max_request_bytes }
+import ./requests
+import ./root { Root }
+import ./state { database }
+
+const poll_interval = 500ms
+
+const listener_options: listener.Options = listener.Options {
+  shutdown_timeout: 4s,
+  idle_timeout: forever,  // A script may keep its connection for as long as it runs.
+  files_per_connection: 4,
+  memory_per_connection: 256 << 10,
+}
+
+// Serves until SIGTERM or SIGINT.
+pub fn serve(root: Root) {
+  system.private_file_modes()
+  :known(here) = Processes.here() else fail error.other("/proc doesn't show this process")
+  root.prepare()
+  with saved_state.Store = database.open_in(root.store()) {
+    has_listened = database.upkeep().run(
+      () => listener.serve(
+        net.socket_at(root.socket()),
+        0,
+        listener_options,
+        _ => Console.line("listening on {root.socket().display()}"),
+        connection => talk(edit connection, here),
+        send_goodbye,
+        background: () => clean(here),
+      )
+    )
+    if not has_listened { fail error.other("the daemon couldn't listen") }
+  }
+}
+
+fn clean(here: Place) { repeat(() => owners.check_all(here)) }
+
+// What a step couldn't do is still in the state, so its next turn tries again.
+fn repeat(step: fn() fails error.Error) {
+  while tasks.sleep(poll_interval) is :woke {
+    step() catch e {
+      if not tasks.is_canceled() { Log.line("cleaning is held up: {e}") }
+    }
+  }
+}
+
+fn talk(edit connection: listener.Connection, here: Place) {
+  check_caller(connection.socket) catch e { return connection.send(error_line(e.reason)) }
+  loop {
+    connection.mark_idle()
+    line = connection.read_line(max_request_bytes)
+    connection.send(answer(line, here))
+  }
+}
+
+fn check_caller(socket: net.ConnId) {
+  :known(caller) = Sockets.peer_credentials(socket)
+    else fail Refused { reason: "the daemon can't tell who you are" }
+  if caller.user != Process.user() { fail Refused { reason: "this daemon is another user's" } }
+
+  // Otherwise the daemon would watch the wrong processes, and clean while the real owners live.
+  if not (Pid.of(caller.process) is some(pid) and Processes.shares_numbers(pid) is :ok(true)) {
+    fail Refused { reason: "the daemon has to run in the same PID namespace as you" }
+  }
+}
+
+fn answer(line: [u8], here: Place) -> Text {
+  reply = requests.carry_out(json.decode_strict<Request>(line), here) catch e {
+    return error_line(match e {
+      Refused(refused) => refused.reason
+      json.Error(invalid) => "the request is invalid: {invalid}"
+      error.Error(unsaved) if unsaved.had_no_effect() => "it wasn't saved: {unsaved}"
+      error.Error(unsure) => "it may not have been saved: {unsure}"
+    })
+  }
+
+  "{json.encode(reply)}\n"
+}
+
+fn error_line(reason: Str) -> Text { "{json.encode(Reply { error: reason })}\n" }
+
+fn send_goodbye(socket: net.Conn, reason: listener.EndReason) {
+  match reason {
+    :full => _ = Net.write(socket, error_line("the daemon has too many callers"))
+    :too_long => _ = Net.write(socket, error_line("the request is over 1 MiB"))
+    :draining | :idle | :stopped(_) | :closed | :aborted => {}
+  }
+}

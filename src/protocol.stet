@@ -1,0 +1,34 @@
+// What's said on the socket: a line of JSON for each request, and one for its reply.
+import json { Json }
+import ./processes { Pid }
+import ./runs { Outcome, Stage }
+
+pub const max_request_bytes = 1 << 20
+
+// A name becomes part of a file's name.
+pub type Name = Text
+  where is_name(it), "must be 1 to 64 letters, digits, _ or -, and not begin with -"
+
+fn is_name(text: Str) -> Bool {
+  1 <= text.size <= 64
+    and not text.starts_with("-")
+    and text.bytes.all(byte => byte is 'a'..='z' | 'A'..='Z' | '0'..='9' | '_' | '-')
+}
+
+pub type Request = open(Open) | share(Share) | done(Report) | failed(Report) | list
+
+pub Request is Json { tag = :member("op") }
+
+pub data Open { name: Name, pid: Pid }
+pub data Share { run: Text, pid: Pid }
+pub data Report { run: Text }
+
+// A request that has nothing to return gets a reply with none of these.
+pub data Reply { error: Text? = none, run: Text? = none, runs: List<Listed>? = none }
+
+pub Reply is Json
+
+pub data Listed { run: Text, stage: Stage, outcome: Outcome, since: Moment, owners: List<Pid> }
+
+// Why a request wasn't carried out, in words for its sender.
+pub data Refused { reason: Text }

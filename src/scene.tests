@@ -1,0 +1,83 @@
+// Helpers that run the daemon and its commands on a simulated machine, with made-up processes.
+import server/scenarios { CommandResult, becomes_true, run_command, start, wait }
+import ./main
+import ./processes { Identity, Pid, Place, Processes, Status }
+
+with scenarios, Processes = FakeProcesses.new()
+
+pub shared type FakeProcesses {
+  pub boot: Text = "monday",
+  pub running: Map<Pid, Status> = Map(),
+  pub hidden: Set<Pid> = Set(),
+  pub callers_are_contained: Bool = false,
+  ticks: Int = 0,
+}
+
+pub fn FakeProcesses.new() -> FakeProcesses { FakeProcesses {} }
+
+pub fn FakeProcesses.spawn(edit self, pid: Pid) {
+  @ticks += 1
+  identity = Identity { pid, started: @ticks }
+  @running[pid] = Status { identity, parent: 1, session: pid, has_exited: false }
+}
+
+pub fn FakeProcesses.exit(edit self, pid: Pid) { @running.swap_remove(pid) }
+
+pub FakeProcesses is Processes {
+  fn here(self) -> Processes.here { :known(Place { host: "lab", boot: @boot, init_started: 1 }) }
+
+  fn look(self, pid: Pid) -> Processes.look {
+    if @hidden.has(pid) { return :ok(:unreadable) }
+    :ok(if @running.get(pid) is some(status) { :seen(status) } else { :absent })
+  }
+
+  fn shares_numbers(self, _pid: Pid) -> Processes.shares_numbers { :ok(not @callers_are_contained) }
+}
+
+pub fn with_daemon(scene: fn()) {
+  scenarios.run(
+    main.run_command_line,
+    autostart: false,
+    settings: ["SCRATCH_ROOT=/scratch", "serve"],
+    () => {
+      start_daemon()
+      scene()
+    },
+  )
+}
+
+pub fn start_daemon() {
+  start([])
+  expect becomes_true(10s, () => run_command("list").exit_code == 0)
+}
+
+// Runs a command that has to succeed, and returns what it printed.
+pub fn scratch(arguments: Str) -> Text {
+  result = run_command(arguments)
+  expect result.stderr == "" and result.exit_code == 0
+  result.stdout.trim()
+}
+
+// Runs a command that has to be refused, and returns the reason.
+pub fn refusal(arguments: Str) -> Text {
+  result = run_command(arguments)
+  expect result.stdout == "" and result.exit_code == 1
+  result.stderr.trim().trim_prefix("scratch: ")
+}
+
+// Starts a process, and opens a run that it owns.
+pub fn open_run(owner: Pid) -> Text {
+  Processes.spawn(owner)
+  scratch("open dock {owner}")
+}
+
+pub fn stage_of(run: Str) -> Text {
+  for line in scratch("list").lines() {
+    if line.words().list() is [id, stage, ..] and id == run { return stage }
+  }
+
+  "forgotten"
+}
+
+// Lets the daemon finish all that doesn't have to wait.
+pub fn settle() { wait(5s) }

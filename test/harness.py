@@ -1,0 +1,79 @@
+"""Helpers for the scripts that test the built program with real processes and files."""
+import contextlib
+import json
+import os
+import socket
+import subprocess
+import tempfile
+import time
+
+PROGRAM = os.environ["PROGRAM"]
+
+
+def wait_for(condition, seconds=40):
+    deadline = time.monotonic() + seconds
+    while not condition():
+        assert time.monotonic() < deadline, "still not true"
+        time.sleep(0.05)
+
+
+def let_daemon_look():
+    time.sleep(1.5)
+
+
+class Daemon:
+    def __init__(self, folder, options):
+        self.folder = folder
+        self.root = f"{folder}/root"
+        self.env = {**os.environ, "SCRATCH_ROOT": self.root}
+        self.options = options
+        self.children = []
+
+    def spawn(self, *words, **options):
+        """Starts a process that's killed when the test ends. By default it only sleeps."""
+        child = subprocess.Popen(words or ["sleep", "300"], env=self.env, **options)
+        self.children.append(child)
+        return child
+
+    def start(self):
+        self.process = self.spawn(PROGRAM, "serve", *self.options, stdout=subprocess.PIPE)
+        assert self.process.stdout.readline().startswith(b"listening")
+
+    def scratch(self, *words):
+        command = [PROGRAM, *map(str, words)]
+        return subprocess.check_output(command, env=self.env, cwd=self.folder, text=True).strip()
+
+    def send(self, line):
+        with socket.socket(socket.AF_UNIX) as connection:
+            connection.connect(os.path.relpath(f"{self.root}/.daemon/socket"))
+            connection.sendall(line + b"\n")
+            return json.loads(connection.makefile().readline())
+
+    def ask(self, op, **fields):
+        reply = self.send(json.dumps({"op": op, **fields}).encode())
+        assert "error" not in reply, reply
+        return reply
+
+    def stage(self, run):
+        stages = {each["run"]: each["stage"] for each in self.ask("list")["runs"]}
+        return stages.get(run, "forgotten")
+
+    def wait_for_stage(self, run, stage):
+        wait_for(lambda: self.stage(run) == stage)
+
+
+def end(process):
+    process.kill()
+    process.wait()
+
+
+@contextlib.contextmanager
+def running(*options):
+    with tempfile.TemporaryDirectory(dir=".") as folder:
+        daemon = Daemon(os.path.realpath(folder), options)
+        try:
+            daemon.start()
+            yield daemon
+        finally:
+            for child in daemon.children:
+                end(child)

@@ -1,0 +1,40 @@
+#!/usr/bin/env python3
+"""Real owners, as /proc shows them, and what the socket does with bad requests."""
+import signal
+import sys
+from pathlib import Path
+
+from harness import end, let_daemon_look, running, wait_for
+
+FIRST_THREAD_EXITS = """
+import ctypes, threading, time
+threading.Thread(target=time.sleep, args=[300]).start()
+ctypes.CDLL(None).pthread_exit(None)
+"""
+
+with running() as daemon:
+    # A paused sharer holds the run, across a kill of the daemon too.
+    script, worker = daemon.spawn(), daemon.spawn()
+    run = daemon.scratch("open", "dock", script.pid)
+    daemon.scratch("share", run, worker.pid)
+    worker.send_signal(signal.SIGSTOP)
+    end(script)
+    end(daemon.process)
+    daemon.start()
+    let_daemon_look()
+    assert daemon.stage(run) == "in_use"
+
+    # It has gone even if its parent never collects it.
+    worker.kill()
+    wait_for(lambda: daemon.stage(run) != "in_use")
+
+    # This one shows as a zombie too, but is still working.
+    threaded = daemon.spawn(sys.executable, "-c", FIRST_THREAD_EXITS)
+    run = daemon.scratch("open", "dock", threaded.pid)
+    wait_for(lambda: ") Z " in Path(f"/proc/{threaded.pid}/stat").read_text())
+    let_daemon_look()
+    assert daemon.stage(run) == "in_use"
+
+    for line in [b"", b"\xff", b"[" * 100_000, b'{"op":"open","name":"../x","pid":1}']:
+        assert daemon.send(line)["error"].startswith("the request is invalid")
+    assert daemon.send(b"x" * (2**20 + 1)) == {"error": "the request is over 1 MiB"}
