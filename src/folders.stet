@@ -1,0 +1,115 @@
+// Makes and removes scratch folders. Below the root it goes by open handles, which follow no link.
+import file_details
+import file_trees { WalkAction, WalkEntry }
+import io
+import system
+import unix
+
+// Tells a folder from one that has taken its name. An inode is reused, but not with its time of
+// birth, which is none on a disk that doesn't record one. A device's number may change at a reboot.
+pub data Stamp { inode: Int, born: Int? }
+
+pub type Removal = removed | missing | replaced
+
+// A bind mount has its source's device, so only its id gives it away.
+data Mount { device: Int, id: Int? }
+
+// The mode that lets a folder's owner empty it. Package caches often lack it.
+const full_access = 0o700
+
+pub fn create(root: Path, name: Str) -> Stamp {
+  file_details.make_folder("{root}/{name}", full_access)
+  folder = io.Folder.open_to_read(root).subfolder(name)
+  examine(folder.handle).0 catch reason { fail folder.error("", reason) }
+}
+
+// Removes a folder and what's in it, if it's still the one that `create` made. What can't be
+// removed doesn't stop the rest from going, and then fails the call.
+pub fn remove(root_path: Path, name: Str, stamp: Stamp) -> Removal {
+  root = io.Folder.open_to_edit(root_path)
+  (_, mount) = examine(root.handle) catch reason { fail root.error("", reason) }
+  found = file_details.metadata_in(root, name) else return :missing
+  if found.kind is not :folder { return :replaced }
+  if found.device != mount.device { fail root.error(name, :busy) }
+  if found.inode != stamp.inode { return :replaced }
+
+  folder = root.subfolder(name) catch io.Error { reason: :denied, .. } {
+    file_details.set_metadata(root, name, mode: found.mode | full_access)
+    root.subfolder(name)
+  }
+
+  opened = examine(folder.handle) catch reason { fail root.error(name, reason) }
+  if opened != (stamp, mount) { return :replaced }
+
+  if not is_accessible(found) {
+    file_details.set_metadata(folder, mode: found.mode | full_access)
+  }
+
+  empty(folder, mount)
+  if not root.remove_folder_if_empty(name) { fail root.error(name, :not_empty) }
+  :removed
+}
+
+fn examine(handle: system.OpenFile) -> (Stamp, Mount) {
+  found = file_details.metadata_of(handle) catch e { fail e.reason }
+  extra: unix.FileIdentity? = match FileInfo.id_of(handle) {
+    :ok(identity) => identity
+    :unsupported => none
+    :failed(reason) => fail reason
+  }
+
+  (
+    Stamp { inode: found.inode, born: extra?.created },
+    Mount { device: found.device, id: extra?.mount },
+  )
+}
+
+fn is_accessible(folder: unix.Metadata) -> Bool { (folder.mode & full_access) == full_access }
+
+fn empty(folder: io.Folder, mount: Mount) {
+  var first_failure: io.Error? = none
+  file_trees.walk_in(folder, entry => visit(entry, mount) catch reason {
+    if reason is not :missing and first_failure is none {
+      first_failure = file_trees.error_at(entry, reason)
+    }
+
+    :skip
+  })
+
+  if first_failure is some(failure) { fail failure }
+}
+
+fn visit(entry: WalkEntry, mount: Mount) -> WalkAction {
+  match entry.event {
+    :found(:folder) => {
+      prepare_to_enter(entry, mount)
+      return :enter
+    }
+    :found(_) => if FileControl.remove_in(entry.folder, entry.name) is :failed(reason) {
+      fail reason
+    }
+    :leaving(_) => if FileControl.remove_folder_in(entry.folder, entry.name) is :failed(reason) {
+      fail reason
+    }
+    :failed(reason) => fail reason
+  }
+
+  :skip
+}
+
+// Fails with :busy at a mount, whose files aren't scratch.
+fn prepare_to_enter(entry: WalkEntry, mount: Mount) {
+  found = (file_trees.metadata_of(entry) catch e { fail e.reason }) else fail system.FsError.missing
+  if found.device != mount.device { fail system.FsError.busy }
+  if (found.mode & 0o400) == 0 { grant_access(entry, found) }  // Otherwise it can't be opened.
+
+  opened = (file_trees.open_entry(entry) catch e { fail e.reason }) else fail system.FsError.missing
+  if examine(opened.handle).1 != mount { fail system.FsError.busy }
+  if not is_accessible(found) { grant_access(entry, found) }
+}
+
+fn grant_access(entry: WalkEntry, found: unix.Metadata) {
+  if FileControl.chmod_in(entry.folder, entry.name, found.mode | full_access) is :failed(reason) {
+    fail reason
+  }
+}
