@@ -1,5 +1,7 @@
 // Listens on the socket, and runs the cleaning beside that.
+import cores
 import error
+import io
 import json
 import net
 import sockets
@@ -11,6 +13,7 @@ import server/saved_state
 import ./owners
 import ./processes { Pid, Place, Processes }
 import ./protocol { Refused, Reply, Request, max_request_bytes }
+import ./removal { Policy, Remover }
 import ./requests
 import ./root { Root }
 import ./state { database }
@@ -25,7 +28,7 @@ const listener_options: listener.Options = listener.Options {
 }
 
 // Serves until SIGTERM or SIGINT.
-pub fn serve(root: Root) {
+pub fn serve(root: Root, policy: Policy) {
   system.private_file_modes()
   :known(here) = Processes.here() else fail error.other("/proc doesn't show this process")
   root.prepare()
@@ -36,19 +39,28 @@ pub fn serve(root: Root) {
         0,
         listener_options,
         _ => Console.line("listening on {root.socket().display()}"),
-        connection => talk(edit connection, here),
+        connection => talk(edit connection, root, here),
         send_goodbye,
-        background: () => clean(here),
+        background: () => clean(root, here, policy),
       )
     )
     if not has_listened { fail error.other("the daemon couldn't listen") }
   }
 }
 
-fn clean(here: Place) { repeat(() => owners.check_all(here)) }
+// Each stage of a run has a task that sees it through, so a slow stage holds up no other.
+fn clean(root: Root, here: Place, policy: Policy) {
+  _ = tasks.all(
+    () => repeat(() => owners.check_all(here)),
+    () => {
+      var remover = Remover.new(root, policy)
+      repeat(() => remover.catch_up())
+    },
+  )
+}
 
 // What a step couldn't do is still in the state, so its next turn tries again.
-fn repeat(step: fn() fails error.Error) {
+fn repeat(step: fn() fails error.Error | cores.Interrupted) {
   while tasks.sleep(poll_interval) is :woke {
     step() catch e {
       if not tasks.is_canceled() { Log.line("cleaning is held up: {e}") }
@@ -56,12 +68,12 @@ fn repeat(step: fn() fails error.Error) {
   }
 }
 
-fn talk(edit connection: listener.Connection, here: Place) {
+fn talk(edit connection: listener.Connection, root: Root, here: Place) {
   check_caller(connection.socket) catch e { return connection.send(error_line(e.reason)) }
   loop {
     connection.mark_idle()
     line = connection.read_line(max_request_bytes)
-    connection.send(answer(line, here))
+    connection.send(answer(line, root, here))
   }
 }
 
@@ -76,11 +88,12 @@ fn check_caller(socket: net.ConnId) {
   }
 }
 
-fn answer(line: [u8], here: Place) -> Text {
-  reply = requests.carry_out(json.decode_strict<Request>(line), here) catch e {
+fn answer(line: [u8], root: Root, here: Place) -> Text {
+  reply = requests.carry_out(json.decode_strict<Request>(line), root, here) catch e {
     return error_line(match e {
       Refused(refused) => refused.reason
       json.Error(invalid) => "the request is invalid: {invalid}"
+      io.Error(failure) => "{failure}"
       error.Error(unsaved) if unsaved.had_no_effect() => "it wasn't saved: {unsaved}"
       error.Error(unsure) => "it may not have been saved: {unsure}"
     })

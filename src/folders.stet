@@ -28,7 +28,11 @@ pub fn create(root: Path, name: Str) -> Stamp {
 pub fn remove(root_path: Path, name: Str, stamp: Stamp) -> Removal {
   root = io.Folder.open_to_edit(root_path)
   (_, mount) = examine(root.handle) catch reason { fail root.error("", reason) }
-  found = file_details.metadata_in(root, name) else return :missing
+  found = file_details.metadata_in(root, name) else {
+    root.sync()  // If an earlier call was killed before its sync, a power cut could undo its work.
+    return :missing
+  }
+
   if found.kind is not :folder { return :replaced }
   if found.device != mount.device { fail root.error(name, :busy) }
   if found.inode != stamp.inode { return :replaced }
@@ -46,6 +50,7 @@ pub fn remove(root_path: Path, name: Str, stamp: Stamp) -> Removal {
   }
 
   empty(folder, mount)
+  folder.sync()  // Its contents have to be gone for good before its name is.
   if not root.remove_folder_if_empty(name) { fail root.error(name, :not_empty) }
   :removed
 }

@@ -8,27 +8,37 @@ import ./daemon
 import ./proc_fs { ProcFs }
 import ./processes { Pid, Processes }
 import ./protocol { Name, Refused, Request }
+import ./removal { Policy }
 import ./root { Root }
 
 // Cleans up a script's folders and helpers once the last process that uses them has gone.
 type Action =
-  | serve                       // run the daemon
-  | open(name: Name, pid: Pid)  // begin a run that this process owns, and print its id
-  | share(run: Text, pid: Pid)  // make another process an owner too
-  | done(run: Text)             // say that the run succeeded, so it needs no grace period
-  | failed(run: Text)           // say that the run failed, even if someone says done
-  | list                        // show the runs that aren't cleaned up yet
+  | serve(Serve)                   // run the daemon
+  | open(name: Name, pid: Pid)     // begin a run that this process owns, and print its id
+  | share(run: Text, pid: Pid)     // make another process an owner too
+  | folder(run: Text, name: Name)  // make a scratch folder, and print its path
+  | done(run: Text)                // say that the run succeeded, so it needs no grace period
+  | failed(run: Text)              // say that the run failed, even if someone says done
+  | list                           // show the runs that aren't cleaned up yet
+
+data Serve {
+  grace: Grace = 24h,  // how long a failed run's folders stay
+}
+
+type Grace = Duration where it >= 0s
 
 Action is cli.Cli
+Serve is cli.Cli { grace as "--grace DURATION" }
 
 fn perform(action: Action) {
   root = Root.new(
     settings.path("SCRATCH_ROOT") else fail settings.invalid("SCRATCH_ROOT", "it isn't set")
   )
   request: Request = match action {
-    :serve => return daemon.serve(root)
+    :serve(options) => return daemon.serve(root, Policy { grace: options.grace })
     :open(name, pid) => :open(protocol.Open { name, pid })
     :share(run, pid) => :share(protocol.Share { run, pid })
+    :folder(run, name) => :folder(protocol.NewFolder { run, name })
     :done(run) => :done(protocol.Report { run })
     :failed(run) => :failed(protocol.Report { run })
     :list => :list

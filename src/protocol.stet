@@ -15,20 +15,39 @@ fn is_name(text: Str) -> Bool {
     and text.bytes.all(byte => byte is 'a'..='z' | 'A'..='Z' | '0'..='9' | '_' | '-')
 }
 
-pub type Request = open(Open) | share(Share) | done(Report) | failed(Report) | list
+pub type Request =
+  | open(Open)
+  | share(Share)
+  | folder(NewFolder)
+  | done(Report)
+  | failed(Report)
+  | list
 
 pub Request is Json { tag = :member("op") }
 
 pub data Open { name: Name, pid: Pid }
 pub data Share { run: Text, pid: Pid }
+pub data NewFolder { run: Text, name: Name }
 pub data Report { run: Text }
 
 // A request that has nothing to return gets a reply with none of these.
-pub data Reply { error: Text? = none, run: Text? = none, runs: List<Listed>? = none }
+pub data Reply {
+  error: Text? = none,
+  run: Text? = none,
+  path: Text? = none,
+  runs: List<Listed>? = none,
+}
 
 pub Reply is Json
 
-pub data Listed { run: Text, stage: Stage, outcome: Outcome, since: Moment, owners: List<Pid> }
+pub data Listed {
+  run: Text,
+  stage: Stage,
+  outcome: Outcome,
+  since: Moment,
+  owners: List<Pid>,
+  folders: List<Text>,
+}
 
 // Why a request wasn't carried out, in words for its sender.
 pub data Refused { reason: Text }

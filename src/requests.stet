@@ -1,18 +1,22 @@
 // Carries out what scripts ask for. Each change is on disk before it's acknowledged.
 import codec
+import io
 import server/rules
+import ./folders
 import ./processes { Identity, Pid, Place }
 import ./protocol { Listed, Name, Refused, Reply, Request }
+import ./root { Root }
 import ./runs { Outcome, Run }
-import ./state { State, database }
+import ./state { Folder, State, database }
 
-pub fn carry_out(request: Request, here: Place) -> Reply {
+pub fn carry_out(request: Request, root: Root, here: Place) -> Reply {
   match request {
     :open(open) => return Reply { run: open_run(open.name, identify(open.pid), here) }
     :share(share) => add_owner(share.run, identify(share.pid), here)
+    :folder(folder) => return Reply { path: add_folder(folder.run, folder.name, root) }
     :done(done) => report(done.run, :succeeded)
     :failed(failed) => report(failed.run, :failed)
-    :list => return Reply { runs: list(database.state()) }
+    :list => return Reply { runs: list(database.state(), io.real_path(root.path)) }
   }
 
   Reply {}
@@ -57,6 +61,24 @@ fn add_owner(id: Str, owner: Identity, here: Place) {
   })
 }
 
+// A crash between making the folder and saving it leaves an empty one that nobody was told of. In
+// the other order, the daemon could take someone else's folder for its own.
+fn add_folder(id: Str, label: Name, root: Root) -> Text {
+  _ = run_in_use(database.state(), id)
+  name = make_unique(label)
+  path = "{io.real_path(root.path)}/{name}"
+  stamp = folders.create(root.path, name)
+  database.change(rules.no_caller(), (state, _) => {
+    _ = run_in_use(state, id)
+    state.folders.insert(name, Folder { run: id, stamp })
+  }) catch e {
+    _ = folders.remove(root.path, name, stamp)
+    fail e
+  }
+
+  path
+}
+
 fn report(id: Str, outcome: Outcome) {
   database.change(rules.no_caller(), (state, tx) => {
     tx.allow_when_full()
@@ -66,7 +88,7 @@ fn report(id: Str, outcome: Outcome) {
   })
 }
 
-fn list(state: State) -> List<Listed> {
+fn list(state: State, root_path: Str) -> List<Listed> {
   var listed = List<Listed>()
   for (id, run) in state.runs.all().to_list() {
     listed.push(Listed {
@@ -75,6 +97,7 @@ fn list(state: State) -> List<Listed> {
       outcome: run.outcome,
       since: run.since,
       owners: run.owners.map(owner => owner.pid),
+      folders: state.folders_of(id).map(((name, _)) => "{root_path}/{name}"),
     })
   }
 

@@ -1,5 +1,7 @@
 // Helpers that run the daemon and its commands on a simulated machine, with made-up processes.
-import server/scenarios { CommandResult, becomes_true, run_command, start, wait }
+import server/scenarios {
+  CommandResult, becomes_true, read_file, run_command, start, wait, write_file,
+}
 import ./main
 import ./processes { Identity, Pid, Place, Processes, Status }
 
@@ -81,3 +83,12 @@ pub fn stage_of(run: Str) -> Text {
 
 // Lets the daemon finish all that doesn't have to wait.
 pub fn settle() { wait(5s) }
+
+// Makes a folder with a file in it, and returns the file's path.
+pub fn add_data(run: Str) -> Text {
+  path = "{scratch("folder {run} poses")}/data"
+  write_file(path, "data")
+  path
+}
+
+pub fn exists(path: Str) -> Bool { read_file(path) is not none }

@@ -1,0 +1,74 @@
+// Removes the folders of runs that have ended, one run at a time.
+import cores
+import io
+import server/rules
+import ./folders
+import ./root { Root }
+import ./runs { Run }
+import ./state { database }
+
+const retry_delay = 1m
+
+pub data Policy { grace: Duration }
+
+// `retries` has the runs whose removal failed, and when to try each again.
+pub type Remover { root: Root, policy: Policy, retries: Map<Text, MonotonicTime> = Map() }
+
+pub fn Remover.new(root: Root, policy: Policy) -> Remover { Remover { root, policy } }
+
+fn is_due(run: Run, now: Moment, grace: Duration) -> Bool {
+  claim result == (run.outcome is :succeeded or now - run.since >= grace)
+
+  run.outcome is :succeeded or now - run.since >= grace
+}
+
+// Removes all that should go now.
+pub fn Remover.catch_up(edit self) {
+  for (id, _) in database.state().runs_at(:removing) {
+    if @retries.get(id) is some(at) and Clock.monotonic() < at { continue }
+    @remove_run(id)
+  }
+
+  while @next_run() is some(id) {
+    state.advance(id, :removing)
+    @remove_run(id)
+  }
+}
+
+fn Remover.next_run(self) -> Text? {
+  now = Clock.now()
+  waiting = database.state().runs_at(:waiting)
+  waiting.first_where(((_, run)) => is_due(run, now, @policy.grace))?.0
+}
+
+// A run that's stuck, as on a mount, doesn't hold up the others.
+fn Remover.remove_run(edit self, id: Str) {
+  var is_stuck = false
+  for (name, folder) in database.state().folders_of(id) {
+    remove_folder(@root, name, folder.stamp) catch io.Error(e) {
+      Log.line("{id}: couldn't remove {e}, and will try again in {retry_delay}")
+      is_stuck = true
+    }
+  }
+
+  if is_stuck {
+    @retries[id] = Clock.monotonic() + retry_delay
+    return
+  }
+
+  @retries.swap_remove(id)
+  database.change(rules.no_caller(), (saved, tx) => {
+    tx.allow_when_full()
+    if saved.runs.get(id)?.stage == :removing { saved.forget(id) }
+  })
+
+  Log.line("{id}: cleaned up")
+}
+
+fn remove_folder(root: Root, name: Str, stamp: folders.Stamp) {
+  // Removing one huge file can take a long time, and scripts shouldn't have to wait for that.
+  match cores.without_blocking(() => folders.remove(root.path, name, stamp)) {
+    :removed | :missing => {}
+    :replaced => Log.line("{name} isn't the folder that was made, so it's left alone")
+  }
+}

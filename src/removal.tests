@@ -1,0 +1,126 @@
+import sim
+import tasks
+import server/scenarios {
+  checkpoint, kill, main_host, move_clock, power_loss, run_command, wait, write_file,
+}
+import ./processes { Processes }
+import ./scene {
+  FakeProcesses, add_data, exists, open_run, refusal, scratch, settle, stage_of, start_daemon,
+  with_daemon,
+}
+
+with scenarios, Processes = FakeProcesses.new()
+
+test "a run that succeeded loses its folders once its last owner has gone" {
+  with_daemon(() => {
+    run = open_run(70)
+    data = add_data(run)
+    write_file("/scratch/poses-0123456789ab/data", "someone else's")
+    Processes.spawn(71)
+    _ = scratch("share {run} 71")
+    _ = scratch("done {run}")
+    Processes.exit(70)
+    move_clock(1000h)
+    settle()
+    expect exists(data)
+
+    Processes.exit(71)
+    settle()
+    expect not exists(data) and stage_of(run) == "forgotten"
+    expect exists("/scratch/poses-0123456789ab/data")
+  })
+}
+
+test "a reused number doesn't hold a run, and an owner that can't be read does" {
+  with_daemon(() => {
+    (reused, hidden) = (open_run(70), open_run(71))
+    Processes.spawn(70)
+    Processes.hidden.add(71)
+    settle()
+    expect stage_of(reused) == "waiting" and stage_of(hidden) == "in_use"
+    expect refusal("share {reused} 70") == "that run has ended"
+    expect refusal("folder {reused} late") == "that run has ended"
+  })
+}
+
+test "a failed run's folders stay for the grace period, which a restart doesn't change" {
+  with_daemon(() => {
+    run = open_run(70)
+    data = add_data(run)
+    for report in each("", "failed done", "done failed").words() { _ = scratch("{report} {run}") }
+    move_clock(100h)
+    Processes.exit(70)
+    settle()
+    move_clock(24h - 1m)
+    kill()
+    start_daemon()
+    settle()
+    expect exists(data)
+    move_clock(1m)
+    settle()
+    expect not exists(data)
+  })
+}
+
+test "a reboot ends every run, even if a process has an owner's number and start time" {
+  with_daemon(() => {
+    run = open_run(70)
+    power_loss()
+    Processes.boot = "tuesday"
+    start_daemon()
+    settle()
+    expect stage_of(run) == "waiting"
+  })
+}
+
+test "a removal that's stuck is tried again, and holds up no other" {
+  with_daemon(() => {
+    stuck = open_run(70)
+    other = scratch("open other 70")
+    (stuck_data, other_data) = (add_data(stuck), add_data(other))
+    main_host().edit_disk(disk => disk.denied = [stuck_data.trim_suffix("/data")])
+    for run in [stuck, other] { _ = scratch("done {run}") }
+    Processes.exit(70)
+    settle()
+    expect stage_of(stuck) == "removing" and not exists(other_data)
+    main_host().edit_disk(disk => disk.denied = [])
+    wait(1m)
+    expect stage_of(stuck) == "forgotten" and not exists(stuck_data)
+  })
+}
+
+test "a process that joins as the last owner leaves is either refused or protected" {
+  with_daemon(() => {
+    run = open_run(70)
+    data = add_data(run)
+    _ = scratch("done {run}")
+    for pid in 71..74 { Processes.spawn(pid) }
+    codes = simulate(only: [], () => {
+      Processes.exit(70)
+      wait(Sim.below(700) * 1ms)
+      tasks.map_index(3, i => run_command("share {run} {71 + i}").exit_code)
+    })
+
+    settle()
+    expect exists(data) == codes.has(0)
+    expect scratch("list").count("owner") == codes.count(code => code == 0)
+  })
+}
+
+test "whatever fails, a folder that was handed out stays with its owner, and goes afterward" {
+  with_daemon(() => {
+    (ending, lasting) = (open_run(70), open_run(71))
+    (ending_data, lasting_data) = (add_data(ending), add_data(lasting))
+    for run in [ending, lasting] { _ = scratch("done {run}") }
+    made = simulate(() => {
+      Processes.exit(70)
+      result = run_command("folder {lasting} more")
+      settle()
+      result
+    })
+
+    wait(70s)
+    expect not exists(ending_data) and exists(lasting_data)
+    if made.exit_code == 0 { expect scratch("list").contains(made.stdout.trim()) }
+  })
+}

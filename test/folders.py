@@ -1,0 +1,60 @@
+#!/usr/bin/env python3
+"""Removal on a real disk, of trees that are odd, deep and large."""
+import os
+import shutil
+import time
+from pathlib import Path
+
+from harness import end, running
+
+
+def make_deep(top, depth):
+    folder = os.open(top, os.O_RDONLY)
+    for _ in range(depth):
+        for name in ["a", "z"]:
+            os.close(os.open(name, os.O_CREAT, dir_fd=folder))
+        os.mkdir("deeper", dir_fd=folder)
+        below = os.open("deeper", os.O_RDONLY, dir_fd=folder)
+        os.close(folder)
+        folder = below
+    os.close(folder)
+
+
+with running() as daemon:
+    thesis = Path(daemon.folder, "home/thesis")
+    thesis.parent.mkdir()
+    thesis.write_text("precious")
+
+    script = daemon.spawn()
+    run = daemon.scratch("open", "dock", script.pid)
+    odd, deep, large, remade, linked = (
+        Path(daemon.scratch("folder", run, name))
+        for name in ["odd", "deep", "large", "remade", "linked"]
+    )
+
+    (odd / "home").symlink_to(thesis.parent)
+    (odd / "thesis").symlink_to(thesis)
+    (odd / "loop").symlink_to("loop")
+    os.link(thesis, odd / "hard")
+    os.mkfifo(odd / "pipe")
+    (odd / os.fsdecode(b"\xff\n")).touch()
+    (odd / "cache/package").mkdir(parents=True)
+    (odd / "cache").chmod(0o500)
+
+    make_deep(deep, 700)
+    for number in range(20_000):
+        (large / str(number)).touch()
+
+    # On ext4 the new folder gets the old one's inode.
+    shutil.rmtree(remade)
+    time.sleep(0.05)
+    remade.mkdir()
+    (remade / "mine").touch()
+    linked.rmdir()
+    linked.symlink_to(thesis.parent)
+
+    daemon.scratch("done", run)
+    end(script)
+    daemon.wait_for_stage(run, "forgotten")
+    assert set(os.listdir(daemon.root)) == {".daemon", remade.name, linked.name}
+    assert thesis.read_text() == "precious" and (remade / "mine").exists()
