@@ -11,9 +11,10 @@ import unix
 import server/listener
 import server/saved_state
 import ./owners
+import ./policy { Policy }
 import ./processes { Pid, Place, Processes }
 import ./protocol { Refused, Reply, Request, max_request_bytes }
-import ./removal { Policy, Remover }
+import ./removal { Remover }
 import ./requests
 import ./root { Root }
 import ./state { database }

@@ -5,10 +5,10 @@ import settings
 import system
 import ./client
 import ./daemon
+import ./policy { Percent, Policy }
 import ./proc_fs { ProcFs }
 import ./processes { Pid, Processes }
 import ./protocol { Name, Refused, Request }
-import ./removal { Policy }
 import ./root { Root }
 
 // Cleans up a script's folders and helpers once the last process that uses them has gone.
@@ -22,20 +22,24 @@ type Action =
   | list                           // show the runs that aren't cleaned up yet
 
 data Serve {
-  grace: Grace = 24h,  // how long a failed run's folders stay
+  grace: Grace = 24h,      // how long a failed run's folders stay
+  min_free: Percent = 10,  // with less of the disk free, those folders go early
 }
 
 type Grace = Duration where it >= 0s
 
 Action is cli.Cli
-Serve is cli.Cli { grace as "--grace DURATION" }
+
+Serve is cli.Cli {
+  grace as "--grace DURATION", min_free as "--min-free PERCENT"
+}
 
 fn perform(action: Action) {
   root = Root.new(
     settings.path("SCRATCH_ROOT") else fail settings.invalid("SCRATCH_ROOT", "it isn't set")
   )
   request: Request = match action {
-    :serve(options) => return daemon.serve(root, Policy { grace: options.grace })
+    :serve(Serve { grace, min_free }) => return daemon.serve(root, Policy { grace, min_free })
     :open(name, pid) => :open(protocol.Open { name, pid })
     :share(run, pid) => :share(protocol.Share { run, pid })
     :folder(run, name) => :folder(protocol.NewFolder { run, name })

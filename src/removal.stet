@@ -1,26 +1,19 @@
 // Removes the folders of runs that have ended, one run at a time.
 import cores
 import io
+import unix
 import server/rules
 import ./folders
+import ./policy { Policy }
 import ./root { Root }
-import ./runs { Run }
 import ./state { database }
 
 const retry_delay = 1m
-
-pub data Policy { grace: Duration }
 
 // `retries` has the runs whose removal failed, and when to try each again.
 pub type Remover { root: Root, policy: Policy, retries: Map<Text, MonotonicTime> = Map() }
 
 pub fn Remover.new(root: Root, policy: Policy) -> Remover { Remover { root, policy } }
-
-fn is_due(run: Run, now: Moment, grace: Duration) -> Bool {
-  claim result == (run.outcome is :succeeded or now - run.since >= grace)
-
-  run.outcome is :succeeded or now - run.since >= grace
-}
 
 // Removes all that should go now.
 pub fn Remover.catch_up(edit self) {
@@ -35,10 +28,15 @@ pub fn Remover.catch_up(edit self) {
   }
 }
 
+// The disk is measured again for each run, so that no more go early than have to.
 fn Remover.next_run(self) -> Text? {
-  now = Clock.now()
   waiting = database.state().runs_at(:waiting)
-  waiting.first_where(((_, run)) => is_due(run, now, @policy.grace))?.0
+  if waiting.is_empty() { return none }
+
+  // A disk that can't be measured is no reason to cut a grace period short.
+  is_short = FileInfo.disk_space(@root.path) is :ok(space) and @policy.is_short(space)
+  chosen = try @policy.choose(waiting.map(((_, run)) => run), Clock.now(), is_short)
+  waiting[chosen].0
 }
 
 // A run that's stuck, as on a mount, doesn't hold up the others.

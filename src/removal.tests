@@ -124,3 +124,34 @@ test "whatever fails, a folder that was handed out stays with its owner, and goe
     if made.exit_code == 0 { expect scratch("list").contains(made.stdout.trim()) }
   })
 }
+
+fn set_free_bytes(bytes: Int) { main_host().edit_disk(disk => disk.free_bytes = bytes) }
+
+test "a run that's killed while the disk is full is still cleaned up" {
+  with_daemon(() => {
+    run = open_run(70)
+    data = add_data(run)
+    set_free_bytes(0)
+    Processes.exit(70)
+    wait(20s)
+    expect not exists(data)
+  })
+}
+
+test "when space is short, the oldest failed runs go until there's enough, and no live one does" {
+  with_daemon(() => {
+    files = [70, 71, 72, 73].map(owner => add_data(open_run(owner)))
+    for file in files { write_file(file, "x".repeat(1_000_000)) }
+    for owner in [73, 71, 72] {
+      Processes.exit(owner)
+      settle()
+    }
+
+    set_free_bytes(98_500_000)  // The disk has a billion.
+    settle()
+    expect files.map(file => exists(file)) == [true, false, true, false]
+    set_free_bytes(1_000_000)
+    settle()
+    expect files.map(file => exists(file)) == [true, false, false, false]
+  })
+}

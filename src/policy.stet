@@ -1,0 +1,47 @@
+// Decides whose folders go next.
+import unix
+import ./runs { Run }
+
+pub type Percent = Int where 0 <= it <= 100
+
+pub data Policy { grace: Duration, min_free: Percent }
+
+// Millions of small files can use up a disk's inodes long before its bytes.
+pub fn Policy.is_short(self, disk: unix.DiskSpace) -> Bool {
+  is_below(disk.available, @min_free, disk.total)
+    or is_below(disk.files_free, @min_free, disk.files)
+}
+
+fn is_below(part: Int, percent: Percent, whole: Int) -> Bool {
+  i128(part) * 100 < i128(whole) * percent
+}
+
+// Whether a run's folders should go however much space there is.
+fn Policy.is_due(self, run: Run, now: Moment) -> Bool {
+  run.outcome is :succeeded or now - run.since >= @grace
+}
+
+// Returns the position of the run to remove next, among those that are waiting for that.
+pub fn Policy.choose(self, waiting: [Run], now: Moment, is_short: Bool) -> Size? {
+  claim if result is some(chosen) { chosen < waiting.size }
+
+  // A failed run loses time for inspection only if space is short, and only after every run that
+  // succeeded and every older one.
+  claim if result is some(chosen)
+      and waiting[chosen].outcome is not :succeeded
+      and now - waiting[chosen].since < @grace {
+    is_short and every other in waiting {
+      other.outcome is not :succeeded and other.since >= waiting[chosen].since
+    }
+  }
+
+  // Nothing stays that should go.
+  claim if result is none {
+    every run in waiting {
+      not is_short and run.outcome is not :succeeded and now - run.since < @grace
+    }
+  }
+
+  if waiting.find_where(run => @is_due(run, now)) is some(due) { return due }
+  if is_short { waiting.find_min_by(run => run.since) } else { none }
+}
