@@ -4,6 +4,7 @@ import error
 import io
 import json
 import net
+import semaphore
 import sockets
 import system
 import tasks
@@ -13,6 +14,7 @@ import server/saved_state
 import ./owners
 import ./policy { Policy }
 import ./processes { Pid, Place, Processes }
+import ./progress { Ended, EndedRuns, StageLock }
 import ./protocol { Refused, Reply, Request, max_request_bytes }
 import ./removal { Remover }
 import ./requests
@@ -34,19 +36,26 @@ pub fn serve(root: Root, policy: Policy) {
   :known(here) = Processes.here() else fail error.other("/proc doesn't show this process")
   root.prepare()
   with saved_state.Store = database.open_in(root.store()) {
-    has_listened = database.upkeep().run(
-      () => listener.serve(
-        net.socket_at(root.socket()),
-        0,
-        listener_options,
-        _ => Console.line("listening on {root.socket().display()}"),
-        connection => talk(edit connection, root, here),
-        send_goodbye,
-        background: () => clean(root, here, policy),
-      )
-    )
-    if not has_listened { fail error.other("the daemon couldn't listen") }
+    with Ended = EndedRuns.among(database.state().runs.all().to_list()),
+        StageLock = semaphore.Semaphore.new(1) {
+      listen(root, here, policy)
+    }
   }
+}
+
+fn listen(root: Root, here: Place, policy: Policy) {
+  has_listened = database.upkeep().run(
+    () => listener.serve(
+      net.socket_at(root.socket()),
+      0,
+      listener_options,
+      _ => Console.line("listening on {root.socket().display()}"),
+      connection => talk(edit connection, root, here),
+      send_goodbye,
+      background: () => clean(root, here, policy),
+    )
+  )
+  if not has_listened { fail error.other("the daemon couldn't listen") }
 }
 
 // Each stage of a run has a task that sees it through, so a slow stage holds up no other.
@@ -60,12 +69,10 @@ fn clean(root: Root, here: Place, policy: Policy) {
   )
 }
 
-// What a step couldn't do is still in the state, so its next turn tries again.
-fn repeat(step: fn() fails error.Error | cores.Interrupted) {
+// A step fails only when the daemon is stopping.
+fn repeat(step: fn() fails tasks.CancelReason | cores.Interrupted) {
   while tasks.sleep(poll_interval) is :woke {
-    step() catch e {
-      if not tasks.is_canceled() { Log.line("cleaning is held up: {e}") }
-    }
+    step() catch _ { return }
   }
 }
 
@@ -90,10 +97,14 @@ fn check_caller(socket: net.ConnId) {
 }
 
 fn answer(line: [u8], root: Root, here: Place) -> Text {
-  reply = requests.carry_out(json.decode_strict<Request>(line), root, here) catch e {
+  reply = {
+    request = json.decode_strict<Request>(line)
+    semaphore.with_permit(StageLock, () => requests.carry_out(request, root, here))
+  } catch e {
     return error_line(match e {
       Refused(refused) => refused.reason
       json.Error(invalid) => "the request is invalid: {invalid}"
+      tasks.CancelReason(_) => "the daemon is stopping"
       io.Error(failure) => "{failure}"
       error.Error(unsaved) if unsaved.had_no_effect() => "it wasn't saved: {unsaved}"
       error.Error(unsure) => "it may not have been saved: {unsure}"

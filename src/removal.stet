@@ -2,9 +2,9 @@
 import cores
 import io
 import unix
-import server/rules
 import ./folders
 import ./policy { Policy }
+import ./progress { Ended }
 import ./root { Root }
 import ./state { database }
 
@@ -17,20 +17,20 @@ pub fn Remover.new(root: Root, policy: Policy) -> Remover { Remover { root, poli
 
 // Removes all that should go now.
 pub fn Remover.catch_up(edit self) {
-  for (id, _) in database.state().runs_at(:removing) {
+  for (id, _) in Ended.at_stage(:removing) {
     if @retries.get(id) is some(at) and Clock.monotonic() < at { continue }
     @remove_run(id)
   }
 
   while @next_run() is some(id) {
-    state.advance(id, :removing)
+    progress.update(id, run => run.advance())
     @remove_run(id)
   }
 }
 
 // The disk is measured again for each run, so that no more go early than have to.
 fn Remover.next_run(self) -> Text? {
-  waiting = database.state().runs_at(:waiting)
+  waiting = Ended.at_stage(:waiting)
   if waiting.is_empty() { return none }
 
   // A disk that can't be measured is no reason to cut a grace period short.
@@ -49,17 +49,14 @@ fn Remover.remove_run(edit self, id: Str) {
     }
   }
 
-  if is_stuck {
-    @retries[id] = Clock.monotonic() + retry_delay
-    return
+  @retries[id] = Clock.monotonic() + retry_delay  // This stands if forgetting it fails too.
+  if is_stuck { return }
+
+  progress.forget(id) catch e {
+    return Log.line("{id}: cleaned up, but that isn't saved: {e}")
   }
 
   @retries.swap_remove(id)
-  database.change(rules.no_caller(), (saved, tx) => {
-    tx.allow_when_full()
-    if saved.runs.get(id)?.stage == :removing { saved.forget(id) }
-  })
-
   Log.line("{id}: cleaned up")
 }
 

@@ -1,7 +1,8 @@
 import sim
 import tasks
 import server/scenarios {
-  checkpoint, kill, main_host, move_clock, power_loss, run_command, wait, write_file,
+  checkpoint, kill, main_host, move_clock, power_loss, run_command, set_disk_fault, wait,
+  write_file,
 }
 import ./processes { Processes }
 import ./scene {
@@ -153,5 +154,22 @@ test "when space is short, the oldest failed runs go until there's enough, and n
     set_free_bytes(1_000_000)
     settle()
     expect files.map(file => exists(file)) == [true, false, false, false]
+  })
+}
+
+// That's so on a disk that copies on write, or while a helper takes every byte that's freed.
+test "cleaning goes on while nothing at all can be saved" {
+  with_daemon(() => {
+    files = [70, 71].map(owner => add_data(open_run(owner)))
+    set_disk_fault(:full)
+    set_free_bytes(0)
+    for owner in [70, 71] { Processes.exit(owner) }
+    wait(20s)
+    expect not files.any(file => exists(file))
+
+    set_disk_fault(:ok)
+    set_free_bytes(1_000_000_000)
+    wait(70s)
+    expect scratch("list") == ""
   })
 }

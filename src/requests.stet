@@ -4,11 +4,13 @@ import io
 import server/rules
 import ./folders
 import ./processes { Identity, Pid, Place }
+import ./progress
 import ./protocol { Listed, Name, Refused, Reply, Request }
 import ./root { Root }
 import ./runs { Outcome, Run }
 import ./state { Folder, State, database }
 
+// The caller holds `StageLock`, so no run changes meanwhile.
 pub fn carry_out(request: Request, root: Root, here: Place) -> Reply {
   match request {
     :open(open) => return Reply { run: open_run(open.name, identify(open.pid), here) }
@@ -33,8 +35,8 @@ fn identify(pid: Pid) -> Identity {
 fn make_unique(name: Name) -> Text { "{name}-{codec.hex(Random.bytes(6))}" }
 
 // Nothing can be added to a run once its cleaning has begun.
-fn run_in_use(state: State, id: Str) -> Run {
-  run = state.runs.get(id) else fail Refused { reason: "there's no such run" }
+fn run_in_use(id: Str) -> Run {
+  run = progress.latest(id) else fail Refused { reason: "there's no such run" }
   if run.stage is not :in_use { fail Refused { reason: "that run has ended" } }
   run
 }
@@ -48,28 +50,31 @@ fn open_run(name: Name, owner: Identity, here: Place) -> Text {
   id
 }
 
-fn add_owner(id: Str, owner: Identity, here: Place) {
+fn save(id: Str, run: Run) {
   database.change(rules.no_caller(), (state, tx) => {
     tx.allow_when_full()
-    var run = run_in_use(state, id)
-    if run.place != here {
-      fail Refused { reason: "that run is from another boot or machine" }
-    }
-
-    run.add_owner(owner)
     state.runs.put(id, run)
   })
+}
+
+fn add_owner(id: Str, owner: Identity, here: Place) {
+  var run = run_in_use(id)
+  if run.place != here {
+    fail Refused { reason: "that run is from another boot or machine" }
+  }
+
+  run.add_owner(owner)
+  save(id, run)
 }
 
 // A crash between making the folder and saving it leaves an empty one that nobody was told of. In
 // the other order, the daemon could take someone else's folder for its own.
 fn add_folder(id: Str, label: Name, root: Root) -> Text {
-  _ = run_in_use(database.state(), id)
+  _ = run_in_use(id)
   name = make_unique(label)
   path = "{io.real_path(root.path)}/{name}"
   stamp = folders.create(root.path, name)
   database.change(rules.no_caller(), (state, _) => {
-    _ = run_in_use(state, id)
     state.folders.insert(name, Folder { run: id, stamp })
   }) catch e {
     _ = folders.remove(root.path, name, stamp)
@@ -80,17 +85,15 @@ fn add_folder(id: Str, label: Name, root: Root) -> Text {
 }
 
 fn report(id: Str, outcome: Outcome) {
-  database.change(rules.no_caller(), (state, tx) => {
-    tx.allow_when_full()
-    var run = run_in_use(state, id)
-    run.report(outcome)
-    state.runs.put(id, run)
-  })
+  var run = run_in_use(id)
+  run.report(outcome)
+  save(id, run)
 }
 
 fn list(state: State, root_path: Str) -> List<Listed> {
   var listed = List<Listed>()
-  for (id, run) in state.runs.all().to_list() {
+  for (id, saved) in state.runs.all().to_list() {
+    run = progress.Ended.get(id) else saved
     listed.push(Listed {
       run: id,
       stage: run.stage,

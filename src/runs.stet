@@ -54,9 +54,11 @@ pub fn Run.report(edit self, outcome: Outcome) {
   if @outcome is not :failed { @outcome = outcome }
 }
 
-// The store's rules see to it that this is the next stage.
-pub fn Run.advance_to(edit self, stage: Stage) {
-  require @stage is not :in_use and stage is not :in_use
+pub fn Run.advance(edit self) {
+  require @stage is not :in_use | :removing
 
-  @stage = stage
+  // No stage is skipped.
+  claim Int(@stage) == Int(old @stage) + 1
+
+  @stage = Stage.all[Int(@stage) + 1]
 }

@@ -1,0 +1,62 @@
+// How far each run that has ended has got. Cleaning goes by this copy in memory, and the store only
+// follows it, because cleaning is needed most when the disk is too full to save anything.
+//
+// If the daemon stops before the store has caught up, the next one repeats some stages.
+import semaphore
+import server/rules
+import ./runs { Run, Stage }
+import ./state { database }
+
+pub shared port Ended = EndedRuns { get, at_stage, put, remove }
+
+// A request holds this from when it looks at a run's stage until its change is saved, and whatever
+// changes a stage waits for it. So nothing is added to a run behind the back of its cleaning.
+pub shared port StageLock = semaphore.Semaphore
+
+pub type EndedRuns { runs: Map<Text, Run> }
+  // Nothing is ever cleaned for a run that has an owner.
+  claim every _, run in @runs { run.owners.is_empty() }
+
+pub fn EndedRuns.among(saved: [(Text, Run)]) -> EndedRuns {
+  var ended = EndedRuns { runs: Map() }
+  for (id, run) in saved { ended.put(id, run) }
+  ended
+}
+
+fn EndedRuns.get(self, id: Str) -> Run? { @runs.get(id) }
+
+fn EndedRuns.at_stage(self, stage: Stage) -> List<(Text, Run)> {
+  @runs.filter_map((id, run) => if run.stage == stage { (id, run) } else { none })
+}
+
+// Leaves out a run that's still in use.
+fn EndedRuns.put(edit self, id: Str, run: Run) {
+  if run.stage is not :in_use { @runs[id] = run }
+}
+
+fn EndedRuns.remove(edit self, id: Str) { @runs.swap_remove(id) }
+
+pub fn latest(id: Str) -> Run? { Ended.get(id) else database.state().runs.get(id) }
+
+// Changes a run. If it has ended, that takes effect even if it can't be saved.
+pub fn update(id: Str, change: fn(edit Run)) {
+  semaphore.with_permit(StageLock, () => {
+    var run = latest(id) else panic("a run is forgotten only after its last stage")
+    change(edit run)
+    Ended.put(id, run)
+    database.change(rules.no_caller(), (state, tx) => {
+      tx.allow_when_full()
+      state.runs.put(id, run)
+    }) catch _ {}  // The store logs why.
+  })
+}
+
+// Fails if that can't be saved, and the run then stays at its last stage.
+pub fn forget(id: Str) {
+  database.change(rules.no_caller(), (state, tx) => {
+    tx.allow_when_full()
+    state.forget(id)
+  })
+
+  Ended.remove(id)
+}
