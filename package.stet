@@ -5,5 +5,5 @@ limits src/main.stet
   may run nothing
   may connect to $SCRATCH_ROOT
   may listen on $SCRATCH_ROOT
-  may read $BACKUP_SENT, /proc/*/stat, /proc/*/status, /proc/self/stat, /proc/sys/kernel/random/boot_id
+  may read $BACKUP_SENT, /proc, .
   may edit $SCRATCH_ROOT

@@ -39,4 +39,5 @@ fn print_run(listed: Listed) {
   Console.print("{listed.run} {listed.stage.name} {listed.outcome.name} {listed.since}")
   for pid in listed.owners { Console.print("  owner {pid}") }
   for path in listed.folders { Console.print("  folder {path}") }
+  for path in listed.kept { Console.print("  kept {path}") }
 }

@@ -9,7 +9,14 @@ import unix
 // birth, which is none on a disk that doesn't record one. A device's number may change at a reboot.
 pub data Stamp { inode: Int, born: Int? }
 
-pub type Removal = removed | missing | replaced
+pub type Removal =
+  | removed
+  | spared  // something in it was marked to keep
+  | missing
+  | replaced  // something else has its name
+
+// Paths below a scratch folder: those that are marked to keep, and the folders that lead to them.
+data Spared { kept: Set<Text>, parents: Set<Text> }
 
 // A bind mount has its source's device, so only its id gives it away.
 data Mount { device: Int, id: Int? }
@@ -25,7 +32,11 @@ pub fn create(root: Path, name: Str) -> Stamp {
 
 // Removes a folder and what's in it, if it's still the one that `create` made. What can't be
 // removed doesn't stop the rest from going, and then fails the call.
-pub fn remove(root_path: Path, name: Str, stamp: Stamp) -> Removal {
+//
+// `kept` has the paths below it to spare, where "" is the whole folder.
+pub fn remove(root_path: Path, name: Str, stamp: Stamp, kept: Set<Text> = Set()) -> Removal {
+  if kept.has("") { return :spared }
+
   root = io.Folder.open_to_edit(root_path)
   (_, mount) = examine(root.handle) catch reason { fail root.error("", reason) }
   found = file_details.metadata_in(root, name) else {
@@ -49,10 +60,22 @@ pub fn remove(root_path: Path, name: Str, stamp: Stamp) -> Removal {
     file_details.set_metadata(folder, mode: found.mode | full_access)
   }
 
-  empty(folder, mount)
+  empty(folder, mount, Spared { kept, parents: parents_of(kept) })
   folder.sync()  // Its contents have to be gone for good before its name is.
-  if not root.remove_folder_if_empty(name) { fail root.error(name, :not_empty) }
-  :removed
+  if root.remove_folder_if_empty(name) { return :removed }
+  if kept.is_empty() { fail root.error(name, :not_empty) }
+  :spared
+}
+
+fn parents_of(paths: Set<Text>) -> Set<Text> {
+  var parents = Set<Text>()
+  for path in paths {
+    for at, byte in path.bytes {
+      if byte == '/' { parents.add(path.first_bytes(at)) }
+    }
+  }
+
+  parents
 }
 
 fn examine(handle: system.OpenFile) -> (Stamp, Mount) {
@@ -71,9 +94,9 @@ fn examine(handle: system.OpenFile) -> (Stamp, Mount) {
 
 fn is_accessible(folder: unix.Metadata) -> Bool { (folder.mode & full_access) == full_access }
 
-fn empty(folder: io.Folder, mount: Mount) {
+fn empty(folder: io.Folder, mount: Mount, spared: Spared) {
   var first_failure: io.Error? = none
-  file_trees.walk_in(folder, entry => visit(entry, mount) catch reason {
+  file_trees.walk_in(folder, entry => visit(entry, mount, spared) catch reason {
     if reason is not :missing and first_failure is none {
       first_failure = file_trees.error_at(entry, reason)
     }
@@ -84,7 +107,10 @@ fn empty(folder: io.Folder, mount: Mount) {
   if first_failure is some(failure) { fail failure }
 }
 
-fn visit(entry: WalkEntry, mount: Mount) -> WalkAction {
+fn visit(entry: WalkEntry, mount: Mount, spared: Spared) -> WalkAction {
+  path = system.decode_file_name(entry.relative_path)
+  if spared.kept.has(path) { return :skip }
+
   match entry.event {
     :found(:folder) => {
       prepare_to_enter(entry, mount)
@@ -94,7 +120,7 @@ fn visit(entry: WalkEntry, mount: Mount) -> WalkAction {
       fail reason
     }
     :leaving(_) => if FileControl.remove_folder_in(entry.folder, entry.name) is :failed(reason) {
-      fail reason
+      if not (reason is :not_empty and spared.parents.has(path)) { fail reason }
     }
     :failed(reason) => fail reason
   }

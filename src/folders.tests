@@ -77,3 +77,26 @@ test "a mount isn't entered, and the rest still goes" {
   expect remove("root", "work", stamp) fails io.Error { reason: :busy, .. }
   expect left() == ["work", "work/share", "work/share/results"]
 }
+
+// One name begins with the other, so a mark that matched by prefix would show.
+type Word = a | ab
+type Marked = List<Word> where it.size <= 3
+
+test "just the files at or below a mark are left" (files: List<[Word; 3]>, marked: List<Marked>) {
+  paths = files.map(words => words.map(word => word.name).join("/"))
+  stamp = work_with(paths.map(path => path[..]))
+  _ = remove(
+    "root",
+    "work",
+    stamp,
+    Set.of(marked.map(words => words.map(word => word.name).join("/"))),
+  )
+  for at, words in files {
+    expect left().has("work/{paths[at]}") == marked.any(mark => words[..mark.size] == mark)
+  }
+}
+
+test "a mark on something that was never made holds nothing back" {
+  stamp = work_with(["a/b"])
+  expect remove("root", "work", stamp, Set.of(["a/results"])) == :removed
+}

@@ -17,6 +17,7 @@ type Action =
   | open(name: Name, pid: Pid)     // begin a run that this process owns, and print its id
   | share(run: Text, pid: Pid)     // make another process an owner too
   | folder(run: Text, name: Name)  // make a scratch folder, and print its path
+  | keep(path: cli.File)           // never delete this scratch folder, or this path in one
   | done(run: Text)                // say that the run succeeded, so it needs no grace period
   | failed(run: Text)              // say that the run failed, even if someone says done
   | list                           // show the runs that aren't cleaned up yet
@@ -43,12 +44,17 @@ fn perform(action: Action) {
     :open(name, pid) => :open(protocol.Open { name, pid })
     :share(run, pid) => :share(protocol.Share { run, pid })
     :folder(run, name) => :folder(protocol.NewFolder { run, name })
+    :keep(path) => :keep(protocol.Keep { path: absolute(path.text()) })
     :done(run) => :done(protocol.Report { run })
     :failed(run) => :failed(protocol.Report { run })
     :list => :list
   }
 
   client.send(root, request)
+}
+
+fn absolute(path: Str) -> Text {
+  if path.starts_with("/") { path } else { "{io.real_path(".")}/{path}" }
 }
 
 // This is apart from main so that tests can make up the processes.

@@ -1,7 +1,7 @@
 // The real provider of `Processes`, which reads /proc.
 import io
 import unix
-import ./processes { Identity, Pid, Place, Processes, Sighting, Status }
+import ./processes { Identity, Pid, Place, Processes, Sighting, Status, Tagged, tag_variable }
 
 pub data ProcFs {}
 
@@ -25,6 +25,23 @@ pub ProcFs is Processes {
     // NSpid has the process's number in each namespace, from this one inward.
     :ok(not status.lines().any(line => line.starts_with("NSpid:") and line.words().count() > 2))
   }
+
+  fn census(self) -> Processes.census {
+    names = io.list_names("/proc") catch _ { return :unknown }
+    var found = List<Tagged>()
+    for name in names {
+      pid = Pid.of(name.to_int() else continue) else continue
+      if pid == 1 or pid == Process.pid() { continue }
+      :seen(status) = sighting_of(pid) else continue
+      found.push(Tagged { status, tag: tag_of(pid) })
+    }
+
+    :listed(found)
+  }
+
+  fn signal(self, process: Identity, kind: unix.SignalKind) {
+    _ = ProcessControl.signal_exact(process.pid, process.started, kind)
+  }
 }
 
 // Returns none if the file can't be read, which doesn't show that its process has gone.
@@ -40,6 +57,16 @@ fn sighting_of(pid: Pid) -> Sighting {
 
   // With hidepid, /proc leaves out a process that has become another user, so ask the kernel too.
   if Process.is_alive(pid) { :unreadable } else { :absent }
+}
+
+fn tag_of(pid: Pid) -> Text? {
+  variables = try read("/proc/{pid}/environ")
+  prefix = "{tag_variable}="
+  for variable in variables.split(0) {
+    if variable.strip_prefix(prefix) is some(tag) { return tag }
+  }
+
+  none
 }
 
 // Reads /proc/PID/stat. A process chooses its own name, which may have spaces and parentheses.

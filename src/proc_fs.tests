@@ -76,3 +76,13 @@ test "a process in a container has numbers of its own" {
   expect Processes.shares_numbers(71) is :ok(false)
   expect Processes.shares_numbers(72) is :ok(false)
 }
+
+test "a census has each process's tag, and leaves out the daemon and process 1" {
+  for pid in [1, 70, 71, Process.pid()] { show(pid) }
+  Fs.files["/proc/70/environ"] = copy "A=1\0SCRATCH_STARTED_FOR=dock\0".bytes
+  Fs.files["/proc/71/environ"] = copy "A=SCRATCH_STARTED_FOR=dock\0".bytes
+  Fs.files["/proc/uptime"] = []
+  expect Processes.census() is :listed([first, second])
+    and first.tag == "dock"
+    and second.tag is none
+}

@@ -1,4 +1,5 @@
 // What the daemon can know about other processes, and the rule for when one has gone.
+import unix
 
 // Linux never hands out a number above 2^22.
 pub type Pid = Int where 1 <= it <= 1 << 22
@@ -17,6 +18,11 @@ pub data Status { identity: Identity, parent: Int, session: Int, has_exited: Boo
 // What was found under a number. After :unreadable, a process may or may not have it.
 pub type Sighting = seen(Status) | absent | unreadable
 
+// The variable that tells which run a process was started for. Its descendants inherit it.
+pub const tag_variable = "SCRATCH_STARTED_FOR"
+
+pub data Tagged { status: Status, tag: Text? }
+
 pub port Processes {
   here() within forever -> known(Place) | unknown
   look(pid: Pid) within forever -> Sighting
@@ -24,6 +30,12 @@ pub port Processes {
   // Whether a number means the same to that process as to the daemon, which it doesn't inside a
   // container.
   shares_numbers(pid: Pid) within forever -> Bool
+
+  // Every process that can be read, but for the daemon itself and process 1.
+  census() within forever -> listed(List<Tagged>) | unknown
+
+  // Does nothing if another process has taken the number, or if this user may not signal it.
+  signal(process: Identity, kind: unix.SignalKind)
 }
 
 pub fn look(pid: Pid) -> Sighting {

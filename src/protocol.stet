@@ -19,6 +19,7 @@ pub type Request =
   | open(Open)
   | share(Share)
   | folder(NewFolder)
+  | keep(Keep)
   | done(Report)
   | failed(Report)
   | list
@@ -28,6 +29,7 @@ pub Request is Json { tag = :member("op") }
 pub data Open { name: Name, pid: Pid }
 pub data Share { run: Text, pid: Pid }
 pub data NewFolder { run: Text, name: Name }
+pub data Keep { path: Text }
 pub data Report { run: Text }
 
 // A request that has nothing to return gets a reply with none of these.
@@ -47,6 +49,7 @@ pub data Listed {
   since: Moment,
   owners: List<Pid>,
   folders: List<Text>,
+  kept: List<Text>,
 }
 
 // Why a request wasn't carried out, in words for its sender.

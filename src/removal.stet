@@ -61,9 +61,12 @@ fn Remover.remove_run(edit self, id: Str) {
 }
 
 fn remove_folder(root: Root, name: Str, stamp: folders.Stamp) {
+  kept = database.state().kept_in(name)
+
   // Removing one huge file can take a long time, and scripts shouldn't have to wait for that.
-  match cores.without_blocking(() => folders.remove(root.path, name, stamp)) {
+  match cores.without_blocking(() => folders.remove(root.path, name, stamp, kept)) {
     :removed | :missing => {}
+    :spared => Log.line("{name} stays, with only what was marked to keep")
     :replaced => Log.line("{name} isn't the folder that was made, so it's left alone")
   }
 }

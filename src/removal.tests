@@ -85,6 +85,7 @@ test "a removal that's stuck is tried again, and holds up no other" {
     settle()
     expect stage_of(stuck) == "removing" and not exists(other_data)
     main_host().edit_disk(disk => disk.denied = [])
+    expect refusal("keep {stuck_data}") == "it's too late, since that folder is being removed"
     wait(1m)
     expect stage_of(stuck) == "forgotten" and not exists(stuck_data)
   })
@@ -171,5 +172,45 @@ test "cleaning goes on while nothing at all can be saved" {
     set_free_bytes(1_000_000_000)
     wait(70s)
     expect scratch("list") == ""
+  })
+}
+
+test "what's marked to keep survives, even if it's marked during the grace period" {
+  with_daemon(() => {
+    run = open_run(70)
+    (early, late, whole) = (add_data(run), add_data(run), add_data(run))
+    write_file("{early}2", "junk")
+    _ = scratch("keep {early}")
+    _ = scratch("keep {whole.trim_suffix("data")}")
+    Processes.exit(70)
+    settle()
+    _ = scratch("keep {late}")
+    expect scratch("list").contains("  kept {late}")
+    expect refusal("keep /scratch/other")
+      == "that isn't in a scratch folder, or its parent doesn't exist"
+
+    power_loss()
+    start_daemon()
+    set_free_bytes(50_000_000)
+    settle()
+    expect stage_of(run) == "forgotten" and not exists("{early}2")
+    expect exists(early) and exists(late) and exists(whole)
+  })
+}
+
+test "a mark that races with the removal is either refused or honored" {
+  with_daemon(() => {
+    run = open_run(70)
+    data = add_data(run)
+    _ = scratch("done {run}")
+    set_disk_fault(:slow(100ms))
+    result = simulate(only: [], () => {
+      Processes.exit(70)
+      wait(Sim.below(1500) * 1ms)
+      run_command("keep {data}")
+    })
+
+    settle()
+    expect exists(data) == (result.exit_code == 0)
   })
 }

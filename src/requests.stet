@@ -3,6 +3,7 @@ import codec
 import io
 import server/rules
 import ./folders
+import ./marks
 import ./processes { Identity, Pid, Place }
 import ./progress
 import ./protocol { Listed, Name, Refused, Reply, Request }
@@ -16,6 +17,7 @@ pub fn carry_out(request: Request, root: Root, here: Place) -> Reply {
     :open(open) => return Reply { run: open_run(open.name, identify(open.pid), here) }
     :share(share) => add_owner(share.run, identify(share.pid), here)
     :folder(folder) => return Reply { path: add_folder(folder.run, folder.name, root) }
+    :keep(keep) => mark_to_keep(keep.path, root)
     :done(done) => report(done.run, :succeeded)
     :failed(failed) => report(failed.run, :failed)
     :list => return Reply { runs: list(database.state(), io.real_path(root.path)) }
@@ -84,6 +86,27 @@ fn add_folder(id: Str, label: Name, root: Root) -> Text {
   path
 }
 
+// This works during the grace period too, so that whoever inspects a run can rescue its results.
+fn mark_to_keep(path: Str, root: Root) {
+  found = marks.resolve(path, io.real_path(root.path))
+    .filter(mark => database.state().folders.has(mark.folder))
+  if found.is_empty() {
+    fail Refused { reason: "that isn't in a scratch folder, or its parent doesn't exist" }
+  }
+
+  for mark in found {
+    if database.state().folders.get(mark.folder) is some(folder)
+        and progress.latest(folder.run)?.stage == :removing {
+      fail Refused { reason: "it's too late, since that folder is being removed" }
+    }
+  }
+
+  database.change(rules.no_caller(), (state, tx) => {
+    tx.allow_when_full()
+    for mark in found { state.kept.put((mark.folder, mark.path), tx.now) }
+  })
+}
+
 fn report(id: Str, outcome: Outcome) {
   var run = run_in_use(id)
   run.report(outcome)
@@ -94,13 +117,15 @@ fn list(state: State, root_path: Str) -> List<Listed> {
   var listed = List<Listed>()
   for (id, saved) in state.runs.all().to_list() {
     run = progress.Ended.get(id) else saved
+    names = state.folders_of(id).map(((name, _)) => name)
     listed.push(Listed {
       run: id,
       stage: run.stage,
       outcome: run.outcome,
       since: run.since,
       owners: run.owners.map(owner => owner.pid),
-      folders: state.folders_of(id).map(((name, _)) => "{root_path}/{name}"),
+      folders: names.map(name => "{root_path}/{name}"),
+      kept: names.flat_map(name => state.kept_in(name).map(path => "{root_path}/{name}/{path}")),
     })
   }
 

@@ -1,9 +1,10 @@
 // Helpers that run the daemon and its commands on a simulated machine, with made-up processes.
+import unix
 import server/scenarios {
   CommandResult, becomes_true, read_file, run_command, start, wait, write_file,
 }
 import ./main
-import ./processes { Identity, Pid, Place, Processes, Status }
+import ./processes { Identity, Pid, Place, Processes, Status, Tagged }
 
 with scenarios, Processes = FakeProcesses.new()
 
@@ -34,6 +35,12 @@ pub FakeProcesses is Processes {
   }
 
   fn shares_numbers(self, _pid: Pid) -> Processes.shares_numbers { :ok(not @callers_are_contained) }
+
+  fn census(self) -> Processes.census {
+    :listed(@running.map((_, status) => Tagged { status, tag: none }))
+  }
+
+  fn signal(edit self, process: Identity, _kind: unix.SignalKind) { @exit(process.pid) }
 }
 
 pub fn with_daemon(scene: fn()) {

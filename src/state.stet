@@ -8,6 +8,8 @@ pub data State {
   runs: store.Table<Text, Run> = store.Table(),
   // A folder's key is its name in the root.
   folders: store.Table<Text, Folder, store.InMemory, FolderIndexes> = store.Table(),
+  // When each path was marked to keep, by its folder and its path below that.
+  kept: store.Table<(Text, Text), Moment> = store.Table(),
 }
 
 pub data Folder { run: Text, stamp: Stamp }
@@ -38,7 +40,15 @@ pub fn State.folders_of(self, id: Str) -> List<(Text, Folder)> {
   @folders.all_with_key(it => it.run, id).to_list()
 }
 
+pub fn State.kept_in(self, folder: Str) -> Set<Text> {
+  Set.of(@kept.all().under(folder).keys().map(((_, path)) => path))
+}
+
 pub fn State.forget(edit self, id: Str) {
-  for (name, _) in @folders_of(id) { @folders.remove(name) }
+  for (name, _) in @folders_of(id) {
+    for key in @kept.all().under(name).keys() { @kept.remove(key) }
+    @folders.remove(name)
+  }
+
   @runs.remove(id)
 }

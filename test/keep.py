@@ -1,0 +1,34 @@
+#!/usr/bin/env python3
+"""Marks hold however they're spelled, even when space is short."""
+import os
+from pathlib import Path
+
+from harness import end, running
+
+with running("--min-free", "100") as daemon:
+    script = daemon.spawn()
+    run = daemon.scratch("open", "dock", script.pid)
+    work = Path(daemon.scratch("folder", run, "work"))
+    raw = os.fsdecode(b"\xff name")
+    for name in ["try1/model", "try1/junk", "try2/scores", "try3/junk", "plot", "table", "notes", raw]:
+        (work / name).parent.mkdir(exist_ok=True)
+        (work / name).touch()
+    (work / "latest").symlink_to("try1")
+    (work / "best").symlink_to(work / "try2")
+    Path(daemon.folder, "shortcut").symlink_to(work)
+
+    daemon.scratch("keep", work / "latest/model")
+    daemon.scratch("keep", work / "best")
+    daemon.scratch("keep", work / raw)
+    daemon.scratch("keep", f"{work}//try3/.././plot")
+    daemon.scratch("keep", f"root/{work.name}/table")
+    daemon.scratch("keep", "shortcut/notes")
+    daemon.scratch("keep", work / "later")
+    (work / "later").touch()
+
+    end(script)
+    daemon.wait_for_stage(run, "forgotten")
+    left = {os.path.relpath(f"{top}/{name}", work) for top, a, b in os.walk(work) for name in a + b}
+    assert left == {
+        "try1", "try1/model", "best", "try2", "try2/scores", raw, "plot", "table", "notes", "later",
+    }, left
