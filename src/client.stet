@@ -14,6 +14,7 @@ pub fn send(root: Root, request: Request) {
   if reply.error is some(reason) { fail Refused { reason } }
   if reply.run is some(run) { Console.print(run) }
   if reply.path is some(path) { Console.print(path) }
+  if reply.pid is some(pid) { Console.print("{pid}") }
   if reply.runs is some(runs) {
     for run in runs { print_run(run) }
   }
@@ -38,6 +39,7 @@ fn exchange(root: Root, request: Request) -> Reply {
 fn print_run(listed: Listed) {
   Console.print("{listed.run} {listed.stage.name} {listed.outcome.name} {listed.since}")
   for pid in listed.owners { Console.print("  owner {pid}") }
+  for pid in listed.helpers { Console.print("  helper {pid}") }
   for path in listed.folders { Console.print("  folder {path}") }
   for path in listed.kept { Console.print("  kept {path}") }
 }

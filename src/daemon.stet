@@ -1,5 +1,4 @@
 // Listens on the socket, and runs the cleaning beside that.
-import cores
 import error
 import io
 import json
@@ -11,6 +10,7 @@ import tasks
 import unix
 import server/listener
 import server/saved_state
+import ./helpers { Children, Started, Stopper }
 import ./owners
 import ./policy { Policy }
 import ./processes { Pid, Place, Processes }
@@ -30,20 +30,23 @@ const listener_options: listener.Options = listener.Options {
   memory_per_connection: 256 << 10,
 }
 
+pub data Options { policy: Policy, stop_timeout: Duration }
+
 // Serves until SIGTERM or SIGINT.
-pub fn serve(root: Root, policy: Policy) {
+pub fn serve(root: Root, options: Options) {
   system.private_file_modes()
   :known(here) = Processes.here() else fail error.other("/proc doesn't show this process")
   root.prepare()
   with saved_state.Store = database.open_in(root.store()) {
     with Ended = EndedRuns.among(database.state().runs.all().to_list()),
-        StageLock = semaphore.Semaphore.new(1) {
-      listen(root, here, policy)
+        StageLock = semaphore.Semaphore.new(1),
+        Started = Children.new() {
+      listen(root, here, options)
     }
   }
 }
 
-fn listen(root: Root, here: Place, policy: Policy) {
+fn listen(root: Root, here: Place, options: Options) {
   has_listened = database.upkeep().run(
     () => listener.serve(
       net.socket_at(root.socket()),
@@ -52,25 +55,29 @@ fn listen(root: Root, here: Place, policy: Policy) {
       _ => Console.line("listening on {root.socket().display()}"),
       connection => talk(edit connection, root, here),
       send_goodbye,
-      background: () => clean(root, here, policy),
+      background: () => clean(root, here, options),
     )
   )
   if not has_listened { fail error.other("the daemon couldn't listen") }
 }
 
 // Each stage of a run has a task that sees it through, so a slow stage holds up no other.
-fn clean(root: Root, here: Place, policy: Policy) {
+fn clean(root: Root, here: Place, options: Options) {
   _ = tasks.all(
     () => repeat(() => owners.check_all(here)),
     () => {
-      var remover = Remover.new(root, policy)
+      var stopper = Stopper.new(here, options.stop_timeout)
+      repeat(() => stopper.step())
+    },
+    () => {
+      var remover = Remover.new(root, options.policy)
       repeat(() => remover.catch_up())
     },
   )
 }
 
 // A step fails only when the daemon is stopping.
-fn repeat(step: fn() fails tasks.CancelReason | cores.Interrupted) {
+fn repeat(step: fn() fails tasks.CancelReason) {
   while tasks.sleep(poll_interval) is :woke {
     step() catch _ { return }
   }

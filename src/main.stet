@@ -1,5 +1,6 @@
 // `scratch serve` is the daemon, and each other command sends it one request.
 import cli
+import format
 import io
 import settings
 import system
@@ -8,31 +9,43 @@ import ./daemon
 import ./policy { Percent, Policy }
 import ./proc_fs { ProcFs }
 import ./processes { Pid, Processes }
+import ./programs { Program, Words }
 import ./protocol { Name, Refused, Request }
 import ./root { Root }
 
 // Cleans up a script's folders and helpers once the last process that uses them has gone.
 type Action =
-  | serve(Serve)                   // run the daemon
-  | open(name: Name, pid: Pid)     // begin a run that this process owns, and print its id
-  | share(run: Text, pid: Pid)     // make another process an owner too
-  | folder(run: Text, name: Name)  // make a scratch folder, and print its path
-  | keep(path: cli.File)           // never delete this scratch folder, or this path in one
-  | done(run: Text)                // say that the run succeeded, so it needs no grace period
-  | failed(run: Text)              // say that the run failed, even if someone says done
-  | list                           // show the runs that aren't cleaned up yet
+  | serve(Serve)                          // run the daemon
+  | open(name: Name, pid: Pid)            // begin a run that this process owns, and print its id
+  | share(run: Text, pid: Pid)            // make another process an owner too
+  | folder(run: Text, name: Name)         // make a scratch folder, and print its path
+  | helper(run: Text, command: cli.Rest)  // start a helper process, and print its number
+  | keep(path: cli.File)                  // never delete this scratch folder, or this path in one
+  | done(run: Text)                       // say that the run succeeded, so it needs no grace period
+  | failed(run: Text)                     // say that the run failed, even if someone says done
+  | list                                  // show the runs that aren't cleaned up yet
 
 data Serve {
-  grace: Grace = 24h,      // how long a failed run's folders stay
-  min_free: Percent = 10,  // with less of the disk free, those folders go early
+  grace: Span = 24h,         // how long a failed run's folders stay
+  min_free: Percent = 10,    // with less of the disk free, those folders go early
+  stop_timeout: Span = 10s,  // how long a helper has between SIGTERM and SIGKILL
 }
 
-type Grace = Duration where it >= 0s
+type Span = Duration where it >= 0s
 
 Action is cli.Cli
 
 Serve is cli.Cli {
-  grace as "--grace DURATION", min_free as "--min-free PERCENT"
+  grace as "--grace DURATION"
+  min_free as "--min-free PERCENT"
+  stop_timeout as "--stop-timeout DURATION"
+}
+
+fn Serve.options(self) -> daemon.Options {
+  daemon.Options {
+    policy: Policy { grace: @grace, min_free: @min_free },
+    stop_timeout: @stop_timeout,
+  }
 }
 
 fn perform(action: Action) {
@@ -40,10 +53,11 @@ fn perform(action: Action) {
     settings.path("SCRATCH_ROOT") else fail settings.invalid("SCRATCH_ROOT", "it isn't set")
   )
   request: Request = match action {
-    :serve(Serve { grace, min_free }) => return daemon.serve(root, Policy { grace, min_free })
+    :serve(serve) => return daemon.serve(root, serve.options())
     :open(name, pid) => :open(protocol.Open { name, pid })
     :share(run, pid) => :share(protocol.Share { run, pid })
     :folder(run, name) => :folder(protocol.NewFolder { run, name })
+    :helper(run, command) => :helper(instruction(run, command))
     :keep(path) => :keep(protocol.Keep { path: absolute(path.text()) })
     :done(run) => :done(protocol.Report { run })
     :failed(run) => :failed(protocol.Report { run })
@@ -51,6 +65,18 @@ fn perform(action: Action) {
   }
 
   client.send(root, request)
+}
+
+// The command is to run as it would have here, in this folder and with these variables.
+fn instruction(run: Str, rest: cli.Rest) -> protocol.Instruction {
+  command = Words.of(rest.texts()) else fail Refused { reason: "a command is needed" }
+  var env = Map<Text, Text>()
+  for name in Env.names() {
+    if Env.get_any(name) is some(value) { env[name] = "{value}" }
+  }
+
+  program = Program { command, directory: io.real_path("."), env }
+  protocol.Instruction { run, program: format.Flat { value: program } }
 }
 
 fn absolute(path: Str) -> Text {

@@ -1,6 +1,8 @@
 // What's said on the socket: a line of JSON for each request, and one for its reply.
+import format
 import json { Json }
 import ./processes { Pid }
+import ./programs { Program }
 import ./runs { Outcome, Stage }
 
 pub const max_request_bytes = 1 << 20
@@ -19,6 +21,7 @@ pub type Request =
   | open(Open)
   | share(Share)
   | folder(NewFolder)
+  | helper(Instruction)
   | keep(Keep)
   | done(Report)
   | failed(Report)
@@ -29,6 +32,7 @@ pub Request is Json { tag = :member("op") }
 pub data Open { name: Name, pid: Pid }
 pub data Share { run: Text, pid: Pid }
 pub data NewFolder { run: Text, name: Name }
+pub data Instruction { run: Text, program: format.Flat<Program> }
 pub data Keep { path: Text }
 pub data Report { run: Text }
 
@@ -37,6 +41,7 @@ pub data Reply {
   error: Text? = none,
   run: Text? = none,
   path: Text? = none,
+  pid: Pid? = none,
   runs: List<Listed>? = none,
 }
 
@@ -48,6 +53,7 @@ pub data Listed {
   outcome: Outcome,
   since: Moment,
   owners: List<Pid>,
+  helpers: List<Pid>,
   folders: List<Text>,
   kept: List<Text>,
 }

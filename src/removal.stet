@@ -1,6 +1,7 @@
 // Removes the folders of runs that have ended, one run at a time.
 import cores
 import io
+import tasks
 import unix
 import ./folders
 import ./policy { Policy }
@@ -41,23 +42,27 @@ fn Remover.next_run(self) -> Text? {
 
 // A run that's stuck, as on a mount, doesn't hold up the others.
 fn Remover.remove_run(edit self, id: Str) {
-  var is_stuck = false
-  for (name, folder) in database.state().folders_of(id) {
-    remove_folder(@root, name, folder.stamp) catch io.Error(e) {
-      Log.line("{id}: couldn't remove {e}, and will try again in {retry_delay}")
-      is_stuck = true
-    }
-  }
-
-  @retries[id] = Clock.monotonic() + retry_delay  // This stands if forgetting it fails too.
-  if is_stuck { return }
-
-  progress.forget(id) catch e {
-    return Log.line("{id}: cleaned up, but that isn't saved: {e}")
+  {
+    remove_files(@root, id)
+    progress.forget(id)
+  } catch e {
+    if tasks.cancel_reason() is some(reason) { fail reason }
+    @retries[id] = Clock.monotonic() + retry_delay
+    return Log.line("{id}: its removal will be tried again in {retry_delay}: {e}")
   }
 
   @retries.swap_remove(id)
   Log.line("{id}: cleaned up")
+}
+
+fn remove_files(root: Root, id: Str) {
+  var failure: io.Error? = none
+  for (name, folder) in database.state().folders_of(id) {
+    remove_folder(root, name, folder.stamp) catch io.Error(e) { failure = e }
+  }
+
+  io.remove(root.log(id))
+  if failure is some(e) { fail e }
 }
 
 fn remove_folder(root: Root, name: Str, stamp: folders.Stamp) {

@@ -3,8 +3,10 @@ import codec
 import io
 import server/rules
 import ./folders
+import ./helpers
 import ./marks
 import ./processes { Identity, Pid, Place }
+import ./programs { Program }
 import ./progress
 import ./protocol { Listed, Name, Refused, Reply, Request }
 import ./root { Root }
@@ -17,6 +19,9 @@ pub fn carry_out(request: Request, root: Root, here: Place) -> Reply {
     :open(open) => return Reply { run: open_run(open.name, identify(open.pid), here) }
     :share(share) => add_owner(share.run, identify(share.pid), here)
     :folder(folder) => return Reply { path: add_folder(folder.run, folder.name, root) }
+    :helper(helper) => return Reply {
+      pid: add_helper(helper.run, helper.program.value, root, here),
+    }
     :keep(keep) => mark_to_keep(keep.path, root)
     :done(done) => report(done.run, :succeeded)
     :failed(failed) => report(failed.run, :failed)
@@ -43,6 +48,16 @@ fn run_in_use(id: Str) -> Run {
   run
 }
 
+// All of a run's processes have to be from one place.
+fn run_in_use_at(id: Str, here: Place) -> Run {
+  run = run_in_use(id)
+  if run.place != here {
+    fail Refused { reason: "that run is from another boot or machine" }
+  }
+
+  run
+}
+
 fn open_run(name: Name, owner: Identity, here: Place) -> Text {
   id = make_unique(name)
   database.change(rules.no_caller(), (state, tx) => {
@@ -60,10 +75,7 @@ fn save(id: Str, run: Run) {
 }
 
 fn add_owner(id: Str, owner: Identity, here: Place) {
-  var run = run_in_use(id)
-  if run.place != here {
-    fail Refused { reason: "that run is from another boot or machine" }
-  }
+  var run = run_in_use_at(id, here)
 
   run.add_owner(owner)
   save(id, run)
@@ -84,6 +96,14 @@ fn add_folder(id: Str, label: Name, root: Root) -> Text {
   }
 
   path
+}
+
+fn add_helper(id: Str, program: Program, root: Root, here: Place) -> Pid {
+  var run = run_in_use_at(id, here)
+  helpers.start(id, program, root, helper => {
+    run.add_helper(helper)
+    save(id, run)
+  })
 }
 
 // This works during the grace period too, so that whoever inspects a run can rescue its results.
@@ -124,6 +144,7 @@ fn list(state: State, root_path: Str) -> List<Listed> {
       outcome: run.outcome,
       since: run.since,
       owners: run.owners.map(owner => owner.pid),
+      helpers: run.helpers.map(helper => helper.pid),
       folders: names.map(name => "{root_path}/{name}"),
       kept: names.flat_map(name => state.kept_in(name).map(path => "{root_path}/{name}/{path}")),
     })

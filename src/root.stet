@@ -11,6 +11,9 @@ pub fn Root.new(path: Path) -> Root { Root { path } }
 pub fn Root.socket(self) -> Path { "{@path}/.daemon/socket" }
 pub fn Root.store(self) -> Path { "{@path}/.daemon/state" }
 
+// Where the output of a run's programs goes.
+pub fn Root.log(self, run: Str) -> Path { "{@path}/.daemon/{run}.log" }
+
 // Whoever could write in these folders could have the daemon run their commands.
 pub fn Root.prepare(self) {
   io.make_folders(@path)

@@ -5,6 +5,7 @@ import ./processes { Identity, Place }
 // A run goes through these in order, and is then forgotten.
 pub type Stage =
   | in_use    // an owner may still be alive
+  | stopping  // its helpers are being stopped
   | waiting   // its folders are waiting for their turn to be removed
   | removing  // its folders are being removed
 
@@ -13,6 +14,7 @@ pub type Outcome = unreported | succeeded | failed
 pub type Run {
   pub readonly place: Place,
   pub readonly owners: List<Identity>,
+  pub readonly helpers: List<Identity> = [],
   pub readonly stage: Stage = :in_use,
   pub readonly outcome: Outcome = :unreported,
   pub readonly since: Moment,  // when it was opened, and later when its last owner was found gone
@@ -37,14 +39,17 @@ pub fn Run.add_owner(edit self, owner: Identity) {
   @owners.push_unique(owner)
 }
 
+pub fn Run.add_helper(edit self, helper: Identity) { @helpers.push(helper) }
+
 // Ends the run if these were its last owners. Others may have joined since they were looked for.
 pub fn Run.drop_owners(edit self, gone: [Identity], now: Moment) {
   require @stage is :in_use
   claim every owner in old @owners { @owners.has(owner) == not gone.has(owner) }
   claim (@stage is :in_use) == any owner in old @owners { not gone.has(owner) }
+  claim @stage is :in_use | :stopping
 
   @owners.retain(owner => not gone.has(owner))
-  if @owners.is_empty() { (@stage, @since) = (:waiting, now) }
+  if @owners.is_empty() { (@stage, @since) = (:stopping, now) }
 }
 
 // One owner's success doesn't hide another's failure.

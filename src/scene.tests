@@ -11,9 +11,12 @@ with scenarios, Processes = FakeProcesses.new()
 pub shared type FakeProcesses {
   pub boot: Text = "monday",
   pub running: Map<Pid, Status> = Map(),
+  pub tags: Map<Pid, Text> = Map(),
+  pub ignored_signals: List<unix.SignalKind> = [],
   pub hidden: Set<Pid> = Set(),
   pub callers_are_contained: Bool = false,
   ticks: Int = 0,
+  newest_child: Int = unix.first_child_pid,
 }
 
 pub fn FakeProcesses.new() -> FakeProcesses { FakeProcesses {} }
@@ -29,7 +32,13 @@ pub fn FakeProcesses.exit(edit self, pid: Pid) { @running.swap_remove(pid) }
 pub FakeProcesses is Processes {
   fn here(self) -> Processes.here { :known(Place { host: "lab", boot: @boot, init_started: 1 }) }
 
-  fn look(self, pid: Pid) -> Processes.look {
+  fn look(edit self, pid: Pid) -> Processes.look {
+    // The daemon looks at a helper as soon as it has started it.
+    if pid > @newest_child {
+      @newest_child = pid
+      @spawn(pid)
+    }
+
     if @hidden.has(pid) { return :ok(:unreadable) }
     :ok(if @running.get(pid) is some(status) { :seen(status) } else { :absent })
   }
@@ -37,10 +46,14 @@ pub FakeProcesses is Processes {
   fn shares_numbers(self, _pid: Pid) -> Processes.shares_numbers { :ok(not @callers_are_contained) }
 
   fn census(self) -> Processes.census {
-    :listed(@running.map((_, status) => Tagged { status, tag: none }))
+    visible = @running.values().filter(status => not @hidden.has(status.identity.pid))
+    :listed(visible.map(status => Tagged { status, tag: @tags.get(status.identity.pid) }))
   }
 
-  fn signal(edit self, process: Identity, _kind: unix.SignalKind) { @exit(process.pid) }
+  fn signal(edit self, process: Identity, kind: unix.SignalKind) {
+    if @running.get(process.pid)?.identity != process { return }
+    if kind is :term | :kill and not @ignored_signals.has(kind) { @exit(process.pid) }
+  }
 }
 
 pub fn with_daemon(scene: fn()) {

@@ -1,0 +1,97 @@
+// Starts a run's helper processes, and stops them once it has ended.
+import exec
+import ./kin
+import ./processes { Identity, Pid, Place, Processes, Tagged }
+import ./programs { Program }
+import ./progress { Ended }
+import ./protocol { Refused }
+import ./root { Root }
+
+// A census isn't taken in one instant, so it can miss a process that forks and exits meanwhile.
+const empty_censuses_needed = 2
+
+// The helpers that are this daemon's children. One that exits isn't collected until its run has
+// ended, so that its number still names its session.
+pub shared port Started = Children { add, take_all }
+
+pub type Children { by_run: Map<Text, List<exec.ChildId>> }
+
+pub fn Children.new() -> Children { Children { by_run: Map() } }
+
+fn Children.add(edit self, id: Str, child: exec.ChildId) {
+  @by_run.get_or_insert(id, []).push(child)
+}
+
+fn Children.take_all(edit self, id: Str) -> List<exec.ChildId> { @by_run.swap_remove(id) else [] }
+
+// Starts a helper, and kills it again unless `record` succeeds. It's detached, since it has to
+// outlive a daemon that stops while the run is in use.
+pub fn start<E>(id: Str, program: Program, root: Root, record: fn(Identity) fails E) -> Pid {
+  child = match exec.start_detached(
+    program.words(),
+    program.options(id, root.log(id), :new_session),
+  ) {
+    :started(started) => started.into_owner()
+    :not_runnable => fail Refused { reason: "the helper isn't a program" }
+    :failed(reason) => fail Refused { reason: "the helper didn't start: {reason}" }
+  }
+
+  pid = Pid.of(Exec.pid(child)) else panic("a child keeps its number until it's collected")
+  :seen(status) = processes.look(pid)
+    else fail Refused { reason: "the helper can't be read in /proc" }
+  record(status.identity)
+  Started.add(id, child.into_id())
+  pid
+}
+
+// Has the runs whose helpers are being stopped. They get `patience` between SIGTERM and SIGKILL.
+pub type Stopper { here: Place, patience: Duration, stops: Map<Text, Stop> = Map() }
+
+// `known` has every process found so far, which may be all that ties it to the run once its parent
+// has exited.
+type Stop { known: Set<Identity>, kill_at: MonotonicTime? = none, empty_censuses: Int = 0 }
+
+pub fn Stopper.new(here: Place, patience: Duration) -> Stopper { Stopper { here, patience } }
+
+// Takes each stopping run one step on. A run whose helper can't be killed stays at this stage.
+pub fn Stopper.step(edit self) {
+  stopping = Ended.at_stage(:stopping)
+  if stopping.is_empty() { return }
+  :listed(census) = Processes.census() else return
+
+  for (id, run) in stopping {
+    // After a reboot, a helper's identity could be some other process's.
+    known = if run.place == @here { Set.of(run.helpers) } else { Set<Identity>() }
+    edit stop = @stops.get_or_insert(id, Stop { known })
+    stop.signal_survivors(id, census, @patience)
+    if stop.empty_censuses < empty_censuses_needed { continue }
+
+    @stops.swap_remove(id)
+    for child in Started.take_all(id) { _ = exec.wait_for_end(child) }
+    progress.update(id, stopped => stopped.advance())
+  }
+}
+
+fn Stop.signal_survivors(edit self, id: Str, census: [Tagged], patience: Duration) {
+  @known.extend(kin.of_run(id, @known, census))
+  survivors =
+    @known.keys().filter(process => not processes.shows_gone(processes.look(process.pid), process))
+  if survivors.is_empty() {
+    @empty_censuses += 1
+    return
+  }
+
+  @empty_censuses = 0
+  match @kill_at {
+    none => {
+      @kill_at = Clock.monotonic() + patience
+      for process in survivors {
+        Processes.signal(process, :term)
+        Processes.signal(process, :cont)  // A paused process wouldn't act on SIGTERM.
+      }
+    }
+    some(deadline) => if Clock.monotonic() >= deadline {
+      for process in survivors { Processes.signal(process, :kill) }
+    }
+  }
+}

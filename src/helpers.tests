@@ -1,0 +1,88 @@
+import exec { Script }
+import sim
+import tasks
+import server/scenarios { kill, power_loss, run_command, wait }
+import ./scene {
+  FakeProcesses, add_data, exists, open_run, scratch, settle, stage_of, start_daemon, with_daemon,
+}
+
+with scenarios, Processes = FakeProcesses.new()
+
+fn start_helper(run: Str) -> Pid {
+  Exec.register("server", Script {})
+  Pid.of(scratch("helper {run} server --port 1").to_int() else 0) else panic("it prints a number")
+}
+
+test "a helper that ignores SIGTERM is killed after its time, and only then do its folders go" {
+  with_daemon(() => {
+    run = open_run(70)
+    (data, helper) = (add_data(run), start_helper(run))
+    _ = scratch("done {run}")
+    settle()
+    expect Processes.signal never called
+
+    Processes.ignored_signals = [:term]
+    Processes.exit(70)
+    wait(9s)
+    expect Processes.running.has(helper) and exists(data)
+    wait(10s)
+    expect Processes.signal.calls.map(call => call.args.kind) == [:term, :cont, :kill]
+    expect not exists(data)
+  })
+}
+
+test "folders stay for as long as a helper can't be killed, or can't be seen" {
+  with_daemon(() => {
+    run = open_run(70)
+    (data, helper) = (add_data(run), start_helper(run))
+    _ = scratch("done {run}")
+    Processes.ignored_signals = [:term, :kill]
+    if each(false, true) { Processes.hidden.add(helper) }
+    Processes.exit(70)
+    wait(1m)
+    expect stage_of(run) == "stopping" and exists(data)
+  })
+}
+
+test "a restarted daemon stops a failed run's helpers at once, even one that it never recorded" {
+  with_daemon(() => {
+    (run, other) = (open_run(70), open_run(71))
+    (_, bystander) = (start_helper(run), start_helper(other))
+    kill()
+    Processes.spawn(80)
+    Processes.tags[80] = run
+    Processes.exit(70)
+    start_daemon()
+    settle()
+    expect Processes.running.keys().sorted() == [71, bystander] and stage_of(run) == "waiting"
+  })
+}
+
+test "a process that has a helper's number, or after a reboot its start time too, isn't signaled" {
+  with_daemon(() => {
+    run = open_run(70)
+    helper = start_helper(run)
+    power_loss()
+    if each(false, true) { Processes.boot = "tuesday" } else { Processes.spawn(helper) }
+    Processes.exit(70)
+    start_daemon()
+    settle()
+    expect stage_of(run) == "waiting"
+    expect Processes.signal never called
+  })
+}
+
+test "helpers that are asked for as the run ends are either refused or stopped" {
+  with_daemon(() => {
+    run = open_run(70)
+    Exec.register("server", Script {})
+    simulate(only: [], () => {
+      Processes.exit(70)
+      wait(Sim.below(700) * 1ms)
+      _ = tasks.map_index(3, _ => run_command("helper {run} server"))
+    })
+
+    settle()
+    expect Processes.running.is_empty() and stage_of(run) == "waiting"
+  })
+}

@@ -1,0 +1,41 @@
+// The programs that scripts have the daemon start. A caller is the daemon's own user, so it may
+// name any program, folder and variables.
+import exec
+import file_details
+import system
+import ./processes { tag_variable }
+
+// An empty `env` is a program with no variables but PATH, and none gives it the daemon's.
+pub data Program { command: Words, directory: Absolute, env: Map<Text, Text>? = none }
+
+pub type Words = List<Text> where it.size > 0, "needs a program"
+pub type Absolute = Text where it.starts_with("/"), "has to be absolute"
+
+pub fn Program.words(self) -> Command { exec.any_program(@command[0], @command[1..]) }
+
+// How to start it for a run. Its output is dropped if the log can't be made, as on a full disk.
+pub fn Program.options(self, run: Str, log: Path, group: exec.ProcessGroup) -> exec.Start {
+  var variables = List<exec.EnvVar>()
+  if @env is some(given) {
+    variables.push(exec.unset("*"))
+    for name, value in given {
+      if name != tag_variable {
+        variables.push(exec.any_env(system.any_setting(name), value))
+      }
+    }
+  }
+
+  variables.push(exec.any_env(system.any_setting(tag_variable), run))
+
+  var output: exec.Stdio = :file(log, :append)
+  file_details.append(log, [], 0o600) catch _ { output = :discard }
+  exec.Start {
+    output: copy output,
+    error: output,
+    folder: system.any_path(@directory),
+    settings: variables,
+    group,
+    overrides: exec.any_start(),
+    privileges: exec.any_privileges(),  // Unmounting with fusermount needs them.
+  }
+}
