@@ -40,6 +40,7 @@ fn print_run(listed: Listed) {
   Console.print("{listed.run} {listed.stage.name} {listed.outcome.name} {listed.since}")
   for pid in listed.owners { Console.print("  owner {pid}") }
   for pid in listed.helpers { Console.print("  helper {pid}") }
+  if listed.cleanups_left > 0 { Console.print("  cleanups {listed.cleanups_left}") }
   for path in listed.folders { Console.print("  folder {path}") }
   for path in listed.kept { Console.print("  kept {path}") }
 }

@@ -10,6 +10,7 @@ import tasks
 import unix
 import server/listener
 import server/saved_state
+import ./cleanups
 import ./helpers { Children, Started, Stopper }
 import ./owners
 import ./policy { Policy }
@@ -30,7 +31,7 @@ const listener_options: listener.Options = listener.Options {
   memory_per_connection: 256 << 10,
 }
 
-pub data Options { policy: Policy, stop_timeout: Duration }
+pub data Options { policy: Policy, stop_timeout: Duration, cleanup_timeout: Duration }
 
 // Serves until SIGTERM or SIGINT.
 pub fn serve(root: Root, options: Options) {
@@ -69,6 +70,7 @@ fn clean(root: Root, here: Place, options: Options) {
       var stopper = Stopper.new(here, options.stop_timeout)
       repeat(() => stopper.step())
     },
+    () => cleanups.serve(root, options.cleanup_timeout, poll_interval),
     () => {
       var remover = Remover.new(root, options.policy)
       repeat(() => remover.catch_up())

@@ -1,6 +1,5 @@
 // `scratch serve` is the daemon, and each other command sends it one request.
 import cli
-import format
 import io
 import settings
 import system
@@ -9,26 +8,28 @@ import ./daemon
 import ./policy { Percent, Policy }
 import ./proc_fs { ProcFs }
 import ./processes { Pid, Processes }
-import ./programs { Program, Words }
+import ./programs { Words }
 import ./protocol { Name, Refused, Request }
 import ./root { Root }
 
 // Cleans up a script's folders and helpers once the last process that uses them has gone.
 type Action =
-  | serve(Serve)                          // run the daemon
-  | open(name: Name, pid: Pid)            // begin a run that this process owns, and print its id
-  | share(run: Text, pid: Pid)            // make another process an owner too
-  | folder(run: Text, name: Name)         // make a scratch folder, and print its path
+  | serve(Serve)  // run the daemon
+  | open(name: Name, pid: Pid)  // begin a run that this process owns, and print its id
+  | share(run: Text, pid: Pid)  // make another process an owner too
+  | folder(run: Text, name: Name)  // make a scratch folder, and print its path
   | helper(run: Text, command: cli.Rest)  // start a helper process, and print its number
-  | keep(path: cli.File)                  // never delete this scratch folder, or this path in one
-  | done(run: Text)                       // say that the run succeeded, so it needs no grace period
-  | failed(run: Text)                     // say that the run failed, even if someone says done
-  | list                                  // show the runs that aren't cleaned up yet
+  | cleanup(run: Text, command: cli.Rest)  // add a command to run when the run has ended
+  | keep(path: cli.File)  // never delete this scratch folder, or this path in one
+  | done(run: Text)  // say that the run succeeded, so it needs no grace period
+  | failed(run: Text)  // say that the run failed, even if someone says done
+  | list  // show the runs that aren't cleaned up yet
 
 data Serve {
-  grace: Span = 24h,         // how long a failed run's folders stay
-  min_free: Percent = 10,    // with less of the disk free, those folders go early
-  stop_timeout: Span = 10s,  // how long a helper has between SIGTERM and SIGKILL
+  grace: Span = 24h,           // how long a failed run's folders stay
+  min_free: Percent = 10,      // with less of the disk free, those folders go early
+  stop_timeout: Span = 10s,    // how long a helper has between SIGTERM and SIGKILL
+  cleanup_timeout: Span = 1h,  // how long each cleanup command may take
 }
 
 type Span = Duration where it >= 0s
@@ -39,12 +40,14 @@ Serve is cli.Cli {
   grace as "--grace DURATION"
   min_free as "--min-free PERCENT"
   stop_timeout as "--stop-timeout DURATION"
+  cleanup_timeout as "--cleanup-timeout DURATION"
 }
 
 fn Serve.options(self) -> daemon.Options {
   daemon.Options {
     policy: Policy { grace: @grace, min_free: @min_free },
     stop_timeout: @stop_timeout,
+    cleanup_timeout: @cleanup_timeout,
   }
 }
 
@@ -58,6 +61,7 @@ fn perform(action: Action) {
     :share(run, pid) => :share(protocol.Share { run, pid })
     :folder(run, name) => :folder(protocol.NewFolder { run, name })
     :helper(run, command) => :helper(instruction(run, command))
+    :cleanup(run, command) => :cleanup(instruction(run, command))
     :keep(path) => :keep(protocol.Keep { path: absolute(path.text()) })
     :done(run) => :done(protocol.Report { run })
     :failed(run) => :failed(protocol.Report { run })
@@ -75,8 +79,7 @@ fn instruction(run: Str, rest: cli.Rest) -> protocol.Instruction {
     if Env.get_any(name) is some(value) { env[name] = "{value}" }
   }
 
-  program = Program { command, directory: io.real_path("."), env }
-  protocol.Instruction { run, program: format.Flat { value: program } }
+  protocol.Instruction { run, command, directory: io.real_path("."), env }
 }
 
 fn absolute(path: Str) -> Text {

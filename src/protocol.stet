@@ -1,8 +1,7 @@
 // What's said on the socket: a line of JSON for each request, and one for its reply.
-import format
 import json { Json }
 import ./processes { Pid }
-import ./programs { Program }
+import ./programs { Absolute, Program, Words }
 import ./runs { Outcome, Stage }
 
 pub const max_request_bytes = 1 << 20
@@ -22,6 +21,7 @@ pub type Request =
   | share(Share)
   | folder(NewFolder)
   | helper(Instruction)
+  | cleanup(Instruction)
   | keep(Keep)
   | done(Report)
   | failed(Report)
@@ -32,9 +32,19 @@ pub Request is Json { tag = :member("op") }
 pub data Open { name: Name, pid: Pid }
 pub data Share { run: Text, pid: Pid }
 pub data NewFolder { run: Text, name: Name }
-pub data Instruction { run: Text, program: format.Flat<Program> }
 pub data Keep { path: Text }
 pub data Report { run: Text }
+
+pub data Instruction {
+  run: Text,
+  command: Words,
+  directory: Absolute,
+  env: Map<Text, Text>? = none,
+}
+
+pub fn Instruction.program(self) -> Program {
+  Program { command: @command, directory: @directory, env: @env }
+}
 
 // A request that has nothing to return gets a reply with none of these.
 pub data Reply {
@@ -54,6 +64,7 @@ pub data Listed {
   since: Moment,
   owners: List<Pid>,
   helpers: List<Pid>,
+  cleanups_left: Int,
   folders: List<Text>,
   kept: List<Text>,
 }

@@ -19,9 +19,8 @@ pub fn carry_out(request: Request, root: Root, here: Place) -> Reply {
     :open(open) => return Reply { run: open_run(open.name, identify(open.pid), here) }
     :share(share) => add_owner(share.run, identify(share.pid), here)
     :folder(folder) => return Reply { path: add_folder(folder.run, folder.name, root) }
-    :helper(helper) => return Reply {
-      pid: add_helper(helper.run, helper.program.value, root, here),
-    }
+    :helper(helper) => return Reply { pid: add_helper(helper.run, helper.program(), root, here) }
+    :cleanup(cleanup) => add_cleanup(cleanup.run, cleanup.program())
     :keep(keep) => mark_to_keep(keep.path, root)
     :done(done) => report(done.run, :succeeded)
     :failed(failed) => report(failed.run, :failed)
@@ -106,6 +105,16 @@ fn add_helper(id: Str, program: Program, root: Root, here: Place) -> Pid {
   })
 }
 
+fn add_cleanup(id: Str, program: Program) {
+  var run = run_in_use(id)
+  number = run.cleanups_left
+  run.add_cleanup()
+  database.change(rules.no_caller(), (state, _) => {
+    state.cleanups.insert((id, number), program)
+    state.runs.put(id, run)
+  })
+}
+
 // This works during the grace period too, so that whoever inspects a run can rescue its results.
 fn mark_to_keep(path: Str, root: Root) {
   found = marks.resolve(path, io.real_path(root.path))
@@ -145,6 +154,7 @@ fn list(state: State, root_path: Str) -> List<Listed> {
       since: run.since,
       owners: run.owners.map(owner => owner.pid),
       helpers: run.helpers.map(helper => helper.pid),
+      cleanups_left: run.cleanups_left,
       folders: names.map(name => "{root_path}/{name}"),
       kept: names.flat_map(name => state.kept_in(name).map(path => "{root_path}/{name}/{path}")),
     })

@@ -6,6 +6,7 @@ import ./processes { Identity, Place }
 pub type Stage =
   | in_use    // an owner may still be alive
   | stopping  // its helpers are being stopped
+  | cleaning  // its cleanup commands are running
   | waiting   // its folders are waiting for their turn to be removed
   | removing  // its folders are being removed
 
@@ -15,6 +16,7 @@ pub type Run {
   pub readonly place: Place,
   pub readonly owners: List<Identity>,
   pub readonly helpers: List<Identity> = [],
+  pub readonly cleanups_left: Size = 0,
   pub readonly stage: Stage = :in_use,
   pub readonly outcome: Outcome = :unreported,
   pub readonly since: Moment,  // when it was opened, and later when its last owner was found gone
@@ -40,6 +42,17 @@ pub fn Run.add_owner(edit self, owner: Identity) {
 }
 
 pub fn Run.add_helper(edit self, helper: Identity) { @helpers.push(helper) }
+
+pub fn Run.add_cleanup(edit self) { @cleanups_left += 1 }
+
+// A command that failed may have been meant to copy results out, so the run gets a grace period.
+pub fn Run.finish_cleanup(edit self, has_succeeded: Bool) {
+  require @cleanups_left > 0
+  claim has_succeeded or @outcome is :failed
+
+  @cleanups_left -= 1
+  if not has_succeeded { @outcome = :failed }
+}
 
 // Ends the run if these were its last owners. Others may have joined since they were looked for.
 pub fn Run.drop_owners(edit self, gone: [Identity], now: Moment) {

@@ -13,6 +13,7 @@ pub shared type FakeProcesses {
   pub running: Map<Pid, Status> = Map(),
   pub tags: Map<Pid, Text> = Map(),
   pub ignored_signals: List<unix.SignalKind> = [],
+  pub can_be_listed: Bool = true,
   pub hidden: Set<Pid> = Set(),
   pub callers_are_contained: Bool = false,
   ticks: Int = 0,
@@ -46,6 +47,7 @@ pub FakeProcesses is Processes {
   fn shares_numbers(self, _pid: Pid) -> Processes.shares_numbers { :ok(not @callers_are_contained) }
 
   fn census(self) -> Processes.census {
+    if not @can_be_listed { return :unknown }
     visible = @running.values().filter(status => not @hidden.has(status.identity.pid))
     :listed(visible.map(status => Tagged { status, tag: @tags.get(status.identity.pid) }))
   }

@@ -2,10 +2,13 @@
 import server/saved_state
 import server/store
 import ./folders { Stamp }
+import ./programs { Program }
 import ./runs { Run }
 
 pub data State {
   runs: store.Table<Text, Run> = store.Table(),
+  // Each run's cleanup commands, numbered from 0 as they were added.
+  cleanups: store.Table<(Text, Int), Program> = store.Table(),
   // A folder's key is its name in the root.
   folders: store.Table<Text, Folder, store.InMemory, FolderIndexes> = store.Table(),
   // When each path was marked to keep, by its folder and its path below that.
@@ -50,5 +53,6 @@ pub fn State.forget(edit self, id: Str) {
     @folders.remove(name)
   }
 
+  for key in @cleanups.all().under(id).keys() { @cleanups.remove(key) }
   @runs.remove(id)
 }

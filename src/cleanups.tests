@@ -1,0 +1,98 @@
+import exec { Script }
+import server/scenarios { kill, move_clock, send_sigterm, set_disk_fault, wait }
+import ./processes { Processes }
+import ./scene {
+  FakeProcesses, add_data, exists, open_run, scratch, settle, stage_of, start_daemon, with_daemon,
+}
+
+with scenarios, Processes = FakeProcesses.new()
+
+// Opens a run that succeeds, with these cleanup commands.
+fn run_with(owner: processes.Pid, commands: [Str]) -> Text {
+  Exec.register("quick", Script {})
+  Exec.register("slow", Script { steps: [:sleep(20s)] })
+  Exec.register("broken", Script { code: 3 })
+  Exec.register("garbage", Script { runnable: false })
+  Exec.register("hung", Script { steps: [:sleep(100h)], ignores_signals: true })
+  run = open_run(owner)
+  for command in commands { _ = scratch("cleanup {run} {command}") }
+  _ = scratch("done {run}")
+  run
+}
+
+fn started() -> List<Text> { Exec.calls.map(words => words.join(" ")) }
+
+test "commands run newest first, after the helpers have stopped and before the folders go" {
+  with_daemon(() => {
+    run = run_with(70, ["slow", "quick 2"])
+    data = add_data(run)
+    _ = scratch("helper {run} quick helper")
+    Processes.ignored_signals = [:term]
+    Processes.exit(70)
+    wait(9s)
+    expect started() == ["quick helper"]
+    wait(10s)
+    expect started() == ["quick helper", "quick 2", "slow"] and exists(data)
+    wait(20s)
+    expect started().size == 3 and not exists(data)
+  })
+}
+
+test "after a command fails, the rest still run, and the folders get a grace period" {
+  with_daemon(() => {
+    failing = each("broken", "garbage")
+    run = run_with(70, ["quick", failing])
+    Processes.exit(70)
+    settle()
+    expect started() == [failing, "quick"] and scratch("list").contains("{run} waiting failed")
+  })
+}
+
+test "a command that hangs holds up no other run, and is given up on" {
+  with_daemon(() => {
+    (stuck, other) = (run_with(70, ["hung"]), run_with(71, ["quick"]))
+    for owner in [70, 71] {
+      Processes.exit(owner)
+      settle()
+    }
+
+    expect stage_of(stuck) == "cleaning" and stage_of(other) == "forgotten"
+    wait(62m)
+    expect stage_of(stuck) == "waiting"
+  })
+}
+
+test "a restart repeats only the command that it interrupted" {
+  with_daemon(() => {
+    run = run_with(70, ["quick 1", "slow", "quick 3"])
+    Processes.exit(70)
+    settle()
+    if each(true, false) { kill() } else { send_sigterm() }
+    start_daemon()
+    wait(30s)
+    expect started() == ["quick 3", "slow", "slow", "quick 1"] and stage_of(run) == "forgotten"
+  })
+}
+
+test "on a full disk, each command still runs once" {
+  with_daemon(() => {
+    _ = run_with(70, ["quick 1", "quick 2"])
+    set_disk_fault(:full)
+    Processes.exit(70)
+    wait(20s)
+    expect started() == ["quick 2", "quick 1"]
+  })
+}
+
+test "commands wait while /proc can't be listed, since a helper may be left" {
+  with_daemon(() => {
+    _ = run_with(70, ["quick"])
+    Processes.can_be_listed = false
+    Processes.exit(70)
+    settle()
+    expect started() == []
+    Processes.can_be_listed = true
+    settle()
+    expect started() == ["quick"]
+  })
+}
