@@ -37,17 +37,18 @@ fn clean(id: Str, root: Root, timeout: Duration) {
   for number in reverse 0..left {
     program =
       database.state().cleanups.get((id, number)) else panic("a command is saved with its count")
-    options = program.options(id, root.log(id), :tree(0s))
-    result = exec.run(program.words(), options, timeout) catch e { e.result }
+    problem = run_command(program.words(), program.options(id, root.log(id), :tree(0s)), timeout)
     if tasks.cancel_reason() is some(reason) { fail reason }
 
-    has_succeeded = result.status is :exited(0)
-    if not has_succeeded {
-      Log.line("{id}: the cleanup command {program.command[0]} failed: {result.status}")
-    }
-
-    progress.update(id, run => run.finish_cleanup(has_succeeded))
+    if problem is some(why) { Log.line("{id}: a cleanup command failed: {why}") }
+    progress.update(id, run => run.finish_cleanup(has_succeeded: problem is none))
   }
 
   progress.update(id, run => run.advance())
+}
+
+// Returns what went wrong, if anything did.
+fn run_command(command: Command, options: exec.Start, timeout: Duration) -> LogLine? {
+  result = exec.run(command, options, timeout) catch e { return "{e}" }
+  if result.code() == 0 { none } else { "{command.words()[0]} ended with {result.code()}" }
 }

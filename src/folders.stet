@@ -16,7 +16,7 @@ pub type Removal =
   | replaced  // something else has its name
 
 // Paths below a scratch folder: those that are marked to keep, and the folders that lead to them.
-data Spared { kept: Set<Text>, parents: Set<Text> }
+data Spared { kept: Set<List<u8>> = Set(), parents: Set<List<u8>> = Set() }
 
 // A bind mount has its source's device, so only its id gives it away.
 data Mount { device: Int, id: Int? }
@@ -60,22 +60,24 @@ pub fn remove(root_path: Path, name: Str, stamp: Stamp, kept: Set<Text> = Set())
     file_details.set_metadata(folder, mode: found.mode | full_access)
   }
 
-  empty(folder, mount, Spared { kept, parents: parents_of(kept) })
+  empty(folder, mount, Spared.new(kept))
   folder.sync()  // Its contents have to be gone for good before its name is.
   if root.remove_folder_if_empty(name) { return :removed }
   if kept.is_empty() { fail root.error(name, :not_empty) }
   :spared
 }
 
-fn parents_of(paths: Set<Text>) -> Set<Text> {
-  var parents = Set<Text>()
-  for path in paths {
-    for at, byte in path.bytes {
-      if byte == '/' { parents.add(path.first_bytes(at)) }
+fn Spared.new(kept: Set<Text>) -> Spared {
+  var spared = Spared {}
+  for text in kept {
+    path = system.raw_name_bytes(text)
+    spared.kept.add(path)
+    for at, byte in path {
+      if byte == '/' { spared.parents.add(path[..at]) }
     }
   }
 
-  parents
+  spared
 }
 
 fn examine(handle: system.OpenFile) -> (Stamp, Mount) {
@@ -108,7 +110,7 @@ fn empty(folder: io.Folder, mount: Mount, spared: Spared) {
 }
 
 fn visit(entry: WalkEntry, mount: Mount, spared: Spared) -> WalkAction {
-  path = system.decode_file_name(entry.relative_path)
+  path = entry.relative_path
   if spared.kept.has(path) { return :skip }
 
   match entry.event {

@@ -1,5 +1,6 @@
 // `scratch serve` is the daemon, and each other command sends it one request.
 import cli
+import error
 import io
 import settings
 import system
@@ -73,7 +74,9 @@ fn perform(action: Action) {
 
 // The command is to run as it would have here, in this folder and with these variables.
 fn instruction(run: Str, rest: cli.Rest) -> protocol.Instruction {
-  command = Words.of(rest.texts()) else fail Refused { reason: "a command is needed" }
+  var words = rest.texts()
+  if words.first() == "--" { words.remove(0) }
+  command = Words.of(words) else fail Refused { reason: "a command is needed" }
   var env = Map<Text, Text>()
   for name in Env.names() {
     if Env.get_any(name) is some(value) { env[name] = "{value}" }
@@ -93,6 +96,7 @@ pub fn run_command_line() -> u8 {
     return match e {
       settings.Invalid(invalid) => io.report(2, "scratch: {invalid}")
       Refused(refused) => io.report(1, "scratch: {system.unquoted_line(refused.reason)}")
+      error.Error(failure) => io.report(failure.exit_code(), "scratch: {failure}")
       else => io.report(1, "scratch: {e}")
     }
   }

@@ -36,7 +36,7 @@ test "a caller whose process numbers aren't the daemon's is refused" {
 
 test "a second daemon doesn't start, and the first carries on" {
   with_daemon(() => {
-    expect run_command("serve").exit_code == 1
+    expect run_command("serve").exit_code == 3
     expect stage_of(open_run(70)) == "in_use"
   })
 }

@@ -25,8 +25,8 @@ pub fn resolve(path: Str, root_path: Str) -> List<Mark> {
   })
 }
 
-// Returns none for a path that leads nowhere. One that can't be followed, as when it leaves the
-// root, fails instead, because it may come back to something that the mark would miss.
+// Returns none for a path that leads nowhere. One that can't be followed fails instead, because it
+// may lead to something that the mark would miss.
 fn real_path(path: Str) -> Text? {
   io.real_path(system.any_path(path)) catch io.Error { reason: :missing, .. } { none }
 }

@@ -20,7 +20,7 @@ pub fn carry_out(request: Request, root: Root, here: Place) -> Reply {
     :share(share) => add_owner(share.run, identify(share.pid), here)
     :folder(folder) => return Reply { path: add_folder(folder.run, folder.name, root) }
     :helper(helper) => return Reply { pid: add_helper(helper.run, helper.program(), root, here) }
-    :cleanup(cleanup) => add_cleanup(cleanup.run, cleanup.program())
+    :cleanup(cleanup) => add_cleanup(cleanup.run, cleanup.program(), root)
     :keep(keep) => mark_to_keep(keep.path, root)
     :done(done) => report(done.run, :succeeded)
     :failed(failed) => report(failed.run, :failed)
@@ -105,8 +105,14 @@ fn add_helper(id: Str, program: Program, root: Root, here: Place) -> Pid {
   })
 }
 
-fn add_cleanup(id: Str, program: Program) {
+fn add_cleanup(id: Str, program: Program, root: Root) {
   var run = run_in_use(id)
+
+  // Later there will be no script to tell.
+  if program.options(id, root.log(id), :default).why_invalid(program.words()) is some(why) {
+    fail Refused { reason: "that command could never start: {why}" }
+  }
+
   number = run.cleanups_left
   run.add_cleanup()
   database.change(rules.no_caller(), (state, _) => {

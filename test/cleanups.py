@@ -1,5 +1,6 @@
 #!/usr/bin/env python3
 """A killed run's real cleanup commands, sent over the socket, and then its grace period."""
+import json
 from pathlib import Path
 
 from harness import end, running
@@ -21,6 +22,9 @@ with running("--grace", "3s", "--cleanup-timeout", "2s") as daemon:
     add("sleep 60")
     add('echo "root=$SCRATCH_ROOT"')
 
+    unusable = {"op": "cleanup", "run": run, "command": ["echo", "\0"], "directory": "/"}
+    assert "could never start" in daemon.send(json.dumps(unusable).encode())["error"]
+
     # A command is found in its script's PATH, as in a virtual environment.
     tool = Path(daemon.folder, "venv/release")
     tool.parent.mkdir()
@@ -28,7 +32,7 @@ with running("--grace", "3s", "--cleanup-timeout", "2s") as daemon:
     tool.chmod(0o755)
     daemon.env["PATH"] += f":{tool.parent}"
     daemon.env["BASH_FUNC_module%%"] = "() { true\n}"
-    daemon.scratch("cleanup", run, "release", "--all")
+    daemon.scratch("cleanup", run, "--", "release", "--all")
 
     end(script)
     daemon.wait_for_stage(run, "forgotten")

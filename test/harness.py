@@ -36,7 +36,8 @@ class Daemon:
         return child
 
     def start(self):
-        self.process = self.spawn(PROGRAM, "serve", *self.options, stdout=subprocess.PIPE)
+        # Its working folder has nothing to do with its callers'.
+        self.process = self.spawn(PROGRAM, "serve", *self.options, cwd="/usr", stdout=subprocess.PIPE)
         assert self.process.stdout.readline().startswith(b"listening")
 
     def scratch(self, *words):

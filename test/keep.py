@@ -15,10 +15,12 @@ with running("--min-free", "100") as daemon:
         (work / name).touch()
     (work / "latest").symlink_to("try1")
     (work / "best").symlink_to(work / "try2")
+    (work / "away").symlink_to("/usr")
     Path(daemon.folder, "shortcut").symlink_to(work)
 
     daemon.scratch("keep", work / "latest/model")
     daemon.scratch("keep", work / "best")
+    daemon.scratch("keep", work / "away")
     daemon.scratch("keep", work / raw)
     daemon.scratch("keep", f"{work}//try3/.././plot")
     daemon.scratch("keep", f"root/{work.name}/table")
@@ -31,4 +33,5 @@ with running("--min-free", "100") as daemon:
     left = {os.path.relpath(f"{top}/{name}", work) for top, a, b in os.walk(work) for name in a + b}
     assert left == {
         "try1", "try1/model", "best", "try2", "try2/scores", raw, "plot", "table", "notes", "later",
+        "away",
     }, left

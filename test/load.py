@@ -1,0 +1,35 @@
+#!/usr/bin/env python3
+"""Many scripts at once, the largest request, and then everything ending together."""
+import json
+import os
+from concurrent.futures import ThreadPoolExecutor
+from pathlib import Path
+
+from harness import end, running, wait_for
+
+RUNS = int(os.environ.get("RUNS", 200))
+
+with running("--min-free", "100") as daemon:
+    script = daemon.spawn()
+
+    def set_up(number):
+        run = daemon.ask("open", name="dock", pid=script.pid)["run"]
+        work = daemon.ask("folder", run=run, name="work")["path"]
+        command = ["sh", "-c", f"echo {number} >> cleaned"]
+        daemon.ask("cleanup", run=run, command=command, directory=daemon.folder)
+        return daemon.ask("helper", run=run, command=["sleep", "120"], directory=work)["pid"]
+
+    with ThreadPoolExecutor(16) as pool:
+        helpers = list(pool.map(set_up, range(RUNS)))
+
+    run = daemon.ask("open", name="n" * 64, pid=script.pid)["run"]
+    command = ["sh", "-c", "echo $# > count", "sh"] + ["x" * 1000] * 1000
+    request = {"op": "cleanup", "run": run, "command": command, "directory": daemon.folder}
+    assert daemon.send(json.dumps(request).encode().ljust(2**20)) == {}
+
+    end(script)
+    wait_for(lambda: daemon.ask("list")["runs"] == [], seconds=100)
+    assert os.listdir(daemon.root) == [".daemon"]
+    assert not any(os.path.exists(f"/proc/{pid}") for pid in helpers)
+    assert sorted(map(int, Path(daemon.folder, "cleaned").read_text().split())) == list(range(RUNS))
+    assert Path(daemon.folder, "count").read_text() == "1000\n"
