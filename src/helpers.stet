@@ -73,6 +73,12 @@ pub fn Stopper.step(edit self) {
 }
 
 fn Stop.signal_survivors(edit self, id: Str, census: [Tagged], patience: Duration) {
+  // A census counts as empty only if each process that was ever found is seen to have gone.
+  claim every process in old @known { @known.has(process) }
+  claim if @empty_censuses > 0 {
+    every process in @known { processes.shows_gone(process: process) returned true }
+  }
+
   @known.extend(kin.of_run(id, @known, census))
   survivors =
     @known.keys().filter(process => not processes.shows_gone(processes.look(process.pid), process))

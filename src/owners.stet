@@ -1,9 +1,15 @@
 // Watches the owners of each run, and ends a run once they have all gone.
 import ./processes { Place }
 import ./progress
+import ./runs { Run }
 import ./state { database }
 
 pub fn check_all(here: Place) {
+  // Only an owner that was found to have gone is dropped.
+  claim before Run.drop_owners(_, dropped, _) {
+    every owner in dropped { processes.has_gone(process: owner) returned true }
+  }
+
   for id in database.state().runs.all().keys() {
     run = progress.latest(id) else continue
     if run.stage is not :in_use { continue }

@@ -64,6 +64,14 @@ pub fn shows_gone(sighting: Sighting, process: Identity) -> Bool {
 
 // Whether a process that was registered at `place` is known to have gone.
 pub fn has_gone(process: Identity, place: Place, here: Place) -> Bool {
+  // It takes a reboot of the same machine, or a sighting under that very number.
+  claim if result and place != here { place.host == here.host and place.boot != here.boot }
+  claim if place == here {
+    any look(pid) returned sighting {
+      pid == process.pid and result == shows_gone(sighting, process)
+    }
+  }
+
   if place == here { return shows_gone(look(process.pid), process) }
 
   // Nothing outlives a reboot, but the processes of another machine or container can't be seen.
