@@ -1,3 +1,5 @@
+import file_details
+import sockets
 import server/scenarios { kill, power_loss, run_command }
 import ./scene {
   FakeProcesses, open_run, refusal, scratch, settle, stage_of, start_daemon, with_daemon,
@@ -38,5 +40,37 @@ test "a second daemon doesn't start, and the first carries on" {
   with_daemon(() => {
     expect run_command("serve").exit_code == 3
     expect stage_of(open_run(70)) == "in_use"
+  })
+}
+
+test "the daemon doesn't start in a folder that others can write in" {
+  with_daemon(() => {
+    kill()
+    folder: Path = if each(true, false) { "/scratch" } else { "/scratch/.daemon" }
+    scenarios.main_host()
+      .run_function(() => file_details.chmod(folder, 0o770) catch e { panic("{e}") })
+    expect refusal("serve").ends_with("has to be yours, and nobody else's to write in")
+  })
+}
+
+test "the daemon doesn't start without a /proc of its own" {
+  with_daemon(() => {
+    kill()
+    Processes.here.answer_next(:unknown)
+    expect refusal("serve") == "/proc doesn't show this process"
+  })
+}
+
+test "the daemon and its client each refuse another user" {
+  with_daemon(() => {
+    for user in each([0, 1000], [1000, 0]) {
+      Sockets.peer_credentials.answer_next(:known(sockets.Credentials {
+        process: 70,
+        user,
+        group: 0,
+      }))
+    }
+
+    expect refusal("list") == "this daemon is another user's"
   })
 }
