@@ -17,3 +17,38 @@
 6. A failed run's folders stay for the grace period unless space is short. Then the oldest go first.
 7. Once my last owner has gone, however it ended, my run is cleaned up, even if the daemon was killed
    meanwhile or the disk is full.
+
+## Other rules
+**Owners**
+- An owner's children aren't owners until they're named with `share`, which has to be while it lives.
+- A zombie has gone. A process that's paused, or that /proc hides, hasn't.
+- A reboot ends every run. A run from another machine or container is never cleaned by this daemon,
+  and nor is one from before a reboot that changed the host's name.
+- A caller in another PID namespace is refused, since its process numbers aren't the daemon's.
+- Once a run has ended, only `keep` works on it, until its removal begins.
+
+**Helpers and cleanup commands**
+- Stopping the daemon stops no helper and removes nothing. The next daemon carries on.
+- A helper's descendants are found by their parent, their session, or the variable
+  SCRATCH_STARTED_FOR. One that's orphaned, starts a session and also wipes its variables escapes, as
+  a daemonized Redis or Postgres may, so run those in the foreground.
+- A helper is stopped with its own run, even if it owns another.
+- While a helper can't be killed, its run stays at `stopping`, with its folders.
+- A failed run's helpers and commands don't wait for the grace period.
+- A cleanup command that fails or times out makes its run a failed one, and the rest still run.
+  Whatever a command leaves running is killed.
+- A command that the daemon's stop interrupts is run again, so it has to be safe to repeat. So are
+  those that finished while the disk was too full to record that.
+- A command's variables, with any secrets in them, are saved in the private folder .daemon.
+
+**Folders**
+- SCRATCH_ROOT has to be the user's, and not writable by others. Each new folder is private.
+- Whatever is put in a scratch folder goes with it, even if it's read-only.
+- A folder that was moved away is left alone, and so is one that was made again under its name. Telling
+  the second may need a disk that records times of birth.
+- A mount isn't entered. A removal that fails is tried again every minute.
+- A mark is on a path, which needn't exist yet if its parent does. It doesn't follow a rename. A mark on
+  a link also keeps what the link then leads to, but links inside a kept folder don't.
+- What's kept stays where it is, and is then the user's to remove.
+- A run's grace period and its age count from when its last owner was found gone.
+- A crash during `folder` can leave an empty folder that no run has.
