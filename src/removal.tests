@@ -121,6 +121,14 @@ test "whatever fails, a folder that was handed out stays with its owner, and goe
       result
     })
 
+    // After it kills the daemon alone, `simulate` may also cut the power, and then doesn't restart
+    // it.
+    if not scenarios.program_is_running() {
+      expect scenarios.current_failure() is some(:process_crash(_) | :power_loss(_))
+      expect main_host().take_service_exit_codes() == []
+      start_daemon()
+    }
+
     wait(70s)
     expect not exists(ending_data) and exists(lasting_data)
     if made.exit_code == 0 { expect scratch("list").contains(made.stdout.trim()) }
