@@ -214,7 +214,7 @@ test "a mark that races with the removal is either refused or honored" {
     set_disk_fault(:slow(100ms))
     result = simulate(only: [], () => {
       Processes.exit(70)
-      wait(Sim.below(1500) * 1ms)
+      wait(Sim.below(4000) * 1ms)
       run_command("keep {data}")
     })
 
