@@ -36,7 +36,7 @@
 - While a helper can't be killed, its run stays at `stopping`, with its folders.
 - A failed run's helpers and commands don't wait for the grace period.
 - A cleanup command that fails or times out makes its run a failed one, and the rest still run.
-  Whatever a command leaves running is killed.
+  Whatever a command leaves running is killed as it exits, and that isn't a failure.
 - A command that the daemon's stop interrupts is run again, so it has to be safe to repeat. So are
   those that finished while the disk was too full to record that.
 - A command's variables, with any secrets in them, are saved in the private folder .daemon.

@@ -49,6 +49,10 @@ fn clean(id: Str, root: Root, timeout: Duration) {
 
 // Returns what went wrong, if anything did.
 fn run_command(command: Command, options: exec.Start, timeout: Duration) -> LogLine? {
-  result = exec.run(command, options, timeout) catch e { return "{e}" }
+  result = exec.run(command, options, timeout) catch e {
+    // This reason means that it exited with 0, and that what it left running had to be killed.
+    return if e.reason is :output_incomplete { none } else { "{e}" }
+  }
+
   if result.code() == 0 { none } else { "{command.words()[0]} ended with {result.code()}" }
 }

@@ -3,7 +3,7 @@
 import json
 from pathlib import Path
 
-from harness import end, running
+from harness import end, is_running, let_daemon_look, running
 
 with running("--grace", "3s", "--cleanup-timeout", "2s") as daemon:
     script = daemon.spawn()
@@ -37,3 +37,17 @@ with running("--grace", "3s", "--cleanup-timeout", "2s") as daemon:
     end(script)
     daemon.wait_for_stage(run, "forgotten")
     assert report.read_text() == "released --all\nroot=\nresults\n" and not work.exists()
+
+# A command's exit code decides, even if it leaves a process behind. That process is killed.
+with running("--min-free", "0") as daemon:
+    for code, stage in [(0, "forgotten"), (3, "waiting")]:
+        script = daemon.spawn()
+        run = daemon.scratch("open", "dock", script.pid)
+        work = Path(daemon.scratch("folder", run, "work"))
+        daemon.scratch("cleanup", run, "sh", "-c", f"sleep 120 & echo $! > left; exit {code}")
+        daemon.scratch("done", run)
+        end(script)
+        daemon.wait_for_stage(run, stage)
+        let_daemon_look()
+        assert work.exists() == (code != 0)
+        assert not is_running(int(Path(daemon.folder, "left").read_text()))

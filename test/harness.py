@@ -6,6 +6,7 @@ import socket
 import subprocess
 import tempfile
 import time
+from pathlib import Path
 
 PROGRAM = os.environ["PROGRAM"]
 
@@ -19,6 +20,13 @@ def wait_for(condition, seconds=40):
 
 def let_daemon_look():
     time.sleep(1.5)
+
+
+def is_running(pid):
+    try:
+        return ") Z " not in Path(f"/proc/{pid}/stat").read_text()
+    except FileNotFoundError:
+        return False
 
 
 class Daemon:

@@ -2,7 +2,7 @@
 """Real helpers, which fork, hide and ignore SIGTERM. Each ends by itself within two minutes."""
 from pathlib import Path
 
-from harness import end, let_daemon_look, running, wait_for
+from harness import end, is_running, let_daemon_look, running, wait_for
 
 # Each leaves a process behind, and writes its number to the file $1.
 LEAVERS = [
@@ -13,14 +13,6 @@ LEAVERS = [
 ]
 ORPHAN_WITHOUT_VARIABLES = 'env -i sleep 120 & echo $! > "$1"'
 SAVER = """trap 'sleep 0.2; cp "$1/data" saved; exit' TERM; echo "$GREETING"; sleep 120 & wait"""
-
-
-def is_running(pid):
-    try:
-        return ") Z " not in Path(f"/proc/{pid}/stat").read_text()
-    except FileNotFoundError:
-        return False
-
 
 for restart in [None, "kill", "terminate"]:
     with running("--stop-timeout", "3s") as daemon:
