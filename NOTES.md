@@ -47,8 +47,10 @@
 - A folder that was moved away is left alone, and so is one that was made again under its name. Telling
   the second may need a disk that records times of birth.
 - A mount isn't entered. A removal that fails is tried again every minute.
-- A mark is on a path, which needn't exist yet if its parent does. It doesn't follow a rename. A mark on
-  a link also keeps what the link then leads to, but links inside a kept folder don't.
+- A mark is on a path, which needn't exist yet if its parent does. It doesn't follow a rename.
+- A marked path goes on opening. So each link on its way stays, with what the last one then leads to,
+  and so does a folder that it leaves by `..`, though that's emptied (`list` shows it as `folder/.`).
+  Links inside a kept folder keep nothing.
 - What's kept stays where it is, and is then the user's to remove.
 - A run's grace period and its age count from when its last owner was found gone.
 - A crash during `folder` can leave an empty folder that no run has.

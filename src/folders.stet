@@ -33,7 +33,8 @@ pub fn create(root: Path, name: Str) -> Stamp {
 // Removes a folder and what's in it, if it's still the one that `create` made. What can't be
 // removed doesn't stop the rest from going, and then fails the call.
 //
-// `kept` has the paths below it to spare, where "" is the whole folder.
+// `kept` has the paths below it to spare, where "" is the whole folder. One whose last name is "."
+// spares a folder, but not what's in it.
 pub fn remove(root_path: Path, name: Str, stamp: Stamp, kept: Set<Text> = Set()) -> Removal {
   if kept.has("") { return :spared }
 
@@ -62,7 +63,7 @@ pub fn remove(root_path: Path, name: Str, stamp: Stamp, kept: Set<Text> = Set())
 
   empty(folder, mount, Spared.new(kept))
   folder.sync()  // Its contents have to be gone for good before its name is.
-  if root.remove_folder_if_empty(name) { return :removed }
+  if not kept.has(".") and root.remove_folder_if_empty(name) { return :removed }
   if kept.is_empty() { fail root.error(name, :not_empty) }
   :spared
 }
@@ -121,6 +122,7 @@ fn visit(entry: WalkEntry, mount: Mount, spared: Spared) -> WalkAction {
     :found(_) => if FileControl.remove_in(entry.folder, entry.name) is :failed(reason) {
       fail reason
     }
+    :leaving(_) if spared.kept.has(concat([path, "/."])) => {}
     :leaving(_) => if FileControl.remove_folder_in(entry.folder, entry.name) is :failed(reason) {
       if not (reason is :not_empty and spared.parents.has(path)) { fail reason }
     }

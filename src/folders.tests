@@ -100,3 +100,9 @@ test "a mark on something that was never made holds nothing back" {
   stamp = work_with(["a/b"])
   expect remove("root", "work", stamp, Set.of(["a/results"])) == :removed
 }
+
+test "a mark on . spares the folder, and nothing in it" {
+  stamp = work_with(["a/b"])
+  expect remove("root", "work", stamp, Set.of(["."])) == :spared
+  expect left() == ["work"]
+}

@@ -123,12 +123,12 @@ fn add_cleanup(id: Str, program: Program, root: Root) {
 
 // This works during the grace period too, so that whoever inspects a run can rescue its results.
 fn mark_to_keep(path: Str, root: Root) {
-  found = marks.resolve(path, io.real_path(root.path))
-    .filter(mark => database.state().folders.has(mark.folder))
-  if found.is_empty() {
+  route = marks.resolve(path, io.real_path(root.path))
+  if not route.ends.any(mark => database.state().folders.has(mark.folder)) {
     fail Refused { reason: "that isn't in a scratch folder, or its parent doesn't exist" }
   }
 
+  found = (route.ends + route.steps).filter(mark => database.state().folders.has(mark.folder))
   for mark in found {
     if database.state().folders.get(mark.folder) is some(folder)
         and progress.latest(folder.run)?.stage == :removing {

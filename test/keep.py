@@ -16,12 +16,15 @@ with running("--min-free", "100") as daemon:
     (work / "latest").symlink_to("try1")
     (work / "best").symlink_to(work / "try2")
     (work / "away").symlink_to("/usr")
+    (work / "chain").symlink_to("middle")
+    (work / "middle").symlink_to(raw)
     Path(daemon.folder, "shortcut").symlink_to(work)
 
     daemon.scratch("keep", work / "latest/model")
     daemon.scratch("keep", work / "best")
     daemon.scratch("keep", work / "away")
     daemon.scratch("keep", work / raw)
+    daemon.scratch("keep", work / "chain")
     daemon.scratch("keep", f"{work}//try3/.././plot")
     daemon.scratch("keep", f"root/{work.name}/table")
     daemon.scratch("keep", "shortcut/notes")
@@ -33,5 +36,6 @@ with running("--min-free", "100") as daemon:
     left = {os.path.relpath(f"{top}/{name}", work) for top, a, b in os.walk(work) for name in a + b}
     assert left == {
         "try1", "try1/model", "best", "try2", "try2/scores", raw, "plot", "table", "notes", "later",
-        "away",
+        "away", "latest", "chain", "middle", "try3",
     }, left
+    assert all((work / path).is_file() for path in ["latest/model", "chain", "try3/../plot"])
