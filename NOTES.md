@@ -46,6 +46,9 @@
 - Whatever is put in a scratch folder goes with it, even if it's read-only.
 - A folder that was moved away is left alone, and so is one that was made again under its name. Telling
   the second may need a disk that records times of birth.
+- One that was moved into another scratch folder is left alone too, with the folders that lead to it.
+  But if it has no marks, and its own run has been cleaned up or is that folder's, it goes with that
+  folder. A move into a folder whose removal has begun isn't noticed.
 - A mount isn't entered. A removal that fails is tried again every minute.
 - A mark is on a path, which needn't exist yet if its parent does. It doesn't follow a rename.
 - A marked path goes on opening. So each link on its way stays, with what the last one then leads to,

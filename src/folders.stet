@@ -11,11 +11,11 @@ pub data Stamp { inode: Int, born: Int? }
 
 pub type Removal =
   | removed
-  | spared  // something in it was marked to keep
+  | spared  // something in it was marked to keep, or is another scratch folder
   | missing
   | replaced  // something else has its name
 
-// Paths below a scratch folder: those that are marked to keep, and the folders that lead to them.
+// Paths below a scratch folder: those that have to stay, and the folders that lead to them.
 data Spared { kept: Set<List<u8>> = Set(), parents: Set<List<u8>> = Set() }
 
 // A bind mount has its source's device, so only its id gives it away.
@@ -34,10 +34,15 @@ pub fn create(root: Path, name: Str) -> Stamp {
 // removed doesn't stop the rest from going, and then fails the call.
 //
 // `kept` has the paths below it to spare, where "" is the whole folder. One whose last name is "."
-// spares a folder, but not what's in it.
-pub fn remove(root_path: Path, name: Str, stamp: Stamp, kept: Set<Text> = Set()) -> Removal {
-  if kept.has("") { return :spared }
-
+// spares a folder, but not what's in it. `others` has the scratch folders to leave alone if they
+// have been moved into this one.
+pub fn remove(
+  root_path: Path,
+  name: Str,
+  stamp: Stamp,
+  kept: Set<Text> = Set(),
+  others: Set<Stamp> = Set(),
+) -> Removal {
   root = io.Folder.open_to_edit(root_path)
   (_, mount) = examine(root.handle) catch reason { fail root.error("", reason) }
   found = file_details.metadata_in(root, name) else {
@@ -46,6 +51,10 @@ pub fn remove(root_path: Path, name: Str, stamp: Stamp, kept: Set<Text> = Set())
   }
 
   if found.kind is not :folder { return :replaced }
+  if kept.has("") {
+    return if found.inode == stamp.inode { :spared } else { :replaced }
+  }
+
   if found.device != mount.device { fail root.error(name, :busy) }
   if found.inode != stamp.inode { return :replaced }
 
@@ -61,24 +70,25 @@ pub fn remove(root_path: Path, name: Str, stamp: Stamp, kept: Set<Text> = Set())
     file_details.set_metadata(folder, mode: found.mode | full_access)
   }
 
-  empty(folder, mount, Spared.new(kept))
+  var spared = Spared.new(kept)
+  empty(folder, mount, others, edit spared)
   folder.sync()  // Its contents have to be gone for good before its name is.
   if not kept.has(".") and root.remove_folder_if_empty(name) { return :removed }
-  if kept.is_empty() { fail root.error(name, :not_empty) }
+  if spared.kept.is_empty() { fail root.error(name, :not_empty) }
   :spared
 }
 
 fn Spared.new(kept: Set<Text>) -> Spared {
   var spared = Spared {}
-  for text in kept {
-    path = system.raw_name_bytes(text)
-    spared.kept.add(path)
-    for at, byte in path {
-      if byte == '/' { spared.parents.add(path[..at]) }
-    }
-  }
-
+  for path in kept { spared.add(system.raw_name_bytes(path)) }
   spared
+}
+
+fn Spared.add(edit self, path: [u8]) {
+  @kept.add(path)
+  for at, byte in path {
+    if byte == '/' { @parents.add(path[..at]) }
+  }
 }
 
 fn examine(handle: system.OpenFile) -> (Stamp, Mount) {
@@ -97,9 +107,9 @@ fn examine(handle: system.OpenFile) -> (Stamp, Mount) {
 
 fn is_accessible(folder: unix.Metadata) -> Bool { (folder.mode & full_access) == full_access }
 
-fn empty(folder: io.Folder, mount: Mount, spared: Spared) {
+fn empty(folder: io.Folder, mount: Mount, others: Set<Stamp>, edit spared: Spared) {
   var first_failure: io.Error? = none
-  file_trees.walk_in(folder, entry => visit(entry, mount, spared) catch reason {
+  file_trees.walk_in(folder, entry => visit(entry, mount, others, edit spared) catch reason {
     if reason is not :missing and first_failure is none {
       first_failure = file_trees.error_at(entry, reason)
     }
@@ -110,14 +120,14 @@ fn empty(folder: io.Folder, mount: Mount, spared: Spared) {
   if first_failure is some(failure) { fail failure }
 }
 
-fn visit(entry: WalkEntry, mount: Mount, spared: Spared) -> WalkAction {
+fn visit(entry: WalkEntry, mount: Mount, others: Set<Stamp>, edit spared: Spared) -> WalkAction {
   path = entry.relative_path
   if spared.kept.has(path) { return :skip }
 
   match entry.event {
     :found(:folder) => {
-      prepare_to_enter(entry, mount)
-      return :enter
+      if prepare_to_enter(entry, mount, others) { return :enter }
+      spared.add(path)
     }
     :found(_) => if FileControl.remove_in(entry.folder, entry.name) is :failed(reason) {
       fail reason
@@ -132,15 +142,19 @@ fn visit(entry: WalkEntry, mount: Mount, spared: Spared) -> WalkAction {
   :skip
 }
 
-// Fails with :busy at a mount, whose files aren't scratch.
-fn prepare_to_enter(entry: WalkEntry, mount: Mount) {
+// Returns false for one of `others`. Fails with :busy at a mount, whose files aren't scratch.
+fn prepare_to_enter(entry: WalkEntry, mount: Mount, others: Set<Stamp>) -> Bool {
   found = (file_trees.metadata_of(entry) catch e { fail e.reason }) else fail system.FsError.missing
   if found.device != mount.device { fail system.FsError.busy }
   if (found.mode & 0o400) == 0 { grant_access(entry, found) }  // Otherwise it can't be opened.
 
   opened = (file_trees.open_entry(entry) catch e { fail e.reason }) else fail system.FsError.missing
-  if examine(opened.handle).1 != mount { fail system.FsError.busy }
+  (stamp, its_mount) = examine(opened.handle)
+  if its_mount != mount { fail system.FsError.busy }
+  if others.has(stamp) { return false }
+
   if not is_accessible(found) { grant_access(entry, found) }
+  true
 }
 
 fn grant_access(entry: WalkEntry, found: unix.Metadata) {

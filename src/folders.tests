@@ -106,3 +106,12 @@ test "a mark on . spares the folder, and nothing in it" {
   expect remove("root", "work", stamp, Set.of(["."])) == :spared
   expect left() == ["work"]
 }
+
+test "another scratch folder that was moved inside is left whole, and the rest goes" {
+  stamp = work_with(["a/b/junk", "z"])
+  other = create("root", "other")
+  put("root/other/results")
+  io.rename("root/other", "root/work/a/b/input")
+  expect remove("root", "work", stamp, others: Set.of([other])) == :spared
+  expect left() == ["work", "work/a", "work/a/b", "work/a/b/input", "work/a/b/input/results"]
+}

@@ -52,10 +52,10 @@ pub fn update(id: Str, change: fn(edit Run)) {
 }
 
 // Fails if that can't be saved, and the run then stays at its last stage.
-pub fn forget(id: Str) {
+pub fn forget(id: Str, not_found: [Text]) {
   database.change(rules.no_caller(), (state, tx) => {
     tx.allow_when_full()
-    state.forget(id)
+    state.forget(id, not_found)
   })
 
   Ended.remove(id)

@@ -3,11 +3,11 @@ import cores
 import io
 import tasks
 import unix
-import ./folders
+import ./folders { Removal }
 import ./policy { Policy }
 import ./progress { Ended }
 import ./root { Root }
-import ./state { database }
+import ./state { Folder, database }
 
 const retry_delay = 1m
 
@@ -42,10 +42,7 @@ fn Remover.next_run(self) -> Text? {
 
 // A run that's stuck, as on a mount, doesn't hold up the others.
 fn Remover.remove_run(edit self, id: Str) {
-  {
-    remove_files(@root, id)
-    progress.forget(id)
-  } catch e {
+  progress.forget(id, not_found: remove_files(@root, id)) catch e {
     if tasks.cancel_reason() is some(reason) { fail reason }
     @retries[id] = Clock.monotonic() + retry_delay
     return Log.line("{id}: its removal will be tried again in {retry_delay}: {e}")
@@ -55,23 +52,35 @@ fn Remover.remove_run(edit self, id: Str) {
   Log.line("{id}: cleaned up")
 }
 
-fn remove_files(root: Root, id: Str) {
-  var failure: io.Error? = none
+// Returns the names of the folders that weren't found.
+fn remove_files(root: Root, id: Str) -> List<Text> {
+  var failure: io.Error? = none, not_found = List<Text>()
   for (name, folder) in database.state().folders_of(id) {
-    remove_folder(root, name, folder.stamp) catch io.Error(e) { failure = e }
+    removal = remove_folder(root, name, folder) catch io.Error(e) {
+      failure = e
+      continue
+    }
+
+    if removal is :missing | :replaced { not_found.push(name) }
   }
 
   io.remove(root.log(id))
   if failure is some(e) { fail e }
+  not_found
 }
 
-fn remove_folder(root: Root, name: Str, stamp: folders.Stamp) {
+fn remove_folder(root: Root, name: Str, folder: Folder) -> Removal {
   kept = database.state().kept_in(name)
+  others = database.state().protected_from(folder.run)
 
   // Removing one huge file can take a long time, and scripts shouldn't have to wait for that.
-  match cores.without_blocking(() => folders.remove(root.path, name, stamp, kept)) {
+  removal =
+    cores.without_blocking(() => folders.remove(root.path, name, folder.stamp, kept, others))
+  match removal {
     :removed | :missing => {}
-    :spared => Log.line("{name} stays, with only what was marked to keep")
+    :spared => Log.line("{name} stays, with only what was marked to keep or is another run's")
     :replaced => Log.line("{name} isn't the folder that was made, so it's left alone")
   }
+
+  removal
 }

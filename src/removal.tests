@@ -6,8 +6,8 @@ import server/scenarios {
 }
 import ./processes { Processes }
 import ./scene {
-  FakeProcesses, add_data, exists, open_run, refusal, scratch, settle, stage_of, start_daemon,
-  with_daemon,
+  FakeProcesses, add_data, exists, folder_of, move_into, open_run, refusal, scratch, settle,
+  stage_of, start_daemon, with_daemon,
 }
 
 with scenarios, Processes = FakeProcesses.new()
@@ -79,7 +79,7 @@ test "a removal that's stuck is tried again, and holds up no other" {
     stuck = open_run(70)
     other = scratch("open other 70")
     (stuck_data, other_data) = (add_data(stuck), add_data(other))
-    main_host().edit_disk(disk => disk.denied = [stuck_data.trim_suffix("/data")])
+    main_host().edit_disk(disk => disk.denied = [folder_of(stuck_data)])
     for run in [stuck, other] { _ = scratch("done {run}") }
     Processes.exit(70)
     settle()
@@ -220,5 +220,42 @@ test "a mark that races with the removal is either refused or honored" {
 
     settle()
     expect exists(data) == (result.exit_code == 0)
+  })
+}
+
+fn succeed(run: Str, owner: processes.Pid) {
+  _ = scratch("done {run}")
+  Processes.exit(owner)
+  settle()
+  expect stage_of(run) == "forgotten"
+}
+
+test "a run's folder that was moved into another's is left alone, in use or in its grace period" {
+  with_daemon(() => {
+    (host, guest) = (open_run(70), open_run(71))
+    data = add_data(host)
+    moved = move_into(add_data(guest), data)
+    if each(false, true) { Processes.exit(71) }
+    succeed(host, 70)
+    expect exists(moved) and not exists(data)
+  })
+}
+
+test "once its own run is cleaned up, a moved folder goes with its host, unless it has a mark" {
+  with_daemon(() => {
+    host = open_run(70)
+    is_same_run = each(false, true)
+    guest = if is_same_run { host } else { open_run(71) }
+    (data, guest_data) = (add_data(host), add_data(guest))
+    mark = each(none, guest_data, folder_of(guest_data))
+    if mark is some(path) { _ = scratch("keep {path}") }
+    moved = move_into(guest_data, data)
+    if each(false, true) { write_file(guest_data, "in a new folder of the same name") }
+
+    if not is_same_run { succeed(guest, 71) }
+    power_loss()
+    start_daemon()
+    succeed(host, 70)
+    expect exists(moved) == (mark is not none) and not exists(data)
   })
 }

@@ -1,4 +1,6 @@
 // Helpers that run the daemon and its commands on a simulated machine, with made-up processes.
+import io
+import system
 import unix
 import server/scenarios {
   CommandResult, becomes_true, read_file, run_command, start, wait, write_file,
@@ -114,3 +116,15 @@ pub fn add_data(run: Str) -> Text {
 }
 
 pub fn exists(path: Str) -> Bool { read_file(path) is not none }
+
+pub fn folder_of(data: Str) -> Text { data.trim_suffix("/data") }
+
+// Moves the folder that holds one such file into the other's, and returns the first's new path.
+pub fn move_into(moving: Str, staying: Str) -> Text {
+  to = "{folder_of(staying)}/input"
+  scenarios.main_host().run_function(() => {
+    io.rename(system.any_path(folder_of(moving)), system.any_path(to)) catch e { panic("{e}") }
+  })
+
+  "{to}/data"
+}

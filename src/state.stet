@@ -13,6 +13,8 @@ pub data State {
   folders: store.Table<Text, Folder, store.InMemory, FolderIndexes> = store.Table(),
   // When each path was marked to keep, by its folder and its path below that.
   kept: store.Table<(Text, Text), Moment> = store.Table(),
+  // The folders of forgotten runs that had marks, and weren't found under their names.
+  moved: store.Table<Text, Stamp> = store.Table(),
 }
 
 pub data Folder { run: Text, stamp: Stamp }
@@ -47,8 +49,23 @@ pub fn State.kept_in(self, folder: Str) -> Set<Text> {
   Set.of(@kept.all().under(folder).keys().map(((_, path)) => path))
 }
 
-pub fn State.forget(edit self, id: Str) {
-  for (name, _) in @folders_of(id) {
+// The folders that this run's removal has to leave alone, if it finds them inside its own. A folder
+// of the same run is only among them if it has marks, since it's due to go too.
+pub fn State.protected_from(self, id: Str) -> Set<Stamp> {
+  var stamps = Set.of(@moved.all().values())
+  for (name, folder) in @folders.all().to_list() {
+    if folder.run != id or @has_marks(name) { stamps.add(folder.stamp) }
+  }
+
+  stamps
+}
+
+fn State.has_marks(self, folder: Str) -> Bool { @kept.count_under(folder) > 0 }
+
+// `not_found` names the run's folders that its removal didn't find.
+pub fn State.forget(edit self, id: Str, not_found: [Text]) {
+  for (name, folder) in @folders_of(id) {
+    if not_found.has(name) and @has_marks(name) { @moved.put(name, folder.stamp) }
     for key in @kept.all().under(name).keys() { @kept.remove(key) }
     @folders.remove(name)
   }

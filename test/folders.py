@@ -53,8 +53,18 @@ with running() as daemon:
     linked.rmdir()
     linked.symlink_to(thesis.parent)
 
+    # Another run is still using a folder that was moved into one of this run's.
+    other = daemon.scratch("open", "fold", daemon.spawn().pid)
+    host = Path(daemon.scratch("folder", run, "host"))
+    guest = Path(daemon.scratch("folder", other, "guest"))
+    for file in [host / "junk", guest / "data", guest / "results"]:
+        file.touch()
+    daemon.scratch("keep", guest / "results")
+    guest.rename(host / "input")
+
     daemon.scratch("done", run)
     end(script)
     daemon.wait_for_stage(run, "forgotten")
-    assert set(os.listdir(daemon.root)) == {".daemon", remade.name, linked.name}
+    assert set(os.listdir(daemon.root)) == {".daemon", remade.name, linked.name, host.name}
+    assert os.listdir(host) == ["input"] and set(os.listdir(host / "input")) == {"data", "results"}
     assert thesis.read_text() == "precious" and (remade / "mine").exists()
