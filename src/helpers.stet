@@ -1,11 +1,12 @@
 // Starts a run's helper processes, and stops them once it has ended.
 import exec
 import ./kin
-import ./processes { Identity, Pid, Place, Processes, Tagged }
+import ./processes { Identity, Pid, Place, Processes, Session, Tagged }
 import ./programs { Program }
 import ./progress { Ended }
 import ./protocol { Refused }
 import ./root { Root }
+import ./runs { Run }
 
 // A census isn't taken in one instant, so it can miss a process that forks and exits meanwhile.
 const empty_censuses_needed = 2
@@ -24,9 +25,9 @@ fn Children.add(edit self, id: Str, child: exec.ChildId) {
 
 fn Children.take_all(edit self, id: Str) -> List<exec.ChildId> { @by_run.swap_remove(id) else [] }
 
-// Starts a helper, and kills it again unless `record` succeeds. It's detached, since it has to
-// outlive a daemon that stops while the run is in use.
-pub fn start<E>(id: Str, program: Program, root: Root, record: fn(Identity) fails E) -> Pid {
+// Starts a helper, and kills it again unless `record` succeeds, which also gets its session's
+// serial. It's detached, since it has to outlive a daemon that stops while the run is in use.
+pub fn start<E>(id: Str, program: Program, root: Root, record: fn(Identity, Int?) fails E) -> Pid {
   child = match exec.start_detached(
     program.words(),
     program.options(id, root.log(id), :new_session),
@@ -39,7 +40,10 @@ pub fn start<E>(id: Str, program: Program, root: Root, record: fn(Identity) fail
   pid = Pid.of(Exec.pid(child)) else panic("a child keeps its number until it's collected")
   :seen(status) = processes.look(pid)
     else fail Refused { reason: "the helper can't be read in /proc" }
-  record(status.identity)
+  record(
+    status.identity,
+    if Processes.session_serial(pid) is :known(serial) { serial } else { none },
+  )
   Started.add(id, child.into_id())
   pid
 }
@@ -49,7 +53,19 @@ pub type Stopper { here: Place, patience: Duration, stops: Map<Text, Stop> = Map
 
 // `known` has every process found so far, which may be all that ties it to the run once its parent
 // has exited.
-type Stop { known: Set<Identity>, kill_at: MonotonicTime? = none, empty_censuses: Int = 0 }
+type Stop {
+  helpers: List<Identity> = [],
+  sessions: List<Session> = [],
+  known: Set<Identity> = Set(),
+  kill_at: MonotonicTime? = none,
+  empty_censuses: Int = 0,
+}
+
+fn Stop.new(run: Run, here: Place) -> Stop {
+  // After a reboot, a helper's identity or its session's serial could be some other process's.
+  if run.place != here { return Stop {} }
+  Stop { helpers: run.helpers, sessions: run.sessions, known: Set.of(run.helpers) }
+}
 
 pub fn Stopper.new(here: Place, patience: Duration) -> Stopper { Stopper { here, patience } }
 
@@ -60,9 +76,7 @@ pub fn Stopper.step(edit self) {
   :listed(census) = Processes.census() else return
 
   for (id, run) in stopping {
-    // After a reboot, a helper's identity could be some other process's.
-    known = if run.place == @here { Set.of(run.helpers) } else { Set<Identity>() }
-    edit stop = @stops.get_or_insert(id, Stop { known })
+    edit stop = @stops.get_or_insert(id, Stop.new(run, @here))
     stop.signal_survivors(id, census, @patience)
     if stop.empty_censuses < empty_censuses_needed { continue }
 
@@ -79,11 +93,13 @@ fn Stop.signal_survivors(edit self, id: Str, census: [Tagged], patience: Duratio
     every process in @known { processes.shows_gone(process: process) returned true }
   }
 
-  @known.extend(kin.of_run(id, @known, census))
+  @known.extend(kin.of_run(id, @known, @sessions, census))
   survivors =
     @known.keys().filter(process => not processes.shows_gone(processes.look(process.pid), process))
   if survivors.is_empty() {
-    @empty_censuses += 1
+    // A process in doubt can't be signaled, and nor can the folders go from under it.
+    is_in_doubt = kin.is_in_doubt(@helpers, @sessions, census)
+    @empty_censuses = if is_in_doubt { 0 } else { @empty_censuses + 1 }
     return
   }
 

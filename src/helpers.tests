@@ -86,3 +86,46 @@ test "helpers that are asked for as the run ends are either refused or stopped" 
     expect Processes.running.is_empty() and stage_of(run) == "waiting"
   })
 }
+
+test "after a restart, a helper's orphan is stopped, and that of a later process isn't" {
+  with_daemon(() => {
+    run = open_run(70)
+    (first, second) = (start_helper(run), start_helper(run))
+    kill()
+    Processes.leave_orphan(first, 80)
+    Processes.spawn(second)
+    Processes.leave_orphan(second, 81)
+    Processes.exit(70)
+    start_daemon()
+    settle()
+    expect Processes.running.keys() == [81] and stage_of(run) == "waiting"
+  })
+}
+
+test "where sessions have no serials, a run waits for what may be its helper's orphan" {
+  with_daemon(() => {
+    Processes.has_serials = false
+    run = open_run(70)
+    Processes.leave_orphan(start_helper(run), 80)
+    Processes.exit(70)
+    wait(1m)
+    expect stage_of(run) == "stopping"
+    Processes.exit(80)
+    settle()
+    expect stage_of(run) == "waiting"
+    expect Processes.signal never called
+  })
+}
+
+test "after a reboot, a session with a helper's number and serial is a stranger's" {
+  with_daemon(() => {
+    run = open_run(70)
+    Processes.leave_orphan(start_helper(run), 80)
+    power_loss()
+    Processes.boot = "tuesday"
+    start_daemon()
+    settle()
+    expect stage_of(run) == "waiting"
+    expect Processes.signal never called
+  })
+}

@@ -26,6 +26,10 @@ pub ProcFs is Processes {
     :ok(not status.lines().any(line => line.starts_with("NSpid:") and line.words().count() > 2))
   }
 
+  fn session_serial(self, pid: Pid) -> Processes.session_serial {
+    if session_serial_of(pid) is some(serial) { :known(serial) } else { :unknown }
+  }
+
   fn census(self) -> Processes.census {
     names = io.list_names("/proc") catch _ { return :unknown }
     var found = List<Tagged>()
@@ -33,7 +37,7 @@ pub ProcFs is Processes {
       pid = Pid.of(name.to_int() else continue) else continue
       if pid == 1 or pid == Process.pid() { continue }
       :seen(status) = sighting_of(pid) else continue
-      found.push(Tagged { status, tag: tag_of(pid) })
+      found.push(Tagged { status, tag: tag_of(pid), session_serial: session_serial_of(pid) })
     }
 
     :listed(found)
@@ -67,6 +71,12 @@ fn tag_of(pid: Pid) -> Text? {
   }
 
   none
+}
+
+// The scheduler numbers an "autogroup" for each new session, even where it's set not to use them.
+fn session_serial_of(pid: Pid) -> Int? {
+  line = try read("/proc/{pid}/autogroup")
+  (try line.strip_prefix("/autogroup-")).cut(' ').0.to_int()
 }
 
 // Reads /proc/PID/stat. A process chooses its own name, which may have spaces and parentheses.

@@ -86,3 +86,13 @@ test "a census has each process's tag, and leaves out the daemon and process 1" 
     and first.tag == "dock"
     and second.tag is none
 }
+
+test "a session's serial is its autogroup's number, if it has one" {
+  for pid in [70, 71, 72] { show(pid) }
+  Fs.files["/proc/70/autogroup"] = copy "/autogroup-415 nice 0\n".bytes
+  Fs.files["/proc/71/autogroup"] = []
+  expect Processes.session_serial(70) is :known(415)
+  expect Processes.session_serial(each(71, 72)) is :unknown
+  expect Processes.census() is :listed(all)
+    and all.map(it => it.session_serial) == [415, none, none]
+}

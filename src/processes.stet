@@ -21,7 +21,11 @@ pub type Sighting = seen(Status) | absent | unreadable
 // The variable that tells which run a process was started for. Its descendants inherit it.
 pub const tag_variable = "SCRATCH_STARTED_FOR"
 
-pub data Tagged { status: Status, tag: Text? }
+pub data Tagged { status: Status, tag: Text?, session_serial: Int? }
+
+// A session is named by its leader's number, which another can have once it's empty. Its serial
+// isn't used again until a reboot.
+pub data Session { leader: Pid, serial: Int }
 
 pub port Processes {
   here() within forever -> known(Place) | unknown
@@ -30,6 +34,9 @@ pub port Processes {
   // Whether a number means the same to that process as to the daemon, which it doesn't inside a
   // container.
   shares_numbers(pid: Pid) within forever -> Bool
+
+  // The serial of the session that a process is in. Not every kernel has them.
+  session_serial(pid: Pid) within forever -> known(Int) | unknown
 
   // Every process that can be read, but for the daemon itself and process 1.
   census() within forever -> listed(List<Tagged>) | unknown

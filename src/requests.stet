@@ -99,8 +99,8 @@ fn add_folder(id: Str, label: Name, root: Root) -> Text {
 
 fn add_helper(id: Str, program: Program, root: Root, here: Place) -> Pid {
   var run = run_in_use_at(id, here)
-  helpers.start(id, program, root, helper => {
-    run.add_helper(helper)
+  helpers.start(id, program, root, (helper, session_serial) => {
+    run.add_helper(helper, session_serial)
     save(id, run)
   })
 }

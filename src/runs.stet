@@ -1,6 +1,6 @@
 // A run is the scratch resources that one set of processes, its owners, uses.
 import server/store
-import ./processes { Identity, Place }
+import ./processes { Identity, Place, Session }
 
 // A run goes through these in order, and is then forgotten.
 pub type Stage =
@@ -16,6 +16,7 @@ pub type Run {
   pub readonly place: Place,
   pub readonly owners: List<Identity>,
   pub readonly helpers: List<Identity> = [],
+  pub readonly sessions: List<Session> = [],  // those that its helpers began
   pub readonly cleanups_left: Size = 0,
   pub readonly stage: Stage = :in_use,
   pub readonly outcome: Outcome = :unreported,
@@ -41,7 +42,10 @@ pub fn Run.add_owner(edit self, owner: Identity) {
   @owners.push_unique(owner)
 }
 
-pub fn Run.add_helper(edit self, helper: Identity) { @helpers.push(helper) }
+pub fn Run.add_helper(edit self, helper: Identity, session_serial: Int?) {
+  @helpers.push(helper)
+  if session_serial is some(serial) { @sessions.push(Session { leader: helper.pid, serial }) }
+}
 
 pub fn Run.add_cleanup(edit self) { @cleanups_left += 1 }
 

@@ -14,6 +14,8 @@ pub shared type FakeProcesses {
   pub boot: Text = "monday",
   pub running: Map<Pid, Status> = Map(),
   pub tags: Map<Pid, Text> = Map(),
+  pub session_serials: Map<Pid, Int> = Map(),
+  pub has_serials: Bool = true,
   pub ignored_signals: List<unix.SignalKind> = [],
   pub can_be_listed: Bool = true,
   pub hidden: Set<Pid> = Set(),
@@ -28,6 +30,15 @@ pub fn FakeProcesses.spawn(edit self, pid: Pid) {
   @ticks += 1
   identity = Identity { pid, started: @ticks }
   @running[pid] = Status { identity, parent: 1, session: pid, has_exited: false }
+  if @has_serials { @session_serials[pid] = @ticks }
+}
+
+// Has a process exit, and leave an orphan in its session.
+pub fn FakeProcesses.leave_orphan(edit self, parent: Pid, orphan: Pid) {
+  @spawn(orphan)
+  @running[orphan].session = @running[parent].session
+  if @has_serials { @session_serials[orphan] = @session_serials[parent] }
+  @exit(parent)
 }
 
 pub fn FakeProcesses.exit(edit self, pid: Pid) { @running.swap_remove(pid) }
@@ -48,10 +59,17 @@ pub FakeProcesses is Processes {
 
   fn shares_numbers(self, _pid: Pid) -> Processes.shares_numbers { :ok(not @callers_are_contained) }
 
+  fn session_serial(self, pid: Pid) -> Processes.session_serial {
+    if @session_serials.get(pid) is some(serial) { :known(serial) } else { :unknown }
+  }
+
   fn census(self) -> Processes.census {
     if not @can_be_listed { return :unknown }
     visible = @running.values().filter(status => not @hidden.has(status.identity.pid))
-    :listed(visible.map(status => Tagged { status, tag: @tags.get(status.identity.pid) }))
+    :listed(visible.map(status => {
+      pid = status.identity.pid
+      Tagged { status, tag: @tags.get(pid), session_serial: @session_serials.get(pid) }
+    }))
   }
 
   fn signal(edit self, process: Identity, kind: unix.SignalKind) {

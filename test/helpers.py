@@ -12,6 +12,8 @@ LEAVERS = [
     'trap "" TERM; echo $$ > "$1"; exec sleep 120',
 ]
 ORPHAN_WITHOUT_VARIABLES = 'env -i sleep 120 & echo $! > "$1"'
+# Without them a restarted daemon waits for such an orphan, as src/helpers.tests checks.
+SESSIONS_HAVE_SERIALS = Path("/proc/self/autogroup").exists()
 SAVER = """trap 'sleep 0.2; cp "$1/data" saved; exit' TERM; echo "$GREETING"; sleep 120 & wait"""
 
 for restart in [None, "kill", "terminate"]:
@@ -22,7 +24,8 @@ for restart in [None, "kill", "terminate"]:
         (work / "data").write_text("results")
 
         pids = []
-        for number, line in enumerate(LEAVERS + ([] if restart else [ORPHAN_WITHOUT_VARIABLES])):
+        orphans = [ORPHAN_WITHOUT_VARIABLES] if SESSIONS_HAVE_SERIALS or not restart else []
+        for number, line in enumerate(LEAVERS + orphans):
             file = work / str(number)
             daemon.scratch("helper", run, "sh", "-c", line, "sh", file)
             wait_for(lambda: file.exists() and file.read_text())
