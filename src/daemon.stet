@@ -39,7 +39,7 @@ pub fn serve(root: Root, options: Options) {
   :known(here) = Processes.here() else fail error.other("/proc doesn't show this process")
   root.prepare()
   with saved_state.Store = database.open_in(root.store()) {
-    with Ended = EndedRuns.among(database.state().runs.all().to_list()),
+    with Ended = EndedRuns.among(database.state().runs.all().to_list(), here),
         StageLock = semaphore.Semaphore.new(1),
         Started = Children.new() {
       listen(root, here, options)

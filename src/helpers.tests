@@ -129,3 +129,25 @@ test "after a reboot, a session with a helper's number and serial is a stranger'
     expect Processes.signal never called
   })
 }
+
+test "a run that ended on another machine is left to that one, where its helpers may still run" {
+  with_daemon(() => {
+    run = open_run(70)
+    (data, _) = (add_data(run), start_helper(run))
+    _ = scratch("done {run}")
+    Processes.ignored_signals = [:term]
+    Processes.exit(70)
+    settle()
+    kill()
+    Processes.host = "other"
+    start_daemon()
+    wait(1m)
+    expect stage_of(run) == "stopping" and exists(data)
+
+    kill()
+    Processes.host = "lab"
+    start_daemon()
+    wait(1m)
+    expect Processes.running.is_empty() and not exists(data)
+  })
+}

@@ -12,6 +12,8 @@ pub data Identity { pid: Pid, started: Int }
 // none if /proc hides process 1.
 pub data Place { host: Text, boot: Text, init_started: Int? }
 
+pub fn Place.was_rebooted(self, here: Place) -> Bool { @host == here.host and @boot != here.boot }
+
 // What /proc says of a process. One that `has_exited` is only waiting for its parent to collect it.
 pub data Status { identity: Identity, parent: Int, session: Int, has_exited: Bool }
 
@@ -82,5 +84,5 @@ pub fn has_gone(process: Identity, place: Place, here: Place) -> Bool {
   if place == here { return shows_gone(look(process.pid), process) }
 
   // Nothing outlives a reboot, but the processes of another machine or container can't be seen.
-  place.host == here.host and place.boot != here.boot
+  place.was_rebooted(here)
 }

@@ -4,6 +4,7 @@
 // If the daemon stops before the store has caught up, the next one repeats some stages.
 import semaphore
 import server/rules
+import ./processes { Place }
 import ./runs { Run, Stage }
 import ./state { database }
 
@@ -17,9 +18,13 @@ pub type EndedRuns { runs: Map<Text, Run> }
   // Nothing is ever cleaned for a run that has an owner.
   claim every _, run in @runs { run.owners.is_empty() }
 
-pub fn EndedRuns.among(saved: [(Text, Run)]) -> EndedRuns {
+// Leaves out the runs of other machines and containers, whose helpers can't be seen from here.
+pub fn EndedRuns.among(saved: [(Text, Run)], here: Place) -> EndedRuns {
   var ended = EndedRuns { runs: Map() }
-  for (id, run) in saved { ended.put(id, run) }
+  for (id, run) in saved {
+    if run.place == here or run.place.was_rebooted(here) { ended.put(id, run) }
+  }
+
   ended
 }
 

@@ -11,6 +11,7 @@ import ./processes { Identity, Pid, Place, Processes, Status, Tagged }
 with scenarios, Processes = FakeProcesses.new()
 
 pub shared type FakeProcesses {
+  pub host: Text = "lab",
   pub boot: Text = "monday",
   pub running: Map<Pid, Status> = Map(),
   pub tags: Map<Pid, Text> = Map(),
@@ -44,7 +45,7 @@ pub fn FakeProcesses.leave_orphan(edit self, parent: Pid, orphan: Pid) {
 pub fn FakeProcesses.exit(edit self, pid: Pid) { @running.swap_remove(pid) }
 
 pub FakeProcesses is Processes {
-  fn here(self) -> Processes.here { :known(Place { host: "lab", boot: @boot, init_started: 1 }) }
+  fn here(self) -> Processes.here { :known(Place { host: @host, boot: @boot, init_started: 1 }) }
 
   fn look(edit self, pid: Pid) -> Processes.look {
     // The daemon looks at a helper as soon as it has started it.
