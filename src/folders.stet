@@ -43,6 +43,25 @@ pub fn remove(
   kept: Set<Text> = Set(),
   others: Set<Stamp> = Set(),
 ) -> Removal {
+  // It deletes only by a walk of the open folder whose stamp matched, and then that folder's name.
+  claim never uses files except [
+    files.read,
+    visit,
+    io.Folder.remove_folder_if_empty,
+    io.Folder.open_to_edit,
+    io.Folder.sync,
+    file_details.set_metadata,
+  ]
+  claim before file_trees.walk_in(folder, _) { was_examined(folder.handle, stamp) }
+  claim before io.Folder.remove_folder_if_empty(_, removed, _) {
+    removed == name and any examine(_) returned found { found.0 == stamp }
+  }
+
+  // The walk is told of every mark and every other folder, and a mark on the folder itself holds.
+  claim before visit(_, _, told, spared) { identical(told, others) and spared.covers(kept) }
+  claim if kept.has("") { visit never called }
+  claim if kept.has("") or kept.has(".") { io.Folder.remove_folder_if_empty never called }
+
   root = io.Folder.open_to_edit(root_path)
   (_, mount) = examine(root.handle) catch reason { fail root.error("", reason) }
   found = file_details.metadata_in(root, name) else {
@@ -78,7 +97,18 @@ pub fn remove(
   :spared
 }
 
+// Whether the folder that's open as `handle` was found to have this stamp.
+spec fn was_examined(handle: system.OpenFile, stamp: Stamp) -> Bool {
+  any examine(examined) returned found { examined == handle and found.0 == stamp }
+}
+
+spec fn Spared.covers(self, marks: Set<Text>) -> Bool {
+  every mark in marks { @kept.has(system.raw_name_bytes(mark)) }
+}
+
 fn Spared.new(kept: Set<Text>) -> Spared {
+  claim result.covers(kept)
+
   var spared = Spared {}
   for path in kept { spared.add(system.raw_name_bytes(path)) }
   spared
@@ -92,6 +122,22 @@ fn Spared.add(edit self, path: [u8]) {
 }
 
 fn examine(handle: system.OpenFile) -> (Stamp, Mount) {
+  // A stamp is what the system said of this very handle.
+  claim if succeeds {
+    any FileInfo.id_of(asked) returned answer {
+      asked == handle
+        and if answer is :ok(identity) {
+          result.0.born == identity.created and result.1.id == identity.mount
+        }
+    }
+  }
+
+  claim if succeeds {
+    any file_details.metadata_of<system.OpenFile>(asked) returned found {
+      asked == handle and result.0.inode == found.inode and result.1.device == found.device
+    }
+  }
+
   found = file_details.metadata_of(handle) catch e { fail e.reason }
   extra: unix.FileIdentity? = match FileInfo.id_of(handle) {
     :ok(identity) => identity
@@ -120,7 +166,33 @@ fn empty(folder: io.Folder, mount: Mount, others: Set<Stamp>, edit spared: Spare
   if first_failure is some(failure) { fail failure }
 }
 
+spec fn may_delete(entry: WalkEntry, folder: system.OpenFile, name: [u8], spared: Spared) -> Bool {
+  folder == entry.folder and name == entry.name and not spared.kept.has(entry.relative_path)
+}
+
 fn visit(entry: WalkEntry, mount: Mount, others: Set<Stamp>, edit spared: Spared) -> WalkAction {
+  claim never uses files except [
+    files.read,
+    FileControl.remove_in,
+    FileControl.remove_folder_in,
+    FileControl.chmod_in,
+  ]
+
+  // It deletes only the entry that the walk came to, and never a marked one.
+  claim before FileControl.remove_in(folder, name) { may_delete(entry, folder, name, old spared) }
+  claim before FileControl.remove_folder_in(folder, name) {
+    may_delete(entry, folder, name, old spared)
+  }
+
+  // It never enters a link, a marked folder, a mount or one of the other scratch folders.
+  claim if succeeds and result is :enter {
+    entry.event is :found(:folder)
+      and not (old spared).kept.has(entry.relative_path)
+      and any examine(_) returned found { found.1 == mount and not others.has(found.0) }
+  }
+
+  claim every path in (old spared).kept { spared.kept.has(path) }
+
   path = entry.relative_path
   if spared.kept.has(path) { return :skip }
 
