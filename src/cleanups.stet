@@ -33,8 +33,28 @@ pub fn serve(root: Root, timeout: Duration, interval: Duration) {
 // The newest command goes first, since it may rely on what an earlier one undoes. One that's
 // interrupted isn't counted, so the next daemon runs it again.
 fn clean(id: Str, root: Root, timeout: Duration) {
-  left = Ended.get(id)?.cleanups_left else panic("only this task takes a run past this stage")
-  for number in reverse 0..left {
+  // A command is only run for a run that has no owner and is at this stage.
+  claim before exec.run(_, _, _, _, _, _) {
+    any Ended.get(asked) returned some(run) {
+      asked == id and run.stage is :cleaning and run.owners.is_empty()
+    }
+  }
+
+  // The run only goes on once it has had as many commands run as it had left.
+  claim before progress.advance(advanced, finished) {
+    advanced == id
+      and finished is :cleaning
+      and any Ended.get(asked) returned some(run) {
+        asked == id and run_command.calls.size == run.cleanups_left
+      }
+  }
+
+  ended = Ended.get(id) else panic("only this task takes a run past this stage")
+  if ended.stage is not :cleaning { panic("only this task takes a run past this stage") }
+
+  for number in reverse 0..ended.cleanups_left {
+    invariant run_command.calls.size == ended.cleanups_left - number
+
     program =
       database.state().cleanups.get((id, number)) else panic("a command is saved with its count")
     problem = run_command(program.words(), program.options(id, root.log(id), :tree(0s)), timeout)
@@ -44,7 +64,7 @@ fn clean(id: Str, root: Root, timeout: Duration) {
     progress.update(id, run => run.finish_cleanup(has_succeeded: problem is none))
   }
 
-  progress.update(id, run => run.advance())
+  progress.advance(id, finished: :cleaning)
 }
 
 // Returns what went wrong, if anything did.

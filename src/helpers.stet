@@ -71,6 +71,18 @@ pub fn Stopper.new(here: Place, patience: Duration) -> Stopper { Stopper { here,
 
 // Takes each stopping run one step on. A run whose helper can't be killed stays at this stage.
 pub fn Stopper.step(edit self) {
+  // Signals are only sent for a run that has no owner and is at this stage.
+  claim never uses Processes.signal except [Stop.signal_survivors]
+  claim before Stop.signal_survivors(_, id, _, _) { progress.was_listed_at(id, :stopping) }
+
+  // A run only goes on once enough censuses in a row have found none of its processes.
+  claim before progress.advance(id, finished) {
+    finished is :stopping
+      and any Stop.signal_survivors(stop, checked, _, _) returned _ {
+        checked == id and stop.empty_censuses >= 2
+      }
+  }
+
   stopping = Ended.at_stage(:stopping)
   if stopping.is_empty() { return }
   :listed(census) = Processes.census() else return
@@ -82,7 +94,7 @@ pub fn Stopper.step(edit self) {
 
     @stops.swap_remove(id)
     for child in Started.take_all(id) { _ = exec.wait_for_end(child) }
-    progress.update(id, stopped => stopped.advance())
+    progress.advance(id, finished: :stopping)
   }
 }
 

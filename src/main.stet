@@ -1,17 +1,54 @@
 // `scratch serve` is the daemon, and each other command sends it one request.
 import cli
 import error
+import exec
 import io
 import settings
 import system
+import server/saved_state
+import ./cleanups
 import ./client
 import ./daemon
+import ./folders
+import ./helpers
+import ./owners
 import ./policy { Percent, Policy }
 import ./proc_fs { ProcFs }
 import ./processes { Pid, Processes }
 import ./programs { Words }
+import ./progress
 import ./protocol { Name, Refused, Request }
+import ./removal
+import ./requests
 import ./root { Root }
+import ./runs
+
+// Apart from the store's files and the logs, nothing is deleted but by `folders.remove`.
+claim never uses files except [
+  files.read,
+  folders.create,
+  folders.remove,
+  removal.remove_files,
+  programs.Program.options,
+  Root.prepare,
+  Exec.spawn,
+  saved_state.Store,
+  saved_state.Database.open_in,
+  saved_state.Database.attend,
+]
+
+// There's no way round the functions whose claims say when a run may be cleaned.
+claim never uses folders.remove except [removal.Remover.catch_up, requests.add_folder]
+claim never uses Processes.signal except [helpers.Stopper.step]
+claim never uses exec.run except [cleanups.clean]
+claim never uses runs.Run.drop_owners except [owners.check_all]
+claim never uses runs.Run.advance except [progress.advance]
+
+claim never uses progress.advance except [
+  helpers.Stopper.step,
+  cleanups.clean,
+  removal.Remover.catch_up,
+]
 
 // Cleans up a script's folders and helpers once the last process that uses them has gone.
 type Action =

@@ -31,6 +31,12 @@ pub fn EndedRuns.among(saved: [(Text, Run)], here: Place) -> EndedRuns {
 fn EndedRuns.get(self, id: Str) -> Run? { @runs.get(id) }
 
 fn EndedRuns.at_stage(self, stage: Stage) -> List<(Text, Run)> {
+  claim every entry in result { entry.1.stage == stage and entry.1.owners.is_empty() }
+  claim every entry in result { @runs.get(entry.0) == entry.1 }
+  claim every id, run in @runs {
+    if run.stage == stage { result.any(entry => entry.0 == id) }
+  }
+
   @runs.filter_map((id, run) => if run.stage == stage { (id, run) } else { none })
 }
 
@@ -40,6 +46,13 @@ fn EndedRuns.put(edit self, id: Str, run: Run) {
 }
 
 fn EndedRuns.remove(edit self, id: Str) { @runs.swap_remove(id) }
+
+// Whether this run was among those at this stage, none of which has an owner (see `at_stage`).
+pub spec fn was_listed_at(id: Str, stage: Stage) -> Bool {
+  any Ended.at_stage(asked) returned listed {
+    asked == stage and any entry in listed { entry.0 == id }
+  }
+}
 
 pub fn latest(id: Str) -> Run? { Ended.get(id) else database.state().runs.get(id) }
 
@@ -55,6 +68,9 @@ pub fn update(id: Str, change: fn(edit Run)) {
     }) catch _ {}  // The store logs why.
   })
 }
+
+// Takes a run on to the stage after the one whose work is `finished`.
+pub fn advance(id: Str, finished: Stage) { update(id, run => run.advance(finished)) }
 
 // Fails if that can't be saved, and the run then stays at its last stage.
 pub fn forget(id: Str, not_found: [Text]) {

@@ -18,14 +18,22 @@ pub fn Remover.new(root: Root, policy: Policy) -> Remover { Remover { root, poli
 
 // Removes all that should go now.
 pub fn Remover.catch_up(edit self) {
-  for (id, _) in Ended.at_stage(:removing) {
-    if @retries.get(id) is some(at) and Clock.monotonic() < at { continue }
-    @remove_run(id)
+  // Files are only removed for a run that has no owner and is at the last stage.
+  claim never uses folders.remove except [remove_files]
+  claim before remove_files(_, id) { progress.was_listed_at(id, :removing) }
+
+  // A run only gets to that stage by being chosen.
+  claim before progress.advance(id, finished) {
+    finished is :waiting and last Remover.next_run returned some(chosen) and chosen == id
   }
 
-  while @next_run() is some(id) {
-    progress.update(id, run => run.advance())
-    @remove_run(id)
+  loop {
+    for (id, _) in Ended.at_stage(:removing) {
+      if @retries.get(id) is some(at) and Clock.monotonic() < at { continue }
+      @remove_run(id)
+    }
+
+    progress.advance(@next_run() else return, finished: :waiting)
   }
 }
 
@@ -54,6 +62,11 @@ fn Remover.remove_run(edit self, id: Str) {
 
 // Returns the names of the folders that weren't found.
 fn remove_files(root: Root, id: Str) -> List<Text> {
+  // Only this run's folders are removed, and its log.
+  claim never uses files except [folders.remove, io.remove]
+  claim before io.remove(path, _) { path == root.log(id) }
+  claim before remove_folder(_, _, folder) { folder.run == id }
+
   var failure: io.Error? = none, not_found = List<Text>()
   for (name, folder) in database.state().folders_of(id) {
     removal = remove_folder(root, name, folder) catch io.Error(e) {
@@ -70,6 +83,19 @@ fn remove_files(root: Root, id: Str) -> List<Text> {
 }
 
 fn remove_folder(root: Root, name: Str, folder: Folder) -> Removal {
+  // The removal gets the stamp that was saved for this folder, its marks and the folders to avoid.
+  claim before folders.remove(in_root, removed, stamp, kept, others) {
+    in_root == root.path
+      and removed == name
+      and stamp == folder.stamp
+      and any state.State.kept_in(_, asked) returned marks {
+        asked == name and identical(marks, kept)
+      }
+      and any state.State.protected_from(_, id) returned stamps {
+        id == folder.run and identical(stamps, others)
+      }
+  }
+
   kept = database.state().kept_in(name)
   others = database.state().protected_from(folder.run)
 

@@ -83,6 +83,11 @@ fn add_owner(id: Str, owner: Identity, here: Place) {
 // A crash between making the folder and saving it leaves an empty one that nobody was told of. In
 // the other order, the daemon could take someone else's folder for its own.
 fn add_folder(id: Str, label: Name, root: Root) -> Text {
+  // The only folder that this removes is the one that it has just made.
+  claim before folders.remove(_, removed, stamp, _, _) {
+    any folders.create(_, made) returned its_stamp { made == removed and its_stamp == stamp }
+  }
+
   _ = run_in_use(id)
   name = make_unique(label)
   path = "{io.real_path(root.path)}/{name}"

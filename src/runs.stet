@@ -76,8 +76,9 @@ pub fn Run.report(edit self, outcome: Outcome) {
   if @outcome is not :failed { @outcome = outcome }
 }
 
-pub fn Run.advance(edit self) {
-  require @stage is not :in_use | :removing
+// `finished` is the stage whose work the caller has done, so it can't take a run past another.
+pub fn Run.advance(edit self, finished: Stage) {
+  require @stage == finished and finished is not :in_use | :removing
 
   // No stage is skipped.
   claim Int(@stage) == Int(old @stage) + 1

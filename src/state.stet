@@ -46,12 +46,22 @@ pub fn State.folders_of(self, id: Str) -> List<(Text, Folder)> {
 }
 
 pub fn State.kept_in(self, folder: Str) -> Set<Text> {
+  claim every path: Text { result.has(path) == (@kept.row((folder, path)) is not none) }
+
   Set.of(@kept.all().under(folder).keys().map(((_, path)) => path))
 }
 
 // The folders that this run's removal has to leave alone, if it finds them inside its own. A folder
 // of the same run is only among them if it has marks, since it's due to go too.
 pub fn State.protected_from(self, id: Str) -> Set<Stamp> {
+  claim every name: Text {
+    if @folders.row(name) is some(folder) and folder.run != id { result.has(folder.stamp) }
+  }
+
+  claim every name: Text {
+    if @moved.row(name) is some(stamp) { result.has(stamp) }
+  }
+
   var stamps = Set.of(@moved.all().values())
   for (name, folder) in @folders.all().to_list() {
     if folder.run != id or @has_marks(name) { stamps.add(folder.stamp) }
