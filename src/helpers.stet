@@ -62,6 +62,13 @@ type Stop {
 }
 
 fn Stop.new(run: Run, here: Place) -> Stop {
+  claim every process: Identity {
+    result.known.has(process) == (run.place == here and run.helpers.has(process))
+  }
+
+  claim result.sessions == if run.place == here { run.sessions } else { [] }
+  claim result.empty_censuses == 0
+
   // After a reboot, a helper's identity or its session's serial could be some other process's.
   if run.place != here { return Stop {} }
   Stop { helpers: run.helpers, sessions: run.sessions, known: Set.of(run.helpers) }
@@ -103,6 +110,21 @@ fn Stop.signal_survivors(edit self, id: Str, census: [Tagged], patience: Duratio
   claim every process in old @known { @known.has(process) }
   claim if @empty_censuses > 0 {
     every process in @known { processes.shows_gone(process: process) returned true }
+  }
+
+  claim @empty_censuses == 0 or @empty_censuses == old @empty_censuses + 1
+  claim if kin.is_in_doubt(old @helpers, old @sessions, census) { @empty_censuses == 0 }
+
+  // It adds just the run's kin to what's known, and signals no other process.
+  claim any kin.of_run(run, _, _, among) returned found {
+    run == id and among == census and every process: Identity {
+      @known.has(process) == ((old @known).has(process) or found.has(process))
+    }
+  }
+
+  claim before Processes.signal(process, _) {
+    (old @known).has(process)
+      or any kin.of_run(run, _, _, _) returned found { run == id and found.has(process) }
   }
 
   @known.extend(kin.of_run(id, @known, @sessions, census))

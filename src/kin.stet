@@ -10,10 +10,51 @@ pub fn of_run(
   sessions: [Session],
   census: [Tagged],
 ) -> List<Identity> {
+  // Nobody with a sign of belonging is missed.
+  claim every process in census {
+    if has_sign(process, id, known, sessions) { result.has(process.status.identity) }
+  }
+
+  // Nor is an untagged process whose parent or session's leader was found.
+  claim every process in census {
+    if process.tag is none and result.any(found => descends(process, found.pid)) {
+      result.has(process.status.identity)
+    }
+  }
+
+  // No stranger is found: any list of numbers that misses nobody in those ways has all that are.
+  claim every family: List<Int> {
+    if misses_nobody(family, id, known, sessions, census) {
+      every found in result { family.has(found.pid) }
+    }
+  }
+
   var pids = Set<Int>()
   loop {
+    invariant every family: List<Int> {
+      if misses_nobody(family, id, known, sessions, census) {
+        every pid in pids { family.has(pid) }
+      }
+    }
+
     count = pids.size
-    for Tagged { status, tag, session_serial } in census {
+    spec before = pids
+    for at, Tagged { status, tag, session_serial } in census {
+      invariant every family: List<Int> {
+        if misses_nobody(family, id, known, sessions, census) {
+          every pid in pids { family.has(pid) }
+        }
+      }
+
+      invariant pids.size >= count and (pids.size > count or identical(pids, before))
+      invariant pids.size > count or every process in census[..at] {
+        if has_sign(process, id, known, sessions)
+            or (process.tag is none
+              and (pids.has(process.status.parent) or pids.has(process.status.session))) {
+          pids.has(process.status.identity.pid)
+        }
+      }
+
       is_related = pids.has(status.parent)
         or pids.has(status.session)
         or sessions.any(begun => begun.leader == status.session and begun.serial == session_serial)
@@ -26,6 +67,33 @@ pub fn of_run(
   }
 
   census.map(process => process.status.identity).filter(process => pids.has(process.pid))
+}
+
+spec fn has_sign(process: Tagged, id: Str, known: Set<Identity>, sessions: [Session]) -> Bool {
+  process.tag == id
+    or known.has(process.status.identity)
+    or (process.tag is none and any begun in sessions {
+      process.status.session == begun.leader and process.session_serial == begun.serial
+    })
+}
+
+spec fn descends(process: Tagged, pid: Int) -> Bool {
+  process.status.parent == pid or process.status.session == pid
+}
+
+spec fn misses_nobody(
+  family: [Int],
+  id: Str,
+  known: Set<Identity>,
+  sessions: [Session],
+  census: [Tagged],
+) -> Bool {
+  every process in census {
+    has_relative = family.has(process.status.parent) or family.has(process.status.session)
+    if has_sign(process, id, known, sessions) or (process.tag is none and has_relative) {
+      family.has(process.status.identity.pid)
+    }
+  }
 }
 
 // Whether some process may be a helper's orphan, and may just as well be the orphan of a later
