@@ -18,6 +18,10 @@ pub fn check_all(here: Place) {
     if gone.is_empty() { continue }
 
     progress.update(id, latest => {
+      // A run's end is dated by the clock as it's recorded, so the time that it was in use never
+      // counts against its grace period.
+      claim latest.stage is :in_use or any Clock.now returned time { latest.since == time }
+
       latest.drop_owners(gone, Clock.now())
       if latest.owners.is_empty() { Log.line("{id}: its last owner has gone") }
     })

@@ -8,6 +8,17 @@ pub data Policy { grace: Duration, min_free: Percent }
 
 // Millions of small files can use up a disk's inodes long before its bytes.
 pub fn Policy.is_short(self, disk: unix.DiskSpace) -> Bool {
+  // Space is short just when less than `min_free` percent of the bytes, or of the inodes, is left.
+  claim result
+    == (disk.available * 100 < disk.total * @min_free
+      or disk.files_free * 100 < disk.files * @min_free)
+
+  // No grace period is cut short on an empty disk, or with a `min_free` of 0. One is on a full
+  // disk.
+  claim if disk.available == disk.total >= 0 and disk.files_free == disk.files >= 0 { not result }
+  claim if @min_free == 0 and disk.available >= 0 and disk.files_free >= 0 { not result }
+  claim if @min_free > 0 and disk.available == 0 and disk.total > 0 { result }
+
   is_below(disk.available, @min_free, disk.total)
     or is_below(disk.files_free, @min_free, disk.files)
 }

@@ -39,6 +39,25 @@ pub fn Remover.catch_up(edit self) {
 
 // The disk is measured again for each run, so that no more go early than have to.
 fn Remover.next_run(self) -> Text? {
+  // The choice goes by this policy, the clock, and a new measure of the root's disk.
+  claim before Policy.choose(policy, _, now, is_short) {
+    policy == @policy
+      and (last Clock.now returned time and time == now)
+      and any FileInfo.disk_space(path) returned answer {
+        path == @root.path and is_short == (answer is :ok(space) and @policy.is_short(space))
+      }
+  }
+
+  // It's among all the runs that are waiting, and the one that's chosen is returned.
+  claim if result is some(id) {
+    any Ended.at_stage(stage) returned listed {
+      stage is :waiting
+        and any Policy.choose(_, runs, _, _) returned some(chosen) {
+          runs == listed.map(entry => entry.1) and listed.get(chosen)?.0 == id
+        }
+    }
+  }
+
   waiting = Ended.at_stage(:waiting)
   if waiting.is_empty() { return none }
 

@@ -24,6 +24,11 @@ pub type Run {
 }
   // Cleaning hasn't begun while a run has an owner, and has begun once it has none.
   claim (@stage is :in_use) == (@owners.size > 0)
+  // Nothing moves the start of a grace period, and nothing makes a failed run a success.
+  claim every method { old @stage is :in_use or @since == old @since }
+  claim every method { old @outcome is not :failed or @outcome is :failed }
+  // No run has succeeded unless that was reported.
+  claim every method except [report] { @outcome is not :succeeded or old @outcome is :succeeded }
 
 pub Run is store.Row
 pub Run is Equal
@@ -64,6 +69,7 @@ pub fn Run.drop_owners(edit self, gone: [Identity], now: Moment) {
   claim every owner in old @owners { @owners.has(owner) == not gone.has(owner) }
   claim (@stage is :in_use) == any owner in old @owners { not gone.has(owner) }
   claim @stage is :in_use | :stopping
+  claim @stage is :in_use or @since == now
 
   @owners.retain(owner => not gone.has(owner))
   if @owners.is_empty() { (@stage, @since) = (:stopping, now) }
