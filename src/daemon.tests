@@ -1,0 +1,126 @@
+// Compares the whole daemon with a plain model of the rules, over generated histories.
+import exec { Script }
+import server/scenarios { kill, main_host, move_clock, power_loss, run_command }
+import ./scene {
+  FakeProcesses, add_data, exists, open_run, scratch, settle, stage_of, start_daemon, with_daemon,
+}
+
+with scenarios, Processes = FakeProcesses.new()
+
+// Each has a run, and a process that first owns it.
+table Who | pid: Pid {
+  ann     | 70
+  bo      | 71
+}
+
+type Event =
+  | share(run: Who, process: Who)
+  | exit(Who)
+  | reuse_number(Who)
+  | say_done(Who)
+  | say_failed(Who)
+  | keep(Who)
+  | pass_13_hours
+  | run_short
+  | restart
+  | cut_power
+
+type History = List<Event> where it.size <= 12
+
+data ModelRun {
+  id: Text,
+  file: Text,
+  helper: Pid,
+  owners: Set<Who>,
+  said_done: Bool = false,
+  said_failed: Bool = false,
+  is_kept: Bool = false,
+  hours_since_end: Int = 0,
+  is_removed: Bool = false,
+}
+
+fn begin(who: Who) -> ModelRun {
+  id = open_run(who.pid)
+  helper = Pid.of(scratch("helper {id} server").to_int() else 0) else panic("it prints a number")
+  _ = scratch("cleanup {id} release {id}")
+  ModelRun { id, file: add_data(id), helper, owners: Set.of([who]) }
+}
+
+// Runs a command that has to be accepted just if it's `allowed`, and returns that.
+fn ask(command: Str, allowed: Bool) -> Bool {
+  expect run_command(command).exit_code == if allowed { 0 } else { 1 }
+  allowed
+}
+
+fn play(event: Event, edit runs: List<ModelRun>) {
+  match event {
+    :share(who, process) => {
+      edit run = runs[Int(who)]
+      allowed = not run.owners.is_empty() and Processes.running.has(process.pid)
+      if ask("share {run.id} {process.pid}", allowed) { run.owners.add(process) }
+    }
+    :exit(process) | :reuse_number(process) => {
+      if event is :exit(_) { Processes.exit(process.pid) } else { Processes.spawn(process.pid) }
+      for edit run in runs { run.owners.swap_remove(process) }
+    }
+    :say_done(who) => {
+      edit run = runs[Int(who)]
+      if ask("done {run.id}", not run.owners.is_empty()) { run.said_done = true }
+    }
+    :say_failed(who) => {
+      edit run = runs[Int(who)]
+      if ask("failed {run.id}", not run.owners.is_empty()) { run.said_failed = true }
+    }
+    :keep(who) => {
+      edit run = runs[Int(who)]
+      if ask("keep {run.file}", not run.is_removed) { run.is_kept = true }
+    }
+    :pass_13_hours => {
+      move_clock(13h)
+      for edit run in runs {
+        if run.owners.is_empty() { run.hours_since_end += 13 }
+      }
+    }
+    :run_short => {
+      main_host().edit_disk(disk => disk.free_bytes = 50_000_000)
+      settle()
+      main_host().edit_disk(disk => disk.free_bytes = 900_000_000)
+      for edit run in runs { run.is_removed = run.owners.is_empty() }
+    }
+    :restart | :cut_power => {
+      if event is :restart { kill() } else { power_loss() }
+      start_daemon()
+    }
+  }
+}
+
+fn check(edit run: ModelRun) {
+  has_ended = run.owners.is_empty()
+  if has_ended and ((run.said_done and not run.said_failed) or run.hours_since_end >= 24) {
+    run.is_removed = true
+  }
+
+  expect stage_of(run.id)
+    == if run.is_removed { "forgotten" } else if has_ended { "waiting" } else { "in_use" }
+  expect exists(run.file) == (run.is_kept or not run.is_removed)
+  expect Processes.running.has(run.helper) == not has_ended
+  expect Exec.calls.count(words => words.has(run.id)) == if has_ended { 1 } else { 0 }
+}
+
+test "helpers, commands and files go just when the rules say" (history: History) {
+  set_time_limit(120s)
+  with_daemon(() => {
+    for program in ["server", "release"] { Exec.register(program, Script {}) }
+    var runs = Who.all.map(who => begin(who))
+
+    // Every history ends with both runs cleaned up.
+    ending: List<Event> = [:exit(:ann), :pass_13_hours, :exit(:bo), :pass_13_hours, :pass_13_hours]
+    for event in history + ending {
+      play(event, edit runs)
+      settle()
+      for edit run in runs { check(edit run) }
+    }
+
+    expect scratch("list") == ""
+  })
+}
