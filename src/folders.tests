@@ -115,3 +115,34 @@ test "another scratch folder that was moved inside is left whole, and the rest g
   expect remove("root", "work", stamp, others: Set.of([other])) == :spared
   expect left() == ["work", "work/a", "work/a/b", "work/a/b/input", "work/a/b/input/results"]
 }
+
+// The fake disk reports neither mounts nor births. This sets those of the next folders examined,
+// which in a removal are the root, the scratch folder and then each folder in it.
+fn report_next(mounts_and_births: [(Int, Int)]) {
+  for (mount, created) in mounts_and_births {
+    FileInfo.id_of.answer_next(:ok(unix.FileIdentity { mount, created }))
+  }
+}
+
+test "a folder that has the same inode is left alone if it was born later, or is a bind mount" {
+  report_next([(1, 500)])
+  stamp = work_with(["a"])
+  report_next([(1, 100), each((1, 501), (2, 500))])
+  expect remove("root", "work", stamp) == :replaced
+  expect left() == ["work", "work/a"]
+}
+
+test "a bind mount inside the folder isn't entered" {
+  report_next([(1, 500)])
+  stamp = work_with(["a", "bound/results"])
+  report_next([(1, 100), (1, 500), (2, 600)])
+  expect remove("root", "work", stamp) fails io.Error { reason: :busy, .. }
+  expect left() == ["work", "work/bound", "work/bound/results"]
+}
+
+test "a mount on the scratch folder itself isn't entered" {
+  stamp = work_with(["results"])
+  Fs.mount("root/work")
+  expect remove("root", "work", stamp) fails io.Error { reason: :busy, .. }
+  expect left() == ["work", "work/results"]
+}

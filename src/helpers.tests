@@ -3,7 +3,8 @@ import sim
 import tasks
 import server/scenarios { kill, power_loss, run_command, wait }
 import ./scene {
-  FakeProcesses, add_data, exists, open_run, scratch, settle, stage_of, start_daemon, with_daemon,
+  FakeProcesses, add_data, exists, open_run, refusal, scratch, settle, stage_of, start_daemon,
+  with_daemon,
 }
 
 with scenarios, Processes = FakeProcesses.new()
@@ -149,5 +150,17 @@ test "a run that ended on another machine is left to that one, where its helpers
     start_daemon()
     wait(1m)
     expect Processes.running.is_empty() and not exists(data)
+  })
+}
+
+test "a helper that can't start, or can't be identified, is refused and isn't recorded" {
+  with_daemon(() => {
+    run = open_run(70)
+    Exec.register("server", Script {})
+    Exec.register("garbage", Script { runnable: false })
+    expect refusal("helper {run} garbage") == "the helper isn't a program"
+    Processes.look.answer_next(:ok(:unreadable))
+    expect refusal("helper {run} server") == "the helper can't be read in /proc"
+    expect not scratch("list").contains("helper")
   })
 }

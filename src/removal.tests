@@ -1,4 +1,6 @@
+import file_details
 import sim
+import system
 import tasks
 import server/scenarios {
   checkpoint, kill, main_host, move_clock, power_loss, run_command, set_disk_fault, wait,
@@ -257,5 +259,42 @@ test "once its own run is cleaned up, a moved folder goes with its host, unless 
     start_daemon()
     succeed(host, 70)
     expect exists(moved) == (mark is not none) and not exists(data)
+  })
+}
+
+test "a disk that can't be measured cuts no grace period short" {
+  with_daemon(() => {
+    data = add_data(open_run(70))
+    Processes.exit(70)
+    settle()
+    for _ in 0..20 { FileInfo.disk_space.answer_next(:failed(:denied)) }
+    set_free_bytes(50_000_000)
+    settle()
+    expect exists(data)
+    wait(10s)
+    expect not exists(data)
+  })
+}
+
+test "a link into another run's folder stays, with the file that was marked through it" {
+  with_daemon(() => {
+    (first, second) = (open_run(70), open_run(71))
+    (near, far) = (add_data(first), add_data(second))
+    link = "{folder_of(near)}/best"
+    main_host().run_function(() => {
+      file_details.make_symlink(system.any_path(folder_of(far)), system.any_path(link)) catch e {
+        panic("{e}")
+      }
+    })
+
+    expect refusal("keep {link}/../other")
+      == "that isn't in a scratch folder, or its parent doesn't exist"
+    _ = scratch("keep {link}/data")
+    succeed(second, 71)
+    succeed(first, 70)
+    expect not exists(near) and scratch("list") == ""
+    main_host().run_function(() => {
+      expect (io.read_text(system.any_path("{link}/data")) catch e { "{e}" }) == "data"
+    })
   })
 }

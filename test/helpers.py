@@ -1,5 +1,6 @@
 #!/usr/bin/env python3
 """Real helpers, which fork, hide and ignore SIGTERM. Each ends by itself within two minutes."""
+import json
 from pathlib import Path
 
 from harness import end, is_running, let_daemon_look, running, wait_for
@@ -22,6 +23,9 @@ for restart in [None, "kill", "terminate"]:
         run = daemon.scratch("open", "dock", script.pid)
         work = Path(daemon.scratch("folder", run, "work"))
         (work / "data").write_text("results")
+
+        absent = {"op": "helper", "run": run, "command": ["no-such-program"], "directory": "/"}
+        assert daemon.send(json.dumps(absent).encode())["error"].startswith("the helper didn't start")
 
         pids = []
         orphans = [ORPHAN_WITHOUT_VARIABLES] if SESSIONS_HAVE_SERIALS or not restart else []
