@@ -40,7 +40,8 @@ claim never uses files except [
 // There's no way round the functions whose claims say when a run may be cleaned.
 claim never uses folders.remove except [removal.Remover.catch_up, requests.add_folder]
 claim never uses Processes.signal except [helpers.Stopper.step]
-claim never uses exec.run except [cleanups.clean]
+claim never uses ProcessControl except [Processes.signal]
+claim never uses Exec.spawn except [helpers.start, cleanups.clean]
 claim never uses runs.Run.drop_owners except [owners.check_all]
 claim never uses runs.Run.advance except [progress.advance]
 
