@@ -40,12 +40,6 @@ pub fn of_run(
     count = pids.size
     spec before = pids
     for at, Tagged { status, tag, session_serial } in census {
-      invariant every family: List<Int> {
-        if misses_nobody(family, id, known, sessions, census) {
-          every pid in pids { family.has(pid) }
-        }
-      }
-
       invariant pids.size >= count and (pids.size > count or identical(pids, before))
       invariant pids.size > count or every process in census[..at] {
         if has_sign(process, id, known, sessions)
