@@ -7,6 +7,9 @@
   unless its script said `done`. A script that forgets to only costs a grace period.
 - **Can a helper be marked to keep?** We read "anything marked to keep" as files and folders, since
   that sentence is about deleting. A helper lives as long as its run has an owner.
+- **Should a mark follow its file when that's moved?** It doesn't, unless the whole scratch folder is
+  moved before its run is cleaned up. So a marked file, or what's left of a run that has been cleaned
+  up, goes with any scratch folder that it's moved into, unless it's marked again there.
 
 ## Rules that must always hold
 1. Nothing of my run is cleaned while one of its owners lives, or may live.
@@ -51,7 +54,7 @@
   the second may need a disk that records times of birth.
 - One that was moved into another scratch folder is left alone too, with the folders that lead to it.
   But if it has no marks, and its own run has been cleaned up or is that folder's, it goes with that
-  folder. A move into a folder whose removal has begun isn't noticed.
+  folder. A move into a folder whose removal has begun may not be noticed.
 - A mount isn't entered. A removal that fails is tried again every minute.
 - A mark is on a path, which needn't exist yet if its parent does. It doesn't follow a rename.
 - A marked path goes on opening. So each link on its way stays, with what the last one then leads to,
