@@ -59,6 +59,10 @@ pub fn remove(
 
   // The walk is told of every mark and every other folder, and a mark on the folder itself holds.
   claim before visit(_, _, told, spared) { identical(told, others) and spared.covers(kept) }
+  claim before visit(_, mount, _, _) {
+    any examine(_) returned found { found == (stamp, mount) }
+  }
+
   claim if kept.has("") { visit never called }
   claim if kept.has("") or kept.has(".") { io.Folder.remove_folder_if_empty never called }
 

@@ -82,6 +82,10 @@ pub fn Stopper.step(edit self) {
   claim never uses Processes.signal except [Stop.signal_survivors]
   claim before Stop.signal_survivors(_, id, _, _) { progress.was_listed_at(id, :stopping) }
 
+  claim before Stop.signal_survivors(_, _, census, _) {
+    any Processes.census returned :listed(taken) { taken == census }
+  }
+
   // A run only goes on once enough censuses in a row have found none of its processes.
   claim before progress.advance(id, finished) {
     finished is :stopping
@@ -120,6 +124,10 @@ fn Stop.signal_survivors(edit self, id: Str, census: [Tagged], patience: Duratio
     run == id and among == census and every process: Identity {
       @known.has(process) == ((old @known).has(process) or found.has(process))
     }
+  }
+
+  claim before kin.of_run(_, known, sessions, among) {
+    identical(known, old @known) and sessions == old @sessions and among == census
   }
 
   claim before Processes.signal(process, _) {

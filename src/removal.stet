@@ -58,6 +58,16 @@ fn Remover.next_run(self) -> Text? {
     }
   }
 
+  claim if result is none {
+    any Ended.at_stage(stage) returned listed {
+      stage is :waiting
+        and (listed.is_empty()
+          or any Policy.choose(_, runs, _, _) returned chosen {
+            runs == listed.map(entry => entry.1) and chosen is none
+          })
+    }
+  }
+
   waiting = Ended.at_stage(:waiting)
   if waiting.is_empty() { return none }
 
