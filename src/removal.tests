@@ -1,4 +1,3 @@
-import file_details
 import sim
 import system
 import tasks
@@ -8,7 +7,7 @@ import server/scenarios {
 }
 import ./processes { Processes }
 import ./scene {
-  FakeProcesses, add_data, exists, folder_of, move_into, open_run, refusal, scratch, settle,
+  FakeProcesses, add_data, exists, folder_of, move_into, open_run, point, refusal, scratch, settle,
   stage_of, start_daemon, with_daemon,
 }
 
@@ -281,12 +280,7 @@ test "a link into another run's folder stays, with the file that was marked thro
     (first, second) = (open_run(70), open_run(71))
     (near, far) = (add_data(first), add_data(second))
     link = "{folder_of(near)}/best"
-    main_host().run_function(() => {
-      file_details.make_symlink(system.any_path(folder_of(far)), system.any_path(link)) catch e {
-        panic("{e}")
-      }
-    })
-
+    point(link, at: folder_of(far))
     expect refusal("keep {link}/../other")
       == "that isn't in a scratch folder, or its parent doesn't exist"
     _ = scratch("keep {link}/data")
@@ -296,5 +290,18 @@ test "a link into another run's folder stays, with the file that was marked thro
     main_host().run_function(() => {
       expect (io.read_text(system.any_path("{link}/data")) catch e { "{e}" }) == "data"
     })
+  })
+}
+
+test "a marked link that's pointed elsewhere keeps what it leads to in the end" {
+  with_daemon(() => {
+    run = open_run(70)
+    (first, last) = (add_data(run), add_data(run))
+    best = "{folder_of(first)}/best"
+    point(best, at: first)
+    _ = scratch("keep {best}")
+    point(best, at: last)
+    succeed(run, 70)
+    expect exists(first) and exists(last)
   })
 }

@@ -1,4 +1,5 @@
 // Helpers that run the daemon and its commands on a simulated machine, with made-up processes.
+import file_details
 import io
 import system
 import unix
@@ -146,4 +147,16 @@ pub fn move_into(moving: Str, staying: Str) -> Text {
   })
 
   "{to}/data"
+}
+
+// Makes a link, in place of any that has its name.
+pub fn point(link: Str, at: Str) {
+  scenarios.main_host().run_function(() => {
+    {
+      io.remove(system.any_path(link))
+      file_details.make_symlink(system.any_path(at), system.any_path(link))
+    } catch e {
+      panic("{e}")
+    }
+  })
 }

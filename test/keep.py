@@ -31,11 +31,19 @@ with running("--min-free", "100") as daemon:
     daemon.scratch("keep", work / "later")
     (work / "later").touch()
 
+    # A training job marks its best checkpoint once, and moves the link as it goes.
+    for name in ["epoch1", "epoch2", "epoch3"]:
+        (work / name).touch()
+    daemon.scratch("keep", work / "winner")
+    for name in ["epoch1", "epoch3"]:
+        (work / "winner").unlink(missing_ok=True)
+        (work / "winner").symlink_to(name)
+
     end(script)
     daemon.wait_for_stage(run, "forgotten")
     left = {os.path.relpath(f"{top}/{name}", work) for top, a, b in os.walk(work) for name in a + b}
     assert left == {
         "try1", "try1/model", "best", "try2", "try2/scores", raw, "plot", "table", "notes", "later",
-        "away", "latest", "chain", "middle", "try3",
+        "away", "latest", "chain", "middle", "try3", "winner", "epoch3",
     }, left
     assert all((work / path).is_file() for path in ["latest/model", "chain", "try3/../plot"])
