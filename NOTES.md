@@ -60,6 +60,9 @@
 - A marked path goes on opening. So each link on its way stays, with what the last one then leads to,
   and so does a folder that it leaves by `..`, though that's emptied (`list` shows it as `folder/.`).
   Links inside a kept folder keep nothing.
+- A marked path is followed when it's marked, and again as each run's removal begins, for as long as
+  a run that it has led through is listed. What it led to at the marking stays too. If a disk's error
+  stops it being followed, those runs' removals wait.
 - What's kept stays where it is, and is then the user's to remove.
 - A run's grace period and its age count from when its last owner was found gone.
 - A crash during `folder` can leave an empty folder that no run has.

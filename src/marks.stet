@@ -12,6 +12,8 @@ pub data Mark { folder: Text, path: Text }
 // that's left by "..".
 pub data Route { ends: List<Mark> = [], steps: List<Mark> = [] }
 
+pub fn Route.marks(self) -> List<Mark> { @ends + @steps }
+
 const max_links = 40  // Linux follows no more for one path.
 
 // A removal follows no links, so a mark has to be free of them to be noticed. The last name of the

@@ -20,7 +20,7 @@ fn work_with(files: [Text], links: [(Text, Text)]) -> folders.Stamp {
 // Marks a path, removes the folder, and returns what's left in it.
 fn left_by(path: Str, stamp: folders.Stamp) -> List<Text> {
   route = resolve("{work}/{path}", "/root")
-  kept = (route.ends + route.steps).filter(mark => mark.folder == "work").map(mark => mark.path)
+  kept = route.marks().filter(mark => mark.folder == "work").map(mark => mark.path)
   if folders.remove("/root", "work", stamp, Set.of(kept)) is :removed { return [] }
   io.walk(at("."), _ => true).map(entry => entry.name)
 }

@@ -4,6 +4,7 @@
 // If the daemon stops before the store has caught up, the next one repeats some stages.
 import semaphore
 import server/rules
+import ./marks { Mark }
 import ./processes { Place }
 import ./runs { Run, Stage }
 import ./state { database }
@@ -72,11 +73,13 @@ pub fn update(id: Str, change: fn(edit Run)) {
 // Takes a run on to the stage after the one whose work is `finished`.
 pub fn advance(id: Str, finished: Stage) { update(id, run => run.advance(finished)) }
 
-// Fails if that can't be saved, and the run then stays at its last stage.
-pub fn forget(id: Str, not_found: [Text]) {
+// Fails if that can't be saved, and the run then stays at its last stage. `routes` has the run's
+// marked paths, which pass to any other run whose folders they now lead through.
+pub fn forget(id: Str, not_found: [Text], routes: [(Text, List<Mark>)]) {
   database.change(rules.no_caller(), (state, tx) => {
     tx.allow_when_full()
     state.forget(id, not_found)
+    for (path, marks) in routes { state.keep(path, marks, tx.now) }
   })
 
   Ended.remove(id)

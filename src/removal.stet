@@ -8,11 +8,23 @@ import ./policy { Policy }
 import ./progress { Ended }
 import ./root { Root }
 import ./state { Folder, database }
+import ./survey { Survey }
 
 const retry_delay = 1m
 
+// A survey follows every run's marked paths, so runs that go in quick succession share one.
+const survey_lifetime = 1s
+
 // `retries` has the runs whose removal failed, and when to try each again.
-pub type Remover { root: Root, policy: Policy, retries: Map<Text, MonotonicTime> = Map() }
+pub type Remover {
+  root: Root,
+  policy: Policy,
+  retries: Map<Text, MonotonicTime> = Map(),
+  surveyed: Surveyed? = none,
+}
+
+// `runs` are those whose helpers and commands, which may change links, had finished before it.
+data Surveyed { survey: Frozen<Survey>, runs: Set<Text>, expires: MonotonicTime }
 
 pub fn Remover.new(root: Root, policy: Policy) -> Remover { Remover { root, policy } }
 
@@ -20,7 +32,7 @@ pub fn Remover.new(root: Root, policy: Policy) -> Remover { Remover { root, poli
 pub fn Remover.catch_up(edit self) {
   // Files are only removed for a run that has no owner and is at the last stage.
   claim never uses folders.remove except [remove_files]
-  claim before remove_files(_, id) { progress.was_listed_at(id, :removing) }
+  claim before remove_files(_, id, _) { progress.was_listed_at(id, :removing) }
 
   // A run only gets to that stage by being chosen.
   claim before progress.advance(id, finished) {
@@ -79,7 +91,11 @@ fn Remover.next_run(self) -> Text? {
 
 // A run that's stuck, as on a mount, doesn't hold up the others.
 fn Remover.remove_run(edit self, id: Str) {
-  progress.forget(id, not_found: remove_files(@root, id)) catch e {
+  {
+    survey = @survey_for(id)
+    routes = survey.routes_of(database.state().marked_paths_of(id))
+    progress.forget(id, not_found: remove_files(@root, id, survey), routes: routes)
+  } catch e {
     if tasks.cancel_reason() is some(reason) { fail reason }
     @retries[id] = Clock.monotonic() + retry_delay
     return Log.line("{id}: its removal will be tried again in {retry_delay}: {e}")
@@ -89,16 +105,33 @@ fn Remover.remove_run(edit self, id: Str) {
   Log.line("{id}: cleaned up")
 }
 
+fn Remover.survey_for(edit self, id: Str) -> Frozen<Survey> {
+  if @surveyed is some(last) and last.runs.has(id) and Clock.monotonic() < last.expires {
+    return last.survey
+  }
+
+  ready = Ended.at_stage(:waiting) + Ended.at_stage(:removing)
+  (paths, root) = (database.state().all_marked_paths(), @root)
+  survey = Frozen.of(cores.without_blocking(() => Survey.of(paths, root.path)))
+  @surveyed = Surveyed {
+    survey,
+    runs: Set.of(ready.map(((run, _)) => run)),
+    expires: Clock.monotonic() + survey_lifetime,
+  }
+
+  survey
+}
+
 // Returns the names of the folders that weren't found.
-fn remove_files(root: Root, id: Str) -> List<Text> {
+fn remove_files(root: Root, id: Str, survey: Survey) -> List<Text> {
   // Only this run's folders are removed, and its log.
   claim never uses files except [folders.remove, io.remove]
   claim before io.remove(path, _) { path == root.log(id) }
-  claim before remove_folder(_, _, folder) { folder.run == id }
+  claim before remove_folder(_, _, folder, _) { folder.run == id }
 
   var failure: io.Error? = none, not_found = List<Text>()
   for (name, folder) in database.state().folders_of(id) {
-    removal = remove_folder(root, name, folder) catch io.Error(e) {
+    removal = remove_folder(root, name, folder, survey) catch io.Error(e) {
       failure = e
       continue
     }
@@ -111,21 +144,24 @@ fn remove_files(root: Root, id: Str) -> List<Text> {
   not_found
 }
 
-fn remove_folder(root: Root, name: Str, folder: Folder) -> Removal {
+fn remove_folder(root: Root, name: Str, folder: Folder, survey: Survey) -> Removal {
   // The removal gets the stamp that was saved for this folder, its marks and the folders to avoid.
   claim before folders.remove(in_root, removed, stamp, kept, others) {
     in_root == root.path
       and removed == name
       and stamp == folder.stamp
       and any state.State.kept_in(_, asked) returned marks {
-        asked == name and identical(marks, kept)
+        asked == name and every mark in marks { kept.has(mark) }
+      }
+      and any Survey.kept_in(_, asked) returned marks {
+        asked == name and every mark in marks { kept.has(mark) }
       }
       and any state.State.protected_from(_, id) returned stamps {
         id == folder.run and identical(stamps, others)
       }
   }
 
-  kept = database.state().kept_in(name)
+  kept = database.state().kept_in(name).union(survey.kept_in(name))
   others = database.state().protected_from(folder.run)
 
   // Removing one huge file can take a long time, and scripts shouldn't have to wait for that.

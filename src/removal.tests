@@ -1,3 +1,4 @@
+import exec { Script }
 import sim
 import system
 import tasks
@@ -303,5 +304,53 @@ test "a marked link that's pointed elsewhere keeps what it leads to in the end" 
     point(best, at: last)
     succeed(run, 70)
     expect exists(first) and exists(last)
+  })
+}
+
+test "a link that's pointed at another run's file keeps it, though nothing can be saved" {
+  with_daemon(() => {
+    (first, second) = (open_run(70), open_run(71))
+    (near, far, junk) = (add_data(first), add_data(second), add_data(second))
+    best = "{folder_of(near)}/best"
+    _ = scratch("keep {best}")
+    point(best, at: far)
+    set_disk_fault(:full)
+    set_free_bytes(0)
+    Processes.exit(each(70, 71))
+    wait(20s)
+    for owner in [70, 71] { Processes.exit(owner) }
+    wait(20s)
+    expect exists(far) and not exists(near) and not exists(junk)
+  })
+}
+
+test "a link that a cleanup command points just after another run's removal keeps its file" {
+  with_daemon(() => {
+    run = open_run(70)
+    (data, other) = (add_data(run), add_data(open_run(71)))
+    best = "{folder_of(data)}/best"
+    Exec.register("publish", Script { steps: [:sleep(800ms)] })
+    for command in ["keep {best}", "cleanup {run} publish", "done {run}"] { _ = scratch(command) }
+    set_free_bytes(50_000_000)
+    for owner in [70, 71] { Processes.exit(owner) }
+    while exists(other) { wait(50ms) }
+    expect stage_of(run) == "cleaning"
+    point(best, at: data)
+    settle()
+    expect stage_of(run) == "forgotten" and exists(data)
+  })
+}
+
+test "a marked path that can't be followed holds up only its own run" {
+  with_daemon(() => {
+    (run, other) = (open_run(70), open_run(71))
+    (data, junk) = (add_data(run), add_data(run))
+    for command in ["keep {data}", "done {run}", "done {other}"] { _ = scratch(command) }
+    FileInfo.stat.answer_next(:failed(:other))
+    for owner in [70, 71] { Processes.exit(owner) }
+    settle()
+    expect stage_of(run) == "removing" and exists(junk) and stage_of(other) == "forgotten"
+    wait(1m)
+    expect exists(data) and not exists(junk)
   })
 }

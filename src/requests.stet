@@ -133,8 +133,7 @@ fn mark_to_keep(path: Str, root: Root) {
     fail Refused { reason: "that isn't in a scratch folder, or its parent doesn't exist" }
   }
 
-  found = (route.ends + route.steps).filter(mark => database.state().folders.has(mark.folder))
-  for mark in found {
+  for mark in route.marks() {
     if database.state().folders.get(mark.folder) is some(folder)
         and progress.latest(folder.run)?.stage == :removing {
       fail Refused { reason: "it's too late, since that folder is being removed" }
@@ -143,7 +142,7 @@ fn mark_to_keep(path: Str, root: Root) {
 
   database.change(rules.no_caller(), (state, tx) => {
     tx.allow_when_full()
-    for mark in found { state.kept.put((mark.folder, mark.path), tx.now) }
+    state.keep(path, route.marks(), tx.now)
   })
 }
 

@@ -2,6 +2,7 @@
 import server/saved_state
 import server/store
 import ./folders { Stamp }
+import ./marks { Mark }
 import ./programs { Program }
 import ./runs { Run }
 
@@ -13,6 +14,8 @@ pub data State {
   folders: store.Table<Text, Folder, store.InMemory, FolderIndexes> = store.Table(),
   // When each path was marked to keep, by its folder and its path below that.
   kept: store.Table<(Text, Text), Moment> = store.Table(),
+  // Each marked path as it was given, under each folder that it has led through.
+  marked_paths: store.Table<(Text, Text), Moment> = store.Table(),
   // The folders of forgotten runs that had marks, and weren't found under their names.
   moved: store.Table<Text, Stamp> = store.Table(),
 }
@@ -51,6 +54,25 @@ pub fn State.kept_in(self, folder: Str) -> Set<Text> {
   Set.of(@kept.all().under(folder).keys().map(((_, path)) => path))
 }
 
+// Saves a marked path, and those of its marks that are in scratch folders.
+pub fn State.keep(edit self, path: Str, marks: [Mark], now: Moment) {
+  for mark in marks {
+    if not @folders.has(mark.folder) { continue }
+    @kept.put((mark.folder, mark.path), now)
+    @marked_paths.put((mark.folder, path), now)
+  }
+}
+
+pub fn State.all_marked_paths(self) -> Set<Text> {
+  Set.of(@marked_paths.all().keys().map(((_, path)) => path))
+}
+
+// The marked paths that have led through this run's folders.
+pub fn State.marked_paths_of(self, id: Str) -> Set<Text> {
+  keys = @folders_of(id).flat_map(((name, _)) => @marked_paths.all().under(name).keys())
+  Set.of(keys.map(((_, path)) => path))
+}
+
 // The folders that this run's removal has to leave alone, if it finds them inside its own. A folder
 // of the same run is only among them if it has marks, since it's due to go too.
 pub fn State.protected_from(self, id: Str) -> Set<Stamp> {
@@ -77,6 +99,7 @@ pub fn State.forget(edit self, id: Str, not_found: [Text]) {
   for (name, folder) in @folders_of(id) {
     if not_found.has(name) and @has_marks(name) { @moved.put(name, folder.stamp) }
     for key in @kept.all().under(name).keys() { @kept.remove(key) }
+    for key in @marked_paths.all().under(name).keys() { @marked_paths.remove(key) }
     @folders.remove(name)
   }
 
