@@ -116,6 +116,14 @@ fn Stop.signal_survivors(edit self, id: Str, census: [Tagged], patience: Duratio
     every process in @known { processes.shows_gone(process: process) returned true }
   }
 
+  // And only if none of them was new or running in it, since that one may have started another.
+  claim if @empty_censuses > 0 {
+    every process in census {
+      status = process.status
+      if @known.has(status.identity) { status.has_exited and (old @known).has(status.identity) }
+    }
+  }
+
   claim @empty_censuses == 0 or @empty_censuses == old @empty_censuses + 1
   claim if kin.is_in_doubt(old @helpers, old @sessions, census) { @empty_censuses == 0 }
 
