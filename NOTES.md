@@ -35,6 +35,7 @@
 - A helper's descendants are found by their parent, their session, or the variable
   SCRATCH_STARTED_FOR. One that's orphaned, starts a session and also wipes its variables escapes, as
   a daemonized Redis or Postgres may, so run those in the foreground.
+- A helper that keeps handing over to a child is chased, and its run stays at `stopping` meanwhile.
 - If a helper exits and the daemon restarts, the helper's session is told from a later one with its
   number by /proc/PID/autogroup. On a kernel without that, an untagged process in such a session isn't
   signaled, and the run stays at `stopping` until it exits.

@@ -143,13 +143,18 @@ fn Stop.signal_survivors(edit self, id: Str, census: [Tagged], patience: Duratio
       or any kin.of_run(run, _, _, _) returned found { run == id and found.has(process) }
   }
 
-  @known.extend(kin.of_run(id, @known, @sessions, census))
-  survivors =
-    @known.keys().filter(process => not processes.shows_gone(processes.look(process.pid), process))
+  its_kin = kin.of_run(id, @known, @sessions, census)
+  has_newcomer = its_kin.any(process => not @known.has(process))
+  @known.extend(its_kin)
+  survivors = census
+    .filter(process => @known.has(process.status.identity) and not process.status.has_exited)
+    .map(process => process.status.identity)
   if survivors.is_empty() {
     // A process in doubt can't be signaled, and nor can the folders go from under it.
-    is_in_doubt = kin.is_in_doubt(@helpers, @sessions, census)
-    @empty_censuses = if is_in_doubt { 0 } else { @empty_censuses + 1 }
+    is_empty = not has_newcomer
+      and not kin.is_in_doubt(@helpers, @sessions, census)
+      and @known.keys().all(process => processes.shows_gone(processes.look(process.pid), process))
+    @empty_censuses = if is_empty { @empty_censuses + 1 } else { 0 }
     return
   }
 
@@ -163,7 +168,8 @@ fn Stop.signal_survivors(edit self, id: Str, census: [Tagged], patience: Duratio
       }
     }
     some(deadline) => if Clock.monotonic() >= deadline {
-      for process in survivors { Processes.signal(process, :kill) }
+      // The last that was read goes first, since it may be about to hand over to a child.
+      for process in reverse survivors { Processes.signal(process, :kill) }
     }
   }
 }

@@ -3,6 +3,10 @@ import io
 import unix
 import ./processes { Identity, Pid, Place, Processes, Sighting, Status, Tagged, tag_variable }
 
+// A process may fork and exit between being listed and being read, so a census lists /proc again
+// until nothing is new. On a busy machine that may never be so.
+const max_listings = 20
+
 pub data ProcFs {}
 
 pub ProcFs is Processes {
@@ -31,13 +35,17 @@ pub ProcFs is Processes {
   }
 
   fn census(self) -> Processes.census {
-    names = io.list_names("/proc") catch _ { return :unknown }
-    var found = List<Tagged>()
-    for name in names {
-      pid = Pid.of(name.to_int() else continue) else continue
-      if pid == 1 or pid == Process.pid() { continue }
-      :seen(status) = sighting_of(pid) else continue
-      found.push(Tagged { status, tag: tag_of(pid), session_serial: session_serial_of(pid) })
+    var found = List<Tagged>(), tried = Set.of([1, Process.pid()])
+    for _ in 0..max_listings {
+      names = io.list_names("/proc") catch _ { return :unknown }
+      pids = names.filter_map(name => Pid.of(try name.to_int())).filter(pid => not tried.has(pid))
+      if pids.is_empty() { break }
+
+      for pid in pids {
+        tried.add(pid)
+        :seen(status) = sighting_of(pid) else continue
+        found.push(Tagged { status, tag: tag_of(pid), session_serial: session_serial_of(pid) })
+      }
     }
 
     :listed(found)

@@ -96,3 +96,16 @@ test "a session's serial is its autogroup's number, if it has one" {
   expect Processes.census() is :listed(all)
     and all.map(it => it.session_serial) == [415, none, none]
 }
+
+test "a census finds the heir of processes that each exited before they could be read" {
+  show(80)
+  for pid in 70..70 + each(1, 5) { Fs.list.answer_next(:ok(["{pid}"])) }
+  expect Processes.census() is :listed([heir]) and heir.status.identity.pid == 80
+}
+
+test "a census ends even if new processes keep coming" {
+  show(70)
+  for pid in 71..71 + max_listings { Fs.list.answer_next(:ok(["70", "{pid}"])) }
+  expect Processes.census() is :listed([only]) and only.status.identity.pid == 70
+  expect Fs.list.calls.size == max_listings
+}
