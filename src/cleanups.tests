@@ -96,3 +96,15 @@ test "commands wait while /proc can't be listed, since a helper may be left" {
     expect started() == ["quick"]
   })
 }
+
+test "a run with no commands doesn't wait for a turn to run them" {
+  with_daemon(() => {
+    for _ in 0..max_runs_at_once { _ = run_with(71, ["hung"]) }
+    Processes.exit(71)
+    settle()
+    data = add_data(run_with(70, []))
+    Processes.exit(70)
+    settle()
+    expect not exists(data)
+  })
+}
