@@ -2,7 +2,8 @@
 import exec { Script }
 import server/scenarios { kill, main_host, move_clock, power_loss, run_command }
 import ./scene {
-  FakeProcesses, add_data, exists, open_run, scratch, settle, stage_of, start_daemon, with_daemon,
+  FakeProcesses, add_data, exists, folder_of, open_run, scratch, settle, stage_of, start_daemon,
+  with_daemon,
 }
 
 with scenarios, Processes = FakeProcesses.new()
@@ -122,5 +123,38 @@ test "helpers, commands and files go just when the rules say" (history: History)
     }
 
     expect scratch("list") == ""
+  })
+}
+
+test "however many runs are stuck, and at whichever stage, one that isn't is cleaned up" {
+  set_time_limit(120s)
+  with_daemon(() => {
+    Exec.register("hung", Script { steps: [:sleep(100h)] })
+    Processes.ignored_signals = [:term, :kill]
+    Processes.spawn(71)
+    stage = each("stopping", "cleaning", "removing")
+    for _ in 0..each(1, 200) {
+      stuck = scratch("open stuck 71")
+      match stage {
+        "stopping" => _ = scratch("helper {stuck} hung")
+        "cleaning" => _ = scratch("cleanup {stuck} hung")
+        else => {
+          folder = folder_of(add_data(stuck))
+          main_host().edit_disk(disk => disk.denied.push(folder))
+        }
+      }
+
+      _ = scratch("done {stuck}")
+    }
+
+    Processes.exit(71)
+    settle()
+    run = open_run(70)
+    data = add_data(run)
+    _ = scratch("done {run}")
+    Processes.exit(70)
+    settle()
+    expect not exists(data) and stage_of(run) == "forgotten"
+    expect scratch("list").count(" {stage} ") == scratch("list").count("stuck-")
   })
 }
