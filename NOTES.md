@@ -42,6 +42,7 @@
 - A helper is stopped with its own run, even if it owns another.
 - While a helper can't be killed, its run stays at `stopping`, with its folders.
 - A failed run's helpers and commands don't wait for the grace period.
+- At most 64 runs have a cleanup command running at a time, and others that have commands wait.
 - A cleanup command that fails or times out makes its run a failed one, and the rest still run.
   Whatever a command leaves running is killed as it exits, and that isn't a failure.
 - A command that the daemon's stop interrupts is run again, so it has to be safe to repeat. So are

@@ -1,6 +1,7 @@
 // Runs the cleanup commands of runs whose helpers have stopped.
 import exec
 import queue
+import system
 import tasks
 import ./progress { Ended }
 import ./root { Root }
@@ -9,19 +10,24 @@ import ./state { database }
 const max_runs_at_once = 64
 
 // Looks for work at this interval until it's canceled. Each run gets its own task, so a slow
-// command holds up only that run.
+// command holds up only that run, or those that wait for a turn to run theirs.
 pub fn serve(root: Root, timeout: Duration, interval: Duration) {
-  queue.Queue<Text>.new(max_runs_at_once).feed_workers(
+  queue.Queue<Text>.new(system.no_limit).feed_workers(
     max_tasks: max_runs_at_once,
     start => {
       var begun = Set<Text>()
       while tasks.sleep(interval) is :woke {
-        ids = Ended.at_stage(:cleaning).map(((id, _)) => id)
-        for id in ids {
-          if not begun.has(id) and not start(id) { return }
+        cleaning = Ended.at_stage(:cleaning)
+        for (id, run) in cleaning {
+          if begun.has(id) { continue }
+          if run.cleanups_left == 0 {
+            clean(id, root, timeout) catch tasks.CancelReason(_) { return }
+          } else if not start(id) {
+            return
+          }
         }
 
-        begun = Set.of(ids)
+        begun = Set.of(cleaning.map(((id, _)) => id))
       }
     },
     id => clean(id, root, timeout) catch tasks.CancelReason(_) {},
