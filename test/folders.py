@@ -68,3 +68,14 @@ with running() as daemon:
     assert set(os.listdir(daemon.root)) == {".daemon", remade.name, linked.name, host.name}
     assert os.listdir(host) == ["input"] and set(os.listdir(host / "input")) == {"data", "results"}
     assert thesis.read_text() == "precious" and (remade / "mine").exists()
+
+# Paths are printed as the disk has them, even if they aren't UTF-8.
+with running() as daemon:
+    end(daemon.process)
+    daemon.env["SCRATCH_ROOT"] += os.fsdecode(b"-m\xfcller")
+    daemon.start()
+    run = daemon.scratch("open", "dock", os.getpid())
+    work = daemon.scratch("folder", run, "work")
+    assert os.path.isdir(work)
+    daemon.scratch("keep", f"{work}/results")
+    assert daemon.scratch("list").endswith(f"  folder {work}\n  kept {work}/results")

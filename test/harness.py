@@ -50,7 +50,7 @@ class Daemon:
 
     def scratch(self, *words):
         command = [PROGRAM, *map(str, words)]
-        return subprocess.check_output(command, env=self.env, cwd=self.folder, text=True).strip()
+        return os.fsdecode(subprocess.check_output(command, env=self.env, cwd=self.folder)).strip()
 
     def send(self, line):
         with socket.socket(socket.AF_UNIX) as connection:
