@@ -13,7 +13,7 @@ pub fn send(root: Root, request: Request) {
   reply = exchange(root, request)
   if reply.error is some(reason) { fail Refused { reason } }
   if reply.run is some(run) { Console.print(run) }
-  if reply.path is some(path) { Console.print(path) }
+  if reply.path is some(path) { system.print_name(path) }
   if reply.pid is some(pid) { Console.print("{pid}") }
   if reply.runs is some(runs) {
     for run in runs { print_run(run) }
@@ -41,6 +41,6 @@ fn print_run(listed: Listed) {
   for pid in listed.owners { Console.print("  owner {pid}") }
   for pid in listed.helpers { Console.print("  helper {pid}") }
   if listed.cleanups_left > 0 { Console.print("  cleanups {listed.cleanups_left}") }
-  for path in listed.folders { Console.print("  folder {path}") }
-  for path in listed.kept { Console.print("  kept {path}") }
+  for path in listed.folders { system.print_name("  folder {path}") }
+  for path in listed.kept { system.print_name("  kept {path}") }
 }
