@@ -4,12 +4,25 @@
 - **One daemon for each user, or one for the machine?** The spec doesn't say. The daemon runs its
   callers' commands, so each user has their own, and it serves nobody else.
 - **What makes a run "failed"?** /proc doesn't keep how another process ended. So a run has failed
-  unless its script said `done`. A script that forgets to only costs a grace period.
+  unless its script said `done`. A script that forgets to only costs a grace period. But once one owner
+  has said it, another that's then killed gets none. Should each owner have to say it?
 - **Can a helper be marked to keep?** We read "anything marked to keep" as files and folders, since
   that sentence is about deleting. A helper lives as long as its run has an owner.
 - **Should a mark follow its file when that's moved?** It doesn't, unless the whole scratch folder is
   moved before its run is cleaned up. So a marked file, or what's left of a run that has been cleaned
-  up, goes with any scratch folder that it's moved into, unless it's marked again there.
+  up, goes with any scratch folder that it's moved into, unless it's marked again there. So does a
+  marked file whose own folder is renamed, as from `out.tmp` to `out`.
+- **Should a kept folder keep what its links lead to?** It doesn't, since that wasn't marked. So a kept
+  `results` that holds links into `work`, as some pipelines make, is left with dead links. Following
+  them could keep whole inputs for good.
+- **Should a helper be able to escape?** One that daemonizes and wipes its variables does (see below),
+  and its folders go while it runs. Preventing that takes a cgroup or a watching process for each
+  helper, which we haven't asked of the machine. Giving SCRATCH_STARTED_FOR another value escapes too.
+- **Who releases a run that's left behind by a renamed host or a restarted container?** Nobody does,
+  since its owners may still live elsewhere. It stays listed, with its folders. A command could let the
+  user say that it has ended.
+- **When space is short, should a newer failed run wait for an older one whose helpers or commands
+  haven't finished?** It doesn't, since that could take hours. And a quota doesn't count as short.
 
 ## Rules that must always hold
 1. Nothing of my run is cleaned while one of its owners lives, or may live.
@@ -24,9 +37,10 @@
 ## Other rules
 **Owners**
 - An owner's children aren't owners until they're named with `share`, which has to be while it lives.
+- If a thread's number is given, as htop may show, the owner is that thread and not its process.
 - A zombie has gone. A process that's paused, or that /proc hides, hasn't.
 - A reboot ends every run. A run from another machine or container is never cleaned by this daemon,
-  and nor is one from before a reboot that changed the host's name.
+  and nor is one from before the host's name changed, once the daemon has restarted.
 - A caller in another PID namespace is refused, since its process numbers aren't the daemon's.
 - Once a run has ended, only `keep` works on it, until its removal begins.
 
@@ -34,7 +48,10 @@
 - Stopping the daemon stops no helper and removes nothing. The next daemon carries on.
 - A helper's descendants are found by their parent, their session, or the variable
   SCRATCH_STARTED_FOR. One that's orphaned, starts a session and also wipes its variables escapes, as
-  a daemonized Redis or Postgres may, so run those in the foreground.
+  a daemonized Redis or Postgres may, so run those in the foreground. So does one whose variable has
+  another value, since it's taken for another run's.
+- Helpers and commands get the daemon's umask and limits, and not their script's. A command whose
+  working folder has gone fails.
 - A helper that keeps handing over to a child is chased, and its run stays at `stopping` meanwhile.
 - If a helper exits and the daemon restarts, the helper's session is told from a later one with its
   number by /proc/PID/autogroup. On a kernel without that, an untagged process in such a session isn't
@@ -64,7 +81,7 @@
   Links inside a kept folder keep nothing.
 - A marked path is followed when it's marked, and again as each run's removal begins, for as long as
   a run that it has led through is listed. What it led to at the marking stays too. If a disk's error
-  stops it being followed, those runs' removals wait.
+  stops it being followed, those runs' removals wait. While a disk on its way hangs, all removals do.
 - What's kept stays where it is, and is then the user's to remove.
 - A run's grace period and its age count from when its last owner was found gone.
 - A crash during `folder` can leave an empty folder that no run has.
