@@ -1,13 +1,6 @@
 # Notes
 
 ## Open questions
-- **One daemon for each user, or one for the machine?** The spec doesn't say. The daemon runs its
-  callers' commands, so each user has their own, and it serves nobody else.
-- **What makes a run "failed"?** /proc doesn't keep how another process ended. So a run has failed
-  unless its script said `done`. A script that forgets to only costs a grace period. But once one owner
-  has said it, another that's then killed gets none. Should each owner have to say it?
-- **Can a helper be marked to keep?** We read "anything marked to keep" as files and folders, since
-  that sentence is about deleting. A helper lives as long as its run has an owner.
 - **Should a mark follow its file when that's moved?** It doesn't, unless the whole scratch folder is
   moved before its run is cleaned up. So a marked file, or what's left of a run that has been cleaned
   up, goes with any scratch folder that it's moved into, unless it's marked again there. So does a
@@ -18,11 +11,6 @@
 - **Should a helper be able to escape?** One that daemonizes and wipes its variables does (see below),
   and its folders go while it runs. Preventing that takes a cgroup or a watching process for each
   helper, which we haven't asked of the machine. Giving SCRATCH_STARTED_FOR another value escapes too.
-- **Who releases a run that's left behind by a renamed host or a restarted container?** Nobody does,
-  since its owners may still live elsewhere. It stays listed, with its folders. A command could let the
-  user say that it has ended.
-- **When space is short, should a newer failed run wait for an older one whose helpers or commands
-  haven't finished?** It doesn't, since that could take hours. And a quota doesn't count as short.
 
 ## Rules that must always hold
 1. Nothing of my run is cleaned while one of its owners lives, or may live.
@@ -36,11 +24,14 @@
 
 ## Other rules
 **Owners**
+- The daemon runs its callers' commands, so it serves only its own user.
+- A run has failed unless someone said `done`, and one owner's `done` speaks for all.
 - An owner's children aren't owners until they're named with `share`, which has to be while it lives.
 - If a thread's number is given, as htop may show, the owner is that thread and not its process.
 - A zombie has gone. A process that's paused, or that /proc hides, hasn't.
 - A reboot ends every run. A run from another machine or container is never cleaned by this daemon,
-  and nor is one from before the host's name changed, once the daemon has restarted.
+  and nor is one from before the host's name changed, once the daemon has restarted. It stays
+  listed, with its folders.
 - A caller in another PID namespace is refused, since its process numbers aren't the daemon's.
 - Once a run has ended, only `keep` works on it, until its removal begins.
 
@@ -75,6 +66,7 @@
   But if it has no marks, and its own run has been cleaned up or is that folder's, it goes with that
   folder. A move into a folder whose removal has begun may not be noticed.
 - A mount isn't entered. A removal that fails is tried again every minute.
+- Only files and folders can be kept, and not helpers.
 - A mark is on a path, which needn't exist yet if its parent does. It doesn't follow a rename.
 - A marked path goes on opening. So each link on its way stays, with what the last one then leads to,
   and so does a folder that it leaves by `..`, though that's emptied (`list` shows it as `folder/.`).
@@ -84,4 +76,6 @@
   stops it being followed, those runs' removals wait. While a disk on its way hangs, all removals do.
 - What's kept stays where it is, and is then the user's to remove.
 - A run's grace period and its age count from when its last owner was found gone.
+- When space is short, a failed run doesn't wait for an older one that's still stopping or cleaning.
+  A quota isn't short space.
 - A crash during `folder` can leave an empty folder that no run has.
