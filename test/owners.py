@@ -1,15 +1,24 @@
 #!/usr/bin/env python3
 """Real owners, as /proc shows them, and what the socket does with bad requests."""
 import signal
+import subprocess
 import sys
 from pathlib import Path
 
-from harness import end, let_daemon_look, running, wait_for
+from harness import end, is_running, let_daemon_look, running, wait_for
 
 FIRST_THREAD_EXITS = """
 import ctypes, threading, time
 threading.Thread(target=time.sleep, args=[300]).start()
 ctypes.CDLL(None).pthread_exit(None)
+"""
+
+SECOND_THREAD_EXITS = """
+import sys, threading, time
+thread = threading.Thread(target=sys.stdin.read)
+thread.start()
+print(thread.native_id, flush=True)
+time.sleep(300)
 """
 
 with running() as daemon:
@@ -34,6 +43,20 @@ with running() as daemon:
     wait_for(lambda: ") Z " in Path(f"/proc/{threaded.pid}/stat").read_text())
     let_daemon_look()
     assert daemon.stage(run) == "in_use"
+
+    # A thread's number stands for its process.
+    process = daemon.spawn(
+        sys.executable, "-c", SECOND_THREAD_EXITS, stdin=subprocess.PIPE, stdout=subprocess.PIPE
+    )
+    thread = int(process.stdout.readline())
+    run = daemon.scratch("open", "dock", thread)
+    assert daemon.scratch("list").endswith(f"\n  owner {process.pid}")
+    process.stdin.close()
+    wait_for(lambda: not is_running(thread))
+    let_daemon_look()
+    assert daemon.stage(run) == "in_use"
+    end(process)
+    daemon.wait_for_stage(run, "waiting")
 
     for line in [b"", b"\xff", b"[" * 100_000, b'{"op":"open","name":"../x","pid":1}']:
         assert daemon.send(line)["error"].startswith("the request is invalid")
