@@ -14,8 +14,17 @@ table Who | pid: Pid {
   bo      | 71
 }
 
+// Which number a process is named by. The thread exits soon afterward.
+type Naming = own_number | thread
+
+fn number_of(who: Who, naming: Naming) -> Pid {
+  if naming is :own_number { return who.pid }
+  Processes.threads[who.pid + 10] = who.pid
+  who.pid + 10
+}
+
 type Event =
-  | share(run: Who, process: Who)
+  | share(run: Who, process: Who, Naming)
   | exit(Who)
   | reuse_number(Who)
   | say_done(Who)
@@ -40,8 +49,9 @@ data ModelRun {
   is_removed: Bool = false,
 }
 
-fn begin(who: Who) -> ModelRun {
-  id = open_run(who.pid)
+fn begin(who: Who, naming: Naming) -> ModelRun {
+  Processes.spawn(who.pid)
+  id = scratch("open dock {number_of(who, naming)}")
   helper = Pid.of(scratch("helper {id} server").to_int() else 0) else panic("it prints a number")
   _ = scratch("cleanup {id} release {id}")
   ModelRun { id, file: add_data(id), helper, owners: Set.of([who]) }
@@ -55,10 +65,10 @@ fn ask(command: Str, allowed: Bool) -> Bool {
 
 fn play(event: Event, edit runs: List<ModelRun>) {
   match event {
-    :share(who, process) => {
+    :share(who, process, naming) => {
       edit run = runs[Int(who)]
       allowed = not run.owners.is_empty() and Processes.running.has(process.pid)
-      if ask("share {run.id} {process.pid}", allowed) { run.owners.add(process) }
+      if ask("share {run.id} {number_of(process, naming)}", allowed) { run.owners.add(process) }
     }
     :exit(process) | :reuse_number(process) => {
       if event is :exit(_) { Processes.exit(process.pid) } else { Processes.spawn(process.pid) }
@@ -108,16 +118,17 @@ fn check(edit run: ModelRun) {
   expect Exec.calls.count(words => words.has(run.id)) == if has_ended { 1 } else { 0 }
 }
 
-test "helpers, commands and files go just when the rules say" (history: History) {
+test "helpers, commands and files go just when the rules say" (history: History, naming: Naming) {
   set_time_limit(120s)
   with_daemon(() => {
     for program in ["server", "release"] { Exec.register(program, Script {}) }
-    var runs = Who.all.map(who => begin(who))
+    var runs = Who.all.map(who => begin(who, naming))
 
     // Every history ends with both runs cleaned up.
     ending: List<Event> = [:exit(:ann), :pass_13_hours, :exit(:bo), :pass_13_hours, :pass_13_hours]
     for event in history + ending {
       play(event, edit runs)
+      Processes.threads.clear()
       settle()
       for edit run in runs { check(edit run) }
     }

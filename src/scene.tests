@@ -15,6 +15,7 @@ pub shared type FakeProcesses {
   pub host: Text = "lab",
   pub boot: Text = "monday",
   pub running: Map<Pid, Status> = Map(),
+  pub threads: Map<Pid, Pid> = Map(),  // each thread's process, for all but its first
   pub tags: Map<Pid, Text> = Map(),
   pub session_serials: Map<Pid, Int> = Map(),
   pub has_serials: Bool = true,
@@ -56,7 +57,10 @@ pub FakeProcesses is Processes {
     }
 
     if @hidden.has(pid) { return :ok(:unreadable) }
-    :ok(if @running.get(pid) is some(status) { :seen(status) } else { :absent })
+
+    // /proc shows a thread as if it were a process.
+    status = @running.get(@threads.get(pid) else pid) else return :ok(:absent)
+    :ok(:seen(Status { ..status, identity: Identity { ..status.identity, pid } }))
   }
 
   fn shares_numbers(self, _pid: Pid) -> Processes.shares_numbers { :ok(not @callers_are_contained) }
