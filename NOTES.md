@@ -27,7 +27,7 @@
 - The daemon runs its callers' commands, so it serves only its own user.
 - A run has failed unless someone said `done`, and one owner's `done` speaks for all.
 - An owner's children aren't owners until they're named with `share`, which has to be while it lives.
-- If a thread's number is given, as htop may show, the owner is that thread and not its process.
+- For `open` and `share`, a thread's number stands for its process, which is what `list` shows.
 - A zombie has gone. A process that's paused, or that /proc hides, hasn't.
 - A reboot ends every run. A run from another machine or container is never cleaned by this daemon,
   and nor is one from before the host's name changed, once the daemon has restarted. It stays

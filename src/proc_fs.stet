@@ -23,6 +23,10 @@ pub ProcFs is Processes {
 
   fn look(self, pid: Pid) -> Processes.look { :ok(sighting_of(pid)) }
 
+  fn process_of(self, thread: Pid) -> Processes.process_of {
+    if thread_group_of(thread) is some(pid) { :known(pid) } else { :unknown }
+  }
+
   fn shares_numbers(self, pid: Pid) -> Processes.shares_numbers {
     status = read("/proc/{pid}/status") else return :ok(false)
 
@@ -69,6 +73,12 @@ fn sighting_of(pid: Pid) -> Sighting {
 
   // With hidepid, /proc leaves out a process that has become another user, so ask the kernel too.
   if Process.is_alive(pid) { :unreadable } else { :absent }
+}
+
+fn thread_group_of(thread: Pid) -> Pid? {
+  status = try read("/proc/{thread}/status")
+  (_, rest) = status.cut_text("\nTgid:")
+  Pid.of(try (try rest).cut('\n').0.trim().to_int())
 }
 
 fn tag_of(pid: Pid) -> Text? {

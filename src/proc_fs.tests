@@ -77,6 +77,13 @@ test "a process in a container has numbers of its own" {
   expect Processes.shares_numbers(72) is :ok(false)
 }
 
+test "a thread's number stands for its process, and is refused if that can't be told" {
+  for pid in [70, 71, 72] { show(pid) }
+  Fs.files["/proc/71/status"] = copy "Name:\tTgid: 72\nTgid:\t70\nPid:\t71\n".bytes
+  expect processes.look_up(71) is :seen(status) and status.identity == owner
+  expect processes.look_up(72) is :unreadable and processes.look_up(73) is :absent
+}
+
 test "a census has each process's tag, and leaves out the daemon and process 1" {
   for pid in [1, 70, 71, Process.pid()] { show(pid) }
   Fs.files["/proc/70/environ"] = copy "A=1\0SCRATCH_STARTED_FOR=dock\0".bytes

@@ -33,6 +33,9 @@ pub port Processes {
   here() within forever -> known(Place) | unknown
   look(pid: Pid) within forever -> Sighting
 
+  // The process that a thread is part of. A process's own number is that of its first thread.
+  process_of(thread: Pid) within forever -> known(Pid) | unknown
+
   // Whether a number means the same to that process as to the daemon, which it doesn't inside a
   // container.
   shares_numbers(pid: Pid) within forever -> Bool
@@ -49,6 +52,18 @@ pub port Processes {
 
 pub fn look(pid: Pid) -> Sighting {
   if Processes.look(pid) is :ok(sighting) { sighting } else { :unreadable }
+}
+
+// Looks for the process that a caller means by a number, which may be that of any of its threads.
+pub fn look_up(number: Pid) -> Sighting {
+  claim if result is :seen(_) {
+    any Processes.process_of(asked) returned :known(pid) {
+      asked == number and any look(seen) returned sighting { seen == pid and sighting == result }
+    }
+  }
+
+  if Processes.process_of(number) is :known(pid) { return look(pid) }
+  if look(number) is :absent { :absent } else { :unreadable }
 }
 
 // Whether what was found under a process's number shows that the process has gone.

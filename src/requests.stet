@@ -31,7 +31,7 @@ pub fn carry_out(request: Request, root: Root, here: Place) -> Reply {
 }
 
 fn identify(pid: Pid) -> Identity {
-  match processes.look(pid) {
+  match processes.look_up(pid) {
     :seen(status) if not status.has_exited => status.identity
     :seen(_) | :absent => fail Refused { reason: "process {pid} isn't running" }
     :unreadable => fail Refused { reason: "process {pid} can't be read in /proc" }

@@ -63,6 +63,11 @@ pub FakeProcesses is Processes {
     :ok(:seen(Status { ..status, identity: Identity { ..status.identity, pid } }))
   }
 
+  fn process_of(self, thread: Pid) -> Processes.process_of {
+    pid = @threads.get(thread) else thread
+    if @running.has(pid) and not @hidden.has(pid) { :known(pid) } else { :unknown }
+  }
+
   fn shares_numbers(self, _pid: Pid) -> Processes.shares_numbers { :ok(not @callers_are_contained) }
 
   fn session_serial(self, pid: Pid) -> Processes.session_serial {
