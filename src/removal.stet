@@ -145,20 +145,23 @@ fn remove_files(root: Root, id: Str, survey: Survey) -> List<Text> {
 }
 
 fn remove_folder(root: Root, name: Str, folder: Folder, survey: Survey) -> Removal {
-  // The removal gets the stamp that was saved for this folder, its marks and the folders to avoid.
+  // The removal gets the stamp that was saved for this folder, and the folders to avoid.
   claim before folders.remove(in_root, removed, stamp, kept, others) {
     in_root == root.path
       and removed == name
       and stamp == folder.stamp
-      and any state.State.kept_in(_, asked) returned marks {
-        asked == name and every mark in marks { kept.has(mark) }
-      }
-      and any Survey.kept_in(_, asked) returned marks {
-        asked == name and every mark in marks { kept.has(mark) }
-      }
       and any state.State.protected_from(_, id) returned stamps {
         id == folder.run and identical(stamps, others)
       }
+  }
+
+  // It gets just the marks that were saved for this folder, and those that the survey found for it.
+  claim before folders.remove(_, _, _, kept, _) {
+    any state.State.kept_in(_, asked) returned saved {
+      asked == name and every path: Text {
+        kept.has(path) == (saved.has(path) or survey.kept_in(name).has(path))
+      }
+    }
   }
 
   kept = database.state().kept_in(name).union(survey.kept_in(name))
