@@ -1,0 +1,61 @@
+#!/usr/bin/env python3
+"""Results that are published as a folder of links."""
+import os
+from pathlib import Path
+
+from harness import end, running
+
+
+class Run:
+    """A new run with two folders, `w` and `v`."""
+
+    def __init__(self, daemon):
+        self.daemon, self.owner = daemon, daemon.spawn()
+        self.id = daemon.scratch("open", "dock", self.owner.pid)
+        self.w, self.v = (Path(daemon.scratch("folder", self.id, name)) for name in "wv")
+
+    def finish(self):
+        self.daemon.scratch("done", self.id)
+        end(self.owner)
+        self.daemon.wait_for_stage(self.id, "forgotten")
+
+
+def write(folder, *names):
+    for name in names:
+        (folder / name).parent.mkdir(parents=True, exist_ok=True)
+        (folder / name).write_text(name)
+
+
+def link(path, target):
+    path.parent.mkdir(parents=True, exist_ok=True)
+    path.symlink_to(target)
+
+
+def left_in(folder):
+    return {os.path.relpath(f"{top}/{name}", folder) for top, a, b in os.walk(folder) for name in a + b}
+
+
+with running() as daemon:
+    run = Run(daemon)
+    write(run.w, "work/3f/scores.csv", "work/3f/big")
+    link(run.w / "results/a/scores.csv", "../../work/3f/scores.csv")
+    daemon.scratch("keep", run.w / "results")
+    run.finish()
+    assert (run.w / "results/a/scores.csv").read_text() == "work/3f/scores.csv"
+    assert not (run.w / "work/3f/big").exists()
+
+    # Links that are made after the marking count, and so do those in a folder that one leads to.
+    run = Run(daemon)
+    write(run.v, "plots/p.png", "raw", "junk")
+    link(run.v / "plots/raw", "../raw")
+    outside = Path(daemon.folder, "outside")
+    link(outside / "junk", run.v / "junk")
+    (run.w / "results").mkdir()
+    daemon.scratch("keep", run.w / "results")
+    targets = {"plots": run.v / "plots", "dead": "../missing", "loop": "loop", "away": outside}
+    for name, target in targets.items():
+        link(run.w / "results" / name, target)
+    run.finish()
+    assert left_in(run.w) == {"results", *(f"results/{name}" for name in targets)}
+    assert left_in(run.v) == {"plots", "plots/p.png", "plots/raw", "raw"}
+    assert left_in(outside) == {"junk"}
