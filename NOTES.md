@@ -5,9 +5,6 @@
   moved before its run is cleaned up. So a marked file, or what's left of a run that has been cleaned
   up, goes with any scratch folder that it's moved into, unless it's marked again there. So does a
   marked file whose own folder is renamed, as from `out.tmp` to `out`.
-- **Should a kept folder keep what its links lead to?** It doesn't, since that wasn't marked. So a kept
-  `results` that holds links into `work`, as some pipelines make, is left with dead links. Following
-  them could keep whole inputs for good.
 - **Should a helper be able to escape?** One that daemonizes and wipes its variables does (see below),
   and its folders go while it runs. Preventing that takes a cgroup or a watching process for each
   helper, which we haven't asked of the machine. Giving SCRATCH_STARTED_FOR another value escapes too.
@@ -17,7 +14,8 @@
 2. A process that only has an owner's or a helper's old number is never taken for it.
 3. My helpers have stopped before my cleanup commands run and my folders are removed.
 4. Nothing is deleted but the folders that the daemon made, and what's in them. No link leads it out.
-5. What I marked to keep is never deleted.
+5. What I marked to keep is never deleted, and a link in it that opened a file in my run's folders
+   still does.
 6. A failed run's folders stay for the grace period unless space is short. Then the oldest go first.
 7. Once my last owner has gone, however it ended, my run is cleaned up, even if the daemon was killed
    meanwhile or the disk is full.
@@ -70,7 +68,10 @@
 - A mark is on a path, which needn't exist yet if its parent does. It doesn't follow a rename.
 - A marked path goes on opening. So each link on its way stays, with what the last one then leads to,
   and so does a folder that it leaves by `..`, though that's emptied (`list` shows it as `folder/.`).
-  Links inside a kept folder keep nothing.
+- As a run's removal begins, each link at any depth in a kept folder keeps what it would if it were
+  marked itself, within that run's folders. If it leads to a folder there, that one's links count too.
+  A dead link or a loop just stays. No mount, and no folder outside the run's, is searched for links.
+- A folder that's closed to its owner is opened for that search, and then gets its mode back.
 - A marked path is followed when it's marked, and again as each run's removal begins, for as long as
   a run that it has led through is listed. What it led to at the marking stays too. If a disk's error
   stops it being followed, those runs' removals wait. While a disk on its way hangs, all removals do.

@@ -19,7 +19,7 @@ pub type Removal =
 data Spared { kept: Set<List<u8>> = Set(), parents: Set<List<u8>> = Set() }
 
 // A bind mount has its source's device, so only its id gives it away.
-data Mount { device: Int, id: Int? }
+pub data Mount { device: Int, id: Int? }
 
 // The mode that lets a folder's owner empty it. Package caches often lack it.
 const full_access = 0o700
@@ -125,7 +125,7 @@ fn Spared.add(edit self, path: [u8]) {
   }
 }
 
-fn examine(handle: system.OpenFile) -> (Stamp, Mount) {
+pub fn examine(handle: system.OpenFile) -> (Stamp, Mount) {
   // A stamp is what the system said of this very handle.
   claim if succeeds {
     any FileInfo.id_of(asked) returned answer {

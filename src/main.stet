@@ -11,6 +11,7 @@ import ./client
 import ./daemon
 import ./folders
 import ./helpers
+import ./inventory
 import ./owners
 import ./policy { Percent, Policy }
 import ./proc_fs { ProcFs }
@@ -28,6 +29,7 @@ claim never uses files except [
   files.read,
   folders.create,
   folders.remove,
+  inventory.of,
   removal.remove_files,
   programs.Program.options,
   Root.prepare,

@@ -1,11 +1,17 @@
 // Works out what a path that's marked to keep stands for.
 import file_details
+import io
 import system
 import ./protocol { Refused }
 
 // `path` is below the root's entry `folder`, and is empty for that entry itself. If its last name
 // is ".", it stands for a folder without what's in it.
 pub data Mark { folder: Text, path: Text }
+
+// What the paths of all that's in it begin with, below the root.
+pub fn Mark.prefix(self) -> Text {
+  if @path == "" { "{@folder}/" } else { "{@folder}/{@path}/" }
+}
 
 // What has to stay for a path to go on opening what it does now. `ends` has what the path names
 // and, if that's a link, what it leads to. `steps` has each link that's followed, and each folder
@@ -14,14 +20,37 @@ pub data Route { ends: List<Mark> = [], steps: List<Mark> = [] }
 
 pub fn Route.marks(self) -> List<Mark> { @ends + @steps }
 
-const max_links = 40  // Linux follows no more for one path.
+const max_links = 40         // Linux follows no more for one path.
+const max_path_bytes = 4095  // Nor does it take a longer one.
 
 // A removal follows no links, so a mark has to be free of them to be noticed. The last name of the
 // path, or of its link, needn't exist yet. Marks outside the root are left out.
 pub fn resolve(path: Str, root_path: Str) -> Route {
   if not path.starts_with("/") { fail Refused { reason: "the path has to be absolute" } }
 
-  var route = Route {}, reached = "", ahead = names_in(path).reversed(), links = 0
+  follow("", path, 0, root_path)
+}
+
+// What a path that was marked earlier needs now.
+pub fn needed_by(path: Str, root_path: Str) -> List<Mark> {
+  marks_of(() => resolve(path, root_path))
+}
+
+// What a link would need if it were marked, apart from itself. `path` is below the root.
+pub fn needed_by_link(path: Str, target: Str, root_path: Str) -> List<Mark> {
+  marks_of(() => follow("{root_path}/{path.cut_last('/').0}", target, 1, root_path))
+}
+
+fn marks_of(find: fn() -> Route fails Refused | io.Error) -> List<Mark> {
+  find().marks() catch Refused(_) | io.Error { reason: :denied | :invalid, .. } {
+    []  // Such a path doesn't open, so it needs nothing.
+  }
+}
+
+// Follows a path from the folder `start`, which has no links in it.
+fn follow(start: Str, path: Str, links_so_far: Int, root_path: Str) -> Route {
+  var route = Route {}, ahead = names_in(path).reversed(), links = links_so_far
+  var reached: Text = if path.starts_with("/") { "" } else { start }
   while ahead.pop() is some(name) {
     if name == ".." {
       add_mark(edit route.steps, "{reached}/.", root_path)
@@ -30,9 +59,9 @@ pub fn resolve(path: Str, root_path: Str) -> Route {
     }
 
     place = "{reached}/{name}"
-    kind = file_details.metadata(system.any_path(place), follow: false)?.kind
-    if kind != :link {
-      if kind != :folder and not ahead.is_empty() { return route }
+    found = look_at(place, root_path)
+    :link(target) = found else {
+      if found is not :folder and not ahead.is_empty() { return route }
       reached = place
       continue
     }
@@ -43,14 +72,34 @@ pub fn resolve(path: Str, root_path: Str) -> Route {
     }
 
     add_mark(edit (if ahead.is_empty() { route.ends } else { route.steps }), place, root_path)
-
-    target = system.decode_file_name(file_details.link_target(system.any_path(place)))
     if target.starts_with("/") { reached.clear() }
     ahead.append(names_in(target).reversed())
   }
 
   add_mark(edit route.ends, reached, root_path)
   route
+}
+
+type Found = folder | link(target: Text) | other
+
+fn look_at(place: Str, root_path: Str) -> Found {
+  // A link in a deep tree can open what has too long a path to be asked about in one piece.
+  if place.size > max_path_bytes and place.strip_prefix("{root_path}/") is some(below) {
+    root = io.Folder.open_to_read(system.any_path(root_path))
+    kind = file_details.metadata_in(root, below)?.kind
+    return found_as(kind, () => file_details.link_target_in(root, below))
+  }
+
+  path = system.any_path(place)
+  found_as(file_details.metadata(path, follow: false)?.kind, () => file_details.link_target(path))
+}
+
+fn found_as(kind: system.FileKind?, read_link: fn() -> List<u8> fails io.Error) -> Found {
+  match kind {
+    some(:folder) => :folder
+    some(:link) => :link(system.decode_file_name(read_link()))
+    else => :other
+  }
 }
 
 fn names_in(path: Str) -> List<Text> {

@@ -87,7 +87,8 @@ test "each link in a kept folder opens what it did, and no other file is left" (
     settle()
     for site in Site.all {
       file = "{site.path(tops)}/data"
-      expect exists(file) == (site is :outside or kept.has(site) or opened.has(file))
+      is_wanted = site is not :others and (kept.has(site) or opened.has(file))
+      expect exists(file) == (is_wanted or site is :outside)
     }
   })
 }

@@ -4,9 +4,11 @@ import io
 import tasks
 import unix
 import ./folders { Removal }
+import ./marks { Mark }
 import ./policy { Policy }
 import ./progress { Ended }
 import ./root { Root }
+import ./search { Findings, Search }
 import ./state { Folder, database }
 import ./survey { Survey }
 
@@ -94,7 +96,13 @@ fn Remover.remove_run(edit self, id: Str) {
   {
     survey = @survey_for(id)
     routes = survey.routes_of(database.state().marked_paths_of(id))
-    progress.forget(id, not_found: remove_files(@root, id, survey), routes: routes)
+    findings = if search_for(@root, id, survey) is some(search) {
+      cores.without_blocking(() => search.run())
+    } else {
+      Findings.empty()
+    }
+
+    progress.forget(id, not_found: remove_files(@root, id, findings), routes: routes)
   } catch e {
     if tasks.cancel_reason() is some(reason) { fail reason }
     @retries[id] = Clock.monotonic() + retry_delay
@@ -122,8 +130,22 @@ fn Remover.survey_for(edit self, id: Str) -> Frozen<Survey> {
   survey
 }
 
+// Returns none for a run that has no marks.
+fn search_for(root: Root, id: Str, survey: Survey) -> Search? {
+  saved = database.state()
+  scratch = saved.folders_of(id).map(((name, folder)) => (name, folder.stamp))
+  marked = scratch.flat_map(((folder, _)) => {
+    saved.kept_in(folder).union(survey.kept_in(folder)).map(path => Mark { folder, path })
+  })
+
+  if marked.is_empty() { return none }
+
+  others = saved.protected_from(id).difference(Set.of(scratch.map(((_, stamp)) => stamp)))
+  Search { root: root.path, scratch, others, marked }
+}
+
 // Returns the names of the folders that weren't found.
-fn remove_files(root: Root, id: Str, survey: Survey) -> List<Text> {
+fn remove_files(root: Root, id: Str, findings: Findings) -> List<Text> {
   // Only this run's folders are removed, and its log.
   claim never uses files except [folders.remove, io.remove]
   claim before io.remove(path, _) { path == root.log(id) }
@@ -131,7 +153,7 @@ fn remove_files(root: Root, id: Str, survey: Survey) -> List<Text> {
 
   var failure: io.Error? = none, not_found = List<Text>()
   for (name, folder) in database.state().folders_of(id) {
-    removal = remove_folder(root, name, folder, survey) catch io.Error(e) {
+    removal = remove_folder(root, name, folder, findings) catch io.Error(e) {
       failure = e
       continue
     }
@@ -144,9 +166,9 @@ fn remove_files(root: Root, id: Str, survey: Survey) -> List<Text> {
   not_found
 }
 
-fn remove_folder(root: Root, name: Str, folder: Folder, survey: Survey) -> Removal {
+fn remove_folder(root: Root, name: Str, folder: Folder, findings: Findings) -> Removal {
   // The removal gets the stamp that was saved for this folder, and the folders to avoid.
-  claim before folders.remove(in_root, removed, stamp, kept, others) {
+  claim before folders.remove(in_root, removed, stamp, _, others) {
     in_root == root.path
       and removed == name
       and stamp == folder.stamp
@@ -155,16 +177,16 @@ fn remove_folder(root: Root, name: Str, folder: Folder, survey: Survey) -> Remov
       }
   }
 
-  // It gets just the marks that were saved for this folder, and those that the survey found for it.
+  // It gets just the marks that were saved for this folder, and those that the search found for it.
   claim before folders.remove(_, _, _, kept, _) {
     any state.State.kept_in(_, asked) returned saved {
       asked == name and every path: Text {
-        kept.has(path) == (saved.has(path) or survey.kept_in(name).has(path))
+        kept.has(path) == (saved.has(path) or findings.kept_in(name).has(path))
       }
     }
   }
 
-  kept = database.state().kept_in(name).union(survey.kept_in(name))
+  kept = database.state().kept_in(name).union(findings.kept_in(name))
   others = database.state().protected_from(folder.run)
 
   // Removing one huge file can take a long time, and scripts shouldn't have to wait for that.

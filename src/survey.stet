@@ -1,7 +1,6 @@
 // Finds where the marked paths lead now, since their links may have changed since they were marked.
 import io
 import ./marks { Mark }
-import ./protocol { Refused }
 
 pub type Survey {
   by_path: Map<Text, List<Mark>> = Map(),
@@ -13,20 +12,16 @@ pub fn Survey.of(paths: Set<Text>, root: Path) -> Survey {
   root_path = io.real_path(root)
   var survey = Survey {}
   for path in paths {
-    route = marks.resolve(path, root_path) catch e {
-      match e {
-        // Such a path doesn't open, so it needs no more than it did.
-        Refused(_) | io.Error { reason: :denied | :invalid, .. } => {}
-        io.Error(failure) => survey.failures[path] = failure
-      }
-
+    found = marks.needed_by(path, root_path) catch failure {
+      survey.failures[path] = failure
       continue
     }
 
-    survey.by_path[path] = route.marks()
-    for mark in route.marks() {
+    for mark in found {
       survey.by_folder.get_or_insert(mark.folder, Set()).add(mark.path)
     }
+
+    survey.by_path[path] = found
   }
 
   survey

@@ -59,3 +59,22 @@ with running() as daemon:
     assert left_in(run.w) == {"results", *(f"results/{name}" for name in targets)}
     assert left_in(run.v) == {"plots", "plots/p.png", "plots/raw", "raw"}
     assert left_in(outside) == {"junk"}
+
+    # A link and what it leads to may be deeper than a path can be long.
+    run = Run(daemon)
+    bottom = os.open(run.w, os.O_RDONLY)
+    for _ in range(700):
+        os.mkdir("deeper", dir_fd=bottom)
+        above, bottom = bottom, os.open("deeper", os.O_RDONLY, dir_fd=bottom)
+        os.close(above)
+    odd = os.fsdecode(b"\xff")
+    for name in ["data", "junk"]:
+        os.close(os.open(name, os.O_CREAT, dir_fd=bottom))
+    os.symlink("data", odd, dir_fd=bottom)
+    os.mkdir("results", dir_fd=bottom)
+    os.symlink(f"../{odd}", "results/data", dir_fd=bottom)
+    link(run.w / ("deeper/" * 350) / "rest", "deeper/" * 350 + "results")
+    link(run.v / "results", run.w / ("deeper/" * 350) / "rest")
+    daemon.scratch("keep", run.v)
+    run.finish()
+    assert set(os.listdir(bottom)) == {"data", odd, "results"} and (run.v / "results/data").exists()
