@@ -1,6 +1,8 @@
 #!/usr/bin/env python3
-"""Results that are published as a folder of links."""
+"""Results that are published as a folder of links, or by renaming."""
 import os
+import shutil
+import time
 from pathlib import Path
 
 from harness import end, running
@@ -78,3 +80,46 @@ with running() as daemon:
     daemon.scratch("keep", run.v)
     run.finish()
     assert set(os.listdir(bottom)) == {"data", odd, "results"} and (run.v / "results/data").exists()
+
+with running("--grace", "3s", "--min-free", "0") as daemon:
+    run = Run(daemon)
+    write(run.w, "out.tmp/model", "out.tmp/log", "best")
+    for name in ["out.tmp/model", "best"]:
+        daemon.scratch("keep", run.w / name)
+    (run.w / "out.tmp").rename(run.w / "out")
+    shutil.copy2(run.w / "best", run.w / "copy")
+    (run.w / "best").rename(run.v / "final")
+    write(run.w, "best")
+    end(daemon.process)
+    daemon.start()
+    run.finish()
+    assert left_in(run.w) == {"out", "out/model", "best"} and left_in(run.v) == {"final"}
+
+    run = Run(daemon)
+    write(run.w, "work/x", "work/y")
+    link(run.w / "r.tmp/x", "../work/x")
+    daemon.scratch("keep", run.w / "r.tmp")
+    end(run.owner)
+    daemon.wait_for_stage(run.id, "waiting")
+    (run.w / "r.tmp").rename(run.w / "r")
+    daemon.wait_for_stage(run.id, "forgotten")
+    assert left_in(run.w) == {"r", "r/x", "work", "work/x"} and (run.w / "r/x").read_text() == "work/x"
+
+    # On ext4 each new entry gets a deleted one's inode. A pipe is renamed too, and never opened.
+    run = Run(daemon)
+    write(run.w, "file", "junk")
+    (run.w / "folder").mkdir()
+    link(run.w / "link", "missing")
+    os.mkfifo(run.w / "pipe")
+    for name in ["file", "folder", "link", "pipe"]:
+        daemon.scratch("keep", run.w / name)
+    (run.w / "pipe").rename(run.w / "renamed")
+    time.sleep(0.05)
+    (run.w / "file").unlink()
+    write(run.w, "later file")
+    (run.w / "folder").rmdir()
+    (run.w / "later folder").mkdir()
+    (run.w / "link").unlink()
+    link(run.w / "later link", "junk")
+    run.finish()
+    assert left_in(run.w) == {"renamed"}
