@@ -1,9 +1,12 @@
-// Draws folders of links, and marks them. The disk itself says where each link leads.
+// Draws ways to publish results: as folders of links, and by renaming.
 import io
 import system
-import server/scenarios { main_host, write_file }
+import server/scenarios { main_host, power_loss, write_file }
 import ./processes { Processes }
-import ./scene { FakeProcesses, exists, open_run, point, scratch, settle, stage_of, with_daemon }
+import ./scene {
+  FakeProcesses, exists, open_run, point, rename, scratch, settle, stage_of, start_daemon,
+  with_daemon,
+}
 
 with scenarios, Processes = FakeProcesses.new()
 
@@ -58,6 +61,7 @@ fn kept_by(marked: Site, tops: [Text]) -> List<Site> {
   kept
 }
 
+// The disk itself says where each link leads.
 test "each link in a kept folder opens what it did, and no other file is left" (
   targets: [Target; 7],
   marked: Site,
@@ -89,6 +93,97 @@ test "each link in a kept folder opens what it did, and no other file is left" (
       file = "{site.path(tops)}/data"
       is_wanted = site is not :others and (kept.has(site) or opened.has(file))
       expect exists(file) == (is_wanted or site is :outside)
+    }
+  })
+}
+
+// What a run's first folder starts with. `latest` is a link to where `best` starts.
+table Thing | path: Str   | is_file: Bool {
+  out       | "out"       | false
+  sub       | "out/sub"   | false
+  model     | "out/model" | true
+  log       | "out/sub/l" | true
+  best      | "best"      | true
+  latest    | "latest"    | false
+}
+
+type Shelf = first | second | out | sub
+
+// After a move, a new file may take the old name.
+type Step = mark(Thing) | move(Thing, to: Shelf, is_replaced: Bool) | cut_power | end_run
+
+// `is_marked` goes with it wherever it's moved.
+data Tracked { path: Text, is_file: Bool, is_marked: Bool = false }
+
+test "a marked file stays wherever it's moved, as does one at a marked path, and no other" (
+  marked_first: Thing,
+  later: [Step; 8],
+) {
+  set_time_limit(120s)
+  with_daemon(() => {
+    run = open_run(70)
+    (first, second) = (scratch("folder {run} poses"), scratch("folder {run} poses"))
+    var things = Thing.all.map(it => Tracked { path: "{first}/{it.path}", is_file: it.is_file })
+    for thing in things {
+      if thing.is_file { write_file(thing.path, "data") }
+    }
+
+    target = "{first}/best"
+    point("{first}/latest", at: target)
+    var marked_paths = List<Text>()
+    for number, step in [Step.mark(marked_first)] + copy later[..] {
+      match step {
+        :mark(which) => {
+          path = copy things[Int(which)].path
+          named: List<Text> = if which is :latest { [path, target] } else { [path] }
+          _ = scratch("keep {path}")
+          marked_paths.extend(named)
+          for edit thing in things {
+            if named.has(thing.path) { thing.is_marked = true }
+          }
+        }
+        :move(which, shelf, is_replaced) => {
+          from = copy things[Int(which)].path
+          folder = [first, second, things[0].path, things[1].path][Int(shelf)]
+          if is_within(folder, from) { continue }
+          to = "{folder}/{number}"
+          rename(from, to)
+          for edit thing in things {
+            if is_within(thing.path, from) { thing.path = to + thing.path[from.size..] }
+          }
+
+          if is_replaced {
+            write_file(from, "data")
+            things.push(Tracked { path: from, is_file: true })
+          }
+        }
+        :cut_power => {
+          power_loss()
+          start_daemon()
+        }
+        :end_run => {
+          Processes.exit(70)
+          settle()
+        }
+      }
+    }
+
+    Processes.exit(70)
+    main_host().edit_disk(disk => disk.free_bytes = 50_000_000)
+    settle()
+    expect stage_of(run) == "forgotten"
+
+    var kept = marked_paths + things.filter(thing => thing.is_marked).map(thing => thing.path)
+    link = things[Int(Thing.latest)].path
+    if kept.any(path => is_within(link, path)) {
+      kept.push(target)
+      expect (real_path(link) == target) == things.any(thing => thing.path == target)
+    }
+
+    for thing in things {
+      if thing.is_file {
+        expect exists(thing.path) == kept.any(path => is_within(thing.path, path))
+      }
     }
   })
 }

@@ -151,11 +151,14 @@ pub fn folder_of(data: Str) -> Text { data.trim_suffix("/data") }
 // Moves the folder that holds one such file into the other's, and returns the first's new path.
 pub fn move_into(moving: Str, staying: Str) -> Text {
   to = "{folder_of(staying)}/input"
-  scenarios.main_host().run_function(() => {
-    io.rename(system.any_path(folder_of(moving)), system.any_path(to)) catch e { panic("{e}") }
-  })
-
+  rename(folder_of(moving), to)
   "{to}/data"
+}
+
+pub fn rename(from: Str, to: Str) {
+  scenarios.main_host().run_function(() => {
+    io.rename(system.any_path(from), system.any_path(to)) catch e { panic("{e}") }
+  })
 }
 
 // Makes a link, in place of any that has its name.
@@ -164,6 +167,7 @@ pub fn point(link: Str, at: Str) {
     {
       io.remove(system.any_path(link))
       file_details.make_symlink(system.any_path(at), system.any_path(link))
+      io.sync_parent(system.any_path(link))
     } catch e {
       panic("{e}")
     }
