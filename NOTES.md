@@ -1,10 +1,6 @@
 # Notes
 
 ## Open questions
-- **Should a mark follow its file when that's moved?** It doesn't, unless the whole scratch folder is
-  moved before its run is cleaned up. So a marked file, or what's left of a run that has been cleaned
-  up, goes with any scratch folder that it's moved into, unless it's marked again there. So does a
-  marked file whose own folder is renamed, as from `out.tmp` to `out`.
 - **Should a helper be able to escape?** One that daemonizes and wipes its variables does (see below),
   and its folders go while it runs. Preventing that takes a cgroup or a watching process for each
   helper, which we haven't asked of the machine. Giving SCRATCH_STARTED_FOR another value escapes too.
@@ -65,7 +61,13 @@
   folder. A move into a folder whose removal has begun may not be noticed.
 - A mount isn't entered. A removal that fails is tried again every minute.
 - Only files and folders can be kept, and not helpers.
-- A mark is on a path, which needn't exist yet if its parent does. It doesn't follow a rename.
+- A mark is on a path, which needn't exist yet if its parent does.
+- What a path names or leads to when it's marked also stays if it, or a folder above it, is renamed or
+  moved within that run's folders before the removal begins. The old path stays marked too. A marked
+  link that was moved keeps what it leads to from there, within that run's folders.
+- A copy isn't marked, and another hard link stays. A later file with a deleted one's inode goes, if
+  both have a time of birth. That can't be read for a pipe, a socket, an unreadable file or a link,
+  so a later one of the same kind stays, though a link only if it has the same target.
 - A marked path goes on opening. So each link on its way stays, with what the last one then leads to,
   and so does a folder that it leaves by `..`, though that's emptied (`list` shows it as `folder/.`).
 - As a run's removal begins, each link at any depth in a kept folder keeps what it would if it were

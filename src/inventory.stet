@@ -5,18 +5,28 @@ import file_trees { WalkAction, WalkEntry }
 import io
 import system
 import unix
+import ./fingerprints { Fingerprint }
 import ./folders { Mount, Stamp }
+import ./marks { Mark }
 
-// `path` is below the root.
-pub data Link { path: Text, target: Text }
+// `path` is below the root. `is_marked` is true if the link is among the files that were asked for.
+pub data Link { path: Text, target: Text, is_marked: Bool }
 
-pub data Inventory { links: List<Link> = [] }
+// `marked` has where those files are now.
+pub data Inventory { links: List<Link> = [], marked: List<Mark> = [] }
+
+data Scope { mount: Mount, others: Set<Stamp>, files: Map<Int, List<Fingerprint>> }  // by inode
 
 // The mode that lets a folder's owner look in it.
 const read_access = 0o500
 
 // `others` has the scratch folders to stay out of, if they have been moved into these.
-pub fn of(root_path: Path, scratch: [(Text, Stamp)], others: Set<Stamp>) -> Inventory {
+pub fn of(
+  root_path: Path,
+  scratch: [(Text, Stamp)],
+  others: Set<Stamp>,
+  files: [Fingerprint],
+) -> Inventory {
   // It changes nothing but the mode of a closed folder.
   claim never uses files except [
     files.read,
@@ -27,15 +37,10 @@ pub fn of(root_path: Path, scratch: [(Text, Stamp)], others: Set<Stamp>) -> Inve
 
   root = io.Folder.open_to_edit(root_path)
   (_, mount) = folders.examine(root.handle) catch reason { fail root.error("", reason) }
+  scope = Scope { mount, others, files: files.group_by(file => file.inode) }
   var inventory = Inventory {}
   for (name, stamp) in scratch {
-    with_open(
-      root,
-      name,
-      stamp,
-      mount,
-      folder => inventory.add_all(folder, name, mount, others),
-    ) catch e {
+    with_open(root, name, stamp, mount, folder => inventory.add_all(folder, name, scope)) catch e {
       if not is_out_of_reach(e.reason) { fail e }
     }
   }
@@ -79,11 +84,11 @@ fn with_open(
   if failure is some(e) { fail e }
 }
 
-fn Inventory.add_all(edit self, folder: io.Folder, name: Str, mount: Mount, others: Set<Stamp>) {
+fn Inventory.add_all(edit self, folder: io.Folder, name: Str, scope: Scope) {
   // A closed folder gets its mode back, since it may be kept.
   var modes = Map<List<u8>, Int>(), failure: io.Error? = none
   file_trees.walk_in(folder, entry => {
-    action = @visit(entry, name, mount, others, edit modes) catch e {
+    action = @visit(entry, name, scope, edit modes) catch e {
       if not is_out_of_reach(e.reason) { failure = e }
       :skip
     }
@@ -102,39 +107,53 @@ fn Inventory.visit(
   edit self,
   entry: WalkEntry,
   name: Str,
-  mount: Mount,
-  others: Set<Stamp>,
+  scope: Scope,
   edit modes: Map<List<u8>, Int>,
 ) -> WalkAction {
   // It never enters a link, a mount or one of the other scratch folders.
   claim if succeeds and result is :enter {
-    entry.event is :found(:folder)
-      and any folders.examine(_) returned found { found.1 == mount and not others.has(found.0) }
+    entry.event is :found(:folder) and any folders.examine(_) returned found {
+      found.1 == scope.mount and not scope.others.has(found.0)
+    }
   }
 
-  match entry.event {
-    :found(:folder) => {
-      found = file_trees.metadata_of(entry) else return :skip
-      if found.device != mount.device { return :skip }
-      if is_closed(found)
-          and FileControl.chmod_in(entry.folder, entry.name, found.mode | read_access) is :done {
-        modes[entry.relative_path] = found.mode
-      }
-
-      opened = file_trees.open_entry(entry) else return :skip
-      (stamp, its_mount) = folders.examine(opened.handle) catch reason {
-        fail file_trees.error_at(entry, reason)
-      }
-
-      if its_mount == mount and not others.has(stamp) { return :enter }
-    }
-    :found(:link) => @links.push(Link {
-      path: "{name}/{system.decode_file_name(entry.relative_path)}",
-      target: system.decode_file_name(file_trees.link_target_of(entry)),
-    })
-    :found(_) | :leaving(_) => {}
+  kind = match entry.event {
+    :found(found) => found
+    :leaving(_) => return :skip
     :failed(reason) => fail file_trees.error_at(entry, reason)
   }
 
-  :skip
+  path = system.decode_file_name(entry.relative_path)
+  is_marked = scope.is_marked(entry)
+  if is_marked { @marked.push(Mark { folder: name, path }) }
+  if kind is :link {
+    target = system.decode_file_name(file_trees.link_target_of(entry))
+    @links.push(Link { path: "{name}/{path}", target, is_marked })
+  }
+
+  if kind is :folder and scope.prepare_to_enter(entry, edit modes) { :enter } else { :skip }
+}
+
+fn Scope.is_marked(self, entry: WalkEntry) -> Bool {
+  if @files.is_empty() { return false }
+  found = file_trees.metadata_of(entry) else return false
+  candidates = @files.get(found.inode) else return false
+  file = fingerprints.of_entry(entry, found)
+  candidates.any(marked => marked.may_be(file))
+}
+
+fn Scope.prepare_to_enter(self, entry: WalkEntry, edit modes: Map<List<u8>, Int>) -> Bool {
+  found = file_trees.metadata_of(entry) else return false
+  if found.device != @mount.device { return false }
+  if is_closed(found)
+      and FileControl.chmod_in(entry.folder, entry.name, found.mode | read_access) is :done {
+    modes[entry.relative_path] = found.mode
+  }
+
+  opened = file_trees.open_entry(entry) else return false
+  (stamp, mount) = folders.examine(opened.handle) catch reason {
+    fail file_trees.error_at(entry, reason)
+  }
+
+  mount == @mount and not @others.has(stamp)
 }

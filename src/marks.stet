@@ -2,6 +2,7 @@
 import file_details
 import io
 import system
+import ./fingerprints { Fingerprint, Kind }
 import ./protocol { Refused }
 
 // `path` is below the root's entry `folder`, and is empty for that entry itself. If its last name
@@ -11,6 +12,11 @@ pub data Mark { folder: Text, path: Text }
 // What the paths of all that's in it begin with, below the root.
 pub fn Mark.prefix(self) -> Text {
   if @path == "" { "{@folder}/" } else { "{@folder}/{@path}/" }
+}
+
+// Returns none if nothing is there yet.
+pub fn Mark.fingerprint(self, root_path: Str) -> Fingerprint? {
+  fingerprints.at(system.any_path("{root_path}/{@prefix().trim_suffix("/")}"))
 }
 
 // What has to stay for a path to go on opening what it does now. `ends` has what the path names
@@ -80,26 +86,16 @@ fn follow(start: Str, path: Str, links_so_far: Int, root_path: Str) -> Route {
   route
 }
 
-type Found = folder | link(target: Text) | other
-
-fn look_at(place: Str, root_path: Str) -> Found {
+fn look_at(place: Str, root_path: Str) -> Kind {
   // A link in a deep tree can open what has too long a path to be asked about in one piece.
   if place.size > max_path_bytes and place.strip_prefix("{root_path}/") is some(below) {
     root = io.Folder.open_to_read(system.any_path(root_path))
     kind = file_details.metadata_in(root, below)?.kind
-    return found_as(kind, () => file_details.link_target_in(root, below))
+    return Kind.of(kind, () => file_details.link_target_in(root, below))
   }
 
   path = system.any_path(place)
-  found_as(file_details.metadata(path, follow: false)?.kind, () => file_details.link_target(path))
-}
-
-fn found_as(kind: system.FileKind?, read_link: fn() -> List<u8> fails io.Error) -> Found {
-  match kind {
-    some(:folder) => :folder
-    some(:link) => :link(system.decode_file_name(read_link()))
-    else => :other
-  }
+  Kind.of(file_details.metadata(path, follow: false)?.kind, () => file_details.link_target(path))
 }
 
 fn names_in(path: Str) -> List<Text> {

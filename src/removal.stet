@@ -141,7 +141,7 @@ fn search_for(root: Root, id: Str, survey: Survey) -> Search? {
   if marked.is_empty() { return none }
 
   others = saved.protected_from(id).difference(Set.of(scratch.map(((_, stamp)) => stamp)))
-  Search { root: root.path, scratch, others, marked }
+  Search { root: root.path, scratch, others, marked, files: saved.marked_files_of(id) }
 }
 
 // Returns the names of the folders that weren't found.

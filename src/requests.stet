@@ -128,8 +128,10 @@ fn add_cleanup(id: Str, program: Program, root: Root) {
 
 // This works during the grace period too, so that whoever inspects a run can rescue its results.
 fn mark_to_keep(path: Str, root: Root) {
-  route = marks.resolve(path, io.real_path(root.path))
-  if not route.ends.any(mark => database.state().folders.has(mark.folder)) {
+  root_path = io.real_path(root.path)
+  route = marks.resolve(path, root_path)
+  ends = route.ends.filter(mark => database.state().folders.has(mark.folder))
+  if ends.is_empty() {
     fail Refused { reason: "that isn't in a scratch folder, or its parent doesn't exist" }
   }
 
@@ -140,9 +142,11 @@ fn mark_to_keep(path: Str, root: Root) {
     }
   }
 
+  files = ends.filter_map(mark => (mark, try mark.fingerprint(root_path)))
   database.change(rules.no_caller(), (state, tx) => {
     tx.allow_when_full()
     state.keep(path, route.marks(), tx.now)
+    for (mark, file) in files { state.keep_file(mark, file) }
   })
 }
 

@@ -1,12 +1,19 @@
 // Works out what has to stay in a run's folders, as their removal begins.
 import io
+import ./fingerprints { Fingerprint }
 import ./folders { Stamp }
 import ./inventory { Link }
 import ./marks { Mark }
 
 // What's known of the run beforehand. `marked` has its saved marks and where the marked paths lead
-// now, and `others` the scratch folders of other runs.
-pub data Search { root: Path, scratch: List<(Text, Stamp)>, others: Set<Stamp>, marked: List<Mark> }
+// now, `files` what they led to when they were marked, and `others` the folders of other runs.
+pub data Search {
+  root: Path,
+  scratch: List<(Text, Stamp)>,
+  others: Set<Stamp>,
+  marked: List<Mark>,
+  files: List<Fingerprint>,
+}
 
 pub type Findings { marks: Set<Mark> = Set() }
 
@@ -18,8 +25,16 @@ pub fn Findings.kept_in(self, folder: Str) -> Set<Text> {
 }
 
 pub fn Search.run(self) -> Findings {
-  found = inventory.of(@root, @scratch, @others)
-  Findings { marks: with_links(@marked, found.links, io.real_path(@root)) }
+  root_path = io.real_path(@root)
+  found = inventory.of(@root, @scratch, @others, @files)
+  var marked = @marked + found.marked
+  for link in found.links {
+    if link.is_marked {
+      marked.append(marks.needed_by_link(link.path, link.target, root_path))
+    }
+  }
+
+  Findings { marks: with_links(marked, found.links, root_path) }
 }
 
 // Adds what's needed by the links in each marked folder, and by those in any folder that this adds.

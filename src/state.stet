@@ -1,6 +1,7 @@
 // All that the daemon remembers. It's saved, so a restart carries on where the daemon stopped.
 import server/saved_state
 import server/store
+import ./fingerprints { Fingerprint }
 import ./folders { Stamp }
 import ./marks { Mark }
 import ./programs { Program }
@@ -16,6 +17,8 @@ pub data State {
   kept: store.Table<(Text, Text), Moment> = store.Table(),
   // Each marked path as it was given, under each folder that it has led through.
   marked_paths: store.Table<(Text, Text), Moment> = store.Table(),
+  // What each marked path named or led to as it was marked, by its folder, its path and its inode.
+  marked_files: store.Table<(Text, Text, Int), Fingerprint> = store.Table(),
   // The folders of forgotten runs that had marks, and weren't found under their names.
   moved: store.Table<Text, Stamp> = store.Table(),
 }
@@ -63,6 +66,14 @@ pub fn State.keep(edit self, path: Str, marks: [Mark], now: Moment) {
   }
 }
 
+pub fn State.keep_file(edit self, mark: Mark, file: Fingerprint) {
+  @marked_files.put((mark.folder, mark.path, file.inode), file)
+}
+
+pub fn State.marked_files_of(self, id: Str) -> List<Fingerprint> {
+  @folders_of(id).flat_map(((name, _)) => @marked_files.all().under(name).values())
+}
+
 pub fn State.all_marked_paths(self) -> Set<Text> {
   Set.of(@marked_paths.all().keys().map(((_, path)) => path))
 }
@@ -100,6 +111,7 @@ pub fn State.forget(edit self, id: Str, not_found: [Text]) {
     if not_found.has(name) and @has_marks(name) { @moved.put(name, folder.stamp) }
     for key in @kept.all().under(name).keys() { @kept.remove(key) }
     for key in @marked_paths.all().under(name).keys() { @marked_paths.remove(key) }
+    for key in @marked_files.all().under(name).keys() { @marked_files.remove(key) }
     @folders.remove(name)
   }
 
