@@ -2,11 +2,12 @@
 import io
 import system
 import unix
-import server/scenarios { set_disk_fault, wait, write_file }
+import server/scenarios { main_host, set_disk_fault, start_command, wait, write_file }
 import ./main
 import ./processes { Processes }
 import ./scene {
-  FakeProcesses, add_data, exists, open_run, point, scratch, settle, stage_of, start_daemon,
+  FakeProcesses, add_data, exists, folder_of, open_run, point, rename, scratch, settle, stage_of,
+  start_daemon,
 }
 
 with scenarios, Processes = FakeProcesses.new()
@@ -69,5 +70,60 @@ test "a marked path whose disk hangs holds up only its own run, until the disk a
     set_disk_fault(:ok)
     settle()
     expect exists(data) and not exists(junk) and stage_of(run) == "forgotten"
+  })
+}
+
+// How a run comes to need the disk at /share.
+type Way = marked_path | marked_link | link_in_kept_folder | being_marked
+
+// Makes a folder whose `data` is kept that way, beside a kept `results`, and returns the folder.
+fn lead_through_share(run: Str, way: Way) -> Text {
+  top = folder_of(add_data(run))
+  write_file("{top}/results/model", "model")
+  point("/share/{run}", at: "{top}/data")
+  point("{top}/{if way is :link_in_kept_folder { "results/" } else { "" }}best", at: "/share/{run}")
+  if way is :marked_path { _ = scratch("keep /share/{run}") }
+  if way is :marked_link { _ = scratch("keep {top}/best") }
+  _ = scratch("keep {top}/results")
+  top
+}
+
+test "however a disk that hangs is reached, it holds up no other run, and nothing marked is lost" {
+  set_time_limit(120s)
+  with_share(() => {
+    (way, count, has_succeeded) = (each(Way.all), each(1, 20), each(false, true))
+    Processes.spawn(70)
+    runs = List.filled_by(count, _ => scratch("open stuck 70"))
+    tops = runs.map(run => lead_through_share(run, way))
+    for run in runs { _ = scratch("done {run}") }
+
+    // One of their other marked links, whose disk answers, now leads to a file of the other run's.
+    other = open_run(71)
+    (junk, wanted) = (add_data(other), add_data(other))
+    _ = scratch("keep {tops[0]}/latest")
+    point("{tops[0]}/latest", at: wanted)
+    if has_succeeded { _ = scratch("done {other}") }
+
+    set_disk_fault(:stalled("/share"))
+    if way is :being_marked {
+      for run in runs { _ = start_command("keep /share/{run}") }
+    } else {
+      Processes.exit(70)
+    }
+
+    wait(1s)
+    Processes.exit(71)
+    if not has_succeeded { main_host().edit_disk(disk => disk.free_bytes = 50_000_000) }
+    wait(12s)
+    expect not exists(junk) and exists(wanted) and stage_of(other) == "forgotten"
+    expect runs.all(run => stage_of(run) != "forgotten")
+
+    for top in tops { rename("{top}/results", "{top}/final") }
+    set_disk_fault(:ok)
+    settle()
+    Processes.exit(70)
+    settle()
+    expect scratch("list") == ""
+    expect tops.all(top => exists("{top}/data") and exists("{top}/final/model"))
   })
 }
