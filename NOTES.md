@@ -76,7 +76,10 @@
 - A folder that's closed to its owner is opened for that search, and then gets its mode back.
 - A marked path is followed when it's marked, and again as each run's removal begins, for as long as
   a run that it has led through is listed. What it led to at the marking stays too. If a disk's error
-  stops it being followed, those runs' removals wait. While a disk on its way hangs, all removals do.
+  stops it being followed, or a disk on its way hangs, just those runs' removals wait, at `removing`.
+  So does a run whose search for links meets such a disk, and a `keep` of such a path.
+- A disk counts as hung once a lookup has taken 3 s, and other removals pause that long as it's found.
+  What a marked path has newly come to lead to beyond it, in another run's folder, isn't kept then.
 - What's kept stays where it is, and is then the user's to remove.
 - A run's grace period and its age count from when its last owner was found gone.
 - When space is short, a failed run doesn't wait for an older one that's still stopping or cleaning.

@@ -1,4 +1,5 @@
 // Listens on the socket, and runs the cleaning beside that.
+import cores
 import error
 import io
 import json
@@ -21,6 +22,7 @@ import ./removal { Remover }
 import ./requests
 import ./root { Root }
 import ./state { database }
+import ./waits { WaitList, Waits }
 
 const poll_interval = 500ms
 
@@ -41,7 +43,8 @@ pub fn serve(root: Root, options: Options) {
   with saved_state.Store = database.open_in(root.store()) {
     with Ended = EndedRuns.among(database.state().runs.all().to_list(), here),
         StageLock = semaphore.Semaphore.new(1),
-        Started = Children.new() {
+        Started = Children.new(),
+        Waits = WaitList.new() {
       listen(root, here, options)
     }
   }
@@ -73,7 +76,7 @@ fn clean(root: Root, here: Place, options: Options) {
     () => cleanups.serve(root, options.cleanup_timeout, poll_interval),
     () => {
       var remover = Remover.new(root, options.policy)
-      repeat(() => remover.catch_up())
+      tasks.cancel_when(() => repeat(() => remover.catch_up()), waits.serve)
     },
   )
 }
@@ -108,12 +111,12 @@ fn check_caller(socket: net.ConnId) {
 fn answer(line: [u8], root: Root, here: Place) -> Text {
   reply = {
     request = json.decode_strict<Request>(line)
-    semaphore.with_permit(StageLock, () => requests.carry_out(request, root, here))
+    requests.carry_out(request, root, here)
   } catch e {
     return error_line(match e {
       Refused(refused) => refused.reason
       json.Error(invalid) => "the request is invalid: {invalid}"
-      tasks.CancelReason(_) => "the daemon is stopping"
+      tasks.CancelReason(_) | cores.Interrupted(_) => "the daemon is stopping"
       io.Error(failure) => "{failure}"
       error.Error(unsaved) if unsaved.had_no_effect() => "it wasn't saved: {unsaved}"
       error.Error(unsure) => "it may not have been saved: {unsure}"

@@ -2,7 +2,7 @@
 import io
 import system
 import unix
-import server/scenarios { main_host, set_disk_fault, start_command, wait, write_file }
+import server/scenarios { checkpoint, main_host, set_disk_fault, start_command, wait, write_file }
 import ./main
 import ./processes { Processes }
 import ./scene {
@@ -12,13 +12,16 @@ import ./scene {
 
 with scenarios, Processes = FakeProcesses.new()
 
-// The simulated disk hangs when a file is opened, and a real one when it's only looked up too.
-data HangingLookups {}
+// The simulated disk hangs when a file is opened, and a real one when it's only looked up too. A
+// real one may still answer for its top, from a cache.
+data HangingLookups { is_top_cached: Bool }
 
 HangingLookups is FileInfo {
   fn stat(self, at: system.At, follow: Bool) -> FileInfo.stat {
-    if at is :path(path) {
-      _ = io.open(path) catch _ {}
+    prefix = if @is_top_cached { "/share/" } else { "/share" }
+    if at is :path(path) and "{path.display()}".starts_with(prefix) {
+      Log.line("asked the share")
+      _ = io.open("/share") catch _ {}
     }
 
     FileInfo.stat(at, follow)
@@ -41,9 +44,9 @@ HangingLookups is FileInfo {
     are_new_files_private
 }
 
-fn with_share(scene: fn()) {
+fn with_share(is_top_cached: Bool, scene: fn()) {
   scenarios.run(
-    () => with FileInfo = HangingLookups {} { main.run_command_line() },
+    () => with FileInfo = HangingLookups { is_top_cached } { main.run_command_line() },
     autostart: false,
     settings: ["SCRATCH_ROOT=/scratch", "serve"],
     () => {
@@ -55,7 +58,7 @@ fn with_share(scene: fn()) {
 }
 
 test "a marked path whose disk hangs holds up only its own run, until the disk answers" {
-  with_share(() => {
+  with_share(each(false, true), () => {
     (run, other) = (open_run(70), open_run(71))
     (data, junk, others) = (add_data(run), add_data(run), add_data(other))
     point("/share/best", at: data)
@@ -90,7 +93,8 @@ fn lead_through_share(run: Str, way: Way) -> Text {
 
 test "however a disk that hangs is reached, it holds up no other run, and nothing marked is lost" {
   set_time_limit(120s)
-  with_share(() => {
+  is_top_cached = each(false, true)
+  with_share(is_top_cached, () => {
     (way, count, has_succeeded) = (each(Way.all), each(1, 20), each(false, true))
     Processes.spawn(70)
     runs = List.filled_by(count, _ => scratch("open stuck 70"))
@@ -115,6 +119,9 @@ test "however a disk that hangs is reached, it holds up no other run, and nothin
     Processes.exit(71)
     if not has_succeeded { main_host().edit_disk(disk => disk.free_bytes = 50_000_000) }
     wait(12s)
+
+    // Only a run's own search comes to such a link, and each finds a new place that hangs.
+    if way is :link_in_kept_folder and is_top_cached { wait(count * 3s) }
     expect not exists(junk) and exists(wanted) and stage_of(other) == "forgotten"
     expect runs.all(run => stage_of(run) != "forgotten")
 
@@ -125,5 +132,64 @@ test "however a disk that hangs is reached, it holds up no other run, and nothin
     settle()
     expect scratch("list") == ""
     expect tops.all(top => exists("{top}/data") and exists("{top}/final/model"))
+  })
+}
+
+test "a disk that hangs is asked no more often as time goes by" {
+  with_share(false, () => {
+    run = open_run(70)
+    _ = lead_through_share(run, :marked_link)
+    _ = scratch("done {run}")
+    began = checkpoint()
+    set_disk_fault(:stalled("/share"))
+    Processes.exit(70)
+    wait(10s)
+    expect began.was_logged("asked the share")
+    later = checkpoint()
+    for _ in 0..5 {
+      other = open_run(71)
+      _ = scratch("done {other}")
+      Processes.exit(71)
+      settle()
+      expect stage_of(other) == "forgotten"
+      wait(2m)
+    }
+
+    expect not later.was_logged("asked the share")
+  })
+}
+
+test "a run waits if another's marked path now passes through it to a disk that hangs" {
+  with_share(false, () => {
+    (marking, passed) = (open_run(70), open_run(71))
+    (near, far, junk) = (add_data(marking), add_data(passed), add_data(passed))
+    _ = scratch("keep {near}.best")
+    point("{near}.best", at: "{far}.link")
+    point("{far}.link", at: "/share/best")
+    point("/share/best", at: far)
+    _ = scratch("done {passed}")
+    set_disk_fault(:stalled("/share"))
+    Processes.exit(71)
+    wait(1m)
+    expect exists(junk)
+    set_disk_fault(:ok)
+    settle()
+    expect exists(far) and not exists(junk)
+  })
+}
+
+test "a mount that hangs inside a kept folder holds up only its own run" {
+  with_share(false, () => {
+    (run, other) = (open_run(70), open_run(71))
+    (data, others) = (add_data(run), add_data(other))
+    write_file("{data}.d/mount/file", "")
+    for command in ["keep {data}.d", "done {run}", "done {other}"] { _ = scratch(command) }
+    set_disk_fault(:stalled("{data}.d/mount"))
+    for owner in [70, 71] { Processes.exit(owner) }
+    wait(10s)
+    expect exists(data) and not exists(others)
+    set_disk_fault(:ok)
+    settle()
+    expect not exists(data)
   })
 }

@@ -7,6 +7,7 @@ import system
 import unix
 import ./fingerprints { Fingerprint }
 import ./folders { Mount, Stamp }
+import ./hangs { Watch }
 import ./marks { Mark }
 
 // `path` is below the root. `is_marked` is true if the link is among the files that were asked for.
@@ -26,6 +27,7 @@ pub fn of(
   scratch: [(Text, Stamp)],
   others: Set<Stamp>,
   files: [Fingerprint],
+  watch: Watch,
 ) -> Inventory {
   // It changes nothing but the mode of a closed folder.
   claim never uses files except [
@@ -40,7 +42,14 @@ pub fn of(
   scope = Scope { mount, others, files: files.group_by(file => file.inode) }
   var inventory = Inventory {}
   for (name, stamp) in scratch {
-    with_open(root, name, stamp, mount, folder => inventory.add_all(folder, name, scope)) catch e {
+    watch.step()
+    with_open(
+      root,
+      name,
+      stamp,
+      mount,
+      folder => inventory.add_all(folder, name, scope, watch),
+    ) catch e {
       if not is_out_of_reach(e.reason) { fail e }
     }
   }
@@ -84,10 +93,11 @@ fn with_open(
   if failure is some(e) { fail e }
 }
 
-fn Inventory.add_all(edit self, folder: io.Folder, name: Str, scope: Scope) {
+fn Inventory.add_all(edit self, folder: io.Folder, name: Str, scope: Scope, watch: Watch) {
   // A closed folder gets its mode back, since it may be kept.
   var modes = Map<List<u8>, Int>(), failure: io.Error? = none
   file_trees.walk_in(folder, entry => {
+    watch.step()
     action = @visit(entry, name, scope, edit modes) catch e {
       if not is_out_of_reach(e.reason) { failure = e }
       :skip

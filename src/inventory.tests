@@ -15,7 +15,7 @@ fn folder_with(name: Str, parents: [Str]) -> Stamp {
 }
 
 fn links_in_work(stamp: Stamp, others: [Stamp] = []) -> List<Text> {
-  of("/root", [("work", stamp)], Set.of(others), []).links.map(link => link.path)
+  of("/root", [("work", stamp)], Set.of(others), [], :unlimited).links.map(link => link.path)
 }
 
 test "no link, mount or other run's folder is searched" {

@@ -3,6 +3,7 @@ import file_details
 import io
 import system
 import ./fingerprints { Fingerprint, Kind }
+import ./hangs { Hung, Watch }
 import ./protocol { Refused }
 
 // `path` is below the root's entry `folder`, and is empty for that entry itself. If its last name
@@ -34,40 +35,60 @@ const max_path_bytes = 4095  // Nor does it take a longer one.
 pub fn resolve(path: Str, root_path: Str) -> Route {
   if not path.starts_with("/") { fail Refused { reason: "the path has to be absolute" } }
 
-  follow("", path, 0, root_path)
+  var route = Route {}
+  route.follow(path, root_path, :unlimited) catch Hung(_) { panic("it has no limit") }
+  route
 }
 
 // What a path that was marked earlier needs now.
-pub fn needed_by(path: Str, root_path: Str) -> List<Mark> {
-  marks_of(() => resolve(path, root_path))
+pub fn needed_by(path: Str, root_path: Str, watch: Watch) -> List<Mark> {
+  marks_of(route => route.follow(path, root_path, watch))
 }
 
 // What a link would need if it were marked, apart from itself. `path` is below the root.
-pub fn needed_by_link(path: Str, target: Str, root_path: Str) -> List<Mark> {
-  marks_of(() => follow("{root_path}/{path.cut_last('/').0}", target, 1, root_path))
+pub fn needed_by_link(path: Str, target: Str, root_path: Str, watch: Watch) -> List<Mark> {
+  parent = "{root_path}/{path.cut_last('/').0}"
+  marks_of(route => route.follow(target, root_path, watch, start: parent, links_so_far: 1))
 }
 
-fn marks_of(find: fn() -> Route fails Refused | io.Error) -> List<Mark> {
-  find().marks() catch Refused(_) | io.Error { reason: :denied | :invalid, .. } {
-    []  // Such a path doesn't open, so it needs nothing.
+// A path that doesn't open needs nothing.
+fn marks_of(follow: fn(edit Route) fails Refused | io.Error | Hung) -> List<Mark> {
+  var route = Route {}
+  follow(edit route) catch e {
+    if e is Refused(_) or (e is io.Error(failure) and does_not_open(failure)) { return [] }
+    fail e
   }
+
+  route.marks()
 }
 
-// Follows a path from the folder `start`, which has no links in it.
-fn follow(start: Str, path: Str, links_so_far: Int, root_path: Str) -> Route {
-  var route = Route {}, ahead = names_in(path).reversed(), links = links_so_far
+// Whether a failure to follow a path shows that it doesn't open, which a disk's error doesn't.
+pub fn does_not_open(failure: io.Error) -> Bool { failure.reason is :denied | :invalid }
+
+// Adds the marks on a path's way, as far as it gets. A relative path begins at the folder `start`,
+// which has no links in it.
+pub fn Route.follow(
+  edit self,
+  path: Str,
+  root_path: Str,
+  watch: Watch,
+  start: Str = "",
+  links_so_far: Int = 0,
+) {
+  var ahead = names_in(path).reversed(), links = links_so_far
   var reached: Text = if path.starts_with("/") { "" } else { start }
   while ahead.pop() is some(name) {
     if name == ".." {
-      add_mark(edit route.steps, "{reached}/.", root_path)
+      add_mark(edit @steps, "{reached}/.", root_path)
       reached.truncate(reached.find_last('/') else 0)
       continue
     }
 
     place = "{reached}/{name}"
+    watch.before_lookup(place)
     found = look_at(place, root_path)
     :link(target) = found else {
-      if found is not :folder and not ahead.is_empty() { return route }
+      if found is not :folder and not ahead.is_empty() { return }
       reached = place
       continue
     }
@@ -77,13 +98,17 @@ fn follow(start: Str, path: Str, links_so_far: Int, root_path: Str) -> Route {
       fail Refused { reason: "that path has too many links, or a loop" }
     }
 
-    add_mark(edit (if ahead.is_empty() { route.ends } else { route.steps }), place, root_path)
+    add_mark(edit (if ahead.is_empty() { @ends } else { @steps }), place, root_path)
     if target.starts_with("/") { reached.clear() }
     ahead.append(names_in(target).reversed())
   }
 
-  add_mark(edit route.ends, reached, root_path)
-  route
+  add_mark(edit @ends, reached, root_path)
+}
+
+// Returns once the disk that has this place answers, even if that's with an error.
+pub fn wait_for_answer(place: Str) {
+  _ = kind_at(system.any_path(place)) catch _ {}
 }
 
 fn look_at(place: Str, root_path: Str) -> Kind {
@@ -94,7 +119,10 @@ fn look_at(place: Str, root_path: Str) -> Kind {
     return Kind.of(kind, () => file_details.link_target_in(root, below))
   }
 
-  path = system.any_path(place)
+  kind_at(system.any_path(place))
+}
+
+fn kind_at(path: Path) -> Kind {
   Kind.of(file_details.metadata(path, follow: false)?.kind, () => file_details.link_target(path))
 }
 

@@ -4,6 +4,7 @@ import io
 import tasks
 import unix
 import ./folders { Removal }
+import ./hangs { Hung }
 import ./marks { Mark }
 import ./policy { Policy }
 import ./progress { Ended }
@@ -11,6 +12,7 @@ import ./root { Root }
 import ./search { Findings, Search }
 import ./state { Folder, database }
 import ./survey { Survey }
+import ./waits { Waits }
 
 const retry_delay = 1m
 
@@ -44,7 +46,7 @@ pub fn Remover.catch_up(edit self) {
   loop {
     for (id, _) in Ended.at_stage(:removing) {
       if @retries.get(id) is some(at) and Clock.monotonic() < at { continue }
-      @remove_run(id)
+      if not Waits.is_searching(id) { @remove_run(id) }
     }
 
     progress.advance(@next_run() else return, finished: :waiting)
@@ -94,14 +96,8 @@ fn Remover.next_run(self) -> Text? {
 // A run that's stuck, as on a mount, doesn't hold up the others.
 fn Remover.remove_run(edit self, id: Str) {
   {
-    survey = @survey_for(id)
-    routes = survey.routes_of(database.state().marked_paths_of(id))
-    findings = if search_for(@root, id, survey) is some(search) {
-      cores.without_blocking(() => search.run())
-    } else {
-      Findings.empty()
-    }
-
+    findings = @findings_for(id) else return
+    routes = findings.routes_of(database.state().marked_paths_of(id))
     progress.forget(id, not_found: remove_files(@root, id, findings), routes: routes)
   } catch e {
     if tasks.cancel_reason() is some(reason) { fail reason }
@@ -113,14 +109,31 @@ fn Remover.remove_run(edit self, id: Str) {
   Log.line("{id}: cleaned up")
 }
 
+// Returns none if that takes a disk which hangs. The search then goes on in a task of its own.
+fn Remover.findings_for(edit self, id: Str) -> Findings? {
+  late = Waits.take_findings(id)
+  survey = @survey_for(id)
+  search = search_for(@root, id, survey) else return Findings.empty()
+  hangs.unless_hung(Waits.hung_places(), watch => search.run(watch)) catch Hung { place } {
+    if place is some(hung) { Waits.add_place(hung) }
+
+    // What a late search found may be old, so it's only used if the disk is always this slow.
+    if late is none {
+      Log.line("{id}: its removal waits for a disk that doesn't answer")
+      Waits.add_search(id, search)
+    }
+
+    return late
+  }
+}
+
 fn Remover.survey_for(edit self, id: Str) -> Frozen<Survey> {
   if @surveyed is some(last) and last.runs.has(id) and Clock.monotonic() < last.expires {
     return last.survey
   }
 
   ready = Ended.at_stage(:waiting) + Ended.at_stage(:removing)
-  (paths, root) = (database.state().all_marked_paths(), @root)
-  survey = Frozen.of(cores.without_blocking(() => Survey.of(paths, root.path)))
+  survey = Frozen.of(Survey.of(database.state().all_marked_paths().keys(), @root.path))
   @surveyed = Surveyed {
     survey,
     runs: Set.of(ready.map(((run, _)) => run)),
@@ -130,18 +143,21 @@ fn Remover.survey_for(edit self, id: Str) -> Frozen<Survey> {
   survey
 }
 
-// Returns none for a run that has no marks.
+// Returns none for a run that has no marks, and that no marked path leads through.
 fn search_for(root: Root, id: Str, survey: Survey) -> Search? {
-  saved = database.state()
-  scratch = saved.folders_of(id).map(((name, folder)) => (name, folder.stamp))
-  marked = scratch.flat_map(((folder, _)) => {
-    saved.kept_in(folder).union(survey.kept_in(folder)).map(path => Mark { folder, path })
-  })
+  state = database.state()
+  scratch = state.folders_of(id).map(((name, folder)) => (name, folder.stamp))
+  var saved = List<Mark>(), paths = state.marked_paths_of(id)
+  for (folder, _) in scratch {
+    saved.append(state.kept_in(folder).map(path => Mark { folder, path }))
+    paths.add_all(survey.paths_through(folder))
+  }
 
-  if marked.is_empty() { return none }
+  if saved.is_empty() and paths.is_empty() { return none }
+  survey.check(paths)
 
-  others = saved.protected_from(id).difference(Set.of(scratch.map(((_, stamp)) => stamp)))
-  Search { root: root.path, scratch, others, marked, files: saved.marked_files_of(id) }
+  others = state.protected_from(id).difference(Set.of(scratch.map(((_, stamp)) => stamp)))
+  Search { root: root.path, scratch, others, saved, paths, files: state.marked_files_of(id) }
 }
 
 // Returns the names of the folders that weren't found.

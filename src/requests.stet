@@ -1,34 +1,42 @@
 // Carries out what scripts ask for. Each change is on disk before it's acknowledged.
 import codec
+import cores
 import io
+import semaphore
 import server/rules
 import ./folders
 import ./helpers
 import ./marks
 import ./processes { Identity, Pid, Place }
 import ./programs { Program }
-import ./progress
+import ./progress { StageLock }
 import ./protocol { Listed, Name, Refused, Reply, Request }
 import ./root { Root }
 import ./runs { Outcome, Run }
 import ./state { Folder, State, database }
 
-// The caller holds `StageLock`, so no run changes meanwhile.
 pub fn carry_out(request: Request, root: Root, here: Place) -> Reply {
   match request {
-    :open(open) => return Reply { run: open_run(open.name, identify(open.pid), here) }
-    :share(share) => add_owner(share.run, identify(share.pid), here)
-    :folder(folder) => return Reply { path: add_folder(folder.run, folder.name, root) }
-    :helper(helper) => return Reply { pid: add_helper(helper.run, helper.program(), root, here) }
-    :cleanup(cleanup) => add_cleanup(cleanup.run, cleanup.program(), root)
+    :open(open) => return Reply { run: locked(() => open_run(open.name, identify(open.pid), here)) }
+    :share(share) => locked(() => add_owner(share.run, identify(share.pid), here))
+    :folder(folder) => return Reply {
+      path: locked(() => add_folder(folder.run, folder.name, root)),
+    }
+    :helper(helper) => return Reply {
+      pid: locked(() => add_helper(helper.run, helper.program(), root, here)),
+    }
+    :cleanup(cleanup) => locked(() => add_cleanup(cleanup.run, cleanup.program(), root))
     :keep(keep) => mark_to_keep(keep.path, root)
-    :done(done) => report(done.run, :succeeded)
-    :failed(failed) => report(failed.run, :failed)
-    :list => return Reply { runs: list(database.state(), io.real_path(root.path)) }
+    :done(done) => locked(() => report(done.run, :succeeded))
+    :failed(failed) => locked(() => report(failed.run, :failed))
+    :list => return Reply { runs: locked(() => list(database.state(), io.real_path(root.path))) }
   }
 
   Reply {}
 }
+
+// No run changes while `work` runs.
+fn locked<R: Owned, E>(work: fn() -> R fails E) -> R { semaphore.with_permit(StageLock, work) }
 
 fn identify(pid: Pid) -> Identity {
   match processes.look_up(pid) {
@@ -127,26 +135,32 @@ fn add_cleanup(id: Str, program: Program, root: Root) {
 }
 
 // This works during the grace period too, so that whoever inspects a run can rescue its results.
+// The path is followed before `StageLock` is taken, since a disk on its way may hang.
 fn mark_to_keep(path: Str, root: Root) {
+  earlier = database.state()
   root_path = io.real_path(root.path)
-  route = marks.resolve(path, root_path)
+  route = cores.without_blocking(() => marks.resolve(path, root_path))
   ends = route.ends.filter(mark => database.state().folders.has(mark.folder))
   if ends.is_empty() {
     fail Refused { reason: "that isn't in a scratch folder, or its parent doesn't exist" }
   }
 
-  for mark in route.marks() {
-    if database.state().folders.get(mark.folder) is some(folder)
-        and progress.latest(folder.run)?.stage == :removing {
-      fail Refused { reason: "it's too late, since that folder is being removed" }
+  files =
+    cores.without_blocking(() => ends.filter_map(end => (end, try end.fingerprint(root_path))))
+  locked(() => {
+    for mark in route.marks() {
+      // Its run may even have been forgotten meanwhile.
+      folder = earlier.folders.get(mark.folder) else database.state().folders.get(mark.folder)
+      if folder is some(found) and progress.latest(found.run)?.stage is none | some(:removing) {
+        fail Refused { reason: "it's too late, since that folder is being removed" }
+      }
     }
-  }
 
-  files = ends.filter_map(mark => (mark, try mark.fingerprint(root_path)))
-  database.change(rules.no_caller(), (state, tx) => {
-    tx.allow_when_full()
-    state.keep(path, route.marks(), tx.now)
-    for (mark, file) in files { state.keep_file(mark, file) }
+    database.change(rules.no_caller(), (state, tx) => {
+      tx.allow_when_full()
+      state.keep(path, route.marks(), tx.now)
+      for (mark, file) in files { state.keep_file(mark, file) }
+    })
   })
 }
 

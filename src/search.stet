@@ -2,20 +2,23 @@
 import io
 import ./fingerprints { Fingerprint }
 import ./folders { Stamp }
+import ./hangs { Watch }
 import ./inventory { Link }
 import ./marks { Mark }
 
-// What's known of the run beforehand. `marked` has its saved marks and where the marked paths lead
-// now, `files` what they led to when they were marked, and `others` the folders of other runs.
+// What's known of the run beforehand. `saved` has its saved marks, `paths` the marked paths that
+// have led through it, `files` what was marked in it, and `others` the folders of other runs.
 pub data Search {
   root: Path,
   scratch: List<(Text, Stamp)>,
   others: Set<Stamp>,
-  marked: List<Mark>,
+  saved: List<Mark>,
+  paths: Set<Text>,
   files: List<Fingerprint>,
 }
 
-pub type Findings { marks: Set<Mark> = Set() }
+// `routes` has what each of the paths needs now.
+pub type Findings { marks: Set<Mark> = Set(), routes: Map<Text, List<Mark>> = Map() }
 
 pub fn Findings.empty() -> Findings { Findings {} }
 
@@ -24,22 +27,34 @@ pub fn Findings.kept_in(self, folder: Str) -> Set<Text> {
   Set.of(@marks.keys().filter_map(mark => if mark.folder == folder { mark.path } else { none }))
 }
 
-pub fn Search.run(self) -> Findings {
+// Pairs each of these paths with what has to stay for it.
+pub fn Findings.routes_of(self, paths: Set<Text>) -> List<(Text, List<Mark>)> {
+  @routes.filter_map((path, route) => if paths.has(path) { (path, route) } else { none })
+}
+
+pub fn Search.run(self, watch: Watch) -> Findings {
   root_path = io.real_path(@root)
-  found = inventory.of(@root, @scratch, @others, @files)
-  var marked = @marked + found.marked
+  var marked = copy @saved, routes = Map<Text, List<Mark>>()
+  for path in @paths {
+    route = marks.needed_by(path, root_path, watch)
+    marked.extend(route)
+    routes[path] = route
+  }
+
+  found = inventory.of(@root, @scratch, @others, @files, watch)
+  marked.extend(found.marked)
   for link in found.links {
     if link.is_marked {
-      marked.append(marks.needed_by_link(link.path, link.target, root_path))
+      marked.append(marks.needed_by_link(link.path, link.target, root_path, watch))
     }
   }
 
-  Findings { marks: with_links(marked, found.links, root_path) }
+  Findings { marks: with_links(marked, found.links, root_path, watch), routes }
 }
 
 // Adds what's needed by the links in each marked folder, and by those in any folder that this adds.
 // `links` is in order of path.
-fn with_links(marked: [Mark], links: [Link], root_path: Str) -> Set<Mark> {
+fn with_links(marked: [Mark], links: [Link], root_path: Str, watch: Watch) -> Set<Mark> {
   var kept = Set.of(marked), unsearched = copy marked, followed = Set<Int>()
   while unsearched.pop() is some(folder) {
     prefix = folder.prefix()
@@ -48,7 +63,7 @@ fn with_links(marked: [Mark], links: [Link], root_path: Str) -> Set<Mark> {
       if not link.path.starts_with(prefix) { break }
       if not followed.add(at) { continue }
 
-      for mark in marks.needed_by_link(link.path, link.target, root_path) {
+      for mark in marks.needed_by_link(link.path, link.target, root_path, watch) {
         if kept.add(mark) { unsearched.push(mark) }
       }
     }

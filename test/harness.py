@@ -43,9 +43,11 @@ class Daemon:
         self.children.append(child)
         return child
 
-    def start(self):
+    def start(self, **options):
         # Its working folder has nothing to do with its callers'.
-        self.process = self.spawn(PROGRAM, "serve", *self.options, cwd="/usr", stdout=subprocess.PIPE)
+        self.process = self.spawn(
+            PROGRAM, "serve", *self.options, cwd="/usr", stdout=subprocess.PIPE, **options
+        )
         assert self.process.stdout.readline().startswith(b"listening")
 
     def scratch(self, *words):
