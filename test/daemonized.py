@@ -1,0 +1,80 @@
+#!/usr/bin/env python3
+"""Helpers that daemonize and hide. Each ends by itself within a minute."""
+import contextlib
+import os
+import signal
+from pathlib import Path
+
+from harness import end, is_running, running, wait_for
+
+SERVER = 'exit if fork; setsid; $0 = "server"; sleep 60'
+# Lists the processes that work in the folder $1, which each helper's descendants do.
+LIST_IN = 'find /proc/[0-9]*/cwd -maxdepth 0 -lname "$1" > "$1/left"; true'
+
+
+def processes():
+    """Returns each process's working folder, command line and variables, by its number."""
+    found = {}
+    for path in Path("/proc").glob("[0-9]*"):
+        with contextlib.suppress(OSError):
+            texts = [(path / name).read_bytes() for name in ["cmdline", "environ"]]
+            found[int(path.name)] = (os.readlink(path / "cwd"), *texts)
+    return found
+
+
+def servers_in(folder):
+    return [
+        pid for pid, (cwd, words, _) in processes().items()
+        if cwd == str(folder) and words.startswith(b"server")
+    ]
+
+
+class Run:
+    """A run that has said `done`. Its cleanup command records what still works in `home`."""
+
+    def __init__(self, daemon):
+        self.daemon, self.owner = daemon, daemon.spawn()
+        self.id = daemon.ask("open", name="dock", pid=self.owner.pid)["run"]
+        self.work = Path(daemon.ask("folder", run=self.id, name="work")["path"])
+        self.home = Path(daemon.folder, self.id)
+        self.home.mkdir()
+        daemon.ask("cleanup", run=self.id, command=["sh", "-c", LIST_IN, "sh", str(self.home)], directory="/")
+        daemon.ask("done", run=self.id)
+
+    def start(self, *command):
+        return self.daemon.ask("helper", run=self.id, command=command, directory=str(self.home))["pid"]
+
+    def check_cleaned(self):
+        self.daemon.wait_for_stage(self.id, "forgotten")
+        assert (self.home / "left").read_text() == "" and not self.work.exists()
+        assert not any(
+            cwd == str(self.home) or self.id.encode() in variables
+            for cwd, _, variables in processes().values()
+        )
+
+
+with running() as daemon:
+    daemon.spawn("perl", "-MPOSIX", "-e", SERVER, cwd=daemon.folder)
+    live = Run(daemon)
+    live.start("perl", "-MPOSIX", "-e", SERVER)
+    wait_for(lambda: servers_in(daemon.folder) and servers_in(live.home))
+    [by_hand], [another_runs] = servers_in(daemon.folder), servers_in(live.home)
+    try:
+        run = Run(daemon)
+        run.start("perl", "-MPOSIX", "-e", SERVER)
+        wait_for(lambda: servers_in(run.home))
+        end(run.owner)
+        run.check_cleaned()
+
+        # It daemonizes while there's no daemon to see that.
+        run = Run(daemon)
+        first = run.start("perl", "-MPOSIX", "-e", f"sleep 2; {SERVER}")
+        end(daemon.process)
+        end(run.owner)
+        wait_for(lambda: servers_in(run.home) and not is_running(first))
+        daemon.start()
+        run.check_cleaned()
+        assert is_running(by_hand) and is_running(another_runs)
+    finally:
+        for pid in [by_hand, another_runs]:
+            os.kill(pid, signal.SIGKILL)
