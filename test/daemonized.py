@@ -1,6 +1,7 @@
 #!/usr/bin/env python3
 """Helpers that daemonize and hide. Each ends by itself within a minute."""
 import contextlib
+import itertools
 import os
 import signal
 from pathlib import Path
@@ -78,3 +79,32 @@ with running() as daemon:
     finally:
         for pid in [by_hand, another_runs]:
             os.kill(pid, signal.SIGKILL)
+
+# Every mix of the ways to lose a tie to the run, with and without a daemon that sees it happen.
+PARENTS = ["wait, exit if fork;", "exit if fork; exit if fork;"]
+SESSIONS = ["", "setsid;"]
+VARIABLES = ["", "%ENV = ();", "$ENV{SCRATCH_STARTED_FOR} = '';", "$ENV{SCRATCH_STARTED_FOR} = 'x';"]
+ENDINGS = [
+    "sleep 60",
+    "$SIG{TERM} = 'IGNORE'; sleep 60",
+    "$SIG{TERM} = sub { exit if fork; setsid; sleep 60; exit }; sleep 60",
+    "while (time < $^T + 60) { select undef, undef, undef, 0.02; exit if fork; setsid }",
+]
+
+for restart in [False, True]:
+    with running("--stop-timeout", "1s") as daemon:
+        runs = []
+        for parent, session, variables, ending in itertools.product(PARENTS, SESSIONS, VARIABLES, ENDINGS):
+            runs.append(Run(daemon))
+            rest = f"open my $file, '>', 'ready'; {ending}"
+            code = f"{parent} {session} {variables} exec {{$^X}} 'perl', '-MPOSIX', '-e', shift"
+            runs[-1].start("perl", "-MPOSIX", "-e", code, rest)
+        if restart:
+            end(daemon.process)
+        wait_for(lambda: all((run.home / "ready").exists() for run in runs))
+        for run in runs:
+            end(run.owner)
+        if restart:
+            daemon.start()
+        for run in runs:
+            run.check_cleaned()
