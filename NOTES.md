@@ -1,14 +1,16 @@
 # Notes
 
 ## Open questions
-- **Should a helper be able to escape?** One that daemonizes and wipes its variables does (see below),
-  and its folders go while it runs. Preventing that takes a cgroup or a watching process for each
-  helper, which we haven't asked of the machine. Giving SCRATCH_STARTED_FOR another value escapes too.
+- **Should a helper's descendants still be found if someone kills its guardian?** Only SIGKILL does
+  that. One that has also been orphaned, started a session and wiped its variables then escapes.
+  Preventing it would take a cgroup.
 
 ## Rules that must always hold
 1. Nothing of my run is cleaned while one of its owners lives, or may live.
-2. A process that only has an owner's or a helper's old number is never taken for it.
-3. My helpers have stopped before my cleanup commands run and my folders are removed.
+2. A process that only has an owner's or a helper's old number is never taken for it, and no
+   stranger's process is signaled.
+3. My helpers, and all that they started, have stopped before my cleanup commands run and my folders
+   are removed.
 4. Nothing is deleted but the folders that the daemon made, and what's in them. No link leads it out.
 5. What I marked to keep is never deleted, and a link in it that opened a file in my run's folders
    still does.
@@ -31,16 +33,19 @@
 
 **Helpers and cleanup commands**
 - Stopping the daemon stops no helper and removes nothing. The next daemon carries on.
-- A helper's descendants are found by their parent, their session, or the variable
-  SCRATCH_STARTED_FOR. One that's orphaned, starts a session and also wipes its variables escapes, as
-  a daemonized Redis or Postgres may, so run those in the foreground. So does one whose variable has
-  another value, since it's taken for another run's.
+- Each helper has a guardian, which `ps` shows as `/proc/self/exe guardian`. It's the parent of the
+  helper and of all its orphans, outlives the daemon, and exits after the last of them.
+- A descendant whose SCRATCH_STARTED_FOR has the form of another run's id isn't stopped. Its guardian is
+  ended once nothing else is seen under it, as it is if a helper started the daemon itself.
+- Without a guardian, as for an earlier build's helper, descendants are found by their parent, their
+  session or that variable.
+- A helper whose request fails, or whose daemon is killed before it replies, may have run briefly.
 - Helpers and commands get the daemon's umask and limits, and not their script's. A command whose
   working folder has gone fails.
 - A helper that keeps handing over to a child is chased, and its run stays at `stopping` meanwhile.
-- If a helper exits and the daemon restarts, the helper's session is told from a later one with its
-  number by /proc/PID/autogroup. On a kernel without that, an untagged process in such a session isn't
-  signaled, and the run stays at `stopping` until it exits.
+- Once a helper has exited, its session is told from a later one with its number by
+  /proc/PID/autogroup. On a kernel without that, an untagged process in such a session that isn't under
+  the guardian isn't signaled, and the run stays at `stopping` until it exits.
 - A helper is stopped with its own run, even if it owns another.
 - While a helper can't be killed, its run stays at `stopping`, with its folders.
 - A failed run's helpers and commands don't wait for the grace period.

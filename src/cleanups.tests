@@ -27,14 +27,15 @@ test "commands run newest first, after the helpers have stopped and before the f
     run = run_with(70, ["slow", "quick 2"])
     data = add_data(run)
     _ = scratch("helper {run} quick helper")
+    guardian = "/proc/self/exe guardian"
     Processes.ignored_signals = [:term]
     Processes.exit(70)
     wait(9s)
-    expect started() == ["quick helper"]
+    expect started() == [guardian, "quick helper"]
     wait(10s)
-    expect started() == ["quick helper", "quick 2", "slow"] and exists(data)
+    expect started() == [guardian, "quick helper", "quick 2", "slow"] and exists(data)
     wait(20s)
-    expect started().size == 3 and not exists(data)
+    expect started().size == 4 and not exists(data)
   })
 }
 

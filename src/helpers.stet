@@ -1,18 +1,17 @@
 // Starts a run's helper processes, and stops them once it has ended.
 import exec
+import unix
+import ./guardians { Helper }
 import ./kin
 import ./processes { Identity, Pid, Place, Processes, Session, Tagged }
-import ./programs { Program }
 import ./progress { Ended }
-import ./protocol { Refused }
-import ./root { Root }
+import ./protocol { Instruction }
 import ./runs { Run }
 
 // A census isn't taken in one instant, so it can miss a process that forks and exits meanwhile.
 const empty_censuses_needed = 2
 
-// The helpers that are this daemon's children. One that exits isn't collected until its run has
-// ended, so that its number still names its session.
+// The guardians that are this daemon's children. Each is collected when its run has ended.
 pub shared port Started = Children { add, take_all }
 
 pub type Children { by_run: Map<Text, List<exec.ChildId>> }
@@ -25,26 +24,10 @@ fn Children.add(edit self, id: Str, child: exec.ChildId) {
 
 fn Children.take_all(edit self, id: Str) -> List<exec.ChildId> { @by_run.swap_remove(id) else [] }
 
-// Starts a helper, and kills it again unless `record` succeeds, which also gets its session's
-// serial. It's detached, since it has to outlive a daemon that stops while the run is in use.
-pub fn start<E>(id: Str, program: Program, root: Root, record: fn(Identity, Int?) fails E) -> Pid {
-  child = match exec.start_detached(
-    program.words(),
-    program.options(id, root.log(id), :new_session),
-  ) {
-    :started(started) => started.into_owner()
-    :not_runnable => fail Refused { reason: "the helper isn't a program" }
-    :failed(reason) => fail Refused { reason: "the helper didn't start: {reason}" }
-  }
-
-  pid = Pid.of(Exec.pid(child)) else panic("a child keeps its number until it's collected")
-  :seen(status) = processes.look(pid)
-    else fail Refused { reason: "the helper can't be read in /proc" }
-  record(
-    status.identity,
-    if Processes.session_serial(pid) is :known(serial) { serial } else { none },
-  )
-  Started.add(id, child.into_id())
+// Starts a helper, and kills it again unless `record` succeeds, which also gets its guardian.
+pub fn start<E>(instruction: Instruction, record: fn(Helper, Identity) fails E) -> Pid {
+  (pid, guardian) = guardians.start(instruction, record)
+  Started.add(instruction.run, guardian)
   pid
 }
 
@@ -55,6 +38,7 @@ pub type Stopper { here: Place, patience: Duration, stops: Map<Text, Stop> = Map
 // has exited.
 type Stop {
   helpers: List<Identity> = [],
+  guardians: List<Identity> = [],
   sessions: List<Session> = [],
   known: Set<Identity> = Set(),
   kill_at: MonotonicTime? = none,
@@ -63,15 +47,18 @@ type Stop {
 
 fn Stop.new(run: Run, here: Place) -> Stop {
   claim every process: Identity {
-    result.known.has(process) == (run.place == here and run.helpers.has(process))
+    result.known.has(process)
+      == (run.place == here and (run.helpers.has(process) or run.guardians.has(process)))
   }
 
+  claim result.guardians == if run.place == here { run.guardians } else { [] }
   claim result.sessions == if run.place == here { run.sessions } else { [] }
   claim result.empty_censuses == 0
 
   // After a reboot, a helper's identity or its session's serial could be some other process's.
   if run.place != here { return Stop {} }
-  Stop { helpers: run.helpers, sessions: run.sessions, known: Set.of(run.helpers) }
+  known = Set.of(run.helpers + run.guardians)
+  Stop { helpers: run.helpers, guardians: run.guardians, sessions: run.sessions, known }
 }
 
 pub fn Stopper.new(here: Place, patience: Duration) -> Stopper { Stopper { here, patience } }
@@ -143,13 +130,29 @@ fn Stop.signal_survivors(edit self, id: Str, census: [Tagged], patience: Duratio
       or any kin.of_run(run, _, _, _) returned found { run == id and found.has(process) }
   }
 
+  // A guardian is only ever ended if it's the parent of a process that isn't the run's to stop.
+  claim before Processes.signal(process, kind) {
+    if (old @guardians).has(process) and kind is not :cont {
+      any has_foreign_child(guardian, _, among) returned true {
+        guardian == process and among == census
+      }
+    }
+  }
+
   its_kin = kin.of_run(id, @known, @sessions, census)
   has_newcomer = its_kin.any(process => not @known.has(process))
   @known.extend(its_kin)
-  survivors = census
+  running = census
     .filter(process => @known.has(process.status.identity) and not process.status.has_exited)
     .map(process => process.status.identity)
+  survivors = running.filter(process => not @guardians.has(process))
   if survivors.is_empty() {
+    // Only guardians are left. Each exits by itself after its last child, unless it's paused.
+    for guardian in running {
+      can_go = not has_newcomer and has_foreign_child(guardian, @known, census)
+      Processes.signal(guardian, if can_go { :kill } else { :cont })
+    }
+
     // A process in doubt can't be signaled, and nor can the folders go from under it.
     is_empty = not has_newcomer
       and not kin.is_in_doubt(@helpers, @sessions, census)
@@ -172,4 +175,12 @@ fn Stop.signal_survivors(edit self, id: Str, census: [Tagged], patience: Duratio
       for process in reverse survivors { Processes.signal(process, :kill) }
     }
   }
+}
+
+// Such a child is another run's, or is this daemon, if a helper started that.
+fn has_foreign_child(guardian: Identity, known: Set<Identity>, census: [Tagged]) -> Bool {
+  Process.identity().parent == guardian.pid or census.any(process => {
+    status = process.status
+    status.parent == guardian.pid and not status.has_exited and not known.has(status.identity)
+  })
 }

@@ -1,7 +1,7 @@
 import exec { Script }
 import sim
 import tasks
-import server/scenarios { kill, power_loss, run_command, wait }
+import server/scenarios { kill, power_loss, run_command, set_disk_fault, wait }
 import ./scene {
   FakeProcesses, add_data, exists, open_run, refusal, scratch, settle, stage_of, start_daemon,
   with_daemon,
@@ -162,5 +162,58 @@ test "a helper that can't start, or can't be identified, is refused and isn't re
     Processes.look.answer_next(:ok(:unreadable))
     expect refusal("helper {run} server") == "the helper can't be read in /proc"
     expect not scratch("list").contains("helper")
+  })
+}
+
+test "an orphan with no tag and its own session is stopped, and its guardian is never ended" {
+  with_daemon(() => {
+    (run, other) = (open_run(70), open_run(71))
+    (helper, others) = (start_helper(run), start_helper(other))
+    kill()
+    Processes.daemonize(helper, 80)
+    Processes.daemonize(others, 81)
+    Processes.spawn(82)
+    Processes.ignored_signals = [:term]
+    Processes.exit(70)
+    start_daemon()
+    wait(20s)
+    expect Processes.running.keys().sorted() == [71, 81, 82] and stage_of(run) == "waiting"
+    expect Processes.signal.calls.all(call => call.args.process.pid == 80)
+  })
+}
+
+test "a run stays at stopping while its guardian has a child that can't be seen" {
+  with_daemon(() => {
+    run = open_run(70)
+    Processes.daemonize(start_helper(run), 80)
+    Processes.hidden.add(80)
+    Processes.exit(70)
+    wait(1m)
+    expect stage_of(run) == "stopping" and Processes.live_guardians().size == 1
+    Processes.hidden.clear()
+    wait(20s)
+    expect stage_of(run) == "waiting" and Processes.running.is_empty()
+  })
+}
+
+test "a descendant that has another run's tag is left, and its guardian doesn't wait for it" {
+  with_daemon(() => {
+    (run, other) = (open_run(70), open_run(71))
+    Processes.daemonize(start_helper(run), 80)
+    Processes.tags[80] = other
+    Processes.exit(70)
+    settle()
+    expect stage_of(run) == "waiting" and Processes.running.has(80)
+    expect Processes.live_guardians().is_empty()
+  })
+}
+
+test "a helper that can't be saved is killed again" {
+  with_daemon(() => {
+    run = open_run(70)
+    Exec.register("server", Script { steps: [:sleep(100h)] })
+    set_disk_fault(:error)
+    expect refusal("helper {run} server").contains("saved")
+    expect Exec.signals.first() == :kill
   })
 }

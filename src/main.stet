@@ -1,4 +1,4 @@
-// `scratch serve` is the daemon, and each other command sends it one request.
+// `scratch serve` is the daemon, and each command for scripts sends it one request.
 import cli
 import error
 import exec
@@ -10,6 +10,7 @@ import ./cleanups
 import ./client
 import ./daemon
 import ./folders
+import ./guardians
 import ./helpers
 import ./inventory
 import ./owners
@@ -43,7 +44,7 @@ claim never uses files except [
 claim never uses folders.remove except [removal.Remover.catch_up, requests.add_folder]
 claim never uses Processes.signal except [helpers.Stopper.step]
 claim never uses ProcessControl except [Processes.signal]
-claim never uses Exec.spawn except [helpers.start, cleanups.clean]
+claim never uses Exec.spawn except [helpers.start, guardians.serve, cleanups.clean]
 claim never uses runs.Run.drop_owners except [owners.check_all]
 claim never uses runs.Run.advance except [progress.advance]
 
@@ -65,6 +66,7 @@ type Action =
   | done(run: Text)  // say that the run succeeded, so it needs no grace period
   | failed(run: Text)  // say that the run failed, even if someone says done
   | list  // show the runs that aren't cleaned up yet
+  | guardian  // only for the daemon, which starts one beside each helper
 
 data Serve {
   grace: Span = 24h,           // how long a failed run's folders stay
@@ -98,6 +100,7 @@ fn perform(action: Action) {
   )
   request: Request = match action {
     :serve(serve) => return daemon.serve(root, serve.options())
+    :guardian => return guardians.serve(root)
     :open(name, pid) => :open(protocol.Open { name, pid })
     :share(run, pid) => :share(protocol.Share { run, pid })
     :folder(run, name) => :folder(protocol.NewFolder { run, name })

@@ -2,6 +2,7 @@
 import io
 import unix
 import ./processes { Identity, Pid, Place, Processes, Sighting, Status, Tagged, tag_variable }
+import ./protocol
 
 // A process may fork and exit between being listed and being read, so a census lists /proc again
 // until nothing is new. On a busy machine that may never be so.
@@ -81,11 +82,12 @@ fn thread_group_of(thread: Pid) -> Pid? {
   Pid.of(try (try rest).cut('\n').0.trim().to_int())
 }
 
+// A value that can't name a run is no tag.
 fn tag_of(pid: Pid) -> Text? {
   variables = try read("/proc/{pid}/environ")
   prefix = "{tag_variable}="
   for variable in variables.split(0) {
-    if variable.strip_prefix(prefix) is some(tag) { return tag }
+    if variable.strip_prefix(prefix) is some(tag) and protocol.is_run_id(tag) { return tag }
   }
 
   none

@@ -85,13 +85,15 @@ test "a thread's number stands for its process, and is refused if that can't be 
 }
 
 test "a census has each process's tag, and leaves out the daemon and process 1" {
-  for pid in [1, 70, 71, Process.pid()] { show(pid) }
-  Fs.files["/proc/70/environ"] = copy "A=1\0SCRATCH_STARTED_FOR=dock\0".bytes
-  Fs.files["/proc/71/environ"] = copy "A=SCRATCH_STARTED_FOR=dock\0".bytes
+  for pid in [1, 70, 71, 72, Process.pid()] { show(pid) }
+  Fs.files["/proc/70/environ"] = copy "A=1\0SCRATCH_STARTED_FOR=dock-0123456789ab\0".bytes
+  Fs.files["/proc/71/environ"] = copy "A=SCRATCH_STARTED_FOR=dock-0123456789ab\0".bytes
+  Fs.files["/proc/72/environ"] = copy "SCRATCH_STARTED_FOR={each("", "dock", "dock-01")}\0".bytes
   Fs.files["/proc/uptime"] = []
-  expect Processes.census() is :listed([first, second])
-    and first.tag == "dock"
+  expect Processes.census() is :listed([first, second, third])
+    and first.tag == "dock-0123456789ab"
     and second.tag is none
+    and third.tag is none
 }
 
 test "a session's serial is its autogroup's number, if it has one" {

@@ -1,4 +1,5 @@
 // What's said on the socket: a line of JSON for each request, and one for its reply.
+import codec
 import json { Json }
 import ./processes { Pid }
 import ./programs { Absolute, Program, Words }
@@ -14,6 +15,17 @@ fn is_name(text: Str) -> Bool {
   1 <= text.size <= 64
     and not text.starts_with("-")
     and text.bytes.all(byte => byte is 'a'..='z' | 'A'..='Z' | '0'..='9' | '_' | '-')
+}
+
+const unique_bytes = 6
+
+// Makes a run's id, or a folder's name.
+pub fn make_unique(name: Name) -> Text { "{name}-{codec.hex(Random.bytes(unique_bytes))}" }
+
+// Whether this could be the id of a run, of this daemon or another.
+pub fn is_run_id(text: Str) -> Bool {
+  (name, some(suffix)) = text.cut_last('-') else return false
+  is_name(name) and codec.from_hex(suffix)?.size == unique_bytes
 }
 
 pub type Request =
@@ -41,6 +53,8 @@ pub data Instruction {
   directory: Absolute,
   env: Map<Text, Text>? = none,
 }
+
+pub Instruction is Json
 
 pub fn Instruction.program(self) -> Program {
   Program { command: @command, directory: @directory, env: @env }

@@ -1,5 +1,4 @@
 // Carries out what scripts ask for. Each change is on disk before it's acknowledged.
-import codec
 import cores
 import io
 import semaphore
@@ -10,7 +9,7 @@ import ./marks
 import ./processes { Identity, Pid, Place }
 import ./programs { Program }
 import ./progress { StageLock }
-import ./protocol { Listed, Name, Refused, Reply, Request }
+import ./protocol { Instruction, Listed, Name, Refused, Reply, Request, make_unique }
 import ./root { Root }
 import ./runs { Outcome, Run }
 import ./state { Folder, State, database }
@@ -22,9 +21,7 @@ pub fn carry_out(request: Request, root: Root, here: Place) -> Reply {
     :folder(folder) => return Reply {
       path: locked(() => add_folder(folder.run, folder.name, root)),
     }
-    :helper(helper) => return Reply {
-      pid: locked(() => add_helper(helper.run, helper.program(), root, here)),
-    }
+    :helper(helper) => return Reply { pid: locked(() => add_helper(helper, here)) }
     :cleanup(cleanup) => locked(() => add_cleanup(cleanup.run, cleanup.program(), root))
     :keep(keep) => mark_to_keep(keep.path, root)
     :done(done) => locked(() => report(done.run, :succeeded))
@@ -45,8 +42,6 @@ fn identify(pid: Pid) -> Identity {
     :unreadable => fail Refused { reason: "process {pid} can't be read in /proc" }
   }
 }
-
-fn make_unique(name: Name) -> Text { "{name}-{codec.hex(Random.bytes(6))}" }
 
 // Nothing can be added to a run once its cleaning has begun.
 fn run_in_use(id: Str) -> Run {
@@ -110,11 +105,11 @@ fn add_folder(id: Str, label: Name, root: Root) -> Text {
   path
 }
 
-fn add_helper(id: Str, program: Program, root: Root, here: Place) -> Pid {
-  var run = run_in_use_at(id, here)
-  helpers.start(id, program, root, (helper, session_serial) => {
-    run.add_helper(helper, session_serial)
-    save(id, run)
+fn add_helper(instruction: Instruction, here: Place) -> Pid {
+  var run = run_in_use_at(instruction.run, here)
+  helpers.start(instruction, (helper, guardian) => {
+    run.add_helper(helper.identity, helper.session_serial, guardian)
+    save(instruction.run, run)
   })
 }
 

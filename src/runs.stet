@@ -16,7 +16,8 @@ pub type Run {
   pub readonly place: Place,
   pub readonly owners: List<Identity>,
   pub readonly helpers: List<Identity> = [],
-  pub readonly sessions: List<Session> = [],  // those that its helpers began
+  pub readonly guardians: List<Identity> = [],  // its helpers', which are their orphans' parents
+  pub readonly sessions: List<Session> = [],    // those that its helpers began
   pub readonly cleanups_left: Size = 0,
   pub readonly stage: Stage = :in_use,
   pub readonly outcome: Outcome = :unreported,
@@ -47,8 +48,9 @@ pub fn Run.add_owner(edit self, owner: Identity) {
   @owners.push_unique(owner)
 }
 
-pub fn Run.add_helper(edit self, helper: Identity, session_serial: Int?) {
+pub fn Run.add_helper(edit self, helper: Identity, session_serial: Int?, guardian: Identity) {
   @helpers.push(helper)
+  @guardians.push(guardian)
   if session_serial is some(serial) { @sessions.push(Session { leader: helper.pid, serial }) }
 }
 

@@ -24,7 +24,9 @@ pub shared type FakeProcesses {
   pub hidden: Set<Pid> = Set(),
   pub callers_are_contained: Bool = false,
   ticks: Int = 0,
-  newest_child: Int = unix.first_child_pid,
+  guardians: Set<Identity> = Set(),
+  children: Set<Pid> = Set(),
+  unguarded: Pid? = none,
 }
 
 pub fn FakeProcesses.new() -> FakeProcesses { FakeProcesses {} }
@@ -36,7 +38,34 @@ pub fn FakeProcesses.spawn(edit self, pid: Pid) {
   if @has_serials { @session_serials[pid] = @ticks }
 }
 
-// Has a process exit, and leave an orphan in its session.
+// Has a process hand over to a child that starts a session, and that its parent adopts.
+pub fn FakeProcesses.daemonize(edit self, parent: Pid, orphan: Pid) {
+  @spawn(orphan)
+  @running[orphan].parent = @running[parent].parent
+  @exit(parent)
+}
+
+// A guardian lives for as long as it has a child.
+pub fn FakeProcesses.live_guardians(self) -> List<Status> {
+  @guardians.filter_map(identity => {
+    if not @running.any((_, child) => child.parent == identity.pid) { return none }
+    Status { identity, parent: 1, session: identity.pid, has_exited: false }
+  })
+}
+
+// A new helper is looked at by its guardian, and then that's looked at by the daemon.
+fn FakeProcesses.meet_child(edit self, pid: Pid) {
+  @spawn(pid)
+  if @unguarded.take() is some(helper) {
+    @guardians.add(@running[pid].identity)
+    @running[helper].parent = pid
+    @exit(pid)
+  } else {
+    @unguarded = pid
+  }
+}
+
+// Has a process exit, and leave an orphan in its session, as if its guardian had been killed.
 pub fn FakeProcesses.leave_orphan(edit self, parent: Pid, orphan: Pid) {
   @spawn(orphan)
   @running[orphan].session = @running[parent].session
@@ -50,10 +79,9 @@ pub FakeProcesses is Processes {
   fn here(self) -> Processes.here { :known(Place { host: @host, boot: @boot, init_started: 1 }) }
 
   fn look(edit self, pid: Pid) -> Processes.look {
-    // The daemon looks at a helper as soon as it has started it.
-    if pid > @newest_child {
-      @newest_child = pid
-      @spawn(pid)
+    if pid >= unix.first_child_pid and @children.add(pid) { @meet_child(pid) }
+    if @live_guardians().first_where(it => it.identity.pid == pid) is some(guardian) {
+      return :ok(:seen(guardian))
     }
 
     if @hidden.has(pid) { return :ok(:unreadable) }
@@ -77,13 +105,14 @@ pub FakeProcesses is Processes {
   fn census(self) -> Processes.census {
     if not @can_be_listed { return :unknown }
     visible = @running.values().filter(status => not @hidden.has(status.identity.pid))
-    :listed(visible.map(status => {
+    :listed((visible + @live_guardians()).map(status => {
       pid = status.identity.pid
       Tagged { status, tag: @tags.get(pid), session_serial: @session_serials.get(pid) }
     }))
   }
 
   fn signal(edit self, process: Identity, kind: unix.SignalKind) {
+    if kind is :kill { @guardians.swap_remove(process) }
     if @running.get(process.pid)?.identity != process { return }
     if kind is :term | :kill and not @ignored_signals.has(kind) { @exit(process.pid) }
   }
@@ -94,6 +123,7 @@ pub fn with_daemon(scene: fn()) {
     main.run_command_line,
     autostart: false,
     settings: ["SCRATCH_ROOT=/scratch", "serve"],
+    other_programs: _ => main.run_command_line(),  // The guardians
     () => {
       start_daemon()
       scene()

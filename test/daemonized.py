@@ -6,7 +6,7 @@ import os
 import signal
 from pathlib import Path
 
-from harness import end, is_running, running, wait_for
+from harness import PROGRAM, end, is_running, running, wait_for
 
 SERVER = 'exit if fork; setsid; $0 = "server"; sleep 60'
 # Lists the processes that work in the folder $1, which each helper's descendants do.
@@ -108,3 +108,29 @@ for restart in [False, True]:
             daemon.start()
         for run in runs:
             run.check_cleaned()
+
+with running() as daemon:
+    # `helper` gives the helper's own number, and its guardian outlasts a signal meant for the daemon.
+    run = Run(daemon)
+    first = run.start("perl", "-MPOSIX", "-e", f"sleep 1; {SERVER}")
+    assert processes()[first][1].startswith(b"perl")
+    guardian = int(Path(f"/proc/{first}/stat").read_text().split()[3])
+    for kind in ["HUP", "INT", "QUIT", "TERM", "USR1", "STOP"]:
+        os.kill(guardian, signal.Signals[f"SIG{kind}"])
+    wait_for(lambda: servers_in(run.home))
+    end(run.owner)
+    run.check_cleaned()
+
+    # A helper may start the daemon again. That daemon doesn't wait for itself to stop.
+    run = Run(daemon)
+    restart = 'sleep 1; cd /; setsid env -u SCRATCH_STARTED_FOR -u OLDPWD "$0" serve & sleep 60'
+    run.start("sh", "-c", restart, PROGRAM)
+    end(daemon.process)
+    wait_for(lambda: b"listening" in Path(daemon.root, f".daemon/{run.id}.log").read_bytes())
+    try:
+        end(run.owner)
+        run.check_cleaned()
+    finally:
+        for pid, (_, words, variables) in processes().items():
+            if words.endswith(b"\0serve\0") and daemon.root.encode() in variables:
+                os.kill(pid, signal.SIGKILL)
