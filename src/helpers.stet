@@ -154,7 +154,8 @@ fn Stop.signal_survivors(edit self, id: Str, census: [Tagged], patience: Duratio
     }
 
     // A process in doubt can't be signaled, and nor can the folders go from under it.
-    is_empty = not has_newcomer
+    is_empty = running.is_empty()
+      and not has_newcomer
       and not kin.is_in_doubt(@helpers, @sessions, census)
       and @known.keys().all(process => processes.shows_gone(processes.look(process.pid), process))
     @empty_censuses = if is_empty { @empty_censuses + 1 } else { 0 }
