@@ -14,24 +14,35 @@ pub type Survey { by_folder: Map<Text, Set<Text>> = Map(), failures: Map<Text, i
 // A path that can't be followed to its end, as when a disk hangs, counts as far as it got.
 pub fn Survey.of(paths: [Text], root: Path) -> Survey {
   root_path = cores.without_blocking(() => io.real_path(root))
-  around_hangs(paths, root_path, Waits.hung_places())
+  var survey = Survey {}, known = Waits.hung_places(), parts: List<List<Text>> = [copy paths]
+  while not parts.is_empty() {
+    tried = replace(edit parts, [])
+    outcomes = tasks.map(tried, f: part => attempt(part, root_path, known))
+    for at, outcome in outcomes {
+      match outcome {
+        :followed(found) => survey.add(found)
+        :hung(place) => {
+          if place is some(hung) and known.add(hung) { Waits.add_place(hung) }
+
+          // Each place that hangs takes a while to find, so look for any others side by side.
+          for part in tried[at].chunks(tried[at].size / parts_after_hang + 1) {
+            parts.push(copy part)
+          }
+        }
+      }
+    }
+  }
+
+  survey
 }
 
-// Each place that hangs takes a while to find, so after one, the paths are tried in parts at once.
-fn around_hangs(paths: [Text], root_path: Str, known: Set<Text>) -> Survey {
-  hangs.unless_hung(known, watch => follow_all(paths, root_path, watch)) catch Hung { place } {
-    var hung = copy known, survey = Survey {}
-    if place is some(found) {
-      hung.add(found)
-      Waits.add_place(found)
-    }
+type Attempt = followed(Survey) | hung(place: Text?)
 
-    parts = paths.chunks(paths.size / parts_after_hang + 1).list()
-    for part in tasks.map(parts, f: part => around_hangs(part, root_path, hung)) {
-      survey.add(part)
-    }
-
-    survey
+fn attempt(paths: [Text], root_path: Str, known: Set<Text>) -> Attempt {
+  Attempt.followed(
+    hangs.unless_hung(known, watch => follow_all(paths, root_path, watch))
+  ) catch Hung { place } {
+    :hung(place)
   }
 }
 
