@@ -95,6 +95,14 @@ fn Remover.next_run(self) -> Text? {
 
 // A run that's stuck, as on a mount, doesn't hold up the others.
 fn Remover.remove_run(edit self, id: Str) {
+  // What it spares is what was found for this run.
+  claim before remove_files(_, removed, given) {
+    removed == id
+      and any Remover.findings_for(_, asked) returned some(found) {
+        asked == id and identical(found, given)
+      }
+  }
+
   {
     findings = @findings_for(id) else return
     routes = findings.routes_of(database.state().marked_paths_of(id))
@@ -165,7 +173,9 @@ fn remove_files(root: Root, id: Str, findings: Findings) -> List<Text> {
   // Only this run's folders are removed, and its log.
   claim never uses files except [folders.remove, io.remove]
   claim before io.remove(path, _) { path == root.log(id) }
-  claim before remove_folder(_, _, folder, _) { folder.run == id }
+  claim before remove_folder(_, _, folder, given) {
+    folder.run == id and identical(given, findings)
+  }
 
   var failure: io.Error? = none, not_found = List<Text>()
   for (name, folder) in database.state().folders_of(id) {
