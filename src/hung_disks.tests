@@ -193,3 +193,23 @@ test "a mount that hangs inside a kept folder holds up only its own run" {
     expect not exists(data)
   })
 }
+
+test "the daemon stops while a disk hangs, and the next one finishes the removal" {
+  with_share(false, () => {
+    run = open_run(70)
+    top = lead_through_share(run, each(Way.marked_path, Way.link_in_kept_folder))
+    _ = scratch("done {run}")
+    set_disk_fault(:stalled("/share"))
+    Processes.exit(70)
+    wait(each(4s, 10s))
+    began = checkpoint()
+    scenarios.send_sigterm()
+    wait(5s)
+    expect began.exit_codes() == [0]
+
+    start_daemon()
+    set_disk_fault(:ok)
+    settle()
+    expect stage_of(run) == "forgotten" and exists("{top}/data")
+  })
+}
