@@ -76,18 +76,32 @@ pub fn Search.run(self, watch: Watch) -> Findings {
 
   found = inventory.of(@root, @scratch, @others, @files, watch)
   marked.extend(found.marked)
-  for link in found.links {
-    invariant every mark: Mark {
-      marked.has(mark)
-        == (@saved.has(mark) or found.marked.has(mark) or is_on_a_route(mark) or is_linked(mark))
-    }
+  marked.append(needed_by_marked(found.links, root_path, watch))
+  Findings { marks: with_links(marked, found.links, root_path, watch), routes }
+}
 
-    if link.is_marked {
-      marked.append(marks.needed_by_link(link.path, link.target, root_path, watch))
+// A marked link may have been moved, and then leads somewhere new.
+fn needed_by_marked(links: [Link], root_path: Str, watch: Watch) -> List<Mark> {
+  claim before marks.needed_by_link(path, target, _, _) {
+    any link in links {
+      link.is_marked and link.path == path and link.target == target
     }
   }
 
-  Findings { marks: with_links(marked, found.links, root_path, watch), routes }
+  claim if succeeds {
+    every mark: Mark { result.has(mark) == is_linked(mark) }
+  }
+
+  var needed = List<Mark>()
+  for link in links {
+    invariant every mark: Mark { needed.has(mark) == is_linked(mark) }
+
+    if link.is_marked {
+      needed.append(marks.needed_by_link(link.path, link.target, root_path, watch))
+    }
+  }
+
+  needed
 }
 
 spec fn is_on_a_route(mark: Mark) -> Bool {
