@@ -4,6 +4,9 @@
 - **Should a helper's descendants still be found if someone kills its guardian?** Only SIGKILL does
   that. One that has also been orphaned, started a session and wiped its variables then escapes.
   Preventing it would take a cgroup.
+- **Is 3 s the right time to call a disk hung?** A slow disk can't be told from a hung one. A longer
+  time pauses other removals for longer. A shorter one more often misses a marked link on such a disk
+  that has newly been pointed into another run's folder, whose file then goes with that run.
 
 ## Rules that must always hold
 1. Nothing of my run is cleaned while one of its owners lives, or may live.
@@ -64,7 +67,8 @@
 - One that was moved into another scratch folder is left alone too, with the folders that lead to it.
   But if it has no marks, and its own run has been cleaned up or is that folder's, it goes with that
   folder. A move into a folder whose removal has begun may not be noticed.
-- A mount isn't entered. A removal that fails is tried again every minute.
+- A mount isn't entered. A removal that fails is tried again every minute. If a mount hangs inside the
+  folder of a run that has no marks, all removals wait for it.
 - Only files and folders can be kept, and not helpers.
 - A mark is on a path, which needn't exist yet if its parent does.
 - What a path names or leads to when it's marked also stays if it, or a folder above it, is renamed or
@@ -78,7 +82,8 @@
 - As a run's removal begins, each link at any depth in a kept folder keeps what it would if it were
   marked itself, within that run's folders. If it leads to a folder there, that one's links count too.
   A dead link or a loop just stays. No mount, and no folder outside the run's, is searched for links.
-- A folder that's closed to its owner is opened for that search, and then gets its mode back.
+- A folder that's closed to its owner is opened for that search, and gets its mode back unless the
+  search is interrupted there.
 - A marked path is followed when it's marked, and again as each run's removal begins, for as long as
   a run that it has led through is listed. What it led to at the marking stays too. If a disk's error
   stops it being followed, or a disk on its way hangs, just those runs' removals wait, at `removing`.
