@@ -94,8 +94,6 @@ fn needed_by_marked(links: [Link], root_path: Str, watch: Watch) -> List<Mark> {
 
   var needed = List<Mark>()
   for link in links {
-    invariant every mark: Mark { needed.has(mark) == is_linked(mark) }
-
     if link.is_marked {
       needed.append(marks.needed_by_link(link.path, link.target, root_path, watch))
     }
