@@ -112,7 +112,7 @@ for restart in [False, True]:
 with running() as daemon:
     # `helper` gives the helper's own number, and its guardian outlasts a signal meant for the daemon.
     run = Run(daemon)
-    first = run.start("perl", "-MPOSIX", "-e", f"sleep 1; {SERVER}")
+    first = run.start("perl", "-MPOSIX", "-e", f"sleep 3; {SERVER}")
     assert processes()[first][1].startswith(b"perl")
     guardian = int(Path(f"/proc/{first}/stat").read_text().split()[3])
     for kind in ["HUP", "INT", "QUIT", "TERM", "USR1", "STOP"]:
@@ -123,7 +123,7 @@ with running() as daemon:
 
     # A helper may start the daemon again. That daemon doesn't wait for itself to stop.
     run = Run(daemon)
-    restart = 'sleep 1; cd /; setsid env -u SCRATCH_STARTED_FOR -u OLDPWD "$0" serve & sleep 60'
+    restart = 'sleep 3; cd /; setsid env -u SCRATCH_STARTED_FOR -u OLDPWD "$0" serve & sleep 60'
     run.start("sh", "-c", restart, PROGRAM)
     end(daemon.process)
     wait_for(lambda: b"listening" in Path(daemon.root, f".daemon/{run.id}.log").read_bytes())
