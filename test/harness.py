@@ -25,7 +25,7 @@ def let_daemon_look():
 def is_running(pid):
     try:
         return ") Z " not in Path(f"/proc/{pid}/stat").read_text()
-    except FileNotFoundError:
+    except (FileNotFoundError, ProcessLookupError):  # The second is if it exits as it's read.
         return False
 
 
