@@ -1,15 +1,13 @@
 # Notes
 
 ## Open questions
-- **Should a helper's descendants still be found if someone kills its guardian?** Only SIGKILL does
-  that. One that has also been orphaned, started a session and wiped its variables then escapes.
-  Preventing it would take a cgroup.
-- **Is 3 s the right time to call a disk hung?** A slow disk can't be told from a hung one. A longer
-  time pauses other removals for longer. A shorter one more often misses a marked link on such a disk
-  that has newly been pointed into another run's folder, whose file then goes with that run.
+- **Should `run` exit with 130 after Ctrl-C, or end by SIGINT?** The ticket asks for 128 plus the signal,
+  and also for Ctrl-C to work as usual, but bash only leaves a loop or a script if its child ends by
+  SIGINT. So `run` does that if Ctrl-C at its terminal ended the command. `$?` is 130 either way.
 
 ## Rules that must always hold
-1. Nothing of my run is cleaned while one of its owners lives, or may live.
+1. Nothing of my run is cleaned while one of its owners lives, or may live. Under `scratch run`, my
+   command and all its descendants are owners.
 2. A process that only has an owner's or a helper's old number is never taken for it, and no
    stranger's process is signaled.
 3. My helpers, and all that they started, have stopped before my cleanup commands run and my folders
@@ -18,14 +16,17 @@
 5. What I marked to keep is never deleted, and a link in it that opened a file in my run's folders
    still does.
 6. A failed run's folders stay for the grace period unless space is short. Then the oldest go first.
+   Under `scratch run`, a run whose command started has failed unless that exited with 0.
 7. Once my last owner has gone, however it ended, my run is cleaned up, even if the daemon was killed
    meanwhile or the disk is full.
+8. Leftovers are stopped only if I gave `--linger`, and never before their time.
 
 ## Other rules
 **Owners**
 - The daemon runs its callers' commands, so it serves only its own user.
-- A run has failed unless someone said `done`, and one owner's `done` speaks for all.
-- An owner's children aren't owners until they're named with `share`, which has to be while it lives.
+- A run from `open` has failed unless someone said `done`, and one owner's `done` speaks for all.
+- The children of an owner that `open` or `share` named aren't owners for that reason. Name them with
+  `share` while it lives.
 - For `open` and `share`, a thread's number stands for its process, which is what `list` shows.
 - A zombie has gone. A process that's paused, or that /proc hides, hasn't.
 - A reboot ends every run. A run from another machine or container is never cleaned by this daemon,
@@ -34,10 +35,32 @@
 - A caller in another PID namespace is refused, since its process numbers aren't the daemon's.
 - Once a run has ended, only `keep` works on it, until its removal begins.
 
+**`scratch run`**
+- A run whose command couldn't start is listed as `unstarted` for the moment that it takes to go. A
+  script with no `#!` line can't start.
+- The command doesn't inherit an ignored SIGPIPE.
+- `run` drops every signal that it can catch but SIGTERM and SIGHUP, since one that's sent to the job
+  reaches the command by itself. Those two reach it twice if they're sent to the whole job.
+- `run` is paused whenever the command is, and goes on when that does.
+- The keeper leaves the caller's session by `setsid`. On a machine without that program, SIGKILL sent
+  to the whole job kills it too.
+- A keeper isn't listed as an owner or stopped as a leftover, even an inner run's.
+- If the keeper is killed, `run` records the exit. If both are, the exit can't be known.
+- Only once the keeper has been killed does a process count as a descendant for having the run's
+  SCRATCH_RUN, even if that was set by hand. Helpers and cleanup commands never do.
+- A daemon that the command starts is a descendant, so the run is in use until that exits, though it
+  doesn't list or stop itself.
+- Leftovers get SIGTERM once. A process that starts after that only gets the SIGKILL.
+- A `share` after the SIGTERM puts off the SIGKILL too, and the time starts afresh. The run has still failed.
+- An inner run doesn't fail because an outer one stopped its leftovers, if its command exited with 0.
+- If the disk is too full to save that leftovers were stopped, and the daemon then restarts, the run
+  goes by its command's exit.
+
 **Helpers and cleanup commands**
 - Stopping the daemon stops no helper and removes nothing. The next daemon carries on.
 - Each helper has a guardian, which `ps` shows as `/proc/self/exe guardian`. It's the parent of the
-  helper and of all its orphans, outlives the daemon, and exits after the last of them.
+  helper and of all its orphans, outlives the daemon, and exits after the last of them. If it gets
+  SIGKILL, a descendant that has been orphaned, started a session and wiped its variables escapes.
 - A descendant whose SCRATCH_STARTED_FOR has the form of another run's id isn't stopped. Its guardian is
   ended once nothing else is seen under it, as it is if a helper started the daemon itself.
 - Without a guardian, as for an earlier build's helper, descendants are found by their parent, their
