@@ -13,6 +13,7 @@ import server/listener
 import server/saved_state
 import ./cleanups
 import ./helpers { Children, Started, Stopper }
+import ./launches { Watcher }
 import ./owners
 import ./policy { Policy }
 import ./processes { Pid, Place, Processes }
@@ -69,6 +70,10 @@ fn listen(root: Root, here: Place, options: Options) {
 fn clean(root: Root, here: Place, options: Options) {
   _ = tasks.all(
     () => repeat(() => owners.check_all(here)),
+    () => {
+      var watcher = Watcher.new(root, here)
+      repeat(() => watcher.step())
+    },
     () => {
       var stopper = Stopper.new(here, options.stop_timeout)
       repeat(() => stopper.step())

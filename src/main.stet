@@ -13,6 +13,7 @@ import ./folders
 import ./guardians
 import ./helpers
 import ./inventory
+import ./launches
 import ./owners
 import ./policy { Percent, Policy }
 import ./proc_fs { ProcFs }
@@ -20,17 +21,21 @@ import ./processes { Pid, Processes }
 import ./programs { Words }
 import ./progress
 import ./protocol { Name, Refused, Request }
+import ./records
 import ./removal
 import ./requests
 import ./root { Root }
 import ./runs
 
-// Apart from the store's files and the logs, nothing is deleted but by `folders.remove`.
+// Apart from the store's files, the logs and the records, nothing is deleted but by
+// `folders.remove`.
 claim never uses files except [
   files.read,
   folders.create,
   folders.remove,
   inventory.of,
+  records.create,
+  records.discard,
   removal.remove_files,
   programs.Program.options,
   Root.prepare,
@@ -45,7 +50,7 @@ claim never uses folders.remove except [removal.Remover.catch_up, requests.add_f
 claim never uses Processes.signal except [helpers.Stopper.step]
 claim never uses ProcessControl except [Processes.signal]
 claim never uses Exec.spawn except [helpers.start, guardians.serve, cleanups.clean]
-claim never uses runs.Run.drop_owners except [owners.check_all]
+claim never uses runs.Run.drop_owners except [owners.check_all, launches.Watcher.check]
 claim never uses runs.Run.advance except [progress.advance]
 
 claim never uses progress.advance except [

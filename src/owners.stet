@@ -1,4 +1,5 @@
-// Watches the owners of each run, and ends a run once they have all gone.
+// Watches the owners of each run, and ends a run once they have all gone. Those of `scratch run`
+// are left to launches.stet.
 import ./processes { Place }
 import ./progress
 import ./runs { Run }
@@ -12,7 +13,7 @@ pub fn check_all(here: Place) {
 
   for id in database.state().runs.all().keys() {
     run = progress.latest(id) else continue
-    if run.stage is not :in_use { continue }
+    if run.stage is not :in_use or run.launch is not none { continue }
 
     gone = run.owners.filter(owner => processes.has_gone(owner, run.place, here))
     if gone.is_empty() { continue }

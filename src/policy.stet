@@ -29,7 +29,7 @@ fn is_below(part: Int, percent: Percent, whole: Int) -> Bool {
 
 // Whether a run's folders should go however much space there is.
 fn Policy.is_due(self, run: Run, now: Moment) -> Bool {
-  run.outcome is :succeeded or now - run.since >= @grace
+  run.outcome is :succeeded | :unstarted or now - run.since >= @grace
 }
 
 // Returns the position of the run to remove next, among those that are waiting for that.
@@ -37,9 +37,9 @@ pub fn Policy.choose(self, waiting: [Run], now: Moment, is_short: Bool) -> Size?
   claim if result is some(chosen) { chosen < waiting.size }
 
   // A failed run loses time for inspection only if space is short, and only after every run that
-  // succeeded and every older one.
+  // succeeded and every older one. One whose command never started has nothing to inspect.
   claim if result is some(chosen)
-      and waiting[chosen].outcome is not :succeeded
+      and waiting[chosen].outcome is not :succeeded | :unstarted
       and now - waiting[chosen].since < @grace {
     is_short and every other in waiting {
       other.outcome is not :succeeded and other.since >= waiting[chosen].since
@@ -49,7 +49,7 @@ pub fn Policy.choose(self, waiting: [Run], now: Moment, is_short: Bool) -> Size?
   // Nothing stays that should go.
   claim if result is none {
     every run in waiting {
-      not is_short and run.outcome is not :succeeded and now - run.since < @grace
+      not is_short and run.outcome is not :succeeded | :unstarted and now - run.since < @grace
     }
   }
 

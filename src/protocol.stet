@@ -28,8 +28,11 @@ pub fn is_run_id(text: Str) -> Bool {
   is_name(name) and codec.from_hex(suffix)?.size == unique_bytes
 }
 
+pub type RunId = Text where is_run_id(it), "isn't a run's id"
+
 pub type Request =
   | open(Open)
+  | launch(Launch)
   | share(Share)
   | folder(NewFolder)
   | helper(Instruction)
@@ -42,6 +45,7 @@ pub type Request =
 pub Request is Json { tag = :member("op") }
 
 pub data Open { name: Name, pid: Pid }
+pub data Launch { run: RunId, command: Pid, keeper: Pid, caller: Pid }
 pub data Share { run: Text, pid: Pid }
 pub data NewFolder { run: Text, name: Name }
 pub data Keep { path: Text }

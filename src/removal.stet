@@ -8,6 +8,7 @@ import ./hangs { Hung }
 import ./marks { Mark }
 import ./policy { Policy }
 import ./progress { Ended }
+import ./records
 import ./root { Root }
 import ./search { Findings, Search }
 import ./state { Folder, database }
@@ -170,9 +171,9 @@ fn search_for(root: Root, id: Str, survey: Survey) -> Search? {
 
 // Returns the names of the folders that weren't found.
 fn remove_files(root: Root, id: Str, findings: Findings) -> List<Text> {
-  // Only this run's folders are removed, and its log.
+  // Only this run's folders are removed, its log and its record.
   claim never uses files except [folders.remove, io.remove]
-  claim before io.remove(path, _) { path == root.log(id) }
+  claim before io.remove(path, _) { path == root.log(id) or path == root.record(id) }
   claim before remove_folder(_, _, folder, given) {
     folder.run == id and identical(given, findings)
   }
@@ -188,6 +189,7 @@ fn remove_files(root: Root, id: Str, findings: Findings) -> List<Text> {
   }
 
   io.remove(root.log(id))
+  records.discard(root, id)
   if failure is some(e) { fail e }
   not_found
 }

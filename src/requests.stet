@@ -5,11 +5,13 @@ import semaphore
 import server/rules
 import ./folders
 import ./helpers
+import ./launches
 import ./marks
 import ./processes { Identity, Pid, Place }
 import ./programs { Program }
 import ./progress { StageLock }
 import ./protocol { Instruction, Listed, Name, Refused, Reply, Request, make_unique }
+import ./records
 import ./root { Root }
 import ./runs { Outcome, Run }
 import ./state { Folder, State, database }
@@ -17,6 +19,7 @@ import ./state { Folder, State, database }
 pub fn carry_out(request: Request, root: Root, here: Place) -> Reply {
   match request {
     :open(open) => return Reply { run: locked(() => open_run(open.name, identify(open.pid), here)) }
+    :launch(launch) => locked(() => open_launched_run(launch, root, here))
     :share(share) => locked(() => add_owner(share.run, identify(share.pid), here))
     :folder(folder) => return Reply {
       path: locked(() => add_folder(folder.run, folder.name, root)),
@@ -26,7 +29,7 @@ pub fn carry_out(request: Request, root: Root, here: Place) -> Reply {
     :keep(keep) => mark_to_keep(keep.path, root)
     :done(done) => locked(() => report(done.run, :succeeded))
     :failed(failed) => locked(() => report(failed.run, :failed))
-    :list => return Reply { runs: locked(() => list(database.state(), io.real_path(root.path))) }
+    :list => return Reply { runs: locked(() => list(database.state(), root, here)) }
   }
 
   Reply {}
@@ -67,6 +70,24 @@ fn open_run(name: Name, owner: Identity, here: Place) -> Text {
   })
 
   id
+}
+
+// `scratch run` chooses the id, so that it can note a failure to start even if the reply is lost.
+fn open_launched_run(asked: protocol.Launch, root: Root, here: Place) {
+  if progress.latest(asked.run) is not none { fail Refused { reason: "that id is taken" } }
+  launch = runs.Launch {
+    command: identify(asked.command),
+    keeper: identify(asked.keeper),
+    caller: identify(asked.caller),
+  }
+
+  records.create(root, asked.run)
+  database.change(rules.no_caller(), (state, tx) => {
+    state.runs.insert(asked.run, Run.launched(launch, here, tx.now))
+  }) catch e {
+    if e.had_no_effect() { records.discard(root, asked.run) }
+    fail e
+  }
 }
 
 fn save(id: Str, run: Run) {
@@ -165,17 +186,19 @@ fn report(id: Str, outcome: Outcome) {
   save(id, run)
 }
 
-fn list(state: State, root_path: Str) -> List<Listed> {
+fn list(state: State, root: Root, here: Place) -> List<Listed> {
+  root_path = io.real_path(root.path)
   var listed = List<Listed>()
   for (id, saved) in state.runs.all().to_list() {
     run = progress.Ended.get(id) else saved
+    (owners, outcome) = launches.as_listed(id, run, root, here)
     names = state.folders_of(id).map(((name, _)) => name)
     listed.push(Listed {
       run: id,
       stage: run.stage,
-      outcome: run.outcome,
+      outcome,
       since: run.since,
-      owners: run.owners.map(owner => owner.pid),
+      owners: owners.map(owner => owner.pid),
       helpers: run.helpers.map(helper => helper.pid),
       cleanups_left: run.cleanups_left,
       folders: names.map(name => "{root_path}/{name}"),

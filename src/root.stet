@@ -14,6 +14,8 @@ pub fn Root.store(self) -> Path { "{@path}/.daemon/state" }
 // Where the output of a run's programs goes.
 pub fn Root.log(self, run: Str) -> Path { "{@path}/.daemon/{run}.log" }
 
+pub fn Root.record(self, run: Str) -> Path { "{@path}/.daemon/{run}.record" }
+
 // Whoever could write in these folders could have the daemon run their commands.
 pub fn Root.prepare(self) {
   io.make_folders(@path)

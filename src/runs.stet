@@ -10,7 +10,15 @@ pub type Stage =
   | waiting   // its folders are waiting for their turn to be removed
   | removing  // its folders are being removed
 
-pub type Outcome = unreported | succeeded | failed
+// A run is `unstarted` if `scratch run` couldn't start its command.
+pub type Outcome = unreported | succeeded | failed | unstarted
+
+// The processes of a run that `scratch run` began.
+pub data Launch {
+  command: Identity,
+  keeper: Identity,  // the parent of the command, and of every orphan that descends from that
+  caller: Identity,  // `scratch run` itself
+}
 
 pub type Run {
   pub readonly place: Place,
@@ -22,14 +30,22 @@ pub type Run {
   pub readonly stage: Stage = :in_use,
   pub readonly outcome: Outcome = :unreported,
   pub readonly since: Moment,  // when it was opened, and later when its last owner was found gone
+  pub readonly launch: Launch? = none,
 }
   // Cleaning hasn't begun while a run has an owner, and has begun once it has none.
   claim (@stage is :in_use) == (@owners.size > 0)
   // Nothing moves the start of a grace period, and nothing makes a failed run a success.
   claim every method { old @stage is :in_use or @since == old @since }
   claim every method { old @outcome is not :failed or @outcome is :failed }
-  // No run has succeeded unless that was reported.
-  claim every method except [report] { @outcome is not :succeeded or old @outcome is :succeeded }
+  // No run has succeeded unless that was reported, or was its command's exit.
+  claim every method except [report, record_exit] {
+    @outcome is not :succeeded or old @outcome is :succeeded
+  }
+
+  claim every method except [record_exit] {
+    @outcome is not :unstarted or old @outcome is :unstarted
+  }
+  claim every method { @launch == old @launch }
 
 pub Run is store.Row
 pub Run is Equal
@@ -38,6 +54,12 @@ pub fn Run.new(owner: Identity, place: Place, now: Moment) -> Run {
   claim result.owners == [owner] and result.outcome is :unreported
 
   Run { place, owners: [owner], since: now }
+}
+
+pub fn Run.launched(launch: Launch, place: Place, now: Moment) -> Run {
+  claim result.owners == [launch.command, launch.keeper] and result.outcome is :unreported
+
+  Run { place, owners: [launch.command, launch.keeper], since: now, launch }
 }
 
 pub fn Run.add_owner(edit self, owner: Identity) {
@@ -77,11 +99,22 @@ pub fn Run.drop_owners(edit self, gone: [Identity], now: Moment) {
   if @owners.is_empty() { (@stage, @since) = (:stopping, now) }
 }
 
-// One owner's success doesn't hide another's failure.
+// One owner's success doesn't hide another's failure, and under `scratch run` it means nothing.
 pub fn Run.report(edit self, outcome: Outcome) {
-  claim @outcome == if old @outcome is :failed { Outcome.failed } else { outcome }
+  require outcome is :succeeded | :failed
+  claim if @launch is none or outcome is :failed {
+    @outcome == if old @outcome is :failed { Outcome.failed } else { outcome }
+  } else {
+    @outcome == old @outcome
+  }
 
-  if @outcome is not :failed { @outcome = outcome }
+  if @outcome is not :failed and (@launch is none or outcome is :failed) { @outcome = outcome }
+}
+
+pub fn Run.record_exit(edit self, outcome: Outcome) {
+  claim @outcome == if old @outcome is :unreported { outcome } else { old @outcome }
+
+  if @outcome is :unreported { @outcome = outcome }
 }
 
 // `finished` is the stage whose work the caller has done, so it can't take a run past another.

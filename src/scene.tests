@@ -45,6 +45,12 @@ pub fn FakeProcesses.daemonize(edit self, parent: Pid, orphan: Pid) {
   @exit(parent)
 }
 
+pub fn FakeProcesses.fork(edit self, parent: Pid, child: Pid) {
+  @spawn(child)
+  @running[child].parent = parent
+  @running[child].session = @running[parent].session
+}
+
 // A guardian lives for as long as it has a child.
 pub fn FakeProcesses.live_guardians(self) -> List<Status> {
   @guardians.filter_map(identity => {
