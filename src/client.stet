@@ -10,8 +10,7 @@ import ./protocol { Listed, Refused, Reply, Request }
 import ./root { Root }
 
 pub fn send(root: Root, request: Request) {
-  reply = exchange(root, request)
-  if reply.error is some(reason) { fail Refused { reason } }
+  reply = ask(connect(root), request)
   if reply.run is some(run) { Console.print(run) }
   if reply.path is some(path) { system.print_name(path) }
   if reply.pid is some(pid) { Console.print("{pid}") }
@@ -20,7 +19,7 @@ pub fn send(root: Root, request: Request) {
   }
 }
 
-fn exchange(root: Root, request: Request) -> Reply {
+pub fn connect(root: Root) -> net.Conn {
   connection = net.connect_at(root.socket()) catch e {
     fail Refused { reason: "can't reach the daemon (is `scratch serve` running?): {e}" }
   }
@@ -29,11 +28,17 @@ fn exchange(root: Root, request: Request) -> Reply {
     fail Refused { reason: "this daemon is another user's" }
   }
 
+  connection
+}
+
+pub fn ask(connection: net.Conn, request: Request) -> Reply {
   // A daemon that refuses may close before it has read everything, and its reply then says why.
   _ = Net.write(connection, "{json.encode(request)}\n")
   var lines = streams.LineReader.new(system.no_limit)
   if not connection.next_line(edit lines) { fail error.other("the daemon didn't reply") }
-  json.decode<Reply>(lines.line())
+  reply = json.decode<Reply>(lines.line())
+  if reply.error is some(reason) { fail Refused { reason } }
+  reply
 }
 
 fn print_run(listed: Listed) {

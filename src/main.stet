@@ -13,6 +13,8 @@ import ./folders
 import ./guardians
 import ./helpers
 import ./inventory
+import ./keepers
+import ./launcher
 import ./launches
 import ./owners
 import ./policy { Percent, Policy }
@@ -20,15 +22,15 @@ import ./proc_fs { ProcFs }
 import ./processes { Pid, Processes }
 import ./programs { Words }
 import ./progress
-import ./protocol { Name, Refused, Request }
+import ./protocol { Name, Refused, Request, RunId }
 import ./records
 import ./removal
 import ./requests
 import ./root { Root }
 import ./runs
 
-// Apart from the store's files, the logs and the records, nothing is deleted but by
-// `folders.remove`.
+// Apart from the store's files, the logs, the records and the socket of `scratch run`, nothing is
+// deleted but by `folders.remove`.
 claim never uses files except [
   files.read,
   folders.create,
@@ -36,6 +38,9 @@ claim never uses files except [
   inventory.of,
   records.create,
   records.discard,
+  records.note,
+  launcher.gather,
+  Exec.replace,
   removal.remove_files,
   programs.Program.options,
   Root.prepare,
@@ -47,9 +52,24 @@ claim never uses files except [
 
 // There's no way round the functions whose claims say when a run may be cleaned.
 claim never uses folders.remove except [removal.Remover.catch_up, requests.add_folder]
-claim never uses Processes.signal except [helpers.Stopper.step]
+
+claim never uses Processes.signal except [
+  helpers.Stopper.step,
+  keepers.serve,
+  launcher.wait_for_end,
+]
+
 claim never uses ProcessControl except [Processes.signal]
-claim never uses Exec.spawn except [helpers.start, guardians.serve, cleanups.clean]
+
+claim never uses Exec.spawn except [
+  helpers.start,
+  guardians.serve,
+  cleanups.clean,
+  keepers.start_copy,
+  keepers.begin,
+  programs.become,
+]
+
 claim never uses runs.Run.drop_owners except [owners.check_all, launches.Watcher.check]
 claim never uses runs.Run.advance except [progress.advance]
 
@@ -61,6 +81,7 @@ claim never uses progress.advance except [
 
 // Cleans up a script's folders and helpers once the last process that uses them has gone.
 type Action =
+  | run(name: Name, command: cli.Rest)  // run a command, and clean up after all that it starts
   | serve(Serve)  // run the daemon
   | open(name: Name, pid: Pid)  // begin a run that this process owns, and print its id
   | share(run: Text, pid: Pid)  // make another process an owner too
@@ -72,6 +93,8 @@ type Action =
   | failed(run: Text)  // say that the run failed, even if someone says done
   | list  // show the runs that aren't cleaned up yet
   | guardian  // only for the daemon, which starts one beside each helper
+  | keeper(run: RunId, command: Pid?)  // only for `run`, which starts one beside its command
+  | starter(run: RunId)  // only for `run`, whose command begins as this
 
 data Serve {
   grace: Span = 24h,           // how long a failed run's folders stay
@@ -99,13 +122,26 @@ fn Serve.options(self) -> daemon.Options {
   }
 }
 
-fn perform(action: Action) {
+// Returns the code to exit with.
+fn perform(action: Action) -> u8 {
   root = Root.new(
     settings.path("SCRATCH_ROOT") else fail settings.invalid("SCRATCH_ROOT", "it isn't set")
   )
   request: Request = match action {
-    :serve(serve) => return daemon.serve(root, serve.options())
-    :guardian => return guardians.serve(root)
+    :run(name, command) => return launcher.run(root, name, words_of(command))
+    :starter(run) => return launcher.start(root, run)
+    :keeper(run, command) => {
+      if command is some(pid) { keepers.serve(root, run, pid) } else { keepers.begin(run) }
+      return 0
+    }
+    :serve(serve) => {
+      daemon.serve(root, serve.options())
+      return 0
+    }
+    :guardian => {
+      guardians.serve(root)
+      return 0
+    }
     :open(name, pid) => :open(protocol.Open { name, pid })
     :share(run, pid) => :share(protocol.Share { run, pid })
     :folder(run, name) => :folder(protocol.NewFolder { run, name })
@@ -118,13 +154,18 @@ fn perform(action: Action) {
   }
 
   client.send(root, request)
+  0
+}
+
+fn words_of(rest: cli.Rest) -> Words {
+  var words = rest.texts()
+  if words.first() == "--" { words.remove(0) }
+  Words.of(words) else fail Refused { reason: "a command is needed" }
 }
 
 // The command is to run as it would have here, in this folder and with these variables.
 fn instruction(run: Str, rest: cli.Rest) -> protocol.Instruction {
-  var words = rest.texts()
-  if words.first() == "--" { words.remove(0) }
-  command = Words.of(words) else fail Refused { reason: "a command is needed" }
+  command = words_of(rest)
   var env = Map<Text, Text>()
   for name in Env.names() {
     if Env.get_any(name) is some(value) { env[name] = "{value}" }
@@ -141,15 +182,13 @@ fn absolute(path: Str) -> Text {
 pub fn run_command_line() -> u8 {
   action = cli.read<Action>("scratch") catch e { return cli.report(e) }
   perform(action) catch e {
-    return match e {
+    match e {
       settings.Invalid(invalid) => io.report(2, "scratch: {invalid}")
       Refused(refused) => io.report(1, "scratch: {system.unquoted_line(refused.reason)}")
       error.Error(failure) => io.report(failure.exit_code(), "scratch: {failure}")
       else => io.report(1, "scratch: {e}")
     }
   }
-
-  0
 }
 
 fn main() -> u8 {

@@ -23,6 +23,9 @@ pub type Sighting = seen(Status) | absent | unreadable
 // The variable that tells which run a process was started for. Its descendants inherit it.
 pub const tag_variable = "SCRATCH_STARTED_FOR"
 
+// The variable that `scratch run` gives its command, with the run's id.
+pub const run_variable = "SCRATCH_RUN"
+
 pub data Tagged { status: Status, tag: Text?, session_serial: Int? }
 
 // A session is named by its leader's number, which another can have once it's empty. Its serial

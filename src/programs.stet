@@ -11,7 +11,21 @@ pub data Program { command: Words, directory: Absolute, env: Map<Text, Text>? = 
 pub type Words = List<Text> where it.size > 0, "needs a program"
 pub type Absolute = Text where it.starts_with("/"), "has to be absolute"
 
-pub fn Program.words(self) -> Command { exec.any_program(@command[0], @command[1..]) }
+pub fn command_of(program: Str, arguments: [Text]) -> Command {
+  exec.any_program(program, arguments)
+}
+
+pub fn Program.words(self) -> Command { command_of(@command[0], @command[1..]) }
+
+// Turns this process into the command, with these variables added. It only returns if that fails.
+pub fn become(command: Words, env: Map<Text, Text>) -> system.FsError {
+  options = exec.Start {
+    settings: env.map((name, value) => exec.any_env(system.any_setting(name), value)),
+    passes_inherited_fds: true,
+  }
+
+  exec.replace(command_of(command[0], command[1..]), options)
+}
 
 // How to start it for a run. Its output is dropped if the log can't be made, as on a full disk.
 pub fn Program.options(self, run: Str, log: Path, group: exec.ProcessGroup) -> exec.Start {

@@ -16,6 +16,9 @@ pub fn Root.log(self, run: Str) -> Path { "{@path}/.daemon/{run}.log" }
 
 pub fn Root.record(self, run: Str) -> Path { "{@path}/.daemon/{run}.record" }
 
+// Where `scratch run` listens for a moment. It has just the random end of the id, to keep it short.
+pub fn Root.meeting_point(self, run: Str) -> Path { "{@path}/.daemon/{run.last_bytes(12)}" }
+
 // Whoever could write in these folders could have the daemon run their commands.
 pub fn Root.prepare(self) {
   io.make_folders(@path)

@@ -11,6 +11,16 @@ from pathlib import Path
 PROGRAM = os.environ["PROGRAM"]
 
 
+def server(file):
+    """A shell command whose orphan starts a session, wipes its variables and writes its number."""
+    code = f'exit if fork; setsid; $0 = "server"; open F, ">{file}"; print F "$$\\n"; close F; sleep 60'
+    return f"perl -MPOSIX -e '{code}' </dev/null >/dev/null 2>&1"
+
+
+def parent_of(pid):
+    return int(Path(f"/proc/{pid}/stat").read_text().rpartition(")")[2].split()[1])
+
+
 def wait_for(condition, seconds=40):
     deadline = time.monotonic() + seconds
     while not condition():
@@ -53,6 +63,29 @@ class Daemon:
     def scratch(self, *words):
         command = [PROGRAM, *map(str, words)]
         return os.fsdecode(subprocess.check_output(command, env=self.env, cwd=self.folder)).strip()
+
+    def launch(self, script, *options, name="dock", **keywords):
+        """Starts a shell script under `scratch run`, in a job of its own. $0 is the program."""
+        words = [PROGRAM, "run", *options, name, "--", "sh", "-c", script, PROGRAM]
+        return self.spawn(*words, cwd=self.folder, start_new_session=True, **keywords)
+
+    def listed(self, name="dock"):
+        """The run that has this name, or None."""
+        return next((each for each in self.ask("list")["runs"] if each["run"].startswith(f"{name}-")), None)
+
+    def wait_for_failure(self, name="dock"):
+        wait_for(lambda: self.listed(name)["stage"] == "waiting")
+        assert self.listed(name)["outcome"] == "failed"
+        assert all(map(os.path.isdir, self.listed(name)["folders"]))
+
+    def wait_for_success(self, name="dock"):
+        wait_for(lambda: self.listed(name) is None)
+
+    def number_in(self, file):
+        """Waits for a script to write a process's number in this file."""
+        path = Path(self.folder, file)
+        wait_for(lambda: path.exists() and path.read_text().endswith("\n"))
+        return int(path.read_text())
 
     def send(self, line):
         with socket.socket(socket.AF_UNIX) as connection:

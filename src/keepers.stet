@@ -1,0 +1,131 @@
+// Each run of `scratch run` has a keeper: a copy of this program that's the parent of the command,
+// and becomes the parent of every orphan that descends from it. It notes the command's exit, tells
+// `scratch run` of it, and exits after the last descendant.
+//
+// The command has to be in the caller's job, and the keeper mustn't be, or killing the job would
+// set the orphans free. So it starts its child from inside the job, and then leaves.
+import exec
+import json { Json }
+import net
+import sockets
+import unix
+import ./processes { Identity, Pid, Processes }
+import ./programs
+import ./protocol { Refused }
+import ./records { Fact }
+import ./root { Root }
+
+// Stet has no call that leaves a session.
+const setsid_paths: List<Text> = ["/usr/bin/setsid", "/bin/setsid"]
+
+pub type Ending = exited(code: Int) | killed(signal: Int)
+
+pub Ending is Json
+
+pub fn Ending.fact(self) -> Fact {
+  claim (result is :succeeded) == (self == :exited(0))
+  claim result is :succeeded | :failed
+
+  if self is :exited(0) { :succeeded } else { :failed }
+}
+
+// Starts a copy of this program that has all that this one was given, and outlives it. Its orphans
+// will be this one's children.
+pub fn start_copy(arguments: [Text]) -> exec.ChildId {
+  // No orphan can come before there's a parent to adopt it.
+  claim before exec.start_detached(_, _) { Exec.adopt_orphans returned :done }
+
+  if Exec.adopt_orphans() is :failed(reason) {
+    fail Refused { reason: "the command didn't start: {reason}" }
+  }
+
+  options = exec.Start {
+    input: :inherit,
+    output: :inherit,
+    error: :inherit,
+    group: :inherit,
+    passes_inherited_fds: true,
+  }
+
+  match exec.start_detached(programs.command_of("/proc/self/exe", arguments), options) {
+    :started(child) => child
+    :not_runnable => fail Refused { reason: "the command didn't start: this program can't be run" }
+    :failed(reason) => fail Refused { reason: "the command didn't start: {reason}" }
+  }
+}
+
+// Starts the process that will become the command. Then this program begins again at `serve`, in a
+// session of its own and with none of the caller's streams. It only returns by failing.
+pub fn begin(run: Str) {
+  command = Exec.pid(start_copy(["starter", run]))
+  arguments: List<Text> = ["keeper", run, "{command}"]
+  options = exec.Start { input: :discard, output: :discard, error: :discard }
+
+  // To setsid, /proc/self/exe would be its own file.
+  again: List<Text> = ["/proc/{Process.identity().parent}/exe"] + arguments
+  for setsid in setsid_paths {
+    _ = exec.replace(programs.command_of(setsid, again), options)
+  }
+
+  reason = exec.replace(programs.command_of("/proc/self/exe", arguments), options)
+  fail Refused { reason: "the command's keeper didn't start: {reason}" }
+}
+
+// Like a guardian, it heeds no signal that it can catch.
+pub fn serve(root: Root, run: Str, command: Pid) {
+  // The exit that's noted is the command's, and the keeper only leaves once it has no descendant.
+  claim before records.note(_, noted, fact, _) {
+    noted == run and any collect(asked) returned some(ending) {
+      asked == command
+        and (fact == ending.fact() or (fact is :emptied and last has_descendants returned false))
+    }
+  }
+
+  sockets.receive_signals(unix.SignalKind.all.filter(kind => kind.can_be_received), signals => {
+    // Exec only lists the orphans of a program that has asked for them itself.
+    if Exec.adopt_orphans() is :failed(reason) { fail reason }
+    connection = net.connect_at(root.meeting_point(run))
+    caller = peer_of(connection)
+    loop {
+      if collect(command) is some(ending) {
+        _ = Net.write(connection, json.encode(ending))
+        Processes.signal(caller, :cont)
+        records.note(root, run, ending.fact(), durable: true)
+        break
+      }
+
+      _ = signals.next() else return
+    }
+
+    while has_descendants() { _ = signals.next() else return }
+    records.note(root, run, :emptied)
+  })
+}
+
+pub fn peer_of(connection: net.Conn) -> Identity {
+  if Sockets.peer_credentials(connection) is :known(peer)
+      and Pid.of(peer.process) is some(pid)
+      and processes.look(pid) is :seen(status) {
+    return status.identity
+  }
+
+  fail Refused { reason: "the command's processes can't be read in /proc" }
+}
+
+// Collects the children that have exited, and returns how the command ended if it's among them.
+pub fn collect(command: Pid) -> Ending? {
+  loop {
+    match Exec.reap() {
+      :exited(pid, code) => if pid == command { return :exited(code) }
+      :killed(pid, signal) => if pid == command { return :killed(signal) }
+      :none_exited | :busy | :failed(_) => return none
+    }
+  }
+}
+
+fn has_descendants() -> Bool {
+  while Exec.reap() is :exited(_, _) | :killed(_, _) {}
+
+  // In this order, a child can't be missed by handing over to its own child between the two.
+  Exec.adopted() is not :ok([]) or Exec.unreaped() is not :ok([])
+}

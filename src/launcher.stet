@@ -1,0 +1,161 @@
+// `scratch run`. It starts a keeper, whose child is a *starter*: a copy of this program that waits
+// for orders, and then becomes the command. So the daemon has saved both before anything has run.
+//
+// They call back on a socket, since a pipe would take a descriptor that the command may need.
+import exec
+import io
+import json { Json }
+import net
+import sockets
+import streams
+import system
+import tasks
+import unix
+import ./client
+import ./keepers { Ending }
+import ./processes { Identity, Pid, Processes }
+import ./programs { Words }
+import ./protocol { Name, Refused, RunId }
+import ./records
+import ./root { Root }
+
+// `env` has the variables to add to those that the starter inherited.
+data Orders { command: Words, env: Map<Text, Text> }
+
+Orders is Json
+
+data Peer { identity: Identity, connection: net.Conn }
+
+// Returns the code to exit with.
+pub fn run(root: Root, name: Name, command: Words) -> u8 {
+  daemon = client.connect(root)
+  exec.check_exists(programs.command_of(command[0], command[1..])) catch reason {
+    fail Refused { reason: "{command[0]} can't start: {reason}" }
+  }
+
+  id = RunId.of(protocol.make_unique(name)) else panic("that makes an id")
+  (child, keeper, starter) = gather(root, id)
+  launch = protocol.Launch {
+    run: id,
+    command: starter.identity.pid,
+    keeper: keeper.identity.pid,
+    caller: Pid.of(Process.pid()) else panic("every process has such a number"),
+  }
+
+  folder = register(daemon, launch, name) catch e {
+    dismiss(starter)
+    fail e
+  }
+
+  orders = Orders { command, env: variables_for(id, folder) }
+  kinds = unix.SignalKind.all.filter(kind => kind.can_be_received and kind is not :tstp)
+  ending = sockets.receive_signals(kinds, signals => {
+    _ = Net.write(starter.connection, "{json.encode(orders)}\n")
+    wait_for_end(starter.identity, keeper, child, signals)
+  })
+
+  // The keeper notes this too, but it may have been killed, or be slower than the caller's `list`.
+  records.note(root, id, ending.fact())
+  match ending {
+    :exited(code) => u8(code)
+    :killed(signal) => u8(128 + signal)
+  }
+}
+
+// Starts the keeper, and returns it and the starter once both are ready.
+fn gather(root: Root, id: Str) -> (exec.ChildId, Peer, Peer) {
+  listener = net.listen_at(root.meeting_point(id))
+  {
+    child = keepers.start_copy(["keeper", id])
+    (first, second) = tasks.cancel_when(
+      () => (accept(listener), accept(listener)),
+      () => _ = Exec.wait_without_reaping(child),
+    )
+
+    io.remove(root.meeting_point(id), durable: false)
+    if first.identity.pid == Exec.pid(child) {
+      (child, first, second)
+    } else {
+      (child, second, first)
+    }
+  } catch e {
+    io.remove(root.meeting_point(id), durable: false)
+    fail e
+  }
+}
+
+fn accept(listener: net.Conn) -> Peer {
+  :ok(connection) = Net.accept(listener)
+    else fail Refused { reason: "the command's keeper didn't answer" }
+  Peer { identity: keepers.peer_of(connection), connection }
+}
+
+// Returns the path of the run's folder.
+fn register(take daemon: net.Conn, launch: protocol.Launch, name: Name) -> Text {
+  _ = client.ask(daemon, :launch(launch))
+  client.ask(daemon, :folder(protocol.NewFolder { run: launch.run, name })).path
+    else fail Refused { reason: "the daemon made no folder" }
+}
+
+// Waits for it to exit, since it has the caller's streams.
+fn dismiss(starter: Peer) {
+  var nothing = List<u8>()
+  _ = Net.write(starter.connection, "\n")
+  _ = Net.read(starter.connection, edit nothing, 1)
+}
+
+fn variables_for(id: Str, folder: Str) -> Map<Text, Text> {
+  var env = Map.of_pairs([(Text(processes.run_variable), Text(id)), ("TMPDIR", Text(folder))])
+
+  // No child of a Stet program inherits these.
+  for name in Env.names() {
+    if name.starts_with("STET_") and Env.get_any(name) is some(value) { env[name] = "{value}" }
+  }
+
+  env
+}
+
+// The keeper sends a signal after its report, so only signals have to be waited for.
+fn wait_for_end(
+  command: Identity,
+  keeper: Peer,
+  child: exec.ChildId,
+  signals: sockets.SignalQueue,
+) -> Ending {
+  // Any other signal that's meant for the command has reached it too, as part of the same job.
+  claim before Processes.signal(process, kind) { process == command and kind is :term | :hup }
+
+  var report = List<u8>()
+  loop {
+    has_keeper = Net.read_some(keeper.connection, edit report, 64) is :ok(_)
+    if json.try_decode<Ending>(report.utf8_lossy()) is some(ending) { return ending }
+    if not has_keeper {
+      // It was killed, and the command is this process's child once it has gone.
+      _ = exec.wait_for_end(child)
+      if keepers.collect(command.pid) is some(ending) { return ending }
+      if processes.look(command.pid) is :absent { break }
+    }
+
+    kind = signals.next() else break
+    if kind is :term | :hup { Processes.signal(command, kind) }
+  }
+
+  fail Refused { reason: "the command has ended, but its keeper was killed before it said how" }
+}
+
+// All that a starter does. It only returns if the command hasn't started.
+pub fn start(root: Root, id: Str) -> u8 {
+  connection = net.connect_at(root.meeting_point(id)) catch _ { return 1 }
+  var lines = streams.LineReader.new(system.no_limit)
+  has_line = connection.next_line(edit lines) catch _ { false }
+  if has_line and json.try_decode<Orders>(lines.line().utf8_lossy()) is some(orders) {
+    reason = programs.become(orders.command, orders.env)
+    why = if reason is :invalid { "it isn't a program" } else { "{reason}" }
+    records.note(root, id, :unstarted)
+    fail Refused { reason: "{orders.command[0]} can't start: {why}" }
+  }
+
+  // If `scratch run` is still there, it says why.
+  records.note(root, id, :unstarted)
+  1
+}
