@@ -8,6 +8,7 @@ import exec
 import json { Json }
 import net
 import sockets
+import tasks
 import unix
 import ./processes { Identity, Pid, Processes }
 import ./programs
@@ -17,6 +18,8 @@ import ./root { Root }
 
 // Stet has no call that leaves a session.
 const setsid_paths: List<Text> = ["/usr/bin/setsid", "/bin/setsid"]
+
+const wake_interval = 20ms
 
 pub type Ending = exited(code: Int) | killed(signal: Int)
 
@@ -81,20 +84,24 @@ pub fn serve(root: Root, run: Str, command: Pid) {
     }
   }
 
+  // It only ever wakes the `scratch run` that it's connected to.
+  claim before Processes.signal(process, kind) {
+    kind is :cont | :chld and any peer_of(_) returned caller { caller == process }
+  }
+
   sockets.receive_signals(unix.SignalKind.all.filter(kind => kind.can_be_received), signals => {
     // Exec only lists the orphans of a program that has asked for them itself.
     if Exec.adopt_orphans() is :failed(reason) { fail reason }
     connection = net.connect_at(root.meeting_point(run))
     caller = peer_of(connection)
-    loop {
-      if collect(command) is some(ending) {
-        _ = Net.write(connection, json.encode(ending))
-        Processes.signal(caller, :cont)
-        records.note(root, run, ending.fact(), durable: true)
-        break
-      }
+    ending = wait_for_end(command, caller, signals) else return
+    _ = Net.write(connection, json.encode(ending))
+    Processes.signal(caller, :cont)
+    records.note(root, run, ending.fact(), durable: true)
 
-      _ = signals.next() else return
+    // `scratch run` may have been about to pause itself just as the command ended.
+    while Process.identity().parent == caller.pid and tasks.sleep(wake_interval) is :woke {
+      Processes.signal(caller, :cont)
     }
 
     while has_descendants() { _ = signals.next() else return }
@@ -102,14 +109,30 @@ pub fn serve(root: Root, run: Str, command: Pid) {
   })
 }
 
-pub fn peer_of(connection: net.Conn) -> Identity {
-  if Sockets.peer_credentials(connection) is :known(peer)
-      and Pid.of(peer.process) is some(pid)
-      and processes.look(pid) is :seen(status) {
-    return status.identity
-  }
+// Meanwhile it tells `scratch run` when the command is paused, and wakes it when that goes on.
+fn wait_for_end(command: Pid, caller: Identity, signals: sockets.SignalQueue) -> Ending? {
+  var was_paused = false
+  loop {
+    if collect(command) is some(ending) { return ending }
+    is_paused = processes.look(command) is :seen(status) and status.is_paused
+    if is_paused or was_paused {
+      Processes.signal(caller, if is_paused { :chld } else { :cont })
+    }
 
-  fail Refused { reason: "the command's processes can't be read in /proc" }
+    was_paused = is_paused
+    _ = try signals.next()
+  }
+}
+
+pub fn peer_of(connection: net.Conn) -> Identity {
+  :known(peer) = Sockets.peer_credentials(connection)
+    else fail Refused { reason: "the command's processes can't tell each other apart" }
+  identify(peer.process)
+}
+
+pub fn identify(number: Int) -> Identity {
+  if Pid.of(number) is some(pid) and processes.look(pid) is :seen(status) { return status.identity }
+  fail Refused { reason: "process {number} can't be read in /proc" }
 }
 
 // Collects the children that have exited, and returns how the command ended if it's among them.

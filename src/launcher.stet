@@ -13,7 +13,7 @@ import tasks
 import unix
 import ./client
 import ./keepers { Ending }
-import ./processes { Identity, Pid, Processes }
+import ./processes { Identity, Processes }
 import ./programs { Words }
 import ./protocol { Name, Refused, RunId }
 import ./records
@@ -34,12 +34,13 @@ pub fn run(root: Root, name: Name, command: Words) -> u8 {
   }
 
   id = RunId.of(protocol.make_unique(name)) else panic("that makes an id")
+  caller = keepers.identify(Process.pid())
   (child, keeper, starter) = gather(root, id)
   launch = protocol.Launch {
     run: id,
     command: starter.identity.pid,
     keeper: keeper.identity.pid,
-    caller: Pid.of(Process.pid()) else panic("every process has such a number"),
+    caller: caller.pid,
   }
 
   folder = register(daemon, launch, name) catch e {
@@ -49,13 +50,19 @@ pub fn run(root: Root, name: Name, command: Words) -> u8 {
 
   orders = Orders { command, env: variables_for(id, folder) }
   kinds = unix.SignalKind.all.filter(kind => kind.can_be_received and kind is not :tstp)
-  ending = sockets.receive_signals(kinds, signals => {
+  (ending, was_interrupted) = sockets.receive_signals(kinds, signals => {
     _ = Net.write(starter.connection, "{json.encode(orders)}\n")
-    wait_for_end(starter.identity, keeper, child, signals)
+    wait_for_end(starter.identity, caller, keeper, child, signals)
   })
 
   // The keeper notes this too, but it may have been killed, or be slower than the caller's `list`.
   records.note(root, id, ending.fact())
+
+  // A shell only leaves its loop or its script after Ctrl-C if its child ends by that signal.
+  if was_interrupted and ending == :killed(unix.SignalKind.int.number) {
+    Signals.exit_with_signal(:int)
+  }
+
   match ending {
     :exited(code) => u8(code)
     :killed(signal) => u8(128 + signal)
@@ -115,29 +122,42 @@ fn variables_for(id: Str, folder: Str) -> Map<Text, Text> {
   env
 }
 
-// The keeper sends a signal after its report, so only signals have to be waited for.
+// The keeper sends a signal after its report, so only signals have to be waited for. Also returns
+// whether Ctrl-C was typed.
 fn wait_for_end(
   command: Identity,
+  caller: Identity,
   keeper: Peer,
   child: exec.ChildId,
   signals: sockets.SignalQueue,
-) -> Ending {
+) -> (Ending, Bool) {
   // Any other signal that's meant for the command has reached it too, as part of the same job.
-  claim before Processes.signal(process, kind) { process == command and kind is :term | :hup }
+  claim before Processes.signal(process, kind) {
+    (process == command and kind is :term | :hup) or (process == caller and kind is :tstp)
+  }
 
-  var report = List<u8>()
+  var report = List<u8>(), was_interrupted = false
   loop {
     has_keeper = Net.read_some(keeper.connection, edit report, 64) is :ok(_)
-    if json.try_decode<Ending>(report.utf8_lossy()) is some(ending) { return ending }
+    if json.try_decode<Ending>(report.utf8_lossy()) is some(ending) {
+      return (ending, was_interrupted)
+    }
+
     if not has_keeper {
       // It was killed, and the command is this process's child once it has gone.
       _ = exec.wait_for_end(child)
-      if keepers.collect(command.pid) is some(ending) { return ending }
+      if keepers.collect(command.pid) is some(ending) { return (ending, was_interrupted) }
       if processes.look(command.pid) is :absent { break }
     }
 
-    kind = signals.next() else break
-    if kind is :term | :hup { Processes.signal(command, kind) }
+    // Ctrl-Z only pauses this process once it has paused the command, which may ignore it.
+    kind = sockets.receive_signals([:tstp], _ => signals.next()) else break
+    match kind {
+      :term | :hup => Processes.signal(command, kind)
+      :chld if processes.is_paused(command) => Processes.signal(caller, :tstp)
+      :int => was_interrupted = processes.look(caller.pid) is :seen(own) and own.is_in_foreground
+      else => {}
+    }
   }
 
   fail Refused { reason: "the command has ended, but its keeper was killed before it said how" }

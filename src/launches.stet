@@ -1,6 +1,6 @@
 // Watches the runs of `scratch run`. Among such a run's owners, its keeper stands for all that
 // descends from its command.
-import ./processes { Identity, Place }
+import ./processes { Identity, Place, Processes }
 import ./progress
 import ./records
 import ./root { Root }
@@ -35,6 +35,13 @@ pub fn Watcher.step(edit self) {
 
 fn Watcher.check(edit self, id: Str, run: Run, launch: Launch) {
   seen = see(id, run, launch, @root, @here)
+
+  // While either is paused, the exit may not be noted, and the run can't end.
+  if run.place == @here and processes.has_gone(launch.command, run.place, @here) {
+    for process in [launch.keeper, launch.caller] {
+      if processes.is_paused(process) { Processes.signal(process, :cont) }
+    }
+  }
 
   // If the keeper was killed, `scratch run` may yet note the exit.
   is_held = seen.exit is :unreported and run.outcome is :unreported

@@ -57,6 +57,7 @@ claim never uses Processes.signal except [
   helpers.Stopper.step,
   keepers.serve,
   launcher.wait_for_end,
+  launches.Watcher.check,
 ]
 
 claim never uses ProcessControl except [Processes.signal]

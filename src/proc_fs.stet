@@ -112,5 +112,7 @@ fn parse_status(line: Str) -> Status? {
     session: try fields[3].to_int(),
     // A process also shows as a zombie if its first thread has exited while others still work.
     has_exited: fields[0] == "Z" and fields[17] == "1",
+    is_paused: fields[0] == "T",
+    is_in_foreground: fields[2] == fields[5],
   }
 }

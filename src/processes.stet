@@ -15,7 +15,14 @@ pub data Place { host: Text, boot: Text, init_started: Int? }
 pub fn Place.was_rebooted(self, here: Place) -> Bool { @host == here.host and @boot != here.boot }
 
 // What /proc says of a process. One that `has_exited` is only waiting for its parent to collect it.
-pub data Status { identity: Identity, parent: Int, session: Int, has_exited: Bool }
+pub data Status {
+  identity: Identity,
+  parent: Int,
+  session: Int,
+  has_exited: Bool,
+  is_paused: Bool = false,
+  is_in_foreground: Bool = false,  // of its terminal, so that Ctrl-C reaches it
+}
 
 // What was found under a number. After :unreadable, a process may or may not have it.
 pub type Sighting = seen(Status) | absent | unreadable
@@ -55,6 +62,10 @@ pub port Processes {
 
 pub fn look(pid: Pid) -> Sighting {
   if Processes.look(pid) is :ok(sighting) { sighting } else { :unreadable }
+}
+
+pub fn is_paused(process: Identity) -> Bool {
+  look(process.pid) is :seen(status) and status.identity == process and status.is_paused
 }
 
 // Looks for the process that a caller means by a number, which may be that of any of its threads.

@@ -17,8 +17,16 @@ def server(file):
     return f"perl -MPOSIX -e '{code}' </dev/null >/dev/null 2>&1"
 
 
+def status_of(pid):
+    return Path(f"/proc/{pid}/stat").read_text().rpartition(")")[2].split()
+
+
 def parent_of(pid):
-    return int(Path(f"/proc/{pid}/stat").read_text().rpartition(")")[2].split()[1])
+    return int(status_of(pid)[1])
+
+
+def is_paused(pid):
+    return status_of(pid)[0] == "T"
 
 
 def wait_for(condition, seconds=40):

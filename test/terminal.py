@@ -1,0 +1,110 @@
+#!/usr/bin/env python3
+"""`scratch run` as a job of an interactive shell."""
+import os
+import select
+import signal
+from pathlib import Path
+
+from harness import PROGRAM, is_paused, let_daemon_look, parent_of, running, wait_for
+
+READER = """
+import os, signal, sys
+count = 0
+def interrupted(*_):
+    global count
+    count += 1
+    os.write(1, b"interrupted\\n")
+signal.signal(signal.SIGINT, interrupted)
+exec(sys.argv[1])
+print("ready", flush=True)
+print(f"read {input()} after {count}")
+"""
+
+
+class Shell:
+    def __init__(self, daemon):
+        self.terminal, other_side = os.openpty()
+        streams = dict(stdin=other_side, stdout=other_side, stderr=other_side)
+        words = ["env", "--default-signal", "PS1=prompt> ", "TERM=dumb", "HISTFILE=", f"S={PROGRAM}"]
+        daemon.spawn("setsid", "-c", *words, "bash", "--norc", "-i", cwd=daemon.folder, **streams)
+        os.close(other_side)
+        self.unread = b""
+        self.type("", "prompt> ")
+
+    def type(self, keys, expected):
+        """Returns what was printed before the expected text."""
+        os.write(self.terminal, keys.encode())
+        while expected.encode() not in self.unread:
+            assert select.select([self.terminal], [], [], 30)[0], (expected, self.unread)
+            self.unread += os.read(self.terminal, 4096)
+        before, _, self.unread = self.unread.partition(expected.encode())
+        return before
+
+    def check_code(self, code):
+        self.type("echo code=$?\n", f"code={code}\r\nprompt> ")
+
+
+with running() as daemon:
+    Path(daemon.folder, "reader.py").write_text(READER)
+    shell = Shell(daemon)
+
+    for setup in ["pass", "os.kill(os.getppid(), 9)"]:  # The second kills the keeper.
+        shell.type(f"$S run dock -- python3 reader.py '{setup}'\n", "ready")
+        shell.type("\x03", "interrupted")
+        for _ in range(2):
+            assert b"Stopped" in shell.type("\x1a", "prompt> ")
+            shell.check_code(148)
+            let_daemon_look()
+            [command] = daemon.listed()["owners"]
+            assert daemon.listed()["stage"] == "in_use" and is_paused(command)
+            shell.type("fg\n", "reader.py")
+            wait_for(lambda: not is_paused(command))
+        shell.type("hello\n", "read hello after 1\r\nprompt> ")
+        shell.check_code(0)
+        daemon.wait_for_success()
+
+    # The job is only paused if the command is, and whenever it is.
+    shell.type("$S run dock -- python3 reader.py 'signal.signal(signal.SIGTSTP, signal.SIG_IGN)'\n", "ready")
+    shell.type("\x1a", "^Z")
+    let_daemon_look()
+    shell.type("hello\n", "read hello after 0\r\nprompt> ")
+    shell.type("$S run dock -- python3 reader.py 'signal.raise_signal(signal.SIGTSTP)'\n", "Stopped")
+    shell.type("fg\n", "ready")
+    shell.type("hello\n", "read hello after 0\r\nprompt> ")
+
+    # A job in the background waits for the terminal.
+    shell.type("set -b; $S run dock -- python3 reader.py pass &\n", "Stopped")
+    shell.type("fg\nhello\n", "read hello after 0")
+    shell.check_code(0)
+
+    # Ctrl-C ends a script, and not just the command that it's at.
+    loop = """for i in 1 2; do $S run dock -- sh -c "echo read\\y; exec sleep 60"; done"""
+    shell.type(f"bash -c '{loop}'\n", "ready")
+    assert b"ready" not in shell.type("\x03", "prompt> ")
+    shell.check_code(130)
+
+with running() as daemon:
+    def start(name):
+        words = [PROGRAM, "run", name, "sh", "-c", f"echo $$ > {name}; exec sleep 60"]
+        job = daemon.spawn("env", "--default-signal", *words, cwd=daemon.folder, preexec_fn=os.setpgrp)
+        return job, daemon.number_in(name)
+
+    # Without a terminal, SIGINT gives a code like any other signal.
+    run, _ = start("a")
+    os.killpg(run.pid, signal.SIGINT)
+    assert run.wait(timeout=10) == 130
+
+    # `run` follows a command that's paused, resumed and killed behind its back.
+    run, command = start("b")
+    for kind, paused in [(signal.SIGSTOP, True), (signal.SIGCONT, False), (signal.SIGSTOP, True)]:
+        os.kill(command, kind)
+        wait_for(lambda: is_paused(run.pid) == paused)
+    os.kill(command, signal.SIGKILL)
+    assert run.wait(timeout=10) == 137
+
+    # A paused keeper doesn't hold its run for ever.
+    run, command = start("c")
+    os.kill(parent_of(command), signal.SIGSTOP)
+    run.terminate()
+    assert run.wait(timeout=10) == 143
+    daemon.wait_for_failure("c")
