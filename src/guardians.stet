@@ -95,6 +95,11 @@ fn identify(child: exec.Child) -> Identity {
   status.identity
 }
 
+pub fn is_guardian(pid: Int) -> Bool {
+  words = io.read_text("/proc/{pid}/cmdline") catch _ { return false }
+  words == "/proc/self/exe\0guardian\0"
+}
+
 // All that a guardian does. It heeds no signal that it can catch, since one that was meant for the
 // daemon or the helper would otherwise set the orphans free.
 pub fn serve(root: Root) {

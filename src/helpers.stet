@@ -9,7 +9,7 @@ import ./protocol { Instruction }
 import ./runs { Run }
 
 // A census isn't taken in one instant, so it can miss a process that forks and exits meanwhile.
-const empty_censuses_needed = 2
+pub const empty_censuses_needed = 2
 
 // The guardians that are this daemon's children. Each is collected when its run has ended.
 pub shared port Started = Children { add, take_all }

@@ -10,6 +10,7 @@ import net
 import sockets
 import tasks
 import unix
+import ./guardians
 import ./processes { Identity, Pid, Processes }
 import ./programs
 import ./protocol { Refused }
@@ -146,9 +147,11 @@ pub fn collect(command: Pid) -> Ending? {
   }
 }
 
+// Helpers don't count. They come here if the command started a daemon, and that has exited.
 fn has_descendants() -> Bool {
   while Exec.reap() is :exited(_, _) | :killed(_, _) {}
 
   // In this order, a child can't be missed by handing over to its own child between the two.
-  Exec.adopted() is not :ok([]) or Exec.unreaped() is not :ok([])
+  :ok(running) = Exec.adopted() else return true
+  not running.all(pid => guardians.is_guardian(pid)) or Exec.unreaped() is not :ok([])
 }

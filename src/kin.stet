@@ -39,7 +39,7 @@ pub fn of_run(
 
     count = pids.size
     spec before = pids
-    for at, Tagged { status, tag, session_serial } in census {
+    for at, Tagged { status, tag, session_serial, run: _ } in census {
       invariant pids.size >= count and (pids.size > count or identical(pids, before))
       invariant pids.size > count or every process in census[..at] {
         if has_sign(process, id, known, sessions)

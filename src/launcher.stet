@@ -41,6 +41,7 @@ pub fn run(root: Root, name: Name, command: Words) -> u8 {
     command: starter.identity.pid,
     keeper: keeper.identity.pid,
     caller: caller.pid,
+    tag: Env.get_any(processes.tag_variable).map(tag => "{tag}"),
   }
 
   folder = register(daemon, launch, name) catch e {

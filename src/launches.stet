@@ -1,6 +1,8 @@
 // Watches the runs of `scratch run`. Among such a run's owners, its keeper stands for all that
-// descends from its command.
-import ./processes { Identity, Place, Processes }
+// descends from its command. So if the keeper is killed, it's only dropped once those have gone.
+import ./descendants
+import ./helpers { empty_censuses_needed }
+import ./processes { Identity, Place, Processes, Tagged }
 import ./progress
 import ./records
 import ./root { Root }
@@ -8,60 +10,157 @@ import ./runs { Launch, Outcome, Run }
 import ./state { database }
 
 // What was found of a run. `gone` has those of its owners that have gone.
-data Seen { gone: List<Identity>, exit: Outcome }
+data Seen { gone: List<Identity>, exit: Outcome, has_command_gone: Bool, was_keeper_killed: Bool }
 
 fn see(id: Str, run: Run, launch: Launch, root: Root, here: Place) -> Seen {
   gone = run.owners.filter(owner => processes.has_gone(owner, run.place, here))
-  has_witness = [launch.command, launch.keeper, launch.caller].any(
-    process => not processes.has_gone(process, run.place, here)
-  )
+  has_command_gone = gone.has(launch.command) or not run.owners.has(launch.command)
+  is_over = has_command_gone
+    and processes.has_gone(launch.keeper, run.place, here)
+    and processes.has_gone(launch.caller, run.place, here)
 
   // This comes last, so it has all that those which have gone will ever note.
-  noted = records.outcome_of(records.read(root, id))
-  Seen { gone, exit: if noted is :unreported and not has_witness { :failed } else { noted } }
+  facts = records.read(root, id)
+  noted = records.outcome_of(facts)
+  Seen {
+    gone,
+    exit: if noted is :unreported and is_over { :failed } else { noted },
+    has_command_gone,
+    was_keeper_killed: run.place == here and gone.has(launch.keeper) and not facts.has(:emptied),
+  }
 }
 
-pub type Watcher { root: Root, here: Place }
+// One look at all the runs. They share a census, which is only taken if one of them needs it.
+pub type Round { root: Root, here: Place, census: Census? = none }
+
+data Census { processes: List<Tagged>, guardians: Set<Identity>, keepers: Set<Identity> }
+
+pub fn Round.new(root: Root, here: Place) -> Round { Round { root, here } }
+
+fn take_census() -> Census? {
+  :listed(processes) = Processes.census() else return none
+  saved = database.state().runs.all().values()
+  Census {
+    processes,
+    guardians: Set.of(saved.flat_map(run => run.guardians)),
+    keepers: Set.of(saved.filter_map(run => run.launch?.keeper)),
+  }
+}
+
+// Returns none if /proc can't be listed. Inner runs' keepers are among them.
+fn Round.descendants_of(
+  edit self,
+  id: Str,
+  run: Run,
+  launch: Launch,
+  seen: Seen,
+) -> List<Identity>? {
+  if @census is none { @census = take_census() }
+  census = try @census
+  descendants.of_run(
+    id, launch, run.descendants, seen.was_keeper_killed, census.guardians, census.processes,
+  )
+}
+
+// What's left of a run's own work once its command has gone.
+fn Round.leftovers_of(edit self, id: Str, run: Run, launch: Launch, seen: Seen) -> List<Identity> {
+  if run.place != @here or not seen.has_command_gone or not run.owners.has(launch.keeper) {
+    return []
+  }
+
+  found = @descendants_of(id, run, launch, seen) else return []
+  census = @census else panic("they were found in it")
+  found.filter(process => not census.keepers.has(process))
+}
+
+// The owners and the outcome for `list`, which may come just after the command's exit.
+pub fn Round.as_listed(edit self, id: Str, run: Run) -> (List<Identity>, Outcome) {
+  launch = run.launch else return (run.owners, run.outcome)
+  if run.stage is not :in_use { return (run.owners, run.outcome) }
+
+  seen = see(id, run, launch, @root, @here)
+  named = run.owners.filter(owner => owner != launch.keeper and not seen.gone.has(owner))
+  unnamed = @leftovers_of(id, run, launch, seen).filter(process => not named.has(process))
+  (named + unnamed, if run.outcome is :unreported { seen.exit } else { run.outcome })
+}
+
+pub type Watcher { root: Root, here: Place, watches: Map<Text, Watch> = Map() }
+
+type Watch { empty_censuses: Int = 0 }
 
 pub fn Watcher.new(root: Root, here: Place) -> Watcher { Watcher { root, here } }
 
 pub fn Watcher.step(edit self) {
+  var round = Round.new(@root, @here)
   for id in database.state().runs.all().keys() {
     run = progress.latest(id) else continue
     launch = run.launch else continue
-    if run.stage is :in_use { @check(id, run, launch) }
-  }
-}
-
-fn Watcher.check(edit self, id: Str, run: Run, launch: Launch) {
-  seen = see(id, run, launch, @root, @here)
-
-  // While either is paused, the exit may not be noted, and the run can't end.
-  if run.place == @here and processes.has_gone(launch.command, run.place, @here) {
-    for process in [launch.keeper, launch.caller] {
-      if processes.is_paused(process) { Processes.signal(process, :cont) }
+    if run.stage is :in_use {
+      @watches.get_or_insert(id, Watch {}).check(id, run, launch, edit round)
     }
   }
 
+  @watches.retain((id, _) => progress.latest(id)?.stage == :in_use)
+}
+
+fn Watch.check(edit self, id: Str, run: Run, launch: Launch, edit round: Round) {
+  // Only an owner that was found to have gone is dropped.
+  claim before Run.drop_owners(_, dropped, _) {
+    every owner in dropped { processes.has_gone(process: owner) returned true }
+  }
+
+  seen = see(id, run, launch, round.root, round.here)
+  if run.place == round.here and seen.has_command_gone { wake(launch) }
+
+  var left = List<Identity>()
+  if seen.was_keeper_killed {
+    left = @search(run, round.descendants_of(id, run, launch, seen))
+  }
+
   // If the keeper was killed, `scratch run` may yet note the exit.
-  is_held = seen.exit is :unreported and run.outcome is :unreported
+  is_held = (seen.exit is :unreported and run.outcome is :unreported)
+    or (seen.was_keeper_killed and @empty_censuses < empty_censuses_needed)
   dropped = seen.gone.filter(owner => owner != launch.keeper or not is_held)
   has_news = run.outcome is :unreported and seen.exit is not :unreported
-  if dropped.is_empty() and not has_news { return }
+  if dropped.is_empty() and not has_news and left == run.descendants { return }
 
   progress.update(id, latest => {
+    // A run's end is dated by the clock as it's recorded.
+    claim latest.stage is :in_use or any Clock.now returned time { latest.since == time }
+
     latest.record_exit(seen.exit)
+    latest.remember(left)
     latest.drop_owners(dropped, Clock.now())
     if latest.owners.is_empty() { Log.line("{id}: its last owner has gone") }
   })
 }
 
-// The owners and the outcome for `list`, which may come just after the command's exit.
-pub fn as_listed(id: Str, run: Run, root: Root, here: Place) -> (List<Identity>, Outcome) {
-  launch = run.launch else return (run.owners, run.outcome)
-  if run.stage is not :in_use { return (run.owners, run.outcome) }
+// While either is paused, the exit may not be noted, and the run can't end.
+fn wake(launch: Launch) {
+  claim before Processes.signal(process, kind) {
+    kind is :cont and (process == launch.keeper or process == launch.caller)
+  }
 
-  seen = see(id, run, launch, root, here)
-  named = run.owners.filter(owner => owner != launch.keeper and not seen.gone.has(owner))
-  (named, if run.outcome is :unreported { seen.exit } else { run.outcome })
+  for process in [launch.keeper, launch.caller] {
+    if processes.is_paused(process) { Processes.signal(process, :cont) }
+  }
+}
+
+// Returns the descendants to remember. Having been found may be all that ties one to the run later.
+fn Watch.search(edit self, run: Run, found: List<Identity>?) -> List<Identity> {
+  // A census only counts as empty if it found nobody, and all that were found before have gone.
+  claim @empty_censuses == 0 or @empty_censuses == old @empty_censuses + 1
+  claim if @empty_censuses > 0 {
+    found is some([])
+      and every process in run.descendants { processes.shows_gone(process: process) returned true }
+  }
+
+  var left = Set.of(
+    run.descendants.filter(
+      process => not processes.shows_gone(processes.look(process.pid), process)
+    )
+  )
+  if found is some(running) { left.extend(running) }
+  @empty_censuses = if found is some([]) and left.is_empty() { @empty_censuses + 1 } else { 0 }
+  left.keys()
 }

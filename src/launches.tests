@@ -1,8 +1,8 @@
 // The daemon's side of `scratch run`. The tests play its processes, and test/run.py has real ones.
 import exec { Script }
-import server/scenarios { kill, main_host, power_loss }
+import server/scenarios { kill, main_host, power_loss, wait }
 import ./client
-import ./processes { Processes }
+import ./processes { Pid, Processes }
 import ./protocol
 import ./records { Fact }
 import ./scene {
@@ -33,6 +33,8 @@ fn launch() -> Text {
   expect ask_to_launch()
   add_data(id)
 }
+
+fn fork(parent: Int, child: Int) { Processes.fork(Pid(parent), Pid(child)) }
 
 fn note(fact: Fact) {
   main_host().run_function(() => records.note(Root.new("/scratch"), id, fact, durable: true))
@@ -130,6 +132,71 @@ test "a run whose command never started gets no grace period" {
     end_keeper()
     settle()
     expect stage_of(id) == "forgotten" and not exists(data)
+  })
+}
+
+test "the command is listed while it lives, and then each descendant, but no helper or stranger" {
+  with_daemon(() => {
+    Exec.register("server", Script {})
+    _ = launch()
+    _ = scratch("helper {id} server")
+    for (parent, child) in [(keeper, 80), (80, 81), (caller, 82)] { fork(parent, child) }
+    Processes.run_variables[82] = id
+    expect listed_owners() == [command]
+    end_command(:succeeded)
+    expect listed_owners() == [80, 81]
+
+    Processes.exit(80)
+    Processes.exit(81)
+    end_keeper()
+    settle()
+    expect stage_of(id) == "forgotten" and Processes.running.keys() == [82]
+  })
+}
+
+test "without its keeper, a run is held by what has its variable or was ever found below that" {
+  with_daemon(() => {
+    Exec.register("server", Script {})
+    data = launch()
+    helper = Pid.of(scratch("helper {id} server").to_int() else 0) else panic("it prints a number")
+    Processes.tags[helper] = id
+    for (parent, child) in [(keeper, 80), (80, 81), (command, 82), (helper, 83)] {
+      fork(parent, child)
+    }
+
+    for pid in [80, helper, 83] { Processes.run_variables[pid] = id }
+    Processes.exit(keeper)
+    settle()
+    end_command(:succeeded)
+    expect listed_owners() == [80, 81, 82]
+
+    kill()
+    last = each(80, 81, 82)
+    Processes.running.retain((pid, _) => pid == last or not [80, 81, 82].has(pid))
+    is_hidden = each(false, true)
+    if is_hidden { Processes.hidden.add(last) }
+    start_daemon()
+    settle()
+    expect is_listed_as("in_use succeeded") and exists(data)
+    expect listed_owners() == if is_hidden { [] } else { [last] }
+    expect Processes.signal never called
+
+    Processes.hidden.clear()
+    Processes.spawn(last)  // A stranger takes its number.
+    Processes.run_variables.swap_remove(last)
+    wait(10s)
+    expect stage_of(id) == "forgotten" and Processes.running.keys() == [last]
+  })
+}
+
+test "without its keeper, a run is held while /proc can't be listed" {
+  with_daemon(() => {
+    data = launch()
+    Processes.can_be_listed = false
+    Processes.exit(keeper)
+    end_command(:succeeded)
+    settle()
+    expect is_listed_as("in_use succeeded") and exists(data)
   })
 }
 

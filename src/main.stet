@@ -57,7 +57,7 @@ claim never uses Processes.signal except [
   helpers.Stopper.step,
   keepers.serve,
   launcher.wait_for_end,
-  launches.Watcher.check,
+  launches.wake,
 ]
 
 claim never uses ProcessControl except [Processes.signal]
@@ -71,7 +71,7 @@ claim never uses Exec.spawn except [
   programs.become,
 ]
 
-claim never uses runs.Run.drop_owners except [owners.check_all, launches.Watcher.check]
+claim never uses runs.Run.drop_owners except [owners.check_all, launches.Watch.check]
 claim never uses runs.Run.advance except [progress.advance]
 
 claim never uses progress.advance except [

@@ -49,7 +49,13 @@ pub ProcFs is Processes {
       for pid in pids {
         tried.add(pid)
         :seen(status) = sighting_of(pid) else continue
-        found.push(Tagged { status, tag: tag_of(pid), session_serial: session_serial_of(pid) })
+        variables = read("/proc/{pid}/environ") else ""
+        found.push(Tagged {
+          status,
+          tag: run_named_by(tag_variable, variables),
+          session_serial: session_serial_of(pid),
+          run: run_named_by(processes.run_variable, variables),
+        })
       }
     }
 
@@ -82,10 +88,9 @@ fn thread_group_of(thread: Pid) -> Pid? {
   Pid.of(try (try rest).cut('\n').0.trim().to_int())
 }
 
-// A value that can't name a run is no tag.
-fn tag_of(pid: Pid) -> Text? {
-  variables = try read("/proc/{pid}/environ")
-  prefix = "{tag_variable}="
+// A value that can't name a run doesn't count.
+fn run_named_by(name: Str, variables: Str) -> Text? {
+  prefix = "{name}="
   for variable in variables.split(0) {
     if variable.strip_prefix(prefix) is some(tag) and protocol.is_run_id(tag) { return tag }
   }

@@ -33,7 +33,8 @@ pub const tag_variable = "SCRATCH_STARTED_FOR"
 // The variable that `scratch run` gives its command, with the run's id.
 pub const run_variable = "SCRATCH_RUN"
 
-pub data Tagged { status: Status, tag: Text?, session_serial: Int? }
+// `tag` and `run` are the values of those two variables.
+pub data Tagged { status: Status, tag: Text?, session_serial: Int?, run: Text? = none }
 
 // A session is named by its leader's number, which another can have once it's empty. Its serial
 // isn't used again until a reboot.

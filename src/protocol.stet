@@ -45,7 +45,7 @@ pub type Request =
 pub Request is Json { tag = :member("op") }
 
 pub data Open { name: Name, pid: Pid }
-pub data Launch { run: RunId, command: Pid, keeper: Pid, caller: Pid }
+pub data Launch { run: RunId, command: Pid, keeper: Pid, caller: Pid, tag: Text? = none }
 pub data Share { run: Text, pid: Pid }
 pub data NewFolder { run: Text, name: Name }
 pub data Keep { path: Text }

@@ -79,6 +79,7 @@ fn open_launched_run(asked: protocol.Launch, root: Root, here: Place) {
     command: identify(asked.command),
     keeper: identify(asked.keeper),
     caller: identify(asked.caller),
+    tag: asked.tag,
   }
 
   records.create(root, asked.run)
@@ -188,10 +189,10 @@ fn report(id: Str, outcome: Outcome) {
 
 fn list(state: State, root: Root, here: Place) -> List<Listed> {
   root_path = io.real_path(root.path)
-  var listed = List<Listed>()
+  var listed = List<Listed>(), round = launches.Round.new(root, here)
   for (id, saved) in state.runs.all().to_list() {
     run = progress.Ended.get(id) else saved
-    (owners, outcome) = launches.as_listed(id, run, root, here)
+    (owners, outcome) = round.as_listed(id, run)
     names = state.folders_of(id).map(((name, _)) => name)
     listed.push(Listed {
       run: id,

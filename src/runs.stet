@@ -18,6 +18,7 @@ pub data Launch {
   command: Identity,
   keeper: Identity,  // the parent of the command, and of every orphan that descends from that
   caller: Identity,  // `scratch run` itself
+  tag: Text?,        // the command's, if a helper or a cleanup command ran it
 }
 
 pub type Run {
@@ -31,6 +32,7 @@ pub type Run {
   pub readonly outcome: Outcome = :unreported,
   pub readonly since: Moment,  // when it was opened, and later when its last owner was found gone
   pub readonly launch: Launch? = none,
+  pub readonly descendants: List<Identity> = [],  // those last found, if its keeper was killed
 }
   // Cleaning hasn't begun while a run has an owner, and has begun once it has none.
   claim (@stage is :in_use) == (@owners.size > 0)
@@ -75,6 +77,8 @@ pub fn Run.add_helper(edit self, helper: Identity, session_serial: Int?, guardia
   @guardians.push(guardian)
   if session_serial is some(serial) { @sessions.push(Session { leader: helper.pid, serial }) }
 }
+
+pub fn Run.remember(edit self, descendants: [Identity]) { @descendants = descendants }
 
 pub fn Run.add_cleanup(edit self) { @cleanups_left += 1 }
 

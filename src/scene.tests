@@ -17,6 +17,7 @@ pub shared type FakeProcesses {
   pub running: Map<Pid, Status> = Map(),
   pub threads: Map<Pid, Pid> = Map(),  // each thread's process, for all but its first
   pub tags: Map<Pid, Text> = Map(),
+  pub run_variables: Map<Pid, Text> = Map(),
   pub session_serials: Map<Pid, Int> = Map(),
   pub has_serials: Bool = true,
   pub ignored_signals: List<unix.SignalKind> = [],
@@ -113,7 +114,12 @@ pub FakeProcesses is Processes {
     visible = @running.values().filter(status => not @hidden.has(status.identity.pid))
     :listed((visible + @live_guardians()).map(status => {
       pid = status.identity.pid
-      Tagged { status, tag: @tags.get(pid), session_serial: @session_serials.get(pid) }
+      Tagged {
+        status,
+        tag: @tags.get(pid),
+        session_serial: @session_serials.get(pid),
+        run: @run_variables.get(pid),
+      }
     }))
   }
 

@@ -9,6 +9,7 @@ import time
 from pathlib import Path
 
 PROGRAM = os.environ["PROGRAM"]
+HELPER = f'"{PROGRAM}" helper "$SCRATCH_RUN" sleep 60 > helper'
 
 
 def server(file):

@@ -5,9 +5,8 @@ import signal
 import subprocess
 from pathlib import Path
 
-from harness import PROGRAM, end, is_running, let_daemon_look, parent_of, running, server
+from harness import HELPER, PROGRAM, end, is_running, let_daemon_look, parent_of, running, server
 
-HELPER = '"$0" helper "$SCRATCH_RUN" sleep 60 > helper'
 PROBE = r"""#!/bin/bash
 ls /proc/$$/fd; cat <&3; cat <&12; ulimit -a; umask; pwd; printf '%q\n' "$@"
 cut -d' ' -f5-7 /proc/$$/stat; grep -E 'SigIgn|NoNewPrivs' /proc/self/status
@@ -74,11 +73,12 @@ with running() as daemon:
 
 with running("--stop-timeout", "1s") as daemon:
     # Nothing of ours holds a stream, whatever its number, while the server holds the run.
-    write_program(daemon, "script", f'#!/bin/sh\nexec 7>&-\n{HELPER.replace("$0", PROGRAM)}\n{server("server")}')
+    write_program(daemon, "script", f'#!/bin/sh\nexec 7>&-\n{HELPER}\n{server("server")}')
     assert shell(daemon, 'echo "$("$0" run dock -- ./script 7>&1)"').returncode == 0
     helper, orphan = daemon.number_in("helper"), daemon.number_in("server")
     end(daemon.process)
     daemon.start()
+    assert daemon.listed()["owners"] == [orphan]
     let_daemon_look()
     assert daemon.listed()["stage"] == "in_use" and is_running(helper)
     [folder] = daemon.listed()["folders"]

@@ -1,0 +1,63 @@
+#!/usr/bin/env python3
+"""Who owns a run of `scratch run`: with one inside another, and with its keeper killed."""
+import os
+import signal
+from pathlib import Path
+
+from harness import HELPER, PROGRAM, end, is_running, let_daemon_look, running, server
+
+
+def check_held(daemon, name, owners):
+    let_daemon_look()
+    listed = daemon.listed(name)
+    assert (listed["stage"], sorted(listed["owners"])) == ("in_use", sorted(owners)), listed
+    assert all(map(is_running, listed["helpers"]))
+
+
+for first in [":", "kill -9 $PPID"]:
+    with running() as daemon:
+        # The inner run's processes own both, even if the outer one has no keeper.
+        Path(daemon.folder, "inner").write_text(server("server"))
+        assert daemon.launch(f'{first}; {HELPER}; "$0" run inner -- sh inner').wait() == 0
+        orphan = daemon.number_in("server")
+        for name in ["dock", "inner"]:
+            check_held(daemon, name, [orphan])
+        os.kill(orphan, signal.SIGKILL)
+        for name in ["dock", "inner"]:
+            daemon.wait_for_success(name)
+
+with running() as daemon:
+    # With no keeper, `run` or daemon, an orphan is found by its variable, and a bare child by that.
+    orphan = "setsid sh -c 'echo $$ > orphan; env -i sleep 60 & echo $! > bare; wait' &"
+    run = daemon.launch(f"{HELPER}; ({orphan}); echo $PPID > keeper; echo $$ > command; exec sleep 60")
+    helper, orphan, bare, keeper, command = map(daemon.number_in, ["helper", "orphan", "bare", "keeper", "command"])
+    end(daemon.process)
+    end(run)
+    os.kill(keeper, signal.SIGKILL)
+    daemon.start()
+    check_held(daemon, "dock", [command])
+    os.kill(command, signal.SIGKILL)
+    check_held(daemon, "dock", [orphan, bare])
+    os.kill(orphan, signal.SIGKILL)
+    check_held(daemon, "dock", [bare])
+    os.kill(bare, signal.SIGKILL)
+    daemon.wait_for_failure()
+    assert not is_running(helper)
+
+with running() as daemon:
+    # A helper may call `run`. Its tag then doesn't make the command's orphans helpers.
+    outer = daemon.scratch("open", "outer", daemon.spawn().pid)
+    daemon.scratch("helper", outer, PROGRAM, "run", "dock", "sh", "-c", "kill -9 $PPID; sleep 60 & echo $! > orphan")
+    orphan = daemon.number_in("orphan")
+    check_held(daemon, "dock", [orphan])
+    os.kill(orphan, signal.SIGKILL)
+    daemon.wait_for_success()
+
+with running() as daemon:
+    # A helper isn't a descendant, even if its daemon was.
+    restart = f'kill -9 {daemon.process.pid}; sleep 1; timeout 60 "$0" serve & until "$0" list; do sleep 0.1; done'
+    run = daemon.launch(f"{restart} >/dev/null 2>&1; {HELPER}; kill $!; wait")
+    assert run.wait() == 0
+    daemon.start()
+    daemon.wait_for_success()
+    assert not is_running(daemon.number_in("helper"))
