@@ -71,7 +71,7 @@ fn clean(root: Root, here: Place, options: Options) {
   _ = tasks.all(
     () => repeat(() => owners.check_all(here)),
     () => {
-      var watcher = Watcher.new(root, here)
+      var watcher = Watcher.new(root, here, options.stop_timeout)
       repeat(() => watcher.step())
     },
     () => {

@@ -15,7 +15,7 @@ import ./client
 import ./keepers { Ending }
 import ./processes { Identity, Processes }
 import ./programs { Words }
-import ./protocol { Name, Refused, RunId }
+import ./protocol { Name, Refused, RunId, Linger }
 import ./records
 import ./root { Root }
 
@@ -27,7 +27,7 @@ Orders is Json
 data Peer { identity: Identity, connection: net.Conn }
 
 // Returns the code to exit with.
-pub fn run(root: Root, name: Name, command: Words) -> u8 {
+pub fn run(root: Root, name: Name, command: Words, linger: Linger?) -> u8 {
   daemon = client.connect(root)
   exec.check_exists(programs.command_of(command[0], command[1..])) catch reason {
     fail Refused { reason: "{command[0]} can't start: {reason}" }
@@ -42,6 +42,7 @@ pub fn run(root: Root, name: Name, command: Words) -> u8 {
     keeper: keeper.identity.pid,
     caller: caller.pid,
     tag: Env.get_any(processes.tag_variable).map(tag => "{tag}"),
+    linger,
   }
 
   folder = register(daemon, launch, name) catch e {

@@ -1,9 +1,11 @@
 // Watches the runs of `scratch run`. Among such a run's owners, its keeper stands for all that
 // descends from its command. So if the keeper is killed, it's only dropped once those have gone.
+import semaphore
 import ./descendants
 import ./helpers { empty_censuses_needed }
+import ./leftovers { Countdown }
 import ./processes { Identity, Place, Processes, Tagged }
-import ./progress
+import ./progress { StageLock }
 import ./records
 import ./root { Root }
 import ./runs { Launch, Outcome, Run }
@@ -70,7 +72,11 @@ fn Round.leftovers_of(edit self, id: Str, run: Run, launch: Launch, seen: Seen) 
 
   found = @descendants_of(id, run, launch, seen) else return []
   census = @census else panic("they were found in it")
-  found.filter(process => not census.keepers.has(process))
+
+  // The census may be from before the command's exit.
+  found.filter(
+    process => not census.keepers.has(process) and not processes.has_gone(process, run.place, @here)
+  )
 }
 
 // The owners and the outcome for `list`, which may come just after the command's exit.
@@ -84,11 +90,15 @@ pub fn Round.as_listed(edit self, id: Str, run: Run) -> (List<Identity>, Outcome
   (named + unnamed, if run.outcome is :unreported { seen.exit } else { run.outcome })
 }
 
-pub type Watcher { root: Root, here: Place, watches: Map<Text, Watch> = Map() }
+// Leftovers get `patience` between SIGTERM and SIGKILL.
+pub type Watcher { root: Root, here: Place, patience: Duration, watches: Map<Text, Watch> = Map() }
 
-type Watch { empty_censuses: Int = 0 }
+// `was_cut_short` stands in for the run's outcome while the disk is too full to save that.
+type Watch { countdown: Countdown, empty_censuses: Int = 0, was_cut_short: Bool = false }
 
-pub fn Watcher.new(root: Root, here: Place) -> Watcher { Watcher { root, here } }
+pub fn Watcher.new(root: Root, here: Place, patience: Duration) -> Watcher {
+  Watcher { root, here, patience }
+}
 
 pub fn Watcher.step(edit self) {
   var round = Round.new(@root, @here)
@@ -96,14 +106,22 @@ pub fn Watcher.step(edit self) {
     run = progress.latest(id) else continue
     launch = run.launch else continue
     if run.stage is :in_use {
-      @watches.get_or_insert(id, Watch {}).check(id, run, launch, edit round)
+      @watches.get_or_insert(id, Watch { countdown: Countdown.new() })
+        .check(id, run, launch, @patience, edit round)
     }
   }
 
   @watches.retain((id, _) => progress.latest(id)?.stage == :in_use)
 }
 
-fn Watch.check(edit self, id: Str, run: Run, launch: Launch, edit round: Round) {
+fn Watch.check(
+  edit self,
+  id: Str,
+  run: Run,
+  launch: Launch,
+  patience: Duration,
+  edit round: Round,
+) {
   // Only an owner that was found to have gone is dropped.
   claim before Run.drop_owners(_, dropped, _) {
     every owner in dropped { processes.has_gone(process: owner) returned true }
@@ -111,6 +129,7 @@ fn Watch.check(edit self, id: Str, run: Run, launch: Launch, edit round: Round) 
 
   seen = see(id, run, launch, round.root, round.here)
   if run.place == round.here and seen.has_command_gone { wake(launch) }
+  @stop_leftovers(id, run, launch, seen, patience, edit round)
 
   var left = List<Identity>()
   if seen.was_keeper_killed {
@@ -124,15 +143,65 @@ fn Watch.check(edit self, id: Str, run: Run, launch: Launch, edit round: Round) 
   has_news = run.outcome is :unreported and seen.exit is not :unreported
   if dropped.is_empty() and not has_news and left == run.descendants { return }
 
+  was_cut_short = @was_cut_short
   progress.update(id, latest => {
     // A run's end is dated by the clock as it's recorded.
     claim latest.stage is :in_use or any Clock.now returned time { latest.since == time }
 
     latest.record_exit(seen.exit)
+    if was_cut_short { latest.report(:failed) }
     latest.remember(left)
     latest.drop_owners(dropped, Clock.now())
     if latest.owners.is_empty() { Log.line("{id}: its last owner has gone") }
   })
+}
+
+fn Watch.stop_leftovers(
+  edit self,
+  id: Str,
+  run: Run,
+  launch: Launch,
+  seen: Seen,
+  patience: Duration,
+  edit round: Round,
+) {
+  // Only this run's leftovers are signaled, and only once the time that it was given is up.
+  claim never uses Processes.signal except [Countdown.signal]
+  claim before Countdown.signal(_, signaled, _) {
+    any Round.leftovers_of(_, asked, _, _, _) returned found { asked == id and found == signaled }
+  }
+
+  claim before Countdown.signal(_, _, _) {
+    any Countdown.is_up(_, linger, named, gone, _) returned true {
+      launch.linger == linger
+        and gone == seen.gone
+        and every owner in run.owners { owner == launch.keeper or named.has(owner) }
+    }
+  }
+
+  claim if Countdown.signal called { @was_cut_short }
+
+  linger = launch.linger else return
+  named = run.owners.filter(owner => owner != launch.keeper)
+  if not @countdown.is_up(linger, named, seen.gone, Clock.monotonic()) { return }
+  leftovers = round.leftovers_of(id, run, launch, seen)
+  if leftovers.is_empty() { return }
+
+  // The failure is saved first, so that a crash can't pass off work that was cut short as finished.
+  if run.outcome is not :failed {
+    progress.update(id, latest => if not has_new_owner(latest, run) { latest.report(:failed) })
+  }
+
+  semaphore.with_permit(StageLock, () => {
+    if has_new_owner(progress.latest(id) else panic("it's still in use"), run) { return }
+    if not @was_cut_short { Log.line("{id}: its leftovers are being stopped") }
+    @was_cut_short = true
+    @countdown.signal(leftovers, patience)
+  })
+}
+
+fn has_new_owner(later: Run, earlier: Run) -> Bool {
+  later.owners.any(owner => not earlier.owners.has(owner))
 }
 
 // While either is paused, the exit may not be noted, and the run can't end.

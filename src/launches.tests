@@ -1,9 +1,13 @@
 // The daemon's side of `scratch run`. The tests play its processes, and test/run.py has real ones.
 import exec { Script }
-import server/scenarios { kill, main_host, power_loss, wait }
+import sim
+import tasks
+import server/scenarios {
+  kill, main_host, move_clock, power_loss, run_command, set_disk_fault, wait,
+}
 import ./client
 import ./processes { Pid, Processes }
-import ./protocol
+import ./protocol { Linger }
 import ./records { Fact }
 import ./scene {
   FakeProcesses, add_data, exists, scratch, settle, stage_of, start_daemon, with_daemon,
@@ -16,8 +20,8 @@ const caller = 70
 const keeper = 71
 const command = 72
 
-fn ask_to_launch() -> Bool {
-  request = protocol.Launch { run: id, command, keeper, caller }
+fn ask_to_launch(linger: Linger? = none) -> Bool {
+  request = protocol.Launch { run: id, command, keeper, caller, linger }
   main_host().run_function(() => {
     client.send(Root.new("/scratch"), :launch(request)) catch _ { return false }
     true
@@ -25,12 +29,12 @@ fn ask_to_launch() -> Bool {
 }
 
 // Returns the path of a file in the run's folder.
-fn launch() -> Text {
+fn launch(linger: Linger? = none) -> Text {
   Processes.spawn(caller)
   Processes.spawn(keeper)
   Processes.fork(caller, command)
   Processes.running[command].parent = keeper
-  expect ask_to_launch()
+  expect ask_to_launch(linger)
   add_data(id)
 }
 
@@ -204,5 +208,110 @@ test "an id can't be used twice" {
   with_daemon(() => {
     _ = launch()
     expect not ask_to_launch() and is_listed_as("in_use unreported")
+  })
+}
+
+// What can happen while a leftover's time runs. A sharer stays for this many seconds.
+type Event = pass(seconds: Seconds) | share(seconds: Seconds) | restart | set_clock_forward
+type Seconds = Int where 0 <= it <= 25
+type History = List<Event> where it.size <= 5
+
+test "a leftover is stopped when its time is up, and never before" (
+  history: History,
+  has_linger: Bool,
+) {
+  set_time_limit(120s)
+  with_daemon(() => {
+    _ = launch(if has_linger { 20s } else { none })
+    fork(keeper, 80)
+    Processes.spawn(90)  // A stranger
+    Processes.run_variables[90] = id
+    wait(25s)
+    end_command(:succeeded)
+
+    // Its time is counted from the first of these at the soonest, and from the second at the
+    // latest.
+    var alone_since = Clock.monotonic(), watched_since = Clock.monotonic()
+    for event in history + [:pass(25)] {
+      match event {
+        :pass(seconds) => wait(seconds * 1s)
+        :share(seconds) => {
+          Processes.spawn(91)
+          _ = scratch("share {id} 91")
+          wait(seconds * 1s)
+          Processes.exit(91)
+          (alone_since, watched_since) = (Clock.monotonic(), Clock.monotonic())
+        }
+        :restart => {
+          kill()
+          start_daemon()
+          watched_since = Clock.monotonic()
+        }
+        :set_clock_forward => move_clock(1h)
+      }
+
+      is_stopped = not Processes.running.has(80)
+      if not has_linger or Clock.monotonic() - alone_since < 20s { expect not is_stopped }
+      if has_linger and Clock.monotonic() - watched_since > 22s { expect is_stopped }
+      expect is_listed_as(if is_stopped { "in_use failed" } else { "in_use succeeded" })
+      if is_stopped { break }
+    }
+
+    expect Processes.signal.calls.all(call => call.args.process.pid == 80)
+  })
+}
+
+test "a leftover that ignores SIGTERM is killed before the helpers stop, even on a failing disk" {
+  with_daemon(() => {
+    Exec.register("server", Script {})
+    data = launch(0s)
+    _ = scratch("helper {id} server")
+    fork(keeper, 80)
+    Processes.ignored_signals = [:term]
+    end_command(:succeeded)
+    fault = each(scenarios.DiskFault.ok, scenarios.DiskFault.error)
+    set_disk_fault(fault)
+    wait(9s)
+    expect Processes.signal.calls.map(call => call.args.kind) == [:term, :cont]
+    wait(3s)
+    expect Processes.signal.calls.map(call => call.args.process.pid) == [80, 80, 80]
+    end_keeper()
+    wait(20s)
+    expect Processes.running.is_empty() and is_listed_as("waiting failed") and exists(data)
+  })
+}
+
+test "a run whose leftovers go in time succeeds" {
+  with_daemon(() => {
+    data = launch(20s)
+    fork(keeper, 80)
+    end_command(:succeeded)
+    wait(19s)
+    Processes.exit(80)
+    settle()
+    end_keeper()
+    settle()
+    expect not exists(data)
+  })
+}
+
+test "no leftover is signaled once a share that races with its time has been accepted" {
+  with_daemon(() => {
+    _ = launch(0s)
+    for pid in 80..83 { fork(keeper, pid) }
+    Processes.ignored_signals = [:term]
+    end_command(:succeeded)
+    var counts = List<Int>()
+    simulate(only: [], () => {
+      wait(Sim.below(700) * 1ms)
+      counts = tasks.map_index(3, at => {
+        expect run_command("share {id} {80 + at}").exit_code == 0
+        Processes.signal.calls.size
+      })
+    })
+
+    wait(20s)
+    expect counts.all(count => count == Processes.signal.calls.size)
+    expect listed_owners() == [80, 81, 82]
   })
 }

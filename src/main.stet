@@ -58,6 +58,7 @@ claim never uses Processes.signal except [
   keepers.serve,
   launcher.wait_for_end,
   launches.wake,
+  launches.Watch.stop_leftovers,
 ]
 
 claim never uses ProcessControl except [Processes.signal]
@@ -82,7 +83,8 @@ claim never uses progress.advance except [
 
 // Cleans up a script's folders and helpers once the last process that uses them has gone.
 type Action =
-  | run(name: Name, command: cli.Rest)  // run a command, and clean up after all that it starts
+  // run a command, and clean up after all that it starts
+  | run(name: Name, command: cli.Rest, RunOptions)
   | serve(Serve)  // run the daemon
   | open(name: Name, pid: Pid)  // begin a run that this process owns, and print its id
   | share(run: Text, pid: Pid)  // make another process an owner too
@@ -97,16 +99,21 @@ type Action =
   | keeper(run: RunId, command: Pid?)  // only for `run`, which starts one beside its command
   | starter(run: RunId)  // only for `run`, whose command begins as this
 
+data RunOptions {
+  linger: Span?,  // stop what the command leaves running after this long
+}
+
 data Serve {
   grace: Span = 24h,           // how long a failed run's folders stay
   min_free: Percent = 10,      // with less of the disk free, those folders go early
-  stop_timeout: Span = 10s,    // how long a helper has between SIGTERM and SIGKILL
+  stop_timeout: Span = 10s,    // how long a helper or a leftover has between SIGTERM and SIGKILL
   cleanup_timeout: Span = 1h,  // how long each cleanup command may take
 }
 
 type Span = Duration where it >= 0s
 
 Action is cli.Cli
+RunOptions is cli.Cli { linger as "--linger DURATION" }
 
 Serve is cli.Cli {
   grace as "--grace DURATION"
@@ -129,7 +136,8 @@ fn perform(action: Action) -> u8 {
     settings.path("SCRATCH_ROOT") else fail settings.invalid("SCRATCH_ROOT", "it isn't set")
   )
   request: Request = match action {
-    :run(name, command) => return launcher.run(root, name, words_of(command))
+    :run(name, command, options) =>
+      return launcher.run(root, name, words_of(command), options.linger)
     :starter(run) => return launcher.start(root, run)
     :keeper(run, command) => {
       if command is some(pid) { keepers.serve(root, run, pid) } else { keepers.begin(run) }

@@ -1,6 +1,7 @@
 // What's said on the socket: a line of JSON for each request, and one for its reply.
 import codec
 import json { Json }
+import time
 import ./processes { Pid }
 import ./programs { Absolute, Program, Words }
 import ./runs { Outcome, Stage }
@@ -28,6 +29,7 @@ pub fn is_run_id(text: Str) -> Bool {
   is_name(name) and codec.from_hex(suffix)?.size == unique_bytes
 }
 
+pub type Linger = time.Seconds where it >= 0s
 pub type RunId = Text where is_run_id(it), "isn't a run's id"
 
 pub type Request =
@@ -45,7 +47,16 @@ pub type Request =
 pub Request is Json { tag = :member("op") }
 
 pub data Open { name: Name, pid: Pid }
-pub data Launch { run: RunId, command: Pid, keeper: Pid, caller: Pid, tag: Text? = none }
+
+pub data Launch {
+  run: RunId,
+  command: Pid,
+  keeper: Pid,
+  caller: Pid,
+  tag: Text? = none,
+  linger: Linger? = none,
+}
+
 pub data Share { run: Text, pid: Pid }
 pub data NewFolder { run: Text, name: Name }
 pub data Keep { path: Text }

@@ -80,6 +80,7 @@ fn open_launched_run(asked: protocol.Launch, root: Root, here: Place) {
     keeper: identify(asked.keeper),
     caller: identify(asked.caller),
     tag: asked.tag,
+    linger: asked.linger,
   }
 
   records.create(root, asked.run)

@@ -16,9 +16,10 @@ pub type Outcome = unreported | succeeded | failed | unstarted
 // The processes of a run that `scratch run` began.
 pub data Launch {
   command: Identity,
-  keeper: Identity,  // the parent of the command, and of every orphan that descends from that
-  caller: Identity,  // `scratch run` itself
-  tag: Text?,        // the command's, if a helper or a cleanup command ran it
+  keeper: Identity,   // the parent of the command, and of every orphan that descends from that
+  caller: Identity,   // `scratch run` itself
+  tag: Text?,         // the command's, if a helper or a cleanup command ran it
+  linger: Duration?,  // how long leftovers may stay
 }
 
 pub type Run {
