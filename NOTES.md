@@ -41,6 +41,8 @@
 - The command doesn't inherit an ignored SIGPIPE.
 - `run` drops every signal that it can catch but SIGTERM and SIGHUP, since one that's sent to the job
   reaches the command by itself. Those two reach it twice if they're sent to the whole job.
+- A command that starts a process group, as `timeout` does, is passed Ctrl-C, Ctrl-Z, `fg` and the like.
+  It can't ignore Ctrl-Z, and as in a script, it has to take the terminal before it can read from it.
 - `run` is paused whenever the command is, and goes on when that does.
 - The keeper leaves the caller's session by `setsid`. On a machine without that program, SIGKILL sent
   to the whole job kills it too.

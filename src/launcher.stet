@@ -133,9 +133,13 @@ fn wait_for_end(
   child: exec.ChildId,
   signals: sockets.SignalQueue,
 ) -> (Ending, Bool) {
-  // Any other signal that's meant for the command has reached it too, as part of the same job.
+  // While the command is in the job, it's only sent the two signals that ask `run` to end.
   claim before Processes.signal(process, kind) {
     (process == command and kind is :term | :hup) or (process == caller and kind is :tstp)
+  }
+
+  claim before Processes.signal_group(leader, _) {
+    leader == command.pid and last processes.leads_group(command) returned true
   }
 
   var report = List<u8>(), was_interrupted = false
@@ -152,17 +156,35 @@ fn wait_for_end(
       if processes.look(command.pid) is :absent { break }
     }
 
-    // Ctrl-Z only pauses this process once it has paused the command, which may ignore it.
-    kind = sockets.receive_signals([:tstp], _ => signals.next()) else break
-    match kind {
-      :term | :hup => Processes.signal(command, kind)
-      :chld if processes.is_paused(command) => Processes.signal(caller, :tstp)
-      :int => was_interrupted = processes.look(caller.pid) is :seen(own) and own.is_in_foreground
-      else => {}
+    kinds = next_signals(signals)
+    if kinds.is_empty() { break }
+    for kind in kinds {
+      match kind {
+        :term | :hup => Processes.signal(command, kind)
+        // A command that starts a group, as timeout does, leaves a job that it would have led.
+        // With its parent in another session, the kernel wouldn't pause it for SIGTSTP.
+        :int | :quit | :tstp | :cont | :winch if processes.leads_group(command) =>
+          Processes.signal_group(command.pid, if kind is :tstp { :stop } else { kind })
+        :chld if processes.is_paused(command) => Processes.signal(caller, :tstp)
+        else => {}
+      }
+
+      if kind is :int and processes.look(caller.pid) is :seen(own) and own.is_in_foreground {
+        was_interrupted = true
+      }
     }
   }
 
   fail Refused { reason: "the command has ended, but its keeper was killed before it said how" }
+}
+
+// SIGTSTP is only caught during this wait. So Ctrl-Z doesn't pause this process if the command
+// ignores it, but this process can pause itself.
+fn next_signals(signals: sockets.SignalQueue) -> List<unix.SignalKind> {
+  sockets.receive_signals([:tstp], pauses => {
+    (first, second) = tasks.race(() => signals.next(), () => pauses.next())
+    [first, second].filter_map(kind => kind)
+  })
 }
 
 // All that a starter does. It only returns if the command hasn't started.

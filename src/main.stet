@@ -61,7 +61,8 @@ claim never uses Processes.signal except [
   launches.Watch.stop_leftovers,
 ]
 
-claim never uses ProcessControl except [Processes.signal]
+claim never uses Processes.signal_group except [launcher.wait_for_end]
+claim never uses ProcessControl except [Processes.signal, Processes.signal_group]
 
 claim never uses Exec.spawn except [
   helpers.start,

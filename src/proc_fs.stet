@@ -65,6 +65,10 @@ pub ProcFs is Processes {
   fn signal(self, process: Identity, kind: unix.SignalKind) {
     _ = ProcessControl.signal_exact(process.pid, process.started, kind)
   }
+
+  fn signal_group(self, leader: Pid, kind: unix.SignalKind) {
+    _ = ProcessControl.signal_group(leader, kind)
+  }
 }
 
 // Returns none if the file can't be read, which doesn't show that its process has gone.
@@ -118,6 +122,7 @@ fn parse_status(line: Str) -> Status? {
     // A process also shows as a zombie if its first thread has exited while others still work.
     has_exited: fields[0] == "Z" and fields[17] == "1",
     is_paused: fields[0] == "T",
+    leads_group: fields[2] == pid,
     is_in_foreground: fields[2] == fields[5],
   }
 }

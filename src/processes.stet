@@ -21,6 +21,7 @@ pub data Status {
   session: Int,
   has_exited: Bool,
   is_paused: Bool = false,
+  leads_group: Bool = false,
   is_in_foreground: Bool = false,  // of its terminal, so that Ctrl-C reaches it
 }
 
@@ -59,6 +60,8 @@ pub port Processes {
 
   // Does nothing if another process has taken the number, or if this user may not signal it.
   signal(process: Identity, kind: unix.SignalKind)
+
+  signal_group(leader: Pid, kind: unix.SignalKind)
 }
 
 pub fn look(pid: Pid) -> Sighting {
@@ -67,6 +70,10 @@ pub fn look(pid: Pid) -> Sighting {
 
 pub fn is_paused(process: Identity) -> Bool {
   look(process.pid) is :seen(status) and status.identity == process and status.is_paused
+}
+
+pub fn leads_group(process: Identity) -> Bool {
+  look(process.pid) is :seen(status) and status.identity == process and status.leads_group
 }
 
 // Looks for the process that a caller means by a number, which may be that of any of its threads.

@@ -128,6 +128,8 @@ pub FakeProcesses is Processes {
     if @running.get(process.pid)?.identity != process { return }
     if kind is :term | :kill and not @ignored_signals.has(kind) { @exit(process.pid) }
   }
+
+  fn signal_group(self, _leader: Pid, _kind: unix.SignalKind) {}
 }
 
 pub fn with_daemon(scene: fn()) {

@@ -77,6 +77,16 @@ with running() as daemon:
     shell.type("fg\nhello\n", "read hello after 0")
     shell.check_code(0)
 
+    # The keys still reach a command that starts a process group.
+    shell.type("$S run dock -- timeout 60 sh -c 'echo $$ > sleeper; exec sleep 60'\n", "sleep 60")
+    sleeper = daemon.number_in("sleeper")
+    shell.type("\x1a", "Stopped")
+    wait_for(lambda: is_paused(sleeper))
+    shell.type("fg\n", "sleep 60")
+    wait_for(lambda: not is_paused(sleeper))
+    shell.type("\x03", "prompt> ")
+    shell.check_code(130)
+
     # Ctrl-C ends a script, and not just the command that it's at.
     loop = """for i in 1 2; do $S run dock -- sh -c "echo read\\y; exec sleep 60"; done"""
     shell.type(f"bash -c '{loop}'\n", "ready")
