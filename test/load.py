@@ -5,7 +5,7 @@ import os
 from concurrent.futures import ThreadPoolExecutor
 from pathlib import Path
 
-from harness import end, running, wait_for
+from harness import end, is_running, running, wait_for
 
 RUNS = int(os.environ.get("RUNS", 200))
 
@@ -33,3 +33,15 @@ with running("--min-free", "100") as daemon:
     assert not any(os.path.exists(f"/proc/{pid}") for pid in helpers)
     assert sorted(map(int, Path(daemon.folder, "cleaned").read_text().split())) == list(range(RUNS))
     assert Path(daemon.folder, "count").read_text() == "1000\n"
+
+with running("--min-free", "100") as daemon:
+    # Many commands at once under `scratch run`, a long command line, and many leftovers.
+    runs = [daemon.launch(f"sleep 60 & echo $! >> left; exit {number % 256}", "--linger", "1s") for number in range(RUNS)]
+    assert [run.wait() for run in runs] == [number % 256 for number in range(RUNS)]
+    script = "for i in $(seq 1000); do sleep 60 >/dev/null & echo $! >> left; done; echo $#"
+    command = ["sh", "-c", script, "sh"] + ["x" * 1000] * 1000
+    assert daemon.scratch("run", "--linger", "0s", "many", "--", *command) == "1000"
+
+    wait_for(lambda: daemon.ask("list")["runs"] == [], seconds=100)
+    assert os.listdir(daemon.root) == [".daemon"]
+    assert not any(map(is_running, Path(daemon.folder, "left").read_text().split()))
