@@ -16,8 +16,39 @@ pub fn of_run(
   guardians: Set<Identity>,
   census: [Tagged],
 ) -> List<Identity> {
-  // The search starts from nothing but the run's own processes, unless the keeper was killed.
-  claim if not was_killed { with_variable never called }
+  // No stranger is found, whatever its variables, unless the keeper was killed. That is, any list
+  // of numbers with the run's own processes, and their children and sessions, has all that are
+  // found.
+  claim every family: List<Int> {
+    is_complete = every process in census {
+      status = process.status
+      is_own = status.identity == launch.command
+        or status.identity == launch.keeper
+        or remembered.has(status.identity)
+      if is_own
+          or (was_killed and process.run == id)
+          or family.has(status.parent)
+          or family.has(status.session) {
+        family.has(status.identity.pid)
+      }
+    }
+
+    if is_complete {
+      every found in result { family.has(found.pid) }
+    }
+  }
+
+  // No running child of one that's found is missed, unless it's a helper's guardian.
+  claim every process in census {
+    status = process.status
+    if not status.has_exited
+        and not guardians.has(status.identity)
+        and (status.identity == launch.command
+          or status.identity == launch.keeper
+          or result.any(found => found.pid == status.parent)) {
+      result.has(status.identity)
+    }
+  }
 
   var roots = Set.of([launch.command, launch.keeper])
   roots.extend(remembered)
@@ -44,8 +75,37 @@ fn with_variable(id: Str, launch: Launch, census: [Tagged]) -> List<Identity> {
 
 // The roots and their descendants, whatever their tags.
 fn running_below(roots: Set<Identity>, census: [Tagged]) -> List<Identity> {
-  family = Set.of(kin.of_run("", roots, [], census.map(process => Tagged { ..process, tag: none })))
+  claim every family: List<Int> {
+    if is_closed(family, roots, census) {
+      every found in result { family.has(found.pid) }
+    }
+  }
+
+  claim every process in census {
+    status = process.status
+    if not status.has_exited
+        and (roots.has(status.identity) or result.any(found => found.pid == status.parent)) {
+      result.has(status.identity)
+    }
+  }
+
+  untagged = census.map(process => Tagged { ..process, tag: none })
+  prove every at in 0..census.size {
+    untagged[at].status == census[at].status and untagged[at].tag is none
+  }
+
+  related = Set.of(kin.of_run("", roots, [], untagged))
   census
-    .filter(process => family.has(process.status.identity) and not process.status.has_exited)
+    .filter(process => related.has(process.status.identity) and not process.status.has_exited)
     .map(process => process.status.identity)
+}
+
+// Whether these numbers include the roots', and those of each one's children and session.
+spec fn is_closed(family: [Int], roots: Set<Identity>, census: [Tagged]) -> Bool {
+  every process in census {
+    status = process.status
+    if roots.has(status.identity) or family.has(status.parent) or family.has(status.session) {
+      family.has(status.identity.pid)
+    }
+  }
 }

@@ -15,6 +15,17 @@ import ./state { database }
 data Seen { gone: List<Identity>, exit: Outcome, has_command_gone: Bool, was_keeper_killed: Bool }
 
 fn see(id: Str, run: Run, launch: Launch, root: Root, here: Place) -> Seen {
+  claim every owner in result.gone { processes.has_gone(process: owner) returned true }
+
+  // Only the run's own record can spare it a grace period, or show that no descendant is left.
+  claim any records.read(_, asked) returned facts {
+    asked == id
+      and (result.exit is not :succeeded or facts.has(:succeeded))
+      and (result.exit is not :unstarted or facts.has(:unstarted))
+      and result.was_keeper_killed
+        == (run.place == here and result.gone.has(launch.keeper) and not facts.has(:emptied))
+  }
+
   gone = run.owners.filter(owner => processes.has_gone(owner, run.place, here))
   has_command_gone = gone.has(launch.command) or not run.owners.has(launch.command)
   is_over = has_command_gone
@@ -125,6 +136,21 @@ fn Watch.check(
   // Only an owner that was found to have gone is dropped.
   claim before Run.drop_owners(_, dropped, _) {
     every owner in dropped { processes.has_gone(process: owner) returned true }
+  }
+
+  // A keeper that was killed is only dropped once enough censuses in a row have found nobody.
+  claim before Run.drop_owners(_, dropped, _) {
+    if dropped.has(launch.keeper) {
+      any see(asked, _, _, _, _) returned found {
+        asked == id
+          and (not found.was_keeper_killed
+            or any Watch.search(watch, _, _) returned _ { watch.empty_censuses >= 2 })
+      }
+    }
+  }
+
+  claim before Run.record_exit(_, exit) {
+    any see(asked, _, _, _, _) returned found { asked == id and found.exit == exit }
   }
 
   seen = see(id, run, launch, round.root, round.here)

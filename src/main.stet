@@ -74,6 +74,7 @@ claim never uses Exec.spawn except [
 ]
 
 claim never uses runs.Run.drop_owners except [owners.check_all, launches.Watch.check]
+claim never uses runs.Run.record_exit except [launches.Watch.check]
 claim never uses runs.Run.advance except [progress.advance]
 
 claim never uses progress.advance except [
