@@ -47,7 +47,8 @@
 - The keeper leaves the caller's session by `setsid`. On a machine without that program, SIGKILL sent
   to the whole job kills it too.
 - A keeper isn't listed as an owner or stopped as a leftover, even an inner run's.
-- If the keeper is killed, `run` records the exit. If both are, the exit can't be known.
+- If the keeper is killed, `run` records the exit. If both are, the exit can't be known. Nor
+  can it if they may write no file, as under `ulimit -f 0`.
 - Only once the keeper has been killed does a process count as a descendant for having the run's
   SCRATCH_RUN, even if that was set by hand. Helpers and cleanup commands never do.
 - A daemon that the command starts is a descendant, so the run is in use until that exits, though it
