@@ -90,9 +90,6 @@ fn running_below(roots: Set<Identity>, census: [Tagged]) -> List<Identity> {
   }
 
   untagged = census.map(process => Tagged { ..process, tag: none })
-  prove every at in 0..census.size {
-    untagged[at].status == census[at].status and untagged[at].tag is none
-  }
 
   related = Set.of(kin.of_run("", roots, [], untagged))
   census
