@@ -138,6 +138,10 @@ pub fn identify(number: Int) -> Identity {
 
 // Collects the children that have exited, and returns how the command ended if it's among them.
 pub fn collect(command: Pid) -> Ending? {
+  claim if result is some(:exited(code)) {
+    any Exec.reap returned :exited(pid, its_code) { pid == command and its_code == code }
+  }
+
   loop {
     match Exec.reap() {
       :exited(pid, code) => if pid == command { return :exited(code) }

@@ -73,6 +73,8 @@ pub fn run(root: Root, name: Name, command: Words, linger: Linger?) -> u8 {
 
 // Starts the keeper, and returns it and the starter once both are ready.
 fn gather(root: Root, id: Str) -> (exec.ChildId, Peer, Peer) {
+  claim before io.remove(path, _) { path == root.meeting_point(id) }
+
   listener = net.listen_at(root.meeting_point(id))
   {
     child = keepers.start_copy(["keeper", id])

@@ -2,9 +2,16 @@
 """Who owns a run of `scratch run`: with one inside another, and with its keeper killed."""
 import os
 import signal
+import subprocess
 from pathlib import Path
 
-from harness import HELPER, PROGRAM, end, is_running, let_daemon_look, running, server
+from harness import HELPER, PROGRAM, end, is_running, let_daemon_look, running, server, wait_for
+
+FIRST_THREAD_EXITS = """
+import ctypes, threading, time
+threading.Thread(target=time.sleep, args=[60]).start()
+ctypes.CDLL(None).pthread_exit(None)
+"""
 
 
 def check_held(daemon, name, owners):
@@ -43,6 +50,17 @@ with running() as daemon:
     os.kill(bare, signal.SIGKILL)
     daemon.wait_for_failure()
     assert not is_running(helper)
+
+with running() as daemon:
+    # A descendant that shows as a zombie still owns the run while one of its threads works.
+    Path(daemon.folder, "threads.py").write_text(FIRST_THREAD_EXITS)
+    run = daemon.launch("python3 threads.py & echo $! > threaded; read x; true", stdin=subprocess.PIPE)
+    threaded = daemon.number_in("threaded")
+    wait_for(lambda: not is_running(threaded))
+    run.stdin.close()
+    check_held(daemon, "dock", [threaded])
+    os.kill(threaded, signal.SIGKILL)
+    daemon.wait_for_success()
 
 with running() as daemon:
     # A helper may call `run`. Its tag then doesn't make the command's orphans helpers.

@@ -87,6 +87,13 @@ with running() as daemon:
     shell.type("\x03", "prompt> ")
     shell.check_code(130)
 
+    # The command may be a shell with jobs of its own.
+    shell.type("PS1='inner> ' $S run dock -- bash --norc -i\n", "\ninner> ")
+    shell.type("suspend\n", "prompt> ")
+    shell.type("fg\n", "\ninner> ")
+    shell.type("exit 5\n", "prompt> ")
+    shell.check_code(5)
+
     # Ctrl-C ends a script, and not just the command that it's at.
     loop = """for i in 1 2; do $S run dock -- sh -c "echo read\\y; exec sleep 60"; done"""
     shell.type(f"bash -c '{loop}'\n", "ready")
