@@ -38,7 +38,9 @@
 **`scratch run`**
 - A run whose command couldn't start is listed as `unstarted` for the moment that it takes to go. A
   script with no `#!` line can't start.
-- The command doesn't inherit an ignored SIGPIPE.
+- Killing `run` or the daemon in the moment before the command starts can leave an empty socket or a
+  tiny file in .daemon. Killing `run` then can also leave a failed run in which nothing ran.
+- The command doesn't inherit an ignored SIGPIPE or blocked signals.
 - `run` drops every signal that it can catch but SIGTERM and SIGHUP, since one that's sent to the job
   reaches the command by itself. Those two reach it twice if they're sent to the whole job.
 - A command that starts a process group, as `timeout` does, is passed Ctrl-C, Ctrl-Z, `fg` and the like.
