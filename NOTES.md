@@ -1,9 +1,9 @@
 # Notes
 
 ## Open questions
-- **Should `run` exit with 130 after Ctrl-C, or end by SIGINT?** The ticket asks for 128 plus the signal,
-  and also for Ctrl-C to work as usual, but bash only leaves a loop or a script if its child ends by
-  SIGINT. So `run` does that if Ctrl-C at its terminal ended the command. `$?` is 130 either way.
+- **What if a resumed command can't start?** Any other such run goes at once, which here would delete the
+  checkpoints (rule 6). So if the program is missing or isn't executable, RUN stays as it was. If that
+  only shows later, as for a script with no `#!` line, the new run has failed, with a new grace period.
 
 ## Rules that must always hold
 1. Nothing of my run is cleaned while one of its owners lives, or may live. Under `scratch run`, my
@@ -16,10 +16,13 @@
 5. What I marked to keep is never deleted, and a link in it that opened a file in my run's folders
    still does.
 6. A failed run's folders stay for the grace period unless space is short. Then the oldest go first.
-   Under `scratch run`, a run whose command started has failed unless that exited with 0.
+   Under `scratch run`, a run whose command started has failed unless that exited with 0. If I resume
+   a run, its folders go by the new run's outcome, and a command that never started doesn't lose them.
 7. Once my last owner has gone, however it ended, my run is cleaned up, even if the daemon was killed
    meanwhile or the disk is full.
 8. Leftovers are stopped only if I gave `--linger`, and never before their time.
+9. A resumed command finds the folders just as the failed run left them.
+10. Each folder belongs to one run at a time, even if the daemon is killed.
 
 ## Other rules
 **Owners**
@@ -33,11 +36,13 @@
   and nor is one from before the host's name changed, once the daemon has restarted. It stays
   listed, with its folders.
 - A caller in another PID namespace is refused, since its process numbers aren't the daemon's.
-- Once a run has ended, only `keep` works on it, until its removal begins.
+- Once a run has ended, only `keep` and `--resume` work on it, until its removal begins.
 
 **`scratch run`**
-- A run whose command couldn't start is listed as `unstarted` for the moment that it takes to go. A
-  script with no `#!` line can't start.
+- A run whose command couldn't start is listed as `unstarted` for the moment that it takes to go,
+  unless it resumed another. A script with no `#!` line can't start.
+- When Ctrl-C at its terminal ends the command, `run` ends by SIGINT, so that bash leaves its loop or
+  script. `$?` is 130.
 - Killing `run` or the daemon in the moment before the command starts can leave an empty socket or a
   tiny file in .daemon. Killing `run` then can also leave a failed run in which nothing ran.
 - The command doesn't inherit an ignored SIGPIPE or blocked signals.
@@ -60,6 +65,14 @@
 - An inner run doesn't fail because an outer one stopped its leftovers, if its command exited with 0.
 - If the disk is too full to save that leftovers were stopped, and the daemon then restarts, the run
   goes by its command's exit.
+
+**`--resume`**
+- A run from `open` that nobody reported on hasn't succeeded, so it can be resumed.
+- The folder for TMPDIR is no longer there if it was moved away, or if a link or another folder has its
+  name. The run's other folders needn't be there.
+- What was marked to keep stays marked.
+- Killing `run` or the daemon just as a run is resumed leaves the folders with RUN, or with a new failed
+  run in which nothing ran. Killing the daemon then can also leave RUN's log and a tiny file in .daemon.
 
 **Helpers and cleanup commands**
 - Stopping the daemon stops no helper and removes nothing. The next daemon carries on.
