@@ -119,7 +119,7 @@ fn add_folder(id: Str, label: Name, root: Root) -> Text {
   path = "{io.real_path(root.path)}/{name}"
   stamp = folders.create(root.path, name)
   database.change(rules.no_caller(), (state, _) => {
-    state.folders.insert(name, Folder { run: id, stamp })
+    state.add_folder(name, Folder { run: id, stamp })
   }) catch e {
     _ = folders.remove(root.path, name, stamp)
     fail e

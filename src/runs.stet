@@ -34,6 +34,7 @@ pub type Run {
   pub readonly since: Moment,  // when it was opened, and later when its last owner was found gone
   pub readonly launch: Launch? = none,
   pub readonly descendants: List<Identity> = [],  // those last found, if its keeper was killed
+  pub readonly tmpdir: Text? = none,  // its command's folder, which earlier builds didn't record
 }
   // Cleaning hasn't begun while a run has an owner, and has begun once it has none.
   claim (@stage is :in_use) == (@owners.size > 0)
@@ -80,6 +81,8 @@ pub fn Run.add_helper(edit self, helper: Identity, session_serial: Int?, guardia
 }
 
 pub fn Run.remember(edit self, descendants: [Identity]) { @descendants = descendants }
+
+pub fn Run.set_tmpdir(edit self, folder: Str) { @tmpdir = folder }
 
 pub fn Run.add_cleanup(edit self) { @cleanups_left += 1 }
 

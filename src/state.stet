@@ -51,6 +51,17 @@ pub fn State.folders_of(self, id: Str) -> List<(Text, Folder)> {
   @folders.all_with_key(it => it.run, id).to_list()
 }
 
+// `scratch run` asks for its command's TMPDIR before that can ask for any other folder.
+pub fn State.add_folder(edit self, name: Str, folder: Folder) {
+  var run = @runs.get(folder.run) else panic("a folder is only made for a run that's in use")
+  if run.launch is not none and @folders.count_by(it => it.run, folder.run) == 0 {
+    run.set_tmpdir(name)
+    @runs.put(folder.run, run)
+  }
+
+  @folders.insert(name, folder)
+}
+
 pub fn State.kept_in(self, folder: Str) -> Set<Text> {
   claim every path: Text { result.has(path) == (@kept.row((folder, path)) is not none) }
 
