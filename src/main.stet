@@ -26,6 +26,7 @@ import ./protocol { Name, Refused, Request, RunId }
 import ./records
 import ./removal
 import ./requests
+import ./resumes
 import ./root { Root }
 import ./runs
 
@@ -42,6 +43,7 @@ claim never uses files except [
   launcher.gather,
   Exec.replace,
   removal.remove_files,
+  resumes.retire,
   programs.Program.options,
   Root.prepare,
   Exec.spawn,

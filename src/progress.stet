@@ -59,19 +59,27 @@ pub fn latest(id: Str) -> Run? { Ended.get(id) else database.state().runs.get(id
 
 // Changes a run. If it has ended, that takes effect even if it can't be saved.
 pub fn update(id: Str, change: fn(edit Run)) {
-  semaphore.with_permit(StageLock, () => {
-    var run = latest(id) else panic("a run is forgotten only after its last stage")
-    change(edit run)
-    Ended.put(id, run)
-    database.change(rules.no_caller(), (state, tx) => {
-      tx.allow_when_full()
-      state.runs.put(id, run)
-    }) catch _ {}  // The store logs why.
-  })
+  semaphore.with_permit(StageLock, () => apply(id, change))
+}
+
+fn apply(id: Str, change: fn(edit Run)) {
+  var run =
+    latest(id) else panic("a run is forgotten only after its last stage, or if it's resumed")
+  change(edit run)
+  Ended.put(id, run)
+  database.change(rules.no_caller(), (state, tx) => {
+    tx.allow_when_full()
+    state.runs.put(id, run)
+  }) catch _ {}  // The store logs why.
 }
 
 // Takes a run on to the stage after the one whose work is `finished`.
-pub fn advance(id: Str, finished: Stage) { update(id, run => run.advance(finished)) }
+pub fn advance(id: Str, finished: Stage) {
+  semaphore.with_permit(StageLock, () => {
+    was_resumed = finished is :waiting and latest(id) is none  // while this waited for the lock
+    if not was_resumed { apply(id, run => run.advance(finished)) }
+  })
+}
 
 // Fails if that can't be saved, and the run then stays at its last stage. `routes` has the run's
 // marked paths, which pass to any other run whose folders they now lead through.

@@ -55,6 +55,7 @@ pub data Launch {
   caller: Pid,
   tag: Text? = none,
   linger: Linger? = none,
+  resume: Text? = none,  // the run whose folders it takes over
 }
 
 pub data Share { run: Text, pid: Pid }

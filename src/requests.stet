@@ -12,6 +12,7 @@ import ./programs { Program }
 import ./progress { StageLock }
 import ./protocol { Instruction, Listed, Name, Refused, Reply, Request, make_unique }
 import ./records
+import ./resumes
 import ./root { Root }
 import ./runs { Outcome, Run }
 import ./state { Folder, State, database }
@@ -19,7 +20,7 @@ import ./state { Folder, State, database }
 pub fn carry_out(request: Request, root: Root, here: Place) -> Reply {
   match request {
     :open(open) => return Reply { run: locked(() => open_run(open.name, identify(open.pid), here)) }
-    :launch(launch) => locked(() => open_launched_run(launch, root, here))
+    :launch(launch) => return Reply { path: locked(() => open_launched_run(launch, root, here)) }
     :share(share) => locked(() => add_owner(share.run, identify(share.pid), here))
     :folder(folder) => return Reply {
       path: locked(() => add_folder(folder.run, folder.name, root)),
@@ -73,7 +74,8 @@ fn open_run(name: Name, owner: Identity, here: Place) -> Text {
 }
 
 // `scratch run` chooses the id, so that it can note a failure to start even if the reply is lost.
-fn open_launched_run(asked: protocol.Launch, root: Root, here: Place) {
+// Returns the path for TMPDIR if the run resumes another.
+fn open_launched_run(asked: protocol.Launch, root: Root, here: Place) -> Text? {
   if progress.latest(asked.run) is not none { fail Refused { reason: "that id is taken" } }
   launch = runs.Launch {
     command: identify(asked.command),
@@ -83,13 +85,25 @@ fn open_launched_run(asked: protocol.Launch, root: Root, here: Place) {
     linger: asked.linger,
   }
 
+  handover = asked.resume.map(earlier => resumes.plan(earlier, root, here))
   records.create(root, asked.run)
   database.change(rules.no_caller(), (state, tx) => {
-    state.runs.insert(asked.run, Run.launched(launch, here, tx.now))
+    var run = Run.launched(launch, here, tx.now)
+    if handover is some(planned) {
+      run.set_tmpdir(planned.tmpdir)
+      state.hand_over(planned.from, to: asked.run)
+    }
+
+    state.runs.insert(asked.run, run)
   }) catch e {
     if e.had_no_effect() { records.discard(root, asked.run) }
     fail e
   }
+
+  done = try handover
+  Log.line("{done.from}: resumed as {asked.run}")
+  resumes.retire(done.from, root)
+  done.path
 }
 
 fn save(id: Str, run: Run) {
@@ -167,8 +181,8 @@ fn mark_to_keep(path: Str, root: Root) {
     cores.without_blocking(() => ends.filter_map(end => (end, try end.fingerprint(root_path))))
   locked(() => {
     for mark in route.marks() {
-      // Its run may even have been forgotten meanwhile.
-      folder = earlier.folders.get(mark.folder) else database.state().folders.get(mark.folder)
+      // Its run may even have been resumed or forgotten meanwhile.
+      folder = database.state().folders.get(mark.folder) else earlier.folders.get(mark.folder)
       if folder is some(found) and progress.latest(found.run)?.stage is none | some(:removing) {
         fail Refused { reason: "it's too late, since that folder is being removed" }
       }

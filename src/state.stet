@@ -44,6 +44,22 @@ pub State is saved_state.Stored {
       },
     )
     tx.guard_rule("a run never goes back to an earlier stage", only_forward)
+
+    // Between them, these two stop a folder from being given to two runs.
+    only_from_forgotten = after.folders.all_changes(
+      before.folders,
+      (_, earlier, later) => match (earlier, later) {
+        (some(from), some(to)) => not after.runs.has(from.run) and after.runs.has(to.run)
+        else => true
+      },
+    )
+    tx.guard_rule("a folder only changes hands as its run is forgotten", only_from_forgotten)
+
+    has_tmpdir = after.runs.all_changes(
+      before.runs,
+      (id, _, later) => later?.tmpdir is not some(name) or after.folders.get(name)?.run == id,
+    )
+    tx.guard_rule("a run's TMPDIR is one of its own folders", has_tmpdir)
   }
 }
 
@@ -126,6 +142,16 @@ pub fn State.forget(edit self, id: Str, not_found: [Text]) {
     @folders.remove(name)
   }
 
+  @remove_run(id)
+}
+
+// Passes a run's folders to another, and forgets it. Their marks go by folder, so they still hold.
+pub fn State.hand_over(edit self, from: Str, to: Str) {
+  for (name, folder) in @folders_of(from) { @folders.put(name, Folder { ..folder, run: to }) }
+  @remove_run(from)
+}
+
+fn State.remove_run(edit self, id: Str) {
   for key in @cleanups.all().under(id).keys() { @cleanups.remove(key) }
   @runs.remove(id)
 }

@@ -1,0 +1,58 @@
+// Decides whether a run can be resumed, and which of its folders is then TMPDIR.
+import io
+import ./fingerprints { Fingerprint }
+import ./marks { Mark }
+import ./processes { Place }
+import ./progress { Ended }
+import ./protocol { Refused }
+import ./records
+import ./root { Root }
+import ./runs { Run }
+import ./state { Folder, database }
+
+// `tmpdir` is a folder's name in the root, and `path` is where that is.
+pub data Handover { from: Text, tmpdir: Text, path: Text }
+
+// Refuses unless this run can be resumed. The answer only holds while `StageLock` does.
+pub fn plan(id: Str, root: Root, here: Place) -> Handover {
+  run = progress.latest(id) else fail Refused { reason: "there's no such run" }
+  if why_not(run, here) is some(reason) { fail Refused { reason } }
+
+  folders = database.state().folders_of(id)
+  (tmpdir, folder) = folders.first_where(((name, _)) => run.tmpdir is none or run.tmpdir == name)
+    else fail Refused { reason: "that run has no folder" }
+  root_path = io.real_path(root.path)
+  path = "{root_path}/{tmpdir}"
+  if not is_in_place(tmpdir, folder, root_path) {
+    fail Refused { reason: "that run's folder {path} is no longer there" }
+  }
+
+  Handover { from: id, tmpdir, path }
+}
+
+fn why_not(run: Run, here: Place) -> Text? {
+  if run.place != here and not run.place.was_rebooted(here) {
+    return "that run is another machine's"
+  }
+
+  if run.stage is not :waiting { return "that run is at {run.stage.name}, and not at waiting" }
+  if run.outcome is :succeeded { "that run has succeeded" } else { none }
+}
+
+// Whether its name is still that of the folder that was made, and not of a link or another folder.
+fn is_in_place(name: Str, folder: Folder, root_path: Str) -> Bool {
+  made = Fingerprint { inode: folder.stamp.inode, kind: :folder, born: folder.stamp.born }
+  top = Mark { folder: name, path: "" }
+  top.fingerprint(root_path) is some(found) and found.may_be(made)
+}
+
+// Drops what's left of a run once its handover has been saved. That stands even if a file stays.
+pub fn retire(id: Str, root: Root) {
+  Ended.remove(id)
+  {
+    io.remove(root.log(id))
+    records.discard(root, id)
+  } catch e {
+    Log.line("{id}: its log or its record stays: {e}")
+  }
+}
