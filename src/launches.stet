@@ -26,6 +26,9 @@ fn see(id: Str, run: Run, launch: Launch, root: Root, here: Place) -> Seen {
         == (run.place == here and result.gone.has(launch.keeper) and not facts.has(:emptied))
   }
 
+  // An earlier run's work doesn't lose its grace period because a command couldn't start.
+  claim if launch.is_resumed { result.exit is not :unstarted }
+
   gone = run.owners.filter(owner => processes.has_gone(owner, run.place, here))
   has_command_gone = gone.has(launch.command) or not run.owners.has(launch.command)
   is_over = has_command_gone
@@ -37,7 +40,11 @@ fn see(id: Str, run: Run, launch: Launch, root: Root, here: Place) -> Seen {
   noted = records.outcome_of(facts)
   Seen {
     gone,
-    exit: if noted is :unreported and is_over { :failed } else { noted },
+    exit: match noted {
+      :unreported if is_over => :failed
+      :unstarted if launch.is_resumed => :failed
+      else => noted
+    },
     has_command_gone,
     was_keeper_killed: run.place == here and gone.has(launch.keeper) and not facts.has(:emptied),
   }

@@ -83,6 +83,7 @@ fn open_launched_run(asked: protocol.Launch, root: Root, here: Place) -> Text? {
     caller: identify(asked.caller),
     tag: asked.tag,
     linger: asked.linger,
+    is_resumed: asked.resume is not none,
   }
 
   handover = asked.resume.map(earlier => resumes.plan(earlier, root, here))

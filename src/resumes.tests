@@ -198,3 +198,13 @@ test "a run is refused if its TMPDIR has gone or been replaced, but not if anoth
     }
   })
 }
+
+test "a resumed run whose command never started has failed, and can be resumed in turn" {
+  with_daemon(() => {
+    (run, data) = failed_run()
+    _ = launch(1, resume: run)
+    end(1, :unstarted)
+    expect scratch("list").starts_with("{id_of(1)} waiting failed ") and exists(data)
+    expect launch(2, resume: id_of(1)) == folder_of(data)
+  })
+}

@@ -10,16 +10,17 @@ pub type Stage =
   | waiting   // its folders are waiting for their turn to be removed
   | removing  // its folders are being removed
 
-// A run is `unstarted` if `scratch run` couldn't start its command.
+// A run is `unstarted` if `scratch run` couldn't start its command, unless it resumed another.
 pub type Outcome = unreported | succeeded | failed | unstarted
 
 // The processes of a run that `scratch run` began.
 pub data Launch {
   command: Identity,
-  keeper: Identity,   // the parent of the command, and of every orphan that descends from that
-  caller: Identity,   // `scratch run` itself
-  tag: Text?,         // the command's, if a helper or a cleanup command ran it
+  keeper: Identity,  // the parent of the command, and of every orphan that descends from that
+  caller: Identity,  // `scratch run` itself
+  tag: Text?,  // the command's, if a helper or a cleanup command ran it
   linger: Duration?,  // how long leftovers may stay
+  is_resumed: Bool = false,  // whether its folders were an earlier run's
 }
 
 pub type Run {
