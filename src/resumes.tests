@@ -208,3 +208,83 @@ test "a resumed run whose command never started has failed, and can be resumed i
     expect launch(2, resume: id_of(1)) == folder_of(data)
   })
 }
+
+test "of several that resume a run as its grace period ends, at most one gets it, and whole" {
+  with_daemon(() => {
+    (run, data) = failed_run()
+    is_due = each(false, true)
+    set_disk_fault(:slow(300ms))
+    replies = simulate(only: [], () => {
+      if is_due { move_clock(24h - 7s) }
+      wait(Sim.below(5000) * 1ms)
+      tasks.map_index(3, at => launch(Attempt(at), resume: run))
+    })
+
+    wait(20s)
+    if replies.find(folder_of(data)) is some(winner) {
+      expect replies.count(reply => reply == "there's no such run") == 2
+      expect holders() == [(folder_of(data), id_of(Attempt(winner)))] and exists(data)
+    } else {
+      expect is_due and scratch("list") == "" and not exists(data)
+    }
+  })
+}
+
+test "a run that's chosen for removal while its handover is being saved isn't removed" {
+  with_daemon(() => {
+    (run, data) = failed_run()
+    set_disk_fault(:slow(2s))
+    (reply, _) = tasks.all(
+      () => launch(1, resume: run),
+      () => {
+        wait(1s)
+        move_clock(24h)
+      },
+    )
+
+    wait(20s)
+    expect reply == folder_of(data) and holders() == [(reply, id_of(1))] and exists(data)
+  })
+}
+
+test "a mark that's being followed as its run is resumed is accepted, and holds" {
+  with_daemon(() => {
+    (run, data) = failed_run()
+    set_disk_fault(:stalled(data))
+    (kept, _) = tasks.all(
+      () => run_command("keep {data}"),
+      () => {
+        wait(1s)
+        expect launch(1, resume: run) == folder_of(data)
+        set_disk_fault(:ok)
+      },
+    )
+
+    end(1, :succeeded)
+    expect kept.exit_code == 0 and scratch("list") == "" and exists(data)
+  })
+}
+
+test "whatever fails during a resume, one run has all the folders, and they go in the end" {
+  with_daemon(() => {
+    run = open_run(70)
+    files = [add_data(run), add_data(run)].sorted()
+    Processes.exit(70)
+    settle()
+    replies = simulate(() => [launch(1, resume: run), launch(2, resume: run)])
+    if not scenarios.program_is_running() { start_daemon() }
+
+    settle()
+    holder = holders().first()?.1 else panic("no run has them")
+    expect holders() == files.map(file => (folder_of(file), holder))
+    expect scratch("list").count("dock-") == 1 and files.all(file => exists(file))
+    for at, reply in replies {
+      if reply == folder_of(files[0]) { expect holder == id_of(Attempt(at + 1)) }
+    }
+
+    for attempt in [1, 2] { end(attempt, :failed) }
+    move_clock(24h)
+    settle()
+    expect scratch("list") == "" and not files.any(file => exists(file))
+  })
+}
