@@ -27,7 +27,7 @@ Orders is Json
 data Peer { identity: Identity, connection: net.Conn }
 
 // Returns the code to exit with.
-pub fn run(root: Root, name: Name, command: Words, linger: Linger?) -> u8 {
+pub fn run(root: Root, name: Name, command: Words, linger: Linger?, resume: Text?) -> u8 {
   daemon = client.connect(root)
   exec.check_exists(programs.command_of(command[0], command[1..])) catch reason {
     fail Refused { reason: "{command[0]} can't start: {reason}" }
@@ -43,6 +43,7 @@ pub fn run(root: Root, name: Name, command: Words, linger: Linger?) -> u8 {
     caller: caller.pid,
     tag: Env.get_any(processes.tag_variable).map(tag => "{tag}"),
     linger,
+    resume,
   }
 
   folder = register(daemon, launch, name) catch e {
@@ -101,9 +102,13 @@ fn accept(listener: net.Conn) -> Peer {
   Peer { identity: keepers.peer_of(connection), connection }
 }
 
-// Returns the path of the run's folder.
+// Returns the path of the folder for TMPDIR.
 fn register(take daemon: net.Conn, launch: protocol.Launch, name: Name) -> Text {
-  _ = client.ask(daemon, :launch(launch))
+  reply = client.ask(daemon, :launch(launch))
+  if launch.resume is not none {
+    return reply.path else fail Refused { reason: "the daemon named no folder" }
+  }
+
   client.ask(daemon, :folder(protocol.NewFolder { run: launch.run, name })).path
     else fail Refused { reason: "the daemon made no folder" }
 }

@@ -105,6 +105,7 @@ type Action =
 
 data RunOptions {
   linger: Span?,  // stop what the command leaves running after this long
+  resume: Text?,  // take over this failed run's folders, and make none
 }
 
 data Serve {
@@ -117,7 +118,7 @@ data Serve {
 type Span = Duration where it >= 0s
 
 Action is cli.Cli
-RunOptions is cli.Cli { linger as "--linger DURATION" }
+RunOptions is cli.Cli { linger as "--linger DURATION", resume as "--resume RUN" }
 
 Serve is cli.Cli {
   grace as "--grace DURATION"
@@ -141,7 +142,7 @@ fn perform(action: Action) -> u8 {
   )
   request: Request = match action {
     :run(name, command, options) =>
-      return launcher.run(root, name, words_of(command), options.linger)
+      return launcher.run(root, name, words_of(command), options.linger, options.resume)
     :starter(run) => return launcher.start(root, run)
     :keeper(run, command) => {
       if command is some(pid) { keepers.serve(root, run, pid) } else { keepers.begin(run) }
