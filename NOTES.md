@@ -71,6 +71,8 @@
 - The folder for TMPDIR is no longer there if it was moved away, or if a link or another folder has its
   name. The run's other folders needn't be there.
 - What was marked to keep stays marked.
+- A run whose removal has begun is refused, even if that couldn't be saved and a restart lists it at
+  `waiting` again. But if the disk couldn't even take an empty file then, it isn't, and files may be missing.
 - Killing `run` or the daemon just as a run is resumed leaves the folders with RUN, or with a new failed
   run in which nothing ran. Killing the daemon then can also leave RUN's log and a tiny file in .daemon.
 

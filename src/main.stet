@@ -43,7 +43,9 @@ claim never uses files except [
   launcher.gather,
   Exec.replace,
   removal.remove_files,
+  resumes.drop_sign,
   resumes.retire,
+  resumes.rule_out,
   programs.Program.options,
   Root.prepare,
   Exec.spawn,

@@ -9,6 +9,7 @@ import ./marks { Mark }
 import ./policy { Policy }
 import ./progress { Ended }
 import ./records
+import ./resumes
 import ./root { Root }
 import ./search { Findings, Search }
 import ./state { Folder, database }
@@ -107,6 +108,7 @@ fn Remover.remove_run(edit self, id: Str) {
   {
     findings = @findings_for(id) else return
     routes = findings.routes_of(database.state().marked_paths_of(id))
+    resumes.rule_out(id, @root)
     progress.forget(id, not_found: remove_files(@root, id, findings), routes: routes)
   } catch e {
     if tasks.cancel_reason() is some(reason) { fail reason }
@@ -114,6 +116,7 @@ fn Remover.remove_run(edit self, id: Str) {
     return Log.line("{id}: its removal will be tried again in {retry_delay}: {e}")
   }
 
+  resumes.drop_sign(id, @root)
   @retries.swap_remove(id)
   Log.line("{id}: cleaned up")
 }

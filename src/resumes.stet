@@ -17,6 +17,7 @@ pub data Handover { from: Text, tmpdir: Text, path: Text }
 pub fn plan(id: Str, root: Root, here: Place) -> Handover {
   run = progress.latest(id) else fail Refused { reason: "there's no such run" }
   if why_not(run, here) is some(reason) { fail Refused { reason } }
+  if io.exists(root.removal_sign(id)) { fail Refused { reason: "that run's removal has begun" } }
 
   folders = database.state().folders_of(id)
   (tmpdir, folder) = folders.first_where(((name, _)) => run.tmpdir is none or run.tmpdir == name)
@@ -55,4 +56,19 @@ pub fn retire(id: Str, root: Root) {
   } catch e {
     Log.line("{id}: its log or its record stays: {e}")
   }
+}
+
+// Call this before a run's folders are touched. If its stage couldn't be saved, the next daemon may
+// find it waiting. An empty file can often be made when nothing can be written, and the removal has
+// to go on even if it can't.
+pub fn rule_out(id: Str, root: Root) {
+  if database.state().runs.get(id)?.stage == :removing { return }
+  _ = io.open_to_write(root.removal_sign(id)) catch e {
+    Log.line("{id}: a restart may forget that its removal has begun: {e}")
+  }
+}
+
+// Call this once the run has been forgotten.
+pub fn drop_sign(id: Str, root: Root) {
+  io.remove(root.removal_sign(id), durable: false) catch e { Log.line("{id}: {e}") }
 }

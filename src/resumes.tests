@@ -288,3 +288,30 @@ test "whatever fails during a resume, one run has all the folders, and they go i
     expect scratch("list") == "" and not files.any(file => exists(file))
   })
 }
+
+test "a run whose removal began while nothing could be saved is refused after a restart" {
+  with_daemon(() => {
+    is_launched = each(false, true)
+    if is_launched { _ = launch(0) }
+    run = if is_launched { id_of(0) } else { open_run(70) }
+    data = add_data(run)
+    _ = scratch("keep {folder_of(data)}/best")
+    write_file("{folder_of(data)}/best", "This stops the folder itself from going.")
+    if is_launched { end(0, :failed) } else { Processes.exit(70) }
+    settle()
+
+    set_disk_fault(:full)
+    main_host().edit_disk(disk => disk.free_bytes = 0)
+    wait(20s)
+    expect not exists(data)
+    kill()
+    set_disk_fault(:ok)
+    main_host().edit_disk(disk => disk.free_bytes = 1_000_000_000)
+    start_daemon()
+    settle()
+    expect_refusal(run, "that run's removal has begun")
+    move_clock(24h)
+    settle()
+    expect scratch("list") == "" and not exists("/scratch/.daemon/{run}.removing")
+  })
+}

@@ -16,6 +16,9 @@ pub fn Root.log(self, run: Str) -> Path { "{@path}/.daemon/{run}.log" }
 
 pub fn Root.record(self, run: Str) -> Path { "{@path}/.daemon/{run}.record" }
 
+// An empty file that shows that a run's removal has begun, if the store couldn't save that.
+pub fn Root.removal_sign(self, run: Str) -> Path { "{@path}/.daemon/{run}.removing" }
+
 // Where `scratch run` listens for a moment. It has just the random end of the id, to keep it short.
 pub fn Root.meeting_point(self, run: Str) -> Path { "{@path}/.daemon/{run.last_bytes(12)}" }
 
