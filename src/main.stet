@@ -29,9 +29,10 @@ import ./requests
 import ./resumes
 import ./root { Root }
 import ./runs
+import ./state
 
-// Apart from the store's files, the logs, the records and the socket of `scratch run`, nothing is
-// deleted but by `folders.remove`.
+// Apart from the store's files, the logs, the records, the signs of removal and the socket of
+// `scratch run`, nothing is deleted but by `folders.remove`.
 claim never uses files except [
   files.read,
   folders.create,
@@ -80,6 +81,7 @@ claim never uses Exec.spawn except [
 claim never uses runs.Run.drop_owners except [owners.check_all, launches.Watch.check]
 claim never uses runs.Run.record_exit except [launches.Watch.check]
 claim never uses runs.Run.advance except [progress.advance]
+claim never uses state.State.hand_over except [requests.open_launched_run]
 
 claim never uses progress.advance except [
   helpers.Stopper.step,

@@ -3,6 +3,7 @@ import cores
 import io
 import semaphore
 import server/rules
+import server/saved_state
 import ./folders
 import ./helpers
 import ./launches
@@ -76,6 +77,21 @@ fn open_run(name: Name, owner: Identity, here: Place) -> Text {
 // `scratch run` chooses the id, so that it can note a failure to start even if the reply is lost.
 // Returns the path for TMPDIR if the run resumes another.
 fn open_launched_run(asked: protocol.Launch, root: Root, here: Place) -> Text? {
+  // It only takes over the run that was asked for, if that can be resumed, and touches no folder.
+  claim before State.hand_over(_, from, to) {
+    asked.resume == from
+      and to == asked.run
+      and any resumes.plan(planned, _, place) returned _ { planned == from and place == here }
+  }
+
+  claim never uses files except [
+    files.read,
+    records.create,
+    records.discard,
+    resumes.retire,
+    saved_state.Store,
+  ]
+
   if progress.latest(asked.run) is not none { fail Refused { reason: "that id is taken" } }
   launch = runs.Launch {
     command: identify(asked.command),

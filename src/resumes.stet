@@ -15,6 +15,19 @@ pub data Handover { from: Text, tmpdir: Text, path: Text }
 
 // Refuses unless this run can be resumed. The answer only holds while `StageLock` does.
 pub fn plan(id: Str, root: Root, here: Place) -> Handover {
+  claim never uses files except [files.read]
+
+  // No run is taken that's still in use, or is being cleaned or removed.
+  claim if succeeds {
+    result.from == id and any progress.latest(asked) returned some(found) {
+      asked == id
+        and found.stage is :waiting
+        and found.owners.is_empty()
+        and why_not(found, here) is none
+        and (found.tmpdir is none or found.tmpdir == result.tmpdir)
+    }
+  }
+
   run = progress.latest(id) else fail Refused { reason: "there's no such run" }
   if why_not(run, here) is some(reason) { fail Refused { reason } }
   if io.exists(root.removal_sign(id)) { fail Refused { reason: "that run's removal has begun" } }
@@ -32,6 +45,11 @@ pub fn plan(id: Str, root: Root, here: Place) -> Handover {
 }
 
 fn why_not(run: Run, here: Place) -> Text? {
+  claim (result is none)
+    == (run.stage is :waiting
+      and run.outcome is not :succeeded
+      and (run.place == here or (run.place.host == here.host and run.place.boot != here.boot)))
+
   if run.place != here and not run.place.was_rebooted(here) {
     return "that run is another machine's"
   }
@@ -49,6 +67,9 @@ fn is_in_place(name: Str, folder: Folder, root_path: Str) -> Bool {
 
 // Drops what's left of a run once its handover has been saved. That stands even if a file stays.
 pub fn retire(id: Str, root: Root) {
+  claim never uses files except [io.remove]
+  claim before io.remove(path, _) { path == root.log(id) or path == root.record(id) }
+
   Ended.remove(id)
   {
     io.remove(root.log(id))
@@ -62,6 +83,9 @@ pub fn retire(id: Str, root: Root) {
 // find it waiting. An empty file can often be made when nothing can be written, and the removal has
 // to go on even if it can't.
 pub fn rule_out(id: Str, root: Root) {
+  claim never uses files except [io.open_to_write]
+  claim before io.open_to_write(path, _, _) { path == root.removal_sign(id) }
+
   if database.state().runs.get(id)?.stage == :removing { return }
   _ = io.open_to_write(root.removal_sign(id)) catch e {
     Log.line("{id}: a restart may forget that its removal has begun: {e}")
@@ -70,5 +94,8 @@ pub fn rule_out(id: Str, root: Root) {
 
 // Call this once the run has been forgotten.
 pub fn drop_sign(id: Str, root: Root) {
+  claim never uses files except [io.remove]
+  claim before io.remove(path, _) { path == root.removal_sign(id) }
+
   io.remove(root.removal_sign(id), durable: false) catch e { Log.line("{id}: {e}") }
 }

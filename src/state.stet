@@ -147,7 +147,34 @@ pub fn State.forget(edit self, id: Str, not_found: [Text]) {
 
 // Passes a run's folders to another, and forgets it. Their marks go by folder, so they still hold.
 pub fn State.hand_over(edit self, from: Str, to: Str) {
-  for (name, folder) in @folders_of(from) { @folders.put(name, Folder { ..folder, run: to }) }
+  // All of its folders pass, as they are, and no other run's does.
+  claim every name: Text {
+    was = (old @folders).row(name)
+    if was is some(folder) and folder.run == from {
+      @folders.row(name) == Folder { run: to, stamp: folder.stamp }
+    } else {
+      @folders.row(name) == was
+    }
+  }
+
+  claim @runs.row(from) is none
+  claim identical(@kept, old @kept)
+    and identical(@marked_paths, old @marked_paths)
+    and identical(@marked_files, old @marked_files)
+
+  passing = @folders_of(from)
+  for done, (name, folder) in passing {
+    invariant every at in 0..done {
+      @folders.row(passing[at].0) == Folder { run: to, stamp: passing[at].1.stamp }
+    }
+
+    invariant every other: Text {
+      (old @folders).row(other)?.run == from or @folders.row(other) == (old @folders).row(other)
+    }
+
+    @folders.put(name, Folder { ..folder, run: to })
+  }
+
   @remove_run(from)
 }
 
