@@ -1,6 +1,8 @@
 // Compares the whole daemon with a plain model of the rules, over generated histories.
 import exec { Script }
 import server/scenarios { kill, main_host, move_clock, power_loss, run_command }
+import ./client
+import ./records
 import ./scene {
   FakeProcesses, add_data, exists, folder_of, open_run, scratch, settle, stage_of, start_daemon,
   with_daemon,
@@ -30,6 +32,7 @@ type Event =
   | say_done(Who)
   | say_failed(Who)
   | keep(Who)
+  | resume(run: Who, process: Who)
   | pass_13_hours
   | run_short
   | restart
@@ -39,6 +42,7 @@ type History = List<Event> where it.size <= 12
 
 data ModelRun {
   id: Text,
+  first_id: Text,  // before it was resumed
   file: Text,
   helper: Pid,
   owners: Set<Who>,
@@ -54,13 +58,26 @@ fn begin(who: Who, naming: Naming) -> ModelRun {
   id = scratch("open dock {number_of(who, naming)}")
   helper = Pid.of(scratch("helper {id} server").to_int() else 0) else panic("it prints a number")
   _ = scratch("cleanup {id} release {id}")
-  ModelRun { id, file: add_data(id), helper, owners: Set.of([who]) }
+  ModelRun { id, first_id: id, file: add_data(id), helper, owners: Set.of([who]) }
 }
 
 // Runs a command that has to be accepted just if it's `allowed`, and returns that.
 fn ask(command: Str, allowed: Bool) -> Bool {
   expect run_command(command).exit_code == if allowed { 0 } else { 1 }
   allowed
+}
+
+// One process plays the command, its keeper and `scratch run`. Returns the new id and its TMPDIR.
+fn resume(run: Str, pid: Pid) -> (Text, Text?)? {
+  id = protocol.RunId.of(protocol.make_unique("dock")) else panic("that makes an id")
+  request = protocol.Launch { run: id, command: pid, keeper: pid, caller: pid, resume: run }
+  main_host().run_function(() => {
+    reply = client.ask(client.connect(Root.new("/scratch")), :launch(request)) catch _ {
+      return none
+    }
+
+    (Text(id), reply.path)
+  })
 }
 
 fn play(event: Event, edit runs: List<ModelRun>) {
@@ -77,6 +94,12 @@ fn play(event: Event, edit runs: List<ModelRun>) {
     :say_done(who) => {
       edit run = runs[Int(who)]
       if ask("done {run.id}", not run.owners.is_empty()) { run.said_done = true }
+
+      // A resumed run only succeeds by its command's exit.
+      if run.id != run.first_id and not run.owners.is_empty() {
+        main_host()
+          .run_function(() => records.note(Root.new("/scratch"), run.id, :succeeded, durable: true))
+      }
     }
     :say_failed(who) => {
       edit run = runs[Int(who)]
@@ -85,6 +108,16 @@ fn play(event: Event, edit runs: List<ModelRun>) {
     :keep(who) => {
       edit run = runs[Int(who)]
       if ask("keep {run.file}", not run.is_removed) { run.is_kept = true }
+    }
+    :resume(who, process) => {
+      edit run = runs[Int(who)]
+      allowed = run.owners.is_empty() and not run.is_removed and Processes.running.has(process.pid)
+      resumed = resume(run.id, process.pid)
+      expect (resumed is not none) == allowed
+      (id, tmpdir) = resumed else return
+      expect tmpdir == folder_of(run.file) and stage_of(run.id) == "forgotten"
+      (run.id, run.owners, run.hours_since_end) = (id, Set.of([process]), 0)
+      (run.said_done, run.said_failed) = (false, false)
     }
     :pass_13_hours => {
       move_clock(13h)
@@ -114,8 +147,10 @@ fn check(edit run: ModelRun) {
   expect stage_of(run.id)
     == if run.is_removed { "forgotten" } else if has_ended { "waiting" } else { "in_use" }
   expect exists(run.file) == (run.is_kept or not run.is_removed)
-  expect Processes.running.has(run.helper) == not has_ended
-  expect Exec.calls.count(words => words.has(run.id)) == if has_ended { 1 } else { 0 }
+
+  has_first_ended = has_ended or run.id != run.first_id
+  expect Processes.running.has(run.helper) == not has_first_ended
+  expect Exec.calls.count(words => words.has(run.first_id)) == if has_first_ended { 1 } else { 0 }
 }
 
 test "helpers, commands and files go just when the rules say" (history: History, naming: Naming) {
