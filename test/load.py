@@ -45,3 +45,16 @@ with running("--min-free", "100") as daemon:
     wait_for(lambda: daemon.ask("list")["runs"] == [], seconds=100)
     assert os.listdir(daemon.root) == [".daemon"]
     assert not any(map(is_running, Path(daemon.folder, "left").read_text().split()))
+
+with running("--min-free", "0") as daemon:
+    # Many resume one run at once, which has many folders.
+    script = daemon.spawn()
+    run = daemon.ask("open", name="script", pid=script.pid)["run"]
+    folders = sorted(daemon.ask("folder", run=run, name="n" * 64)["path"] for _ in range(5 * RUNS))
+    end(script)
+    daemon.wait_for_stage(run, "waiting")
+    runs = [daemon.launch('echo "$TMPDIR" >> resumed; exit 3', "--resume", run) for _ in range(RUNS)]
+    assert sorted(run.wait() for run in runs) == [1] * (RUNS - 1) + [3]
+    daemon.wait_for_failure()
+    assert daemon.listed()["folders"] == folders
+    assert Path(daemon.folder, "resumed").read_text() == f"{folders[0]}\n"
