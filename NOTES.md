@@ -50,7 +50,8 @@
   reaches the command by itself. Those two reach it twice if they're sent to the whole job.
 - A command that starts a process group, as `timeout` does, is passed Ctrl-C, Ctrl-Z, `fg` and the like.
   It can't ignore Ctrl-Z, and as in a script, it has to take the terminal before it can read from it.
-- `run` is paused whenever the command is, and goes on when that does.
+- `run` is paused whenever the command is, and goes on when that does. A Ctrl-Z in the instant that
+  `run` is busy with another signal, or waking from `fg`, can pause it though the command goes on.
 - The keeper leaves the caller's session by `setsid`. On a machine without that program, SIGKILL sent
   to the whole job kills it too.
 - A keeper isn't listed as an owner or stopped as a leftover, even an inner run's.

@@ -22,6 +22,9 @@ const setsid_paths: List<Text> = ["/usr/bin/setsid", "/bin/setsid"]
 
 const wake_interval = 20ms
 
+// How long `scratch run` is given to pause itself, or to catch Ctrl-Z again after `fg`.
+const settling_time = 50ms
+
 pub type Ending = exited(code: Int) | killed(signal: Int)
 
 pub Ending is Json
@@ -111,17 +114,21 @@ pub fn serve(root: Root, run: Str, command: Pid) {
 }
 
 // Meanwhile it tells `scratch run` when the command is paused, and wakes it when that goes on.
+// `fg` wakes both by itself, and then a SIGCONT from here could undo the next Ctrl-Z.
 fn wait_for_end(command: Pid, caller: Identity, signals: sockets.SignalQueue) -> Ending? {
   var was_paused = false
   loop {
     if collect(command) is some(ending) { return ending }
+
+    // In this order, a Ctrl-Z between the two can't look like a command that went on alone.
+    is_caller_paused = processes.is_paused(caller)
     is_paused = processes.look(command) is :seen(status) and status.is_paused
-    if is_paused or was_paused {
-      Processes.signal(caller, if is_paused { :chld } else { :cont })
-    }
+    if is_paused and not is_caller_paused { Processes.signal(caller, :chld) }
+    if was_paused and not is_paused and is_caller_paused { Processes.signal(caller, :cont) }
 
     was_paused = is_paused
     _ = try signals.next()
+    if was_paused { _ = tasks.sleep(settling_time) }
   }
 }
 

@@ -20,6 +20,17 @@ print("ready", flush=True)
 print(f"read {input()} after {count}")
 """
 
+# Blocked signals don't race with a handler, and SIGCONT still wakes it.
+COUNTER = """
+import os, signal
+os.setpgrp()
+signal.pthread_sigmask(signal.SIG_BLOCK, [signal.SIGCONT])
+print("ready", flush=True)
+signal.sigwait([signal.SIGCONT])
+print("woken", flush=True)
+print("again" if signal.sigtimedwait([signal.SIGCONT], 2) else "once")
+"""
+
 
 class Shell:
     def __init__(self, daemon):
@@ -86,6 +97,13 @@ with running() as daemon:
     wait_for(lambda: not is_paused(sleeper))
     shell.type("\x03", "prompt> ")
     shell.check_code(130)
+
+    # `fg` wakes it just once. A second SIGCONT that came late would undo the next Ctrl-Z.
+    Path(daemon.folder, "counter.py").write_text(COUNTER)
+    shell.type("$S run dock -- python3 counter.py\n", "ready")
+    shell.type("\x1a", "Stopped")
+    shell.type("fg\n", "woken\r\n")
+    assert shell.type("", "prompt> ") == b"once\r\n"
 
     # The command may be a shell with jobs of its own.
     shell.type("PS1='inner> ' $S run dock -- bash --norc -i\n", "\ninner> ")
