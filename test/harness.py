@@ -30,6 +30,18 @@ def is_paused(pid):
     return status_of(pid)[0] == "T"
 
 
+def descendants_of(pid):
+    """The processes below this one, each before its own children."""
+    parents = {}
+    for other in map(int, filter(str.isdigit, os.listdir("/proc"))):
+        with contextlib.suppress(FileNotFoundError, ProcessLookupError):
+            parents[other] = parent_of(other)
+    found = [pid]
+    for each in found:
+        found += [child for child, parent in parents.items() if parent == each]
+    return found[1:]
+
+
 def wait_for(condition, seconds=40):
     deadline = time.monotonic() + seconds
     while not condition():
