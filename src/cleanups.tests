@@ -1,5 +1,7 @@
 import exec { Script }
-import server/scenarios { kill, move_clock, send_sigterm, set_disk_fault, wait }
+import net
+import tasks
+import server/scenarios { kill, main_host, move_clock, send_sigterm, set_disk_fault, wait }
 import ./processes { Processes }
 import ./scene {
   FakeProcesses, add_data, exists, open_run, scratch, settle, stage_of, start_daemon, with_daemon,
@@ -72,6 +74,48 @@ test "a restart repeats only the command that it interrupted" {
     start_daemon()
     wait(30s)
     expect started() == ["quick 3", "slow", "slow", "quick 1"] and stage_of(run) == "forgotten"
+  })
+}
+
+// A caller that's in the middle of a request keeps the daemon going for over three seconds.
+fn stop_daemon(is_held_up: Bool) {
+  if not is_held_up { return send_sigterm() }
+  _ = tasks.all(
+    () => main_host().run_function(() => {
+      connection = net.connect_at(Root.new("/scratch").socket()) catch e { panic("{e}") }
+      _ = Net.write(connection, "\{")
+      _ = tasks.sleep(5s)
+    }),
+    () => {
+      wait(10ms)
+      send_sigterm()
+    },
+  )
+}
+
+test "a command is run again just if it's cut short, or fails within a second of the stop" {
+  set_time_limit(120s)
+  with_daemon(() => {
+    Exec.register("copy", Script { steps: [:sleep(3s)], code: 20 })
+    run = run_with(70, ["quick", "copy"])
+    data = add_data(run)
+    Processes.exit(70)
+    while started().is_empty() { wait(20ms) }
+
+    // The stop comes at each fifth of a second around the failure, but not on the limit itself.
+    (after_failure, is_held_up) = (each(-12..12) * 200ms + 100ms, each(false, true))
+    wait(3s + after_failure)
+    stop_daemon(is_held_up)
+    Exec.register("copy", Script {})
+    start_daemon()
+    settle()
+
+    if after_failure < 1s and (after_failure > -1s or not is_held_up) {
+      expect started() == ["copy", "copy", "quick"] and not exists(data)
+    } else {
+      expect started().count(command => command == "copy") == 1 and started().last() == "quick"
+      expect scratch("list").contains("{run} waiting failed") and exists(data)
+    }
   })
 }
 
