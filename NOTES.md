@@ -23,6 +23,7 @@
 8. Leftovers are stopped only if I gave `--linger`, and never before their time.
 9. A resumed command finds the folders just as the failed run left them.
 10. Each folder belongs to one run at a time, even if the daemon is killed.
+11. A cleanup command that's stopped along with the daemon is run again before its run's folders go.
 
 ## Other rules
 **Owners**
@@ -100,7 +101,8 @@
 - A cleanup command that fails or times out makes its run a failed one, and the rest still run.
   Whatever a command leaves running is killed as it exits, and that isn't a failure.
 - A command that the daemon's stop interrupts is run again, so it has to be safe to repeat. So are
-  those that finished while the disk was too full to record that.
+  those that finished while the disk was too full to record that, and one that times out or can't
+  start within a second of the stop. Its run's later commands wait for it.
 - A command's variables, with any secrets in them, are saved in the private folder .daemon.
 
 **Folders**

@@ -5,6 +5,8 @@ import system
 import tasks
 import ./progress { Ended }
 import ./root { Root }
+import ./runs { Run }
+import ./shutdown
 import ./state { database }
 
 const max_runs_at_once = 64
@@ -55,6 +57,11 @@ fn clean(id: Str, root: Root, timeout: Duration) {
       }
   }
 
+  // A try is only counted as a failure once it's known that no shutdown was near.
+  claim before Run.finish_cleanup(_, has_succeeded) {
+    has_succeeded or last shutdown.is_near returned false
+  }
+
   ended = Ended.get(id) else panic("only this task takes a run past this stage")
   if ended.stage is not :cleaning { panic("only this task takes a run past this stage") }
 
@@ -66,7 +73,14 @@ fn clean(id: Str, root: Root, timeout: Duration) {
     problem = run_command(program.words(), program.options(id, root.log(id), :tree(0s)), timeout)
     if tasks.cancel_reason() is some(reason) { fail reason }
 
-    if problem is some(why) { Log.line("{id}: a cleanup command failed: {why}") }
+    if problem is some(why) {
+      if shutdown.is_near() {
+        return Log.line("{id}: a cleanup command is left for the next start: {why}")
+      }
+
+      Log.line("{id}: a cleanup command failed: {why}")
+    }
+
     progress.update(id, run => run.finish_cleanup(has_succeeded: problem is none))
   }
 

@@ -22,6 +22,7 @@ import ./protocol { Refused, Reply, Request, max_request_bytes }
 import ./removal { Remover }
 import ./requests
 import ./root { Root }
+import ./shutdown { Notice, Shutdown }
 import ./state { database }
 import ./waits { WaitList, Waits }
 
@@ -44,6 +45,7 @@ pub fn serve(root: Root, options: Options) {
   with saved_state.Store = database.open_in(root.store()) {
     with Ended = EndedRuns.among(database.state().runs.all().to_list(), here),
         StageLock = semaphore.Semaphore.new(1),
+        Shutdown = Notice.new(),
         Started = Children.new(),
         Waits = WaitList.new() {
       listen(root, here, options)
@@ -69,6 +71,7 @@ fn listen(root: Root, here: Place, options: Options) {
 // Each stage of a run has a task that sees it through, so a slow stage holds up no other.
 fn clean(root: Root, here: Place, options: Options) {
   _ = tasks.all(
+    shutdown.watch,
     () => repeat(() => owners.check_all(here)),
     () => {
       var watcher = Watcher.new(root, here, options.stop_timeout)
