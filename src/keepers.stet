@@ -17,9 +17,6 @@ import ./protocol { Refused }
 import ./records { Fact }
 import ./root { Root }
 
-// Stet has no call that leaves a session.
-const setsid_paths: List<Text> = ["/usr/bin/setsid", "/bin/setsid"]
-
 const wake_interval = 20ms
 
 // How long `scratch run` is given to pause itself, or to catch Ctrl-Z again after `fg`.
@@ -54,7 +51,7 @@ pub fn start_copy(arguments: [Text]) -> exec.ChildId {
     passes_inherited_fds: true,
   }
 
-  match exec.start_detached(programs.command_of("/proc/self/exe", arguments), options) {
+  match exec.start_detached(programs.own_command("/proc/self/exe", arguments), options) {
     :started(child) => child
     :not_runnable => fail Refused { reason: "the command didn't start: this program can't be run" }
     :failed(reason) => fail Refused { reason: "the command didn't start: {reason}" }
@@ -70,11 +67,11 @@ pub fn begin(run: Str) {
 
   // To setsid, /proc/self/exe would be its own file.
   again: List<Text> = ["/proc/{Process.identity().parent}/exe"] + arguments
-  for setsid in setsid_paths {
-    _ = exec.replace(programs.command_of(setsid, again), options)
+  for setsid in programs.setsid_paths {
+    _ = exec.replace(programs.own_command(setsid, again), options)
   }
 
-  reason = exec.replace(programs.command_of("/proc/self/exe", arguments), options)
+  reason = exec.replace(programs.own_command("/proc/self/exe", arguments), options)
   fail Refused { reason: "the command's keeper didn't start: {reason}" }
 }
 

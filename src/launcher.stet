@@ -29,7 +29,7 @@ data Peer { identity: Identity, connection: net.Conn }
 // Returns the code to exit with.
 pub fn run(root: Root, name: Name, command: Words, linger: Linger?, resume: Text?) -> u8 {
   daemon = client.connect(root)
-  exec.check_exists(programs.command_of(command[0], command[1..])) catch reason {
+  programs.check_exists(command) catch reason {
     fail Refused { reason: "{command[0]} can't start: {reason}" }
   }
 

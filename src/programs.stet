@@ -1,5 +1,5 @@
-// The programs that scripts have the daemon start. A caller is the daemon's own user, so it may
-// name any program, folder and variables.
+// The programs that may be started. A caller is the daemon's own user, so it may name any program,
+// folder and variables.
 import exec
 import file_details
 import system
@@ -11,9 +11,23 @@ pub data Program { command: Words, directory: Absolute, env: Map<Text, Text>? = 
 pub type Words = List<Text> where it.size > 0, "needs a program"
 pub type Absolute = Text where it.starts_with("/"), "has to be absolute"
 
-pub fn command_of(program: Str, arguments: [Text]) -> Command {
-  exec.any_program(program, arguments)
+// Stet has no call that leaves a session.
+pub const setsid_paths: List<Text> = ["/usr/bin/setsid", "/bin/setsid"]
+
+fn command_of(program: Str, arguments: [Text]) -> Command { exec.any_program(program, arguments) }
+
+// A command that no user gave. It runs this program, perhaps by way of setsid, and finds that
+// through no other process, which may have been killed or replaced by then.
+pub fn own_command(program: Str, arguments: [Text]) -> Command {
+  proved require program == "/proc/self/exe"
+    or (setsid_paths.has(program)
+      and arguments.size > 0
+      and arguments[0].starts_with("/proc/self/"))
+
+  command_of(program, arguments)
 }
+
+pub fn check_exists(command: Words) { exec.check_exists(command_of(command[0], command[1..])) }
 
 pub fn Program.words(self) -> Command { command_of(@command[0], @command[1..]) }
 
