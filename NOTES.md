@@ -9,7 +9,7 @@
 1. Nothing of my run is cleaned while one of its owners lives, or may live. Under `scratch run`, my
    command and all its descendants are owners.
 2. A process that only has an owner's or a helper's old number is never taken for it, and no
-   stranger's process is signaled.
+   stranger's process is signaled, whenever anything is killed.
 3. My helpers, and all that they started, have stopped before my cleanup commands run and my folders
    are removed.
 4. Nothing is deleted but the folders that the daemon made, and what's in them. No link leads it out.
@@ -24,6 +24,8 @@
 9. A resumed command finds the folders just as the failed run left them.
 10. Each folder belongs to one run at a time, even if the daemon is killed.
 11. A cleanup command that's stopped along with the daemon is run again before its run's folders go.
+12. No program that I didn't ask for is started, whenever anything is killed. Besides my commands, there
+    are only copies of scratch itself, and `setsid`.
 
 ## Other rules
 **Owners**
@@ -53,8 +55,8 @@
   It can't ignore Ctrl-Z, and as in a script, it has to take the terminal before it can read from it.
 - `run` is paused whenever the command is, and goes on when that does. A Ctrl-Z in the instant that
   `run` is busy with another signal, or waking from `fg`, can pause it though the command goes on.
-- The keeper leaves the caller's session by `setsid`. On a machine without that program, SIGKILL sent
-  to the whole job kills it too.
+- The keeper leaves the caller's session by `setsid`, and `ps` shows it as `/proc/self/fd/0 keeper`. On a
+  machine without that program, or if scratch's file can't be read, SIGKILL to the whole job kills it too.
 - A keeper isn't listed as an owner or stopped as a leftover, even an inner run's.
 - If the keeper is killed, `run` records the exit. If both are, the exit can't be known. Nor
   can it if they may write no file, as under `ulimit -f 0`.

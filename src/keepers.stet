@@ -5,6 +5,7 @@
 // The command has to be in the caller's job, and the keeper mustn't be, or killing the job would
 // set the orphans free. So it starts its child from inside the job, and then leaves.
 import exec
+import io
 import json { Json }
 import net
 import sockets
@@ -65,14 +66,22 @@ pub fn begin(run: Str) {
   arguments: List<Text> = ["keeper", run, "{command}"]
   options = exec.Start { input: :discard, output: :discard, error: :discard }
 
-  // To setsid, /proc/self/exe would be its own file.
-  again: List<Text> = ["/proc/{Process.identity().parent}/exe"] + arguments
-  for setsid in programs.setsid_paths {
-    _ = exec.replace(programs.own_command(setsid, again), options)
+  // To setsid, /proc/self/exe would be its own file, so it's handed this one as its input.
+  if open_own_program() is some(program) {
+    again: List<Text> = ["/proc/self/fd/0"] + arguments
+    with_program = exec.Start { ..copy options, input: :conn(program.id()) }
+    for setsid in programs.setsid_paths {
+      _ = exec.replace(programs.own_command(setsid, again), with_program)
+    }
   }
 
   reason = exec.replace(programs.own_command("/proc/self/exe", arguments), options)
   fail Refused { reason: "the command's keeper didn't start: {reason}" }
+}
+
+fn open_own_program() -> net.Conn? {
+  file = io.open("/proc/self/exe") catch _ { return none }
+  if Exec.from_file(file.handle, 0) is :ok(program) { program } else { none }
 }
 
 // Like a guardian, it heeds no signal that it can catch.
