@@ -19,7 +19,7 @@
    Under `scratch run`, a run whose command started has failed unless that exited with 0. If I resume
    a run, its folders go by the new run's outcome, and a command that never started doesn't lose them.
 7. Once my last owner has gone, however it ended, my run is cleaned up, even if the daemon was killed
-   meanwhile or the disk is full.
+   meanwhile or the disk is full. Whatever the daemon accepted for a run, it can finish that run.
 8. Leftovers are stopped only if I gave `--linger`, and never before their time.
 9. A resumed command finds the folders just as the failed run left them.
 10. Each folder belongs to one run at a time, even if the daemon is killed.
@@ -136,6 +136,8 @@
   a run that it has led through is listed. What it led to at the marking stays too. If a disk's error
   stops it being followed, or a disk on its way hangs, just those runs' removals wait, at `removing`.
   So does a run whose search for links meets such a disk, and a `keep` of such a path.
+- If a marked link comes to lead over 8 KB deep into another run's folder, a folder above that place may
+  stay whole. A marked path of nearly that length may not be followed again for that run.
 - A disk counts as hung once a lookup has taken 3 s, and other removals pause that long as it's found.
   What a marked path has newly come to lead to beyond it, in another run's folder, isn't kept then.
 - What's kept stays where it is, and is then the user's to remove.

@@ -35,6 +35,9 @@ const listener_options: listener.Options = listener.Options {
   memory_per_connection: 256 << 10,
 }
 
+// A run and its folders are forgotten in one change, which mustn't be refused for its size.
+const store_options = saved_state.Options { max_change_bytes: system.no_limit }
+
 pub data Options { policy: Policy, stop_timeout: Duration, cleanup_timeout: Duration }
 
 // Serves until SIGTERM or SIGINT.
@@ -42,7 +45,7 @@ pub fn serve(root: Root, options: Options) {
   system.private_file_modes()
   :known(here) = Processes.here() else fail error.other("/proc doesn't show this process")
   root.prepare()
-  with saved_state.Store = database.open_in(root.store()) {
+  with saved_state.Store = database.open_in(root.store(), store_options) {
     with Ended = EndedRuns.among(database.state().runs.all().to_list(), here),
         StageLock = semaphore.Semaphore.new(1),
         Shutdown = Notice.new(),
@@ -83,6 +86,7 @@ fn clean(root: Root, here: Place, options: Options) {
     },
     () => cleanups.serve(root, options.cleanup_timeout, poll_interval),
     () => {
+      progress.sweep()
       var remover = Remover.new(root, options.policy)
       tasks.cancel_when(() => repeat(() => remover.catch_up()), waits.serve)
     },

@@ -8,7 +8,7 @@ import ./protocol
 import ./root { Root }
 import ./scene {
   FakeProcesses, add_data, exists, folder_of, open_run, point, rename, scratch, settle, stage_of,
-  with_daemon,
+  start_daemon, with_daemon,
 }
 
 with scenarios, Processes = FakeProcesses.new()
@@ -20,6 +20,7 @@ fn mark_at_length(path: Str, count: Int) {
     var size = 8200, marked = 0
     while marked < count {
       size -= 1
+      expect size > 7000
       request = protocol.Keep { path: path.pad_start(size, '/') }
       _ = client.ask(connection, :keep(request)) catch _ { continue }
       marked += 1
@@ -79,8 +80,8 @@ fn check_finished(count: Int, width: Int, depth: Int, is_own: Bool, is_marked_fi
 }
 
 test "a run is finished however long or deep an accepted mark comes to be" {
-  depth = each(0, 2, 3)
-  is_marked_first = depth == 3 or each(false, true)  // By then it's too deep to be accepted.
+  depth = each(0..4)
+  is_marked_first = depth > 1 or each(false, true)  // `keep` refuses a link that leads deeper.
   check_finished(1, 1, depth, is_own: each(false, true), is_marked_first)
 }
 
@@ -89,4 +90,21 @@ test "a run is finished however many marks it drops, or passes on to another" {
   set_time_limit(120s)
   is_own = each(false, true)
   check_finished(360, 30, 0, is_own, is_marked_first: not is_own)
+}
+
+test "whatever fails as a run is forgotten, its marked file stays, and its marks go in the end" {
+  with_daemon(() => {
+    run = open_run(70)
+    (data, junk) = (add_data(run), add_data(run))
+    for command in ["keep {data}", "done {run}"] { _ = scratch(command) }
+    simulate(() => {
+      Processes.exit(70)
+      settle()
+    })
+
+    start_daemon()
+    settle()
+    expect stage_of(run) == "forgotten" and exists(data) and not exists(junk)
+    expect not stored_rows().any(row => row.key.contains("poses-"))
+  })
 }

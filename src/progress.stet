@@ -9,6 +9,9 @@ import ./processes { Place }
 import ./runs { Run, Stage }
 import ./state { database }
 
+// Other changes wait for each, and a row may take 8 KB.
+const rows_per_sweep = 2000
+
 pub shared port Ended = EndedRuns { get, at_stage, put, remove }
 
 // A request holds this from when it looks at a run's stage until its change is saved, and whatever
@@ -87,8 +90,22 @@ pub fn forget(id: Str, not_found: [Text], routes: [(Text, List<Mark>)]) {
   database.change(rules.no_caller(), (state, tx) => {
     tx.allow_when_full()
     state.forget(id, not_found)
-    for (path, marks) in routes { state.keep(path, marks, tx.now) }
+    for (path, marks) in routes { state.keep_again(path, marks, tx.now) }
   })
 
   Ended.remove(id)
+  sweep()
+}
+
+// Drops the marks of forgotten runs. Any that stay, as on a full disk, only keep more than they
+// need to, and the next call drops them.
+pub fn sweep() {
+  while database.state().unswept.size() > 0 {
+    database.change(rules.no_caller(), (state, tx) => {
+      tx.allow_when_full()
+      state.sweep(rows_per_sweep)
+    }) catch _ {
+      return
+    }  // The store logs why.
+  }
 }

@@ -7,6 +7,8 @@ import ./marks { Mark }
 import ./programs { Program }
 import ./runs { Run }
 
+const max_key_bytes = 8192  // The store takes no more, and adds one between two texts.
+
 pub data State {
   runs: store.Table<Text, Run> = store.Table(),
   // Each run's cleanup commands, numbered from 0 as they were added.
@@ -21,6 +23,8 @@ pub data State {
   marked_files: store.Table<(Text, Text, Int), Fingerprint> = store.Table(),
   // The folders of forgotten runs that had marks, and weren't found under their names.
   moved: store.Table<Text, Stamp> = store.Table(),
+  // The folders of forgotten runs whose marks have yet to be dropped.
+  unswept: store.Table<Text, Stamp> = store.Table(),
 }
 
 pub data Folder { run: Text, stamp: Stamp }
@@ -93,6 +97,23 @@ pub fn State.keep(edit self, path: Str, marks: [Mark], now: Moment) {
   }
 }
 
+// Like `keep`, for a path that was accepted earlier, so no key may be too long. A mark that's too
+// deep goes on a folder above it, and a path that's too long isn't followed again.
+pub fn State.keep_again(edit self, path: Str, marks: [Mark], now: Moment) {
+  for mark in marks {
+    if not @folders.has(mark.folder) { continue }
+    var kept = mark.path[..]
+    while kept != "" and not fits_in_key(mark.folder, kept) {
+      kept = kept[..(kept.find_last('/') else 0)]
+    }
+
+    @kept.put((mark.folder, kept), now)
+    if fits_in_key(mark.folder, path) { @marked_paths.put((mark.folder, path), now) }
+  }
+}
+
+fn fits_in_key(folder: Str, path: Str) -> Bool { folder.size + path.size < max_key_bytes }
+
 pub fn State.keep_file(edit self, mark: Mark, file: Fingerprint) {
   @marked_files.put((mark.folder, mark.path, file.inode), file)
 }
@@ -132,17 +153,28 @@ pub fn State.protected_from(self, id: Str) -> Set<Stamp> {
 
 fn State.has_marks(self, folder: Str) -> Bool { @kept.count_under(folder) > 0 }
 
-// `not_found` names the run's folders that its removal didn't find.
+// `not_found` names the run's folders that its removal didn't find. Their marks may be far too many
+// for one change, and are left for `sweep`. They can't go first, or a crash would unmark the files.
 pub fn State.forget(edit self, id: Str, not_found: [Text]) {
   for (name, folder) in @folders_of(id) {
     if not_found.has(name) and @has_marks(name) { @moved.put(name, folder.stamp) }
-    for key in @kept.all().under(name).keys() { @kept.remove(key) }
-    for key in @marked_paths.all().under(name).keys() { @marked_paths.remove(key) }
-    for key in @marked_files.all().under(name).keys() { @marked_files.remove(key) }
+    if @has_marks(name) { @unswept.put(name, folder.stamp) }
     @folders.remove(name)
   }
 
   @remove_run(id)
+}
+
+// Drops up to `limit` rows of the marks that forgotten runs have left.
+pub fn State.sweep(edit self, limit: Size) {
+  var room: Int = limit
+  for name in @unswept.all().limit(limit).keys() {
+    room -= @kept.remove_range(:under(name), room).size
+    room -= @marked_paths.remove_range(:under(name), room).size
+    room -= @marked_files.remove_range(:under(name), room).size
+    if room == 0 { return }
+    @unswept.remove(name)
+  }
 }
 
 // Passes a run's folders to another, and forgets it. Their marks go by folder, so they still hold.
