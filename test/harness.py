@@ -2,6 +2,7 @@
 import contextlib
 import json
 import os
+import select
 import socket
 import subprocess
 import tempfile
@@ -125,6 +126,31 @@ class Daemon:
 
     def wait_for_stage(self, run, stage):
         wait_for(lambda: self.stage(run) == stage)
+
+
+class Shell:
+    """An interactive bash, in which $S is the program."""
+
+    def __init__(self, daemon):
+        self.terminal, other_side = os.openpty()
+        streams = dict(stdin=other_side, stdout=other_side, stderr=other_side)
+        words = ["env", "--default-signal", "PS1=prompt> ", "TERM=dumb", "HISTFILE=", f"S={PROGRAM}"]
+        daemon.spawn("setsid", "-c", *words, "bash", "--norc", "-i", cwd=daemon.folder, **streams)
+        os.close(other_side)
+        self.unread = b""
+        self.type("", "prompt> ")
+
+    def type(self, keys, expected):
+        """Returns what was printed before the expected text."""
+        os.write(self.terminal, keys.encode())
+        while expected.encode() not in self.unread:
+            assert select.select([self.terminal], [], [], 30)[0], (expected, self.unread)
+            self.unread += os.read(self.terminal, 4096)
+        before, _, self.unread = self.unread.partition(expected.encode())
+        return before
+
+    def check_code(self, code):
+        self.type("echo code=$?\n", f"code={code}\r\nprompt> ")
 
 
 def end(process):

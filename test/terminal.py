@@ -1,11 +1,10 @@
 #!/usr/bin/env python3
 """`scratch run` as a job of an interactive shell."""
 import os
-import select
 import signal
 from pathlib import Path
 
-from harness import PROGRAM, is_paused, let_daemon_look, parent_of, running, wait_for
+from harness import PROGRAM, Shell, is_paused, let_daemon_look, parent_of, running, wait_for
 
 READER = """
 import os, signal, sys
@@ -30,29 +29,6 @@ signal.sigwait([signal.SIGCONT])
 print("woken", flush=True)
 print("again" if signal.sigtimedwait([signal.SIGCONT], 2) else "once")
 """
-
-
-class Shell:
-    def __init__(self, daemon):
-        self.terminal, other_side = os.openpty()
-        streams = dict(stdin=other_side, stdout=other_side, stderr=other_side)
-        words = ["env", "--default-signal", "PS1=prompt> ", "TERM=dumb", "HISTFILE=", f"S={PROGRAM}"]
-        daemon.spawn("setsid", "-c", *words, "bash", "--norc", "-i", cwd=daemon.folder, **streams)
-        os.close(other_side)
-        self.unread = b""
-        self.type("", "prompt> ")
-
-    def type(self, keys, expected):
-        """Returns what was printed before the expected text."""
-        os.write(self.terminal, keys.encode())
-        while expected.encode() not in self.unread:
-            assert select.select([self.terminal], [], [], 30)[0], (expected, self.unread)
-            self.unread += os.read(self.terminal, 4096)
-        before, _, self.unread = self.unread.partition(expected.encode())
-        return before
-
-    def check_code(self, code):
-        self.type("echo code=$?\n", f"code={code}\r\nprompt> ")
 
 
 with running() as daemon:
