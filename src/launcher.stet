@@ -145,6 +145,11 @@ fn wait_for_end(
     (process == command and kind is :term | :hup) or (process == caller and kind is :tstp)
   }
 
+  // Once it leads a group, that's the job which it would have had, and nothing goes to it alone.
+  claim before Processes.signal(process, _) {
+    process == caller or last processes.leads_group(command) returned false
+  }
+
   claim before Processes.signal_group(leader, _) {
     leader == command.pid and last processes.leads_group(command) returned true
   }
