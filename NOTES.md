@@ -50,7 +50,7 @@
   tiny file in .daemon. Killing `run` then can also leave a failed run in which nothing ran.
 - The command doesn't inherit an ignored SIGPIPE or blocked signals.
 - `run` drops every signal that it can catch but SIGTERM and SIGHUP, since one that's sent to the job
-  reaches the command by itself. Those two reach it twice if they're sent to the whole job.
+  reaches the command by itself. Those two reach it twice if they're sent to a job that it's still in.
 - A command that starts a process group, as `timeout` does, is passed Ctrl-C, Ctrl-Z, `fg` and the like.
   It can't ignore Ctrl-Z, and as in a script, it has to take the terminal before it can read from it.
 - `run` is paused whenever the command is, and goes on when that does. A Ctrl-Z in the instant that

@@ -172,11 +172,11 @@ fn wait_for_end(
     if kinds.is_empty() { break }
     for kind in kinds {
       match kind {
-        :term | :hup => Processes.signal(command, kind)
         // A command that starts a group, as timeout does, leaves a job that it would have led.
         // With its parent in another session, the kernel wouldn't pause it for SIGTSTP.
-        :int | :quit | :tstp | :cont | :winch if processes.leads_group(command) =>
+        :term | :hup | :int | :quit | :tstp | :cont | :winch if processes.leads_group(command) =>
           Processes.signal_group(command.pid, if kind is :tstp { :stop } else { kind })
+        :term | :hup => Processes.signal(command, kind)
         :chld if processes.is_paused(command) => Processes.signal(caller, :tstp)
         else => {}
       }
