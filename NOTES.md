@@ -26,6 +26,7 @@
 11. A cleanup command that's stopped along with the daemon is run again before its run's folders go.
 12. No program that I didn't ask for is started, whenever anything is killed. Besides my commands, there
     are only copies of scratch itself, and `setsid`.
+13. My command is never left paused with no job to wake it.
 
 ## Other rules
 **Owners**
@@ -55,6 +56,10 @@
   It can't ignore Ctrl-Z, and as in a script, it has to take the terminal before it can read from it.
 - `run` is paused whenever the command is, and goes on when that does. A Ctrl-Z in the instant that
   `run` is busy with another signal, or waking from `fg`, can pause it though the command goes on.
+- Once `run` has been killed, a paused command isn't woken while something else in its job, such as the
+  calling script, is paused too. Linux may send it SIGHUP first, as to any paused job that loses its shell.
+- If a command that has been paused ends, what it leaves in its group is woken, unless the keeper is
+  killed with it. A descendant that has left the group stays paused.
 - The keeper leaves the caller's session by `setsid`, and `ps` shows it as `/proc/self/fd/0 keeper`. On a
   machine without that program, or if scratch's file can't be read, SIGKILL to the whole job kills it too.
 - A keeper isn't listed as an owner or stopped as a leftover, even an inner run's.

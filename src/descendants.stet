@@ -59,6 +59,12 @@ pub fn of_run(
   running_below(roots, others)
 }
 
+// What a keeper finds below itself. A census leaves out the process that takes it.
+pub fn of_keeper(keeper: Int, census: [Tagged]) -> List<Identity> {
+  children = census.filter(process => process.status.parent == keeper)
+  running_below(Set.of(children.map(process => process.status.identity)), census)
+}
+
 // Helpers and cleanup commands inherit the variable from the script that asks for them. What tells
 // them apart is a tag that the command didn't have.
 fn with_variable(id: Str, launch: Launch, census: [Tagged]) -> List<Identity> {

@@ -11,7 +11,9 @@ import net
 import sockets
 import tasks
 import unix
+import ./descendants
 import ./guardians
+import ./pauses
 import ./processes { Identity, Pid, Processes }
 import ./programs
 import ./protocol { Refused }
@@ -94,9 +96,12 @@ pub fn serve(root: Root, run: Str, command: Pid) {
     }
   }
 
-  // It only ever wakes the `scratch run` that it's connected to.
+  // It only ever wakes the `scratch run` that it's connected to, and what it finds below itself.
   claim before Processes.signal(process, kind) {
-    kind is :cont | :chld and any peer_of(_) returned caller { caller == process }
+    (kind is :cont | :chld and any peer_of(_) returned caller { caller == process })
+      or (kind is :cont and any descendants.of_keeper(keeper, _) returned own {
+        Process.pid returned keeper and own.has(process)
+      })
   }
 
   sockets.receive_signals(unix.SignalKind.all.filter(kind => kind.can_be_received), signals => {
@@ -104,7 +109,7 @@ pub fn serve(root: Root, run: Str, command: Pid) {
     if Exec.adopt_orphans() is :failed(reason) { fail reason }
     connection = net.connect_at(root.meeting_point(run))
     caller = peer_of(connection)
-    ending = wait_for_end(command, caller, signals) else return
+    ending = wait_for_end(command, caller, connection, signals) else return
     _ = Net.write(connection, json.encode(ending))
     Processes.signal(caller, :cont)
     records.note(root, run, ending.fact(), durable: true)
@@ -121,21 +126,55 @@ pub fn serve(root: Root, run: Str, command: Pid) {
 
 // Meanwhile it tells `scratch run` when the command is paused, and wakes it when that goes on.
 // `fg` wakes both by itself, and then a SIGCONT from here could undo the next Ctrl-Z.
-fn wait_for_end(command: Pid, caller: Identity, signals: sockets.SignalQueue) -> Ending? {
-  var was_paused = false
+//
+// The job ends with `scratch run` or with the command, and what was paused in it is then woken.
+fn wait_for_end(
+  command: Pid,
+  caller: Identity,
+  connection: net.Conn,
+  signals: sockets.SignalQueue,
+) -> Ending? {
+  var was_paused = false, has_caller = true
+  var paused_in: Int? = none  // the command's group, when it was last seen paused
   loop {
-    if collect(command) is some(ending) { return ending }
+    if collect(command) is some(ending) {
+      if paused_in is some(group) { wake(group) }
+      return ending
+    }
 
     // In this order, a Ctrl-Z between the two can't look like a command that went on alone.
     is_caller_paused = processes.is_paused(caller)
-    is_paused = processes.look(command) is :seen(status) and status.is_paused
+    var is_paused = false
+    if processes.look(command) is :seen(status) and status.is_paused {
+      (is_paused, paused_in) = (true, status.group)
+      if not has_caller { wake(status.group) }
+    }
+
     if is_paused and not is_caller_paused { Processes.signal(caller, :chld) }
     if was_paused and not is_paused and is_caller_paused { Processes.signal(caller, :cont) }
 
     was_paused = is_paused
-    _ = try signals.next()
+    if has_caller {
+      (has_closed, _) = tasks.race(() => wait_for_close(connection), () => signals.next())
+      has_caller = not has_closed
+    } else {
+      _ = signals.next()
+    }
+
+    if tasks.is_canceled() { return none }
     if was_paused { _ = tasks.sleep(settling_time) }
   }
+}
+
+// `scratch run` sends nothing, and only closes its end by exiting. Returns false if it's canceled.
+fn wait_for_close(connection: net.Conn) -> Bool {
+  var nothing = List<u8>()
+  Net.read(connection, edit nothing, 1) is not :canceled
+}
+
+fn wake(group: Int) {
+  :listed(census) = Processes.census() else return
+  pauses.wake(group, descendants.of_keeper(Process.pid(), census), census)
 }
 
 pub fn peer_of(connection: net.Conn) -> Identity {

@@ -4,6 +4,7 @@ import semaphore
 import ./descendants
 import ./helpers { empty_censuses_needed }
 import ./leftovers { Countdown }
+import ./pauses
 import ./processes { Identity, Place, Processes, Tagged }
 import ./progress { StageLock }
 import ./records
@@ -97,6 +98,25 @@ fn Round.leftovers_of(edit self, id: Str, run: Run, launch: Launch, seen: Seen) 
   )
 }
 
+// The keeper does this too, but it may have been killed along with `scratch run`.
+fn Round.wake_if_abandoned(edit self, id: Str, run: Run, launch: Launch, seen: Seen) {
+  // Nothing is woken while `scratch run` is there to do it, and then only this run's processes.
+  claim before pauses.wake(_, own, _) {
+    processes.has_gone(process: launch.caller) returned true
+      and any Round.descendants_of(_, asked, _, _, _) returned some(found) {
+        asked == id and found == own
+      }
+  }
+
+  :seen(command) = processes.look(launch.command.pid) else return
+  if command.identity != launch.command or not command.is_paused { return }
+  if not processes.has_gone(launch.caller, run.place, @here) { return }
+
+  own = @descendants_of(id, run, launch, seen) else return
+  census = @census else panic("they were found in it")
+  pauses.wake(command.group, own, census.processes)
+}
+
 // The owners and the outcome for `list`, which may come just after the command's exit.
 pub fn Round.as_listed(edit self, id: Str, run: Run) -> (List<Identity>, Outcome) {
   launch = run.launch else return (run.owners, run.outcome)
@@ -161,7 +181,14 @@ fn Watch.check(
   }
 
   seen = see(id, run, launch, round.root, round.here)
-  if run.place == round.here and seen.has_command_gone { wake(launch) }
+  if run.place == round.here {
+    if seen.has_command_gone {
+      wake(launch)
+    } else {
+      round.wake_if_abandoned(id, run, launch, seen)
+    }
+  }
+
   @stop_leftovers(id, run, launch, seen, patience, edit round)
 
   var left = List<Identity>()

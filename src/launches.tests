@@ -315,3 +315,28 @@ test "no leftover is signaled once a share that races with its time has been acc
     expect listed_owners() == [80, 81, 82]
   })
 }
+
+test "a paused command is woken, with its group, just if nothing else is left to wake it" {
+  with_daemon(() => {
+    _ = launch()
+    for pid in [80, 81] { fork(command, pid) }
+    Processes.spawn(90)  // A stranger
+    strangers_group = each(command, 90)
+    Processes.running[90].group = strangers_group
+    for pid in [command, 80] { Processes.running[Pid(pid)].group = command }
+
+    (is_paused, is_stranger_paused) = (each(false, true), each(false, true))
+    for pid in [command, 80, 81] { Processes.running[Pid(pid)].is_paused = is_paused }
+    Processes.running[90].is_paused = is_stranger_paused
+    has_caller = each(false, true)
+    if not has_caller { Processes.exit(caller) }
+    if each(false, true) { Processes.exit(keeper) }
+    settle()
+
+    has_job = has_caller or (is_stranger_paused and strangers_group == command)
+    calls = Processes.signal.calls
+    woken = Set.of(calls.map(call => Int(call.args.process.pid))).keys().sorted()
+    expect woken == if is_paused and not has_job { [command, 80] } else { [] }
+    expect calls.all(call => call.args.kind is :cont)
+  })
+}

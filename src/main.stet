@@ -17,6 +17,7 @@ import ./keepers
 import ./launcher
 import ./launches
 import ./owners
+import ./pauses
 import ./policy { Percent, Policy }
 import ./proc_fs { ProcFs }
 import ./processes { Pid, Processes }
@@ -63,6 +64,7 @@ claim never uses Processes.signal except [
   keepers.serve,
   launcher.wait_for_end,
   launches.wake,
+  pauses.wake,
   launches.Watch.stop_leftovers,
 ]
 

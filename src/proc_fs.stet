@@ -122,7 +122,7 @@ fn parse_status(line: Str) -> Status? {
     // A process also shows as a zombie if its first thread has exited while others still work.
     has_exited: fields[0] == "Z" and fields[17] == "1",
     is_paused: fields[0] == "T",
-    leads_group: fields[2] == pid,
+    group: try fields[2].to_int(),
     is_in_foreground: fields[2] == fields[5],
   }
 }

@@ -19,7 +19,7 @@ fn show(pid: Int, state: Str = "S", threads: Int = 1, started: Int = 900) {
 fn owner_has_gone() -> Bool { processes.has_gone(owner, here, here) }
 
 test "a process's name can't pass for its other fields" (name: Text) {
-  running = Status { identity: owner, parent: 12, session: 14, has_exited: false }
+  running = Status { identity: owner, parent: 12, session: 14, has_exited: false, group: 13 }
   expect parse_status(stat_line(70, name, "S", 1, 900)) == running
   expect parse_status(stat_line(70, "{name}) Z 1 1 1\n(", "S", 1, 900)) == running
 }

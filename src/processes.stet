@@ -21,7 +21,7 @@ pub data Status {
   session: Int,
   has_exited: Bool,
   is_paused: Bool = false,
-  leads_group: Bool = false,
+  group: Int = 0,
   is_in_foreground: Bool = false,  // of its terminal, so that Ctrl-C reaches it
 }
 
@@ -73,7 +73,7 @@ pub fn is_paused(process: Identity) -> Bool {
 }
 
 pub fn leads_group(process: Identity) -> Bool {
-  look(process.pid) is :seen(status) and status.identity == process and status.leads_group
+  look(process.pid) is :seen(status) and status.identity == process and status.group == process.pid
 }
 
 // Looks for the process that a caller means by a number, which may be that of any of its threads.
