@@ -54,6 +54,7 @@
   reaches the command by itself. Those two reach it twice if they're sent to a job that it's still in.
 - A command that starts a process group, as `timeout` does, is passed Ctrl-C, Ctrl-Z, `fg` and the like.
   It can't ignore Ctrl-Z, and as in a script, it has to take the terminal before it can read from it.
+  But Ctrl-Z does nothing if `run` is in the group of the terminal's first process, as under `ssh -t`.
 - `run` is paused whenever the command is, and goes on when that does. A Ctrl-Z in the instant that
   `run` is busy with another signal, or waking from `fg`, can pause it though the command goes on.
 - Once `run` has been killed, a paused command isn't woken while something else in its job, such as the

@@ -172,6 +172,7 @@ fn wait_for_end(
     if kinds.is_empty() { break }
     for kind in kinds {
       match kind {
+        :tstp if has_no_shell(caller) => {}
         // A command that starts a group, as timeout does, leaves a job that it would have led.
         // With its parent in another session, the kernel wouldn't pause it for SIGTSTP.
         :term | :hup | :int | :quit | :tstp | :cont | :winch if processes.leads_group(command) =>
@@ -188,6 +189,12 @@ fn wait_for_end(
   }
 
   fail Refused { reason: "the command has ended, but its keeper was killed before it said how" }
+}
+
+// The group of a terminal's first process, as under `ssh -t`, is no shell's job. So Linux doesn't
+// pause it for Ctrl-Z, and there would be no `fg` to wake a command that was.
+fn has_no_shell(caller: Identity) -> Bool {
+  processes.look(caller.pid) is :seen(own) and own.is_in_foreground and own.group == own.session
 }
 
 // SIGTSTP is only caught during this wait. So Ctrl-Z doesn't pause this process if the command
