@@ -29,6 +29,16 @@ test "a mistaken request is refused with its reason" {
   })
 }
 
+test "a missing command is mistyped, and changes nothing" {
+  with_daemon(() => {
+    run = open_run(70)
+    listed = scratch("list")
+    result = run_command(each("run a", "helper {run}", "cleanup {run}") + each("", " --"))
+    expect result.exit_code == 2 and result.stderr.contains("a command is needed")
+    expect scratch("list") == listed
+  })
+}
+
 test "a caller whose process numbers aren't the daemon's is refused" {
   with_daemon(() => {
     Processes.callers_are_contained = true
