@@ -180,7 +180,7 @@ fn perform(action: Action) -> u8 {
 fn words_of(rest: cli.Rest) -> Words {
   var words = rest.texts()
   if words.first() == "--" { words.remove(0) }
-  Words.of(words) else fail Refused { reason: "a command is needed" }
+  Words.of(words) else fail cli.invalid("scratch", "a command is needed")
 }
 
 // The command is to run as it would have here, in this folder and with these variables.
@@ -203,6 +203,7 @@ pub fn run_command_line() -> u8 {
   action = cli.read<Action>("scratch") catch e { return cli.report(e) }
   perform(action) catch e {
     match e {
+      cli.Error(mistyped) => cli.report(mistyped)
       settings.Invalid(invalid) => io.report(2, "scratch: {invalid}")
       Refused(refused) => io.report(1, "scratch: {system.unquoted_line(refused.reason)}")
       error.Error(failure) => io.report(failure.exit_code(), "scratch: {failure}")
