@@ -59,8 +59,8 @@
   `run` is busy with another signal, or waking from `fg`, can pause it though the command goes on.
 - Once `run` has been killed, a paused command isn't woken while something else in its job, such as the
   calling script, is paused too. Linux may send it SIGHUP first, as to any paused job that loses its shell.
-- If a command that has been paused ends, what it leaves in its group is woken, unless the keeper is
-  killed with it. A descendant that has left the group stays paused.
+- If a command that leads a group ends and leaves its children paused there, that group is woken, unless
+  the keeper is killed with it. A descendant that has left the group stays paused.
 - The keeper leaves the caller's session by `setsid`, and `ps` shows it as `/proc/self/fd/0 keeper`. On a
   machine without that program, or if scratch's file can't be read, SIGKILL to the whole job kills it too.
 - A keeper isn't listed as an owner or stopped as a leftover, even an inner run's.

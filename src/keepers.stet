@@ -119,6 +119,11 @@ pub fn serve(root: Root, run: Str, command: Pid) {
       Processes.signal(caller, :cont)
     }
 
+    // If the command led a group, and was killed while that was paused, the rest have no job now.
+    if Exec.adopted() is :ok(orphans) and orphans.any(pid => group_if_paused(pid) == command) {
+      wake(command)
+    }
+
     while has_descendants() { _ = signals.next() else return }
     records.note(root, run, :emptied)
   })
@@ -127,7 +132,7 @@ pub fn serve(root: Root, run: Str, command: Pid) {
 // Meanwhile it tells `scratch run` when the command is paused, and wakes it when that goes on.
 // `fg` wakes both by itself, and then a SIGCONT from here could undo the next Ctrl-Z.
 //
-// The job ends with `scratch run` or with the command, and what was paused in it is then woken.
+// Once `scratch run` has been killed, nobody else would wake the command.
 fn wait_for_end(
   command: Pid,
   caller: Identity,
@@ -135,21 +140,14 @@ fn wait_for_end(
   signals: sockets.SignalQueue,
 ) -> Ending? {
   var was_paused = false, has_caller = true
-  var paused_in: Int? = none  // the command's group, when it was last seen paused
   loop {
-    if collect(command) is some(ending) {
-      if paused_in is some(group) { wake(group) }
-      return ending
-    }
+    if collect(command) is some(ending) { return ending }
 
     // In this order, a Ctrl-Z between the two can't look like a command that went on alone.
     is_caller_paused = processes.is_paused(caller)
-    var is_paused = false
-    if processes.look(command) is :seen(status) and status.is_paused {
-      (is_paused, paused_in) = (true, status.group)
-      if not has_caller { wake(status.group) }
-    }
-
+    paused_group = group_if_paused(command)
+    is_paused = paused_group is not none
+    if paused_group is some(group) and not has_caller { wake(group) }
     if is_paused and not is_caller_paused { Processes.signal(caller, :chld) }
     if was_paused and not is_paused and is_caller_paused { Processes.signal(caller, :cont) }
 
@@ -170,6 +168,11 @@ fn wait_for_end(
 fn wait_for_close(connection: net.Conn) -> Bool {
   var nothing = List<u8>()
   Net.read(connection, edit nothing, 1) is not :canceled
+}
+
+fn group_if_paused(pid: Int) -> Int? {
+  :seen(status) = processes.look(try Pid.of(pid)) else return none
+  if status.is_paused { status.group } else { none }
 }
 
 fn wake(group: Int) {

@@ -105,7 +105,7 @@ pub fn sweep() {
       tx.allow_when_full()
       state.sweep(rows_per_sweep)
     }) catch _ {
-      return
-    }  // The store logs why.
+      return  // The store logs why.
+    }
   }
 }

@@ -5,7 +5,6 @@ import itertools
 import os
 import signal
 import subprocess
-import time
 
 from harness import (
     PROGRAM, Shell, descendants_of, end, is_paused, is_running, let_daemon_look, parent_of, running, wait_for,
@@ -38,7 +37,6 @@ def paused_analysis(daemon, role, **job):
         os.kill(apart, signal.SIGSTOP)
         os.killpg(os.getpgid(command), signal.SIGSTOP)
         wait_for(lambda: all(map(is_paused, [command, worker, apart])))
-        time.sleep(0.2)
         yield run.pid, command, worker
         assert is_paused(apart)  # Whoever paused that can wake it.
     finally:
@@ -66,8 +64,8 @@ frozen = []
 jobs = [{"process_group": 0}, {"start_new_session": True}]
 endings = ["run", "run daemon", "run keeper", "keeper run", "run command daemon", "command daemon"]
 for role, job, ending in itertools.product(["leader", "member"], jobs, endings):
-    if role == "member" and "run" not in ending:
-        continue  # The job is still there, and is paused with the worker.
+    if role == "member" and "start_new_session" in job and "command" in ending:
+        continue  # No command is left, and without `run` the worker would stay paused too.
     with running() as daemon, paused_analysis(daemon, role, **job) as (run, command, worker):
         pids = {"run": run, "keeper": parent_of(command), "command": command}
         if "daemon" in ending:
