@@ -1,9 +1,7 @@
 # Notes
 
 ## Open questions
-- **What if a resumed command can't start?** Any other such run goes at once, which here would delete the
-  checkpoints (rule 6). So if the program is missing or isn't executable, RUN stays as it was. If that
-  only shows later, as for a script with no `#!` line, the new run has failed, with a new grace period.
+None.
 
 ## Rules that must always hold
 1. Nothing of my run is cleaned while one of its owners lives, or may live. Under `scratch run`, my
@@ -81,6 +79,8 @@
 - The folder for TMPDIR is no longer there if it was moved away, or if a link or another folder has its
   name. The run's other folders needn't be there.
 - What was marked to keep stays marked.
+- If the command's program is missing or isn't executable, RUN stays as it was. If it only shows later
+  that it can't start, as for a script with no `#!` line, the new run has failed, with a new grace period.
 - A run whose removal has begun is refused, even if that couldn't be saved and a restart lists it at
   `waiting` again. But if the disk couldn't even take an empty file then, it isn't, and files may be missing.
 - Killing `run` or the daemon just as a run is resumed leaves the folders with RUN, or with a new failed
@@ -146,6 +146,8 @@
   stay whole. A marked path of nearly that length may not be followed again for that run.
 - A disk counts as hung once a lookup has taken 3 s, and other removals pause that long as it's found.
   What a marked path has newly come to lead to beyond it, in another run's folder, isn't kept then.
+- Runs are removed one at a time, so others wait for one that has very many marks. Each removal also
+  follows every listed run's marked paths first.
 - What's kept stays where it is, and is then the user's to remove.
 - A run's grace period and its age count from when its last owner was found gone.
 - When space is short, a failed run doesn't wait for an older one that's still stopping or cleaning.

@@ -4,7 +4,7 @@ import os
 import signal
 from pathlib import Path
 
-from harness import PROGRAM, Shell, is_paused, let_daemon_look, parent_of, running, wait_for
+from harness import PROGRAM, Shell, is_paused, let_daemon_look, parent_of, running, status_of, wait_for
 
 READER = """
 import os, signal, sys
@@ -37,6 +37,8 @@ with running() as daemon:
 
     for setup in ["pass", "os.kill(os.getppid(), 9)"]:  # The second kills the keeper.
         shell.type(f"$S run dock -- python3 reader.py '{setup}'\n", "ready")
+        # Python puts off a handler until its read returns, if the signal comes just before that.
+        wait_for(lambda: status_of(daemon.listed()["owners"][0])[0] == "S")
         shell.type("\x03", "interrupted")
         for _ in range(2):
             assert b"Stopped" in shell.type("\x1a", "prompt> ")
