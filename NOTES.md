@@ -47,7 +47,9 @@ None.
   script. `$?` is 130.
 - Killing `run` or the daemon in the moment before the command starts can leave an empty socket or a
   tiny file in .daemon. Killing `run` then can also leave a failed run in which nothing ran.
-- The command doesn't inherit an ignored SIGPIPE or blocked signals.
+- Options go before NAME. One that comes after it is taken for the command.
+- The command doesn't inherit blocked signals, or an ignored SIGPIPE, SIGCHLD or SIGXFSZ.
+- `time scratch run ...` leaves out the command's CPU time and memory.
 - `run` drops every signal that it can catch but SIGTERM and SIGHUP, since one that's sent to the job
   reaches the command by itself. Those two reach it twice if they're sent to a job that it's still in.
 - A command that starts a process group, as `timeout` does, is passed Ctrl-C, Ctrl-Z, `fg` and the like.
@@ -91,6 +93,8 @@ None.
 - Each helper has a guardian, which `ps` shows as `/proc/self/exe guardian`. It's the parent of the
   helper and of all its orphans, outlives the daemon, and exits after the last of them. If it gets
   SIGKILL, a descendant that has been orphaned, started a session and wiped its variables escapes.
+- Each helper that has exited leaves a zombie until its run ends.
+- `cleanup` accepts a program that's missing, and that command fails when its turn comes.
 - A descendant whose SCRATCH_STARTED_FOR has the form of another run's id isn't stopped. Its guardian is
   ended once nothing else is seen under it, as it is if a helper started the daemon itself.
 - Without a guardian, as for an earlier build's helper, descendants are found by their parent, their
@@ -128,6 +132,7 @@ None.
 - What a path names or leads to when it's marked also stays if it, or a folder above it, is renamed or
   moved within that run's folders before the removal begins. The old path stays marked too. A marked
   link that was moved keeps what it leads to from there, within that run's folders.
+- A file that only comes to a marked path after the marking isn't followed if it's then moved.
 - A copy isn't marked, and another hard link stays. A later file with a deleted one's inode goes, if
   both have a time of birth. That can't be read for a pipe, a socket, an unreadable file or a link,
   so a later one of the same kind stays, though a link only if it has the same target.
@@ -136,8 +141,10 @@ None.
 - As a run's removal begins, each link at any depth in a kept folder keeps what it would if it were
   marked itself, within that run's folders. If it leads to a folder there, that one's links count too.
   A dead link or a loop just stays. No mount, and no folder outside the run's, is searched for links.
-- A folder that's closed to its owner is opened for that search, and gets its mode back unless the
-  search is interrupted there.
+- A folder that's closed to its owner is opened to look for links and marked files, and gets its mode
+  back unless that's interrupted there. But no link is followed through it, so after `chmod 0 "$TMPDIR"`
+  a link in a kept folder loses its target.
+- A read-only or closed folder above something that's kept is left open to its owner.
 - A marked path is followed when it's marked, and again as each run's removal begins, for as long as
   a run that it has led through is listed. What it led to at the marking stays too. If a disk's error
   stops it being followed, or a disk on its way hangs, just those runs' removals wait, at `removing`.
