@@ -1,10 +1,11 @@
 import exec { Script }
 import net
 import tasks
-import server/scenarios { kill, main_host, move_clock, send_sigterm, set_disk_fault, wait }
+import server/scenarios { kill, main_host, send_sigterm, set_disk_fault, wait }
 import ./processes { Processes }
 import ./scene {
-  FakeProcesses, add_data, exists, open_run, scratch, settle, stage_of, start_daemon, with_daemon,
+  FakeProcesses, add_data, daemon_root, exists, open_run, scratch, settle, stage_of, start_daemon,
+  with_daemon,
 }
 
 with scenarios, Processes = FakeProcesses.new()
@@ -82,7 +83,7 @@ fn stop_daemon(is_held_up: Bool) {
   if not is_held_up { return send_sigterm() }
   _ = tasks.all(
     () => main_host().run_function(() => {
-      connection = net.connect_at(Root.new("/scratch").socket()) catch e { panic("{e}") }
+      connection = net.connect_at(daemon_root().socket()) catch e { panic("{e}") }
       _ = Net.write(connection, "\{")
       _ = tasks.sleep(5s)
     }),

@@ -1,11 +1,9 @@
 // Compares the whole daemon with a plain model of the rules, over generated histories.
 import exec { Script }
 import server/scenarios { kill, main_host, move_clock, power_loss, run_command }
-import ./client
-import ./records
 import ./scene {
-  FakeProcesses, add_data, exists, folder_of, open_run, scratch, settle, stage_of, start_daemon,
-  with_daemon,
+  FakeProcesses, add_data, exists, folder_of, note, open_run, scratch, send_launch, set_free_bytes,
+  settle, stage_of, start_daemon, start_helper, succeed, with_daemon,
 }
 
 with scenarios, Processes = FakeProcesses.new()
@@ -56,7 +54,7 @@ data ModelRun {
 fn begin(who: Who, naming: Naming) -> ModelRun {
   Processes.spawn(who.pid)
   id = scratch("open dock {number_of(who, naming)}")
-  helper = Pid.of(scratch("helper {id} server").to_int() else 0) else panic("it prints a number")
+  helper = start_helper(id)
   _ = scratch("cleanup {id} release {id}")
   ModelRun { id, first_id: id, file: add_data(id), helper, owners: Set.of([who]) }
 }
@@ -65,19 +63,6 @@ fn begin(who: Who, naming: Naming) -> ModelRun {
 fn ask(command: Str, allowed: Bool) -> Bool {
   expect run_command(command).exit_code == if allowed { 0 } else { 1 }
   allowed
-}
-
-// One process plays the command, its keeper and `scratch run`. Returns the new id and its TMPDIR.
-fn resume(run: Str, pid: Pid) -> (Text, Text?)? {
-  id = protocol.RunId.of(protocol.make_unique("dock")) else panic("that makes an id")
-  request = protocol.Launch { run: id, command: pid, keeper: pid, caller: pid, resume: run }
-  main_host().run_function(() => {
-    reply = client.ask(client.connect(Root.new("/scratch")), :launch(request)) catch _ {
-      return none
-    }
-
-    (Text(id), reply.path)
-  })
 }
 
 fn play(event: Event, edit runs: List<ModelRun>) {
@@ -96,10 +81,7 @@ fn play(event: Event, edit runs: List<ModelRun>) {
       if ask("done {run.id}", not run.owners.is_empty()) { run.said_done = true }
 
       // A resumed run only succeeds by its command's exit.
-      if run.id != run.first_id and not run.owners.is_empty() {
-        main_host()
-          .run_function(() => records.note(Root.new("/scratch"), run.id, :succeeded, durable: true))
-      }
+      if run.id != run.first_id and not run.owners.is_empty() { note(run.id, :succeeded) }
     }
     :say_failed(who) => {
       edit run = runs[Int(who)]
@@ -112,9 +94,14 @@ fn play(event: Event, edit runs: List<ModelRun>) {
     :resume(who, process) => {
       edit run = runs[Int(who)]
       allowed = run.owners.is_empty() and not run.is_removed and Processes.running.has(process.pid)
-      resumed = resume(run.id, process.pid)
-      expect (resumed is not none) == allowed
-      (id, tmpdir) = resumed else return
+
+      // One process plays the command, its keeper and `scratch run`.
+      pid = process.pid
+      id = protocol.RunId.of(protocol.make_unique("dock")) else panic("that makes an id")
+      request = protocol.Launch { run: id, command: pid, keeper: pid, caller: pid, resume: run.id }
+      reply = send_launch(request)
+      expect (reply is :accepted(_)) == allowed
+      :accepted(tmpdir) = reply else return
       expect tmpdir == folder_of(run.file) and stage_of(run.id) == "forgotten"
       (run.id, run.owners, run.hours_since_end) = (id, Set.of([process]), 0)
       (run.said_done, run.said_failed) = (false, false)
@@ -126,9 +113,9 @@ fn play(event: Event, edit runs: List<ModelRun>) {
       }
     }
     :run_short => {
-      main_host().edit_disk(disk => disk.free_bytes = 50_000_000)
+      set_free_bytes(50_000_000)
       settle()
-      main_host().edit_disk(disk => disk.free_bytes = 900_000_000)
+      set_free_bytes(900_000_000)
       for edit run in runs { run.is_removed = run.owners.is_empty() }
     }
     :restart | :cut_power => {
@@ -156,7 +143,7 @@ fn check(edit run: ModelRun) {
 test "helpers, commands and files go just when the rules say" (history: History, naming: Naming) {
   set_time_limit(120s)
   with_daemon(() => {
-    for program in ["server", "release"] { Exec.register(program, Script {}) }
+    Exec.register("release", Script {})
     var runs = Who.all.map(who => begin(who, naming))
 
     // Every history ends with both runs cleaned up.
@@ -197,10 +184,8 @@ test "however many runs are stuck, and at whichever stage, one that isn't is cle
     settle()
     run = open_run(70)
     data = add_data(run)
-    _ = scratch("done {run}")
-    Processes.exit(70)
-    settle()
-    expect not exists(data) and stage_of(run) == "forgotten"
+    succeed(run, 70)
+    expect not exists(data)
     expect scratch("list").count(" {stage} ") == scratch("list").count("stuck-")
   })
 }

@@ -4,15 +4,10 @@ import tasks
 import server/scenarios { kill, power_loss, run_command, set_disk_fault, wait }
 import ./scene {
   FakeProcesses, add_data, exists, open_run, refusal, scratch, settle, stage_of, start_daemon,
-  with_daemon,
+  start_helper, with_daemon,
 }
 
 with scenarios, Processes = FakeProcesses.new()
-
-fn start_helper(run: Str) -> Pid {
-  Exec.register("server", Script {})
-  Pid.of(scratch("helper {run} server --port 1").to_int() else 0) else panic("it prints a number")
-}
 
 test "a helper that ignores SIGTERM is killed after its time, and only then do its folders go" {
   with_daemon(() => {

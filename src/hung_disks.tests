@@ -2,12 +2,12 @@
 import io
 import system
 import unix
-import server/scenarios { checkpoint, main_host, set_disk_fault, start_command, wait, write_file }
+import server/scenarios { checkpoint, set_disk_fault, start_command, wait, write_file }
 import ./main
 import ./processes { Processes }
 import ./scene {
-  FakeProcesses, add_data, exists, folder_of, open_run, point, rename, scratch, settle, stage_of,
-  start_daemon,
+  FakeProcesses, add_data, exists, folder_of, open_run, point, rename, scratch, set_free_bytes,
+  settle, stage_of, start_daemon, succeed,
 }
 
 with scenarios, Processes = FakeProcesses.new()
@@ -117,7 +117,7 @@ test "however a disk that hangs is reached, it holds up no other run, and nothin
 
     wait(1s)
     Processes.exit(71)
-    if not has_succeeded { main_host().edit_disk(disk => disk.free_bytes = 50_000_000) }
+    if not has_succeeded { set_free_bytes(50_000_000) }
     wait(12s)
 
     // Only a run's own search comes to such a link, and each finds a new place that hangs.
@@ -148,10 +148,7 @@ test "a disk that hangs is asked no more often as time goes by" {
     later = checkpoint()
     for _ in 0..5 {
       other = open_run(71)
-      _ = scratch("done {other}")
-      Processes.exit(71)
-      settle()
-      expect stage_of(other) == "forgotten"
+      succeed(other, 71)
       wait(2m)
     }
 

@@ -5,10 +5,9 @@ import server/scenarios { main_host, stored_rows, write_file }
 import ./client
 import ./processes { Processes }
 import ./protocol
-import ./root { Root }
 import ./scene {
-  FakeProcesses, add_data, exists, folder_of, open_run, point, rename, scratch, settle, stage_of,
-  start_daemon, with_daemon,
+  FakeProcesses, add_data, daemon_root, exists, folder_of, open_run, point, rename, scratch, settle,
+  stage_of, start_daemon, succeed, with_daemon,
 }
 
 with scenarios, Processes = FakeProcesses.new()
@@ -16,7 +15,7 @@ with scenarios, Processes = FakeProcesses.new()
 // Marks a path by this many of the longest spellings that are accepted.
 fn mark_at_length(path: Str, count: Int) {
   main_host().run_function(() => {
-    connection = client.connect(Root.new("/scratch")) catch e { panic("{e}") }
+    connection = client.connect(daemon_root()) catch e { panic("{e}") }
     var size = 8200, marked = 0
     while marked < count {
       size -= 1
@@ -63,13 +62,8 @@ fn check_finished(count: Int, width: Int, depth: Int, is_own: Bool, is_marked_fi
     lead_through(link, folders, depth)
     if not is_marked_first { mark_at_length(link, count) }
 
-    for (id, owner) in [(run, 70), (other, 71)] {
-      _ = scratch("done {id}")
-      Processes.exit(owner)
-      settle()
-      expect stage_of(id) == "forgotten"
-    }
-
+    succeed(run, 70)
+    succeed(other, 71)
     expect not exists(junk)
     main_host().run_function(() => {
       expect (io.read_text(system.any_path(link)) catch e { "{e}" }) == "result"

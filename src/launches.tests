@@ -2,15 +2,13 @@
 import exec { Script }
 import sim
 import tasks
-import server/scenarios {
-  kill, main_host, move_clock, power_loss, run_command, set_disk_fault, wait,
-}
-import ./client
+import server/scenarios { kill, move_clock, power_loss, run_command, set_disk_fault, wait }
 import ./processes { Pid, Processes }
 import ./protocol { Linger }
 import ./records { Fact }
 import ./scene {
-  FakeProcesses, add_data, exists, scratch, settle, stage_of, start_daemon, with_daemon,
+  FakeProcesses, add_data, exists, note, scratch, send_launch, settle, stage_of, start_daemon,
+  start_helper, with_daemon,
 }
 
 with scenarios, Processes = FakeProcesses.new()
@@ -19,14 +17,7 @@ const id = "dock-0123456789ab"
 const caller = 70
 const keeper = 71
 const command = 72
-
-fn ask_to_launch(linger: Linger? = none) -> Bool {
-  request = protocol.Launch { run: id, command, keeper, caller, linger }
-  main_host().run_function(() => {
-    client.send(Root.new("/scratch"), :launch(request)) catch _ { return false }
-    true
-  })
-}
+const request = protocol.Launch { run: id, command, keeper, caller }
 
 // Returns the path of a file in the run's folder.
 fn launch(linger: Linger? = none) -> Text {
@@ -34,24 +25,20 @@ fn launch(linger: Linger? = none) -> Text {
   Processes.spawn(keeper)
   Processes.fork(caller, command)
   Processes.running[command].parent = keeper
-  expect ask_to_launch(linger)
+  expect send_launch(protocol.Launch { ..request, linger }) is :accepted(none)
   add_data(id)
 }
 
 fn fork(parent: Int, child: Int) { Processes.fork(Pid(parent), Pid(child)) }
 
-fn note(fact: Fact) {
-  main_host().run_function(() => records.note(Root.new("/scratch"), id, fact, durable: true))
-}
-
 fn end_command(fact: Fact) {
   Processes.exit(command)
-  note(fact)
+  note(id, fact)
   Processes.exit(caller)
 }
 
 fn end_keeper() {
-  note(:emptied)
+  note(id, :emptied)
   Processes.exit(keeper)
 }
 
@@ -121,7 +108,7 @@ test "if the keeper is killed, the run waits for its caller to note the exit" {
     settle()
     expect is_listed_as("in_use unreported")
     is_noted = each(false, true)
-    if is_noted { note(:succeeded) }
+    if is_noted { note(id, :succeeded) }
     Processes.exit(caller)
     settle()
     expect if is_noted { not exists(data) } else { is_listed_as("waiting failed") }
@@ -131,7 +118,7 @@ test "if the keeper is killed, the run waits for its caller to note the exit" {
 test "a run whose command never started gets no grace period" {
   with_daemon(() => {
     data = launch()
-    note(:unstarted)
+    note(id, :unstarted)
     end_command(:failed)
     end_keeper()
     settle()
@@ -141,9 +128,8 @@ test "a run whose command never started gets no grace period" {
 
 test "the command is listed while it lives, and then each descendant, but no helper or stranger" {
   with_daemon(() => {
-    Exec.register("server", Script {})
     _ = launch()
-    _ = scratch("helper {id} server")
+    _ = start_helper(id)
     for (parent, child) in [(keeper, 80), (80, 81), (caller, 82)] { fork(parent, child) }
     Processes.run_variables[82] = id
     expect listed_owners() == [command]
@@ -160,9 +146,8 @@ test "the command is listed while it lives, and then each descendant, but no hel
 
 test "without its keeper, a run is held by what has its variable or was ever found below that" {
   with_daemon(() => {
-    Exec.register("server", Script {})
     data = launch()
-    helper = Pid.of(scratch("helper {id} server").to_int() else 0) else panic("it prints a number")
+    helper = start_helper(id)
     Processes.tags[helper] = id
     for (parent, child) in [(keeper, 80), (80, 81), (command, 82), (helper, 83)] {
       fork(parent, child)
@@ -207,7 +192,8 @@ test "without its keeper, a run is held while /proc can't be listed" {
 test "an id can't be used twice" {
   with_daemon(() => {
     _ = launch()
-    expect not ask_to_launch() and is_listed_as("in_use unreported")
+    expect send_launch(request) == :refused("that id is taken")
+      and is_listed_as("in_use unreported")
   })
 }
 
@@ -263,9 +249,8 @@ test "a leftover is stopped when its time is up, and never before" (
 
 test "a leftover that ignores SIGTERM is killed before the helpers stop, even on a failing disk" {
   with_daemon(() => {
-    Exec.register("server", Script {})
     data = launch(0s)
-    _ = scratch("helper {id} server")
+    _ = start_helper(id)
     fork(keeper, 80)
     Processes.ignored_signals = [:term]
     end_command(:succeeded)

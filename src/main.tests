@@ -1,9 +1,7 @@
 import file_details
 import sockets
 import server/scenarios { kill, power_loss, run_command }
-import ./scene {
-  FakeProcesses, open_run, refusal, scratch, settle, stage_of, start_daemon, with_daemon,
-}
+import ./scene { FakeProcesses, open_run, refusal, scratch, stage_of, start_daemon, with_daemon }
 
 with scenarios, Processes = FakeProcesses.new()
 

@@ -4,8 +4,8 @@ import system
 import server/scenarios { main_host, power_loss, write_file }
 import ./processes { Processes }
 import ./scene {
-  FakeProcesses, exists, open_run, point, rename, scratch, settle, stage_of, start_daemon,
-  with_daemon,
+  FakeProcesses, exists, open_run, point, rename, scratch, set_free_bytes, settle, stage_of,
+  start_daemon, succeed, with_daemon,
 }
 
 with scenarios, Processes = FakeProcesses.new()
@@ -79,16 +79,11 @@ test "each link in a kept folder opens what it did, and no other file is left" (
 
     kept = kept_by(marked, tops)
     opened = kept.map(site => real_path("{site.path(tops)}/link"))
-    _ = scratch("done {run}")
-    Processes.exit(70)
-    settle()
-    expect stage_of(run) == "forgotten"
+    succeed(run, 70)
     expect kept.map(site => real_path("{site.path(tops)}/link")) == opened
 
     // A link keeps nothing of another run's.
-    _ = scratch("done {other}")
-    Processes.exit(71)
-    settle()
+    succeed(other, 71)
     for site in Site.all {
       file = "{site.path(tops)}/data"
       is_wanted = site is not :others and (kept.has(site) or opened.has(file))
@@ -169,7 +164,7 @@ test "a marked file stays wherever it's moved, as does one at a marked path, and
     }
 
     Processes.exit(70)
-    main_host().edit_disk(disk => disk.free_bytes = 50_000_000)
+    set_free_bytes(50_000_000)
     settle()
     expect stage_of(run) == "forgotten"
 

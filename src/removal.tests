@@ -3,13 +3,12 @@ import sim
 import system
 import tasks
 import server/scenarios {
-  checkpoint, kill, main_host, move_clock, power_loss, run_command, set_disk_fault, wait,
-  write_file,
+  kill, main_host, move_clock, power_loss, run_command, set_disk_fault, wait, write_file,
 }
 import ./processes { Processes }
 import ./scene {
-  FakeProcesses, add_data, exists, folder_of, move_into, open_run, point, refusal, scratch, settle,
-  stage_of, start_daemon, with_daemon,
+  FakeProcesses, add_data, exists, folder_of, move_into, open_run, point, refusal, scratch,
+  set_free_bytes, settle, stage_of, start_daemon, succeed, with_daemon,
 }
 
 with scenarios, Processes = FakeProcesses.new()
@@ -137,8 +136,6 @@ test "whatever fails, a folder that was handed out stays with its owner, and goe
   })
 }
 
-fn set_free_bytes(bytes: Int) { main_host().edit_disk(disk => disk.free_bytes = bytes) }
-
 test "a run that's killed while the disk is full is still cleaned up" {
   with_daemon(() => {
     run = open_run(70)
@@ -159,7 +156,7 @@ test "when space is short, the oldest failed runs go until there's enough, and n
       settle()
     }
 
-    set_free_bytes(98_500_000)  // The disk has a billion.
+    set_free_bytes(98_500_000)
     settle()
     expect files.map(file => exists(file)) == [true, false, true, false]
     set_free_bytes(1_000_000)
@@ -223,13 +220,6 @@ test "a mark that races with the removal is either refused or honored" {
     settle()
     expect exists(data) == (result.exit_code == 0)
   })
-}
-
-fn succeed(run: Str, owner: processes.Pid) {
-  _ = scratch("done {run}")
-  Processes.exit(owner)
-  settle()
-  expect stage_of(run) == "forgotten"
 }
 
 test "a run's folder that was moved into another's is left alone, in use or in its grace period" {

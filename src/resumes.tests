@@ -5,12 +5,11 @@ import tasks
 import server/scenarios {
   kill, main_host, move_clock, power_loss, run_command, set_disk_fault, wait, write_file,
 }
-import ./client
 import ./processes { Pid, Processes }
 import ./records { Fact }
 import ./scene {
-  FakeProcesses, add_data, exists, folder_of, open_run, point, rename, scratch, settle, stage_of,
-  start_daemon, with_daemon,
+  FakeProcesses, Launched, add_data, exists, folder_of, note, open_run, point, rename, scratch,
+  send_launch, set_free_bytes, settle, stage_of, start_daemon, with_daemon,
 }
 
 with scenarios, Processes = FakeProcesses.new()
@@ -21,25 +20,14 @@ type Attempt = Int where 0 <= it <= 9
 fn id_of(attempt: Attempt) -> Text { "dock-00000000000{attempt}" }
 fn pids_of(attempt: Attempt) -> [Pid; 3] { [100 + attempt, 110 + attempt, 120 + attempt] }
 
-// Returns the path that the daemon gives for TMPDIR, or else why it didn't.
-fn launch(attempt: Attempt, resume: Text? = none) -> Text {
+fn launch(attempt: Attempt, resume: Text? = none) -> Launched {
   for pid in pids_of(attempt) { Processes.spawn(pid) }
   [command, keeper, caller] = pids_of(attempt)
-  request = protocol.Launch { run: id_of(attempt), command, keeper, caller, resume }
-  main_host().run_function(() => {
-    (client.ask(client.connect(Root.new("/scratch")), :launch(request)).path else "") catch e {
-      if e is Refused(refused) { refused.reason } else { "no reply" }
-    }
-  })
+  send_launch(protocol.Launch { run: id_of(attempt), command, keeper, caller, resume })
 }
 
 fn end(attempt: Attempt, fact: Fact) {
-  main_host().run_function(() => {
-    for noted in [fact, :emptied] {
-      records.note(Root.new("/scratch"), id_of(attempt), noted, durable: true)
-    }
-  })
-
+  for noted in [fact, :emptied] { note(id_of(attempt), noted) }
   for pid in pids_of(attempt) { Processes.exit(pid) }
   settle()
 }
@@ -78,12 +66,12 @@ test "a resumed run has the folders, TMPDIR and marks, and no cleanup command is
     Processes.boot = each("monday", "tuesday")
     start_daemon()
 
-    expect launch(1, resume: first) == m
+    expect launch(1, resume: first) == :accepted(m)
     expect holders() == [(folder_of(other_data), other)] + [a, m, z].map(it => (it, id_of(1)))
     expect stage_of(first) == "forgotten" and stage_of(id_of(1)) == "in_use"
     expect not ["log", "record"].any(kind => exists("/scratch/.daemon/{first}.{kind}"))
     end(1, :failed)
-    expect launch(2, resume: id_of(1)) == m
+    expect launch(2, resume: id_of(1)) == :accepted(m)
     expect [m, a, z].all(folder => exists("{folder}/data"))
 
     end(2, :succeeded)
@@ -100,10 +88,10 @@ test "a run from open gives its first listed folder as TMPDIR, which then stays 
     first = scratch("folder {run} m")
     Processes.exit(70)
     settle()
-    expect launch(1, resume: run) == first
+    expect launch(1, resume: run) == :accepted(first)
     _ = scratch("folder {id_of(1)} a")
     end(1, :failed)
-    expect launch(2, resume: id_of(1)) == first
+    expect launch(2, resume: id_of(1)) == :accepted(first)
   })
 }
 
@@ -126,7 +114,7 @@ test "the old grace period doesn't touch a resumed run's folders, and they get a
 
 fn expect_refusal(run: Str, reason: Str) {
   listed = scratch("list")
-  expect launch(9, resume: run) == reason
+  expect launch(9, resume: run) == :refused(reason)
   expect scratch("list") == listed and not exists("/scratch/.daemon/{id_of(9)}.record")
 }
 
@@ -194,7 +182,7 @@ test "a run is refused if its TMPDIR has gone or been replaced, but not if anoth
     if gone == tmpdir {
       expect_refusal(id_of(0), "that run's folder {tmpdir} is no longer there")
     } else {
-      expect launch(1, resume: id_of(0)) == tmpdir
+      expect launch(1, resume: id_of(0)) == :accepted(tmpdir)
     }
   })
 }
@@ -205,7 +193,7 @@ test "a resumed run whose command never started has failed, and can be resumed i
     _ = launch(1, resume: run)
     end(1, :unstarted)
     expect scratch("list").starts_with("{id_of(1)} waiting failed ") and exists(data)
-    expect launch(2, resume: id_of(1)) == folder_of(data)
+    expect launch(2, resume: id_of(1)) == :accepted(folder_of(data))
   })
 }
 
@@ -221,8 +209,8 @@ test "of several that resume a run as its grace period ends, at most one gets it
     })
 
     wait(20s)
-    if replies.find(folder_of(data)) is some(winner) {
-      expect replies.count(reply => reply == "there's no such run") == 2
+    if replies.find(:accepted(folder_of(data))) is some(winner) {
+      expect replies.count(reply => reply == :refused("there's no such run")) == 2
       expect holders() == [(folder_of(data), id_of(Attempt(winner)))] and exists(data)
     } else {
       expect is_due and scratch("list") == "" and not exists(data)
@@ -243,7 +231,8 @@ test "a run that's chosen for removal while its handover is being saved isn't re
     )
 
     wait(20s)
-    expect reply == folder_of(data) and holders() == [(reply, id_of(1))] and exists(data)
+    expect reply == :accepted(folder_of(data))
+    expect holders() == [(folder_of(data), id_of(1))] and exists(data)
   })
 }
 
@@ -255,7 +244,7 @@ test "a mark that's being followed as its run is resumed is accepted, and holds"
       () => run_command("keep {data}"),
       () => {
         wait(1s)
-        expect launch(1, resume: run) == folder_of(data)
+        expect launch(1, resume: run) == :accepted(folder_of(data))
         set_disk_fault(:ok)
       },
     )
@@ -279,7 +268,7 @@ test "whatever fails during a resume, one run has all the folders, and they go i
     expect holders() == files.map(file => (folder_of(file), holder))
     expect scratch("list").count("dock-") == 1 and files.all(file => exists(file))
     for at, reply in replies {
-      if reply == folder_of(files[0]) { expect holder == id_of(Attempt(at + 1)) }
+      if reply == :accepted(folder_of(files[0])) { expect holder == id_of(Attempt(at + 1)) }
     }
 
     for attempt in [1, 2] { end(attempt, :failed) }
@@ -301,12 +290,12 @@ test "a run whose removal began while nothing could be saved is refused after a 
     settle()
 
     set_disk_fault(:full)
-    main_host().edit_disk(disk => disk.free_bytes = 0)
+    set_free_bytes(0)
     wait(20s)
     expect not exists(data)
     kill()
     set_disk_fault(:ok)
-    main_host().edit_disk(disk => disk.free_bytes = 1_000_000_000)
+    set_free_bytes(1_000_000_000)
     start_daemon()
     settle()
     expect_refusal(run, "that run's removal has begun")

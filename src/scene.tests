@@ -1,13 +1,16 @@
 // Helpers that run the daemon and its commands on a simulated machine, with made-up processes.
+import exec { Script }
 import file_details
 import io
 import system
 import unix
-import server/scenarios {
-  CommandResult, becomes_true, read_file, run_command, start, wait, write_file,
-}
+import server/scenarios { becomes_true, main_host, read_file, run_command, start, wait, write_file }
+import ./client
 import ./main
 import ./processes { Identity, Pid, Place, Processes, Status, Tagged }
+import ./protocol { Refused }
+import ./records { Fact }
+import ./root { Root }
 
 with scenarios, Processes = FakeProcesses.new()
 
@@ -145,6 +148,9 @@ pub fn with_daemon(scene: fn()) {
   )
 }
 
+// The SCRATCH_ROOT of `with_daemon`.
+pub fn daemon_root() -> Root { Root.new("/scratch") }
+
 pub fn start_daemon() {
   start([])
   expect becomes_true(10s, () => run_command("list").exit_code == 0)
@@ -170,6 +176,36 @@ pub fn open_run(owner: Pid) -> Text {
   scratch("open dock {owner}")
 }
 
+// What the daemon says to a launch. It only names a folder if the run resumes another.
+pub type Launched = accepted(tmpdir: Text?) | refused(reason: Text) | no_reply
+
+// Sends the request that `scratch run` would. The test has to play the processes that it names.
+pub fn send_launch(request: protocol.Launch) -> Launched {
+  main_host().run_function(() => {
+    Launched.accepted(client.ask(client.connect(daemon_root()), :launch(request)).path) catch e {
+      if e is Refused(refused) { :refused(refused.reason) } else { :no_reply }
+    }
+  })
+}
+
+// Notes a fact in a run's record, as its keeper would.
+pub fn note(run: Str, fact: Fact) {
+  main_host().run_function(() => records.note(daemon_root(), run, fact, durable: true))
+}
+
+pub fn start_helper(run: Str) -> Pid {
+  Exec.register("server", Script {})
+  Pid.of(scratch("helper {run} server --port 1").to_int() else 0) else panic("it prints a number")
+}
+
+// Ends a run as a success, and expects it to be cleaned up.
+pub fn succeed(run: Str, owner: Pid) {
+  _ = scratch("done {run}")
+  Processes.exit(owner)
+  settle()
+  expect stage_of(run) == "forgotten"
+}
+
 pub fn stage_of(run: Str) -> Text {
   for line in scratch("list").lines() {
     if line.words().list() is [id, stage, ..] and id == run { return stage }
@@ -180,6 +216,9 @@ pub fn stage_of(run: Str) -> Text {
 
 // Lets the daemon finish all that doesn't have to wait.
 pub fn settle() { wait(5s) }
+
+// The disk has a billion bytes.
+pub fn set_free_bytes(bytes: Int) { main_host().edit_disk(disk => disk.free_bytes = bytes) }
 
 // Makes a folder with a file in it, and returns the file's path.
 pub fn add_data(run: Str) -> Text {
@@ -200,14 +239,14 @@ pub fn move_into(moving: Str, staying: Str) -> Text {
 }
 
 pub fn rename(from: Str, to: Str) {
-  scenarios.main_host().run_function(() => {
+  main_host().run_function(() => {
     io.rename(system.any_path(from), system.any_path(to)) catch e { panic("{e}") }
   })
 }
 
 // Makes a link, in place of any that has its name.
 pub fn point(link: Str, at: Str) {
-  scenarios.main_host().run_function(() => {
+  main_host().run_function(() => {
     {
       io.remove(system.any_path(link))
       file_details.make_symlink(system.any_path(at), system.any_path(link))
