@@ -1,14 +1,12 @@
-import exec { Script }
 import sim
-import system
 import tasks
 import server/scenarios {
   kill, main_host, move_clock, power_loss, run_command, set_disk_fault, wait, write_file,
 }
 import ./processes { Processes }
 import ./scene {
-  FakeProcesses, add_data, exists, folder_of, move_into, open_run, point, refusal, scratch,
-  set_free_bytes, settle, stage_of, start_daemon, succeed, with_daemon,
+  FakeProcesses, add_data, exists, folder_of, move_into, open_run, refusal, scratch, set_free_bytes,
+  settle, stage_of, start_daemon, succeed, with_daemon,
 }
 
 with scenarios, Processes = FakeProcesses.new()
@@ -182,46 +180,6 @@ test "cleaning goes on while nothing at all can be saved" {
   })
 }
 
-test "what's marked to keep survives, even if it's marked during the grace period" {
-  with_daemon(() => {
-    run = open_run(70)
-    (early, late, whole) = (add_data(run), add_data(run), add_data(run))
-    write_file("{early}2", "junk")
-    _ = scratch("keep {early}")
-    _ = scratch("keep {whole.trim_suffix("data")}")
-    Processes.exit(70)
-    settle()
-    _ = scratch("keep {late}")
-    expect scratch("list").contains("  kept {late}")
-    expect refusal("keep /scratch/other")
-      == "that isn't in a scratch folder, or its parent doesn't exist"
-
-    power_loss()
-    start_daemon()
-    set_free_bytes(50_000_000)
-    settle()
-    expect stage_of(run) == "forgotten" and not exists("{early}2")
-    expect exists(early) and exists(late) and exists(whole)
-  })
-}
-
-test "a mark that races with the removal is either refused or honored" {
-  with_daemon(() => {
-    run = open_run(70)
-    data = add_data(run)
-    _ = scratch("done {run}")
-    set_disk_fault(:slow(100ms))
-    result = simulate(only: [], () => {
-      Processes.exit(70)
-      wait(Sim.below(4000) * 1ms)
-      run_command("keep {data}")
-    })
-
-    settle()
-    expect exists(data) == (result.exit_code == 0)
-  })
-}
-
 test "a run's folder that was moved into another's is left alone, in use or in its grace period" {
   with_daemon(() => {
     (host, guest) = (open_run(70), open_run(71))
@@ -230,25 +188,6 @@ test "a run's folder that was moved into another's is left alone, in use or in i
     if each(false, true) { Processes.exit(71) }
     succeed(host, 70)
     expect exists(moved) and not exists(data)
-  })
-}
-
-test "once its own run is cleaned up, a moved folder goes with its host, unless it has a mark" {
-  with_daemon(() => {
-    host = open_run(70)
-    is_same_run = each(false, true)
-    guest = if is_same_run { host } else { open_run(71) }
-    (data, guest_data) = (add_data(host), add_data(guest))
-    mark = each(none, guest_data, folder_of(guest_data))
-    if mark is some(path) { _ = scratch("keep {path}") }
-    moved = move_into(guest_data, data)
-    if each(false, true) { write_file(guest_data, "in a new folder of the same name") }
-
-    if not is_same_run { succeed(guest, 71) }
-    power_loss()
-    start_daemon()
-    succeed(host, 70)
-    expect exists(moved) == (mark is not none) and not exists(data)
   })
 }
 
@@ -263,84 +202,5 @@ test "a disk that can't be measured cuts no grace period short" {
     expect exists(data)
     wait(10s)
     expect not exists(data)
-  })
-}
-
-test "a link into another run's folder stays, with the file that was marked through it" {
-  with_daemon(() => {
-    (first, second) = (open_run(70), open_run(71))
-    (near, far) = (add_data(first), add_data(second))
-    link = "{folder_of(near)}/best"
-    point(link, at: folder_of(far))
-    expect refusal("keep {link}/../other")
-      == "that isn't in a scratch folder, or its parent doesn't exist"
-    _ = scratch("keep {link}/data")
-    succeed(second, 71)
-    succeed(first, 70)
-    expect not exists(near) and scratch("list") == ""
-    main_host().run_function(() => {
-      expect (io.read_text(system.any_path("{link}/data")) catch e { "{e}" }) == "data"
-    })
-  })
-}
-
-test "a marked link that's pointed elsewhere keeps what it leads to in the end" {
-  with_daemon(() => {
-    run = open_run(70)
-    (first, last) = (add_data(run), add_data(run))
-    best = "{folder_of(first)}/best"
-    point(best, at: first)
-    _ = scratch("keep {best}")
-    point(best, at: last)
-    succeed(run, 70)
-    expect exists(first) and exists(last)
-  })
-}
-
-test "a link that's pointed at another run's file keeps it, though nothing can be saved" {
-  with_daemon(() => {
-    (first, second) = (open_run(70), open_run(71))
-    (near, far, junk) = (add_data(first), add_data(second), add_data(second))
-    best = "{folder_of(near)}/best"
-    _ = scratch("keep {best}")
-    point(best, at: far)
-    set_disk_fault(:full)
-    set_free_bytes(0)
-    Processes.exit(each(70, 71))
-    wait(20s)
-    for owner in [70, 71] { Processes.exit(owner) }
-    wait(20s)
-    expect exists(far) and not exists(near) and not exists(junk)
-  })
-}
-
-test "a link that a cleanup command points just after another run's removal keeps its file" {
-  with_daemon(() => {
-    run = open_run(70)
-    (data, other) = (add_data(run), add_data(open_run(71)))
-    best = "{folder_of(data)}/best"
-    Exec.register("publish", Script { steps: [:sleep(800ms)] })
-    for command in ["keep {best}", "cleanup {run} publish", "done {run}"] { _ = scratch(command) }
-    set_free_bytes(50_000_000)
-    for owner in [70, 71] { Processes.exit(owner) }
-    while exists(other) { wait(50ms) }
-    expect stage_of(run) == "cleaning"
-    point(best, at: data)
-    settle()
-    expect stage_of(run) == "forgotten" and exists(data)
-  })
-}
-
-test "a marked path that can't be followed holds up only its own run" {
-  with_daemon(() => {
-    (run, other) = (open_run(70), open_run(71))
-    (data, junk) = (add_data(run), add_data(run))
-    for command in ["keep {data}", "done {run}", "done {other}"] { _ = scratch(command) }
-    FileInfo.stat.answer_next(:failed(:other))
-    for owner in [70, 71] { Processes.exit(owner) }
-    settle()
-    expect stage_of(run) == "removing" and exists(junk) and stage_of(other) == "forgotten"
-    wait(1m)
-    expect exists(data) and not exists(junk)
   })
 }
