@@ -1,7 +1,8 @@
 import sim
 import tasks
 import server/scenarios {
-  kill, main_host, move_clock, power_loss, run_command, set_disk_fault, wait, write_file,
+  CommandResult, kill, main_host, move_clock, power_loss, run_command, set_disk_fault, wait,
+  write_file,
 }
 import ./processes { Processes }
 import ./scene {
@@ -108,29 +109,52 @@ test "a process that joins as the last owner leaves is either refused or protect
   })
 }
 
+// One run is to end just as another, which lasts, asks for a folder. Each has a file.
+data Overlap { lasting: Text, ending_data: Text, lasting_data: Text }
+
+fn Overlap.new() -> Overlap {
+  (ending, lasting) = (open_run(70), open_run(71))
+  (ending_data, lasting_data) = (add_data(ending), add_data(lasting))
+  for run in [ending, lasting] { _ = scratch("done {run}") }
+  Overlap { lasting, ending_data, lasting_data }
+}
+
+fn Overlap.play(self) -> CommandResult {
+  Processes.exit(70)
+  made = run_command("folder {@lasting} more")
+  settle()
+  made
+}
+
+fn Overlap.check(self, made: CommandResult) {
+  // After it kills the daemon alone, `simulate` may also cut the power, and then leaves it stopped.
+  if not scenarios.program_is_running() {
+    expect scenarios.current_failure() is some(:process_crash(_) | :power_loss(_))
+    expect main_host().take_service_exit_codes() == []
+    start_daemon()
+  }
+
+  wait(70s)
+  expect not exists(@ending_data) and exists(@lasting_data)
+  if made.exit_code == 0 { expect scratch("list").contains(made.stdout.trim()) }
+}
+
 test "whatever fails, a folder that was handed out stays with its owner, and goes afterward" {
   with_daemon(() => {
-    (ending, lasting) = (open_run(70), open_run(71))
-    (ending_data, lasting_data) = (add_data(ending), add_data(lasting))
-    for run in [ending, lasting] { _ = scratch("done {run}") }
-    made = simulate(() => {
-      Processes.exit(70)
-      result = run_command("folder {lasting} more")
-      settle()
-      result
-    })
+    overlap = Overlap.new()
+    overlap.check(simulate(() => overlap.play()))
+  })
+}
 
-    // After it kills the daemon alone, `simulate` may also cut the power, and then doesn't restart
-    // it.
-    if not scenarios.program_is_running() {
-      expect scenarios.current_failure() is some(:process_crash(_) | :power_loss(_))
-      expect main_host().take_service_exit_codes() == []
-      start_daemon()
-    }
-
-    wait(70s)
-    expect not exists(ending_data) and exists(lasting_data)
-    if made.exit_code == 0 { expect scratch("list").contains(made.stdout.trim()) }
+// Only a long search, with `--for`, comes to these faults by itself.
+test "a folder stays with its owner, and goes afterward, if the power fails just after a kill" {
+  with_daemon(() => {
+    overlap = Overlap.new()
+    made = simulate(
+      replay: "crash(Disk.open, 1), process_crash(crash, 1), power_loss(end_of_command, 1)",
+      () => overlap.play(),
+    )
+    overlap.check(made)
   })
 }
 
