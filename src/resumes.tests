@@ -254,27 +254,54 @@ test "a mark that's being followed as its run is resumed is accepted, and holds"
   })
 }
 
+// Returns a run that's waiting, and a file in each of its two folders.
+fn failed_run_with_two_folders() -> (Text, List<Text>) {
+  run = open_run(70)
+  files = [add_data(run), add_data(run)].sorted()
+  Processes.exit(70)
+  settle()
+  (run, files)
+}
+
+fn resume_twice(run: Str) -> [Launched; 2] { [launch(1, resume: run), launch(2, resume: run)] }
+
+fn check_one_holder(files: [Text], replies: [Launched]) {
+  if not scenarios.program_is_running() { start_daemon() }
+  settle()
+
+  // A full disk cuts the grace period short, if nobody has resumed the run by then.
+  was_full =
+    FileInfo.disk_space.calls.any(call => call.result is :ok(space) and space.available == 0)
+  if was_full and scratch("list") == "" {
+    expect not replies.any(reply => reply is :accepted(_)) and not files.any(file => exists(file))
+    return
+  }
+
+  holder = holders().first()?.1 else panic("no run has them")
+  expect holders() == files.map(file => (folder_of(file), holder))
+  expect scratch("list").count("dock-") == 1 and files.all(file => exists(file))
+  for at, reply in replies {
+    if reply == :accepted(folder_of(files[0])) { expect holder == id_of(Attempt(at + 1)) }
+  }
+
+  for attempt in [1, 2] { end(attempt, :failed) }
+  move_clock(24h)
+  settle()
+  expect scratch("list") == "" and not files.any(file => exists(file))
+}
+
 test "whatever fails during a resume, one run has all the folders, and they go in the end" {
   with_daemon(() => {
-    run = open_run(70)
-    files = [add_data(run), add_data(run)].sorted()
-    Processes.exit(70)
-    settle()
-    replies = simulate(() => [launch(1, resume: run), launch(2, resume: run)])
-    if not scenarios.program_is_running() { start_daemon() }
+    (run, files) = failed_run_with_two_folders()
+    check_one_holder(files, simulate(() => resume_twice(run)))
+  })
+}
 
-    settle()
-    holder = holders().first()?.1 else panic("no run has them")
-    expect holders() == files.map(file => (folder_of(file), holder))
-    expect scratch("list").count("dock-") == 1 and files.all(file => exists(file))
-    for at, reply in replies {
-      if reply == :accepted(folder_of(files[0])) { expect holder == id_of(Attempt(at + 1)) }
-    }
-
-    for attempt in [1, 2] { end(attempt, :failed) }
-    move_clock(24h)
-    settle()
-    expect scratch("list") == "" and not files.any(file => exists(file))
+test "a run whose resume is refused on a full disk goes early, like any other that failed" {
+  with_daemon(() => {
+    (run, files) = failed_run_with_two_folders()
+    faults = "disk_full(write, 1), lost_request(Processes.shares_numbers, 1)"
+    check_one_holder(files, simulate(replay: faults, () => resume_twice(run)))
   })
 }
 
