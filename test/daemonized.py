@@ -6,7 +6,7 @@ import os
 import signal
 from pathlib import Path
 
-from harness import PROGRAM, end, is_running, running, wait_for
+from harness import PROGRAM, Run, end, is_running, parent_of, running, wait_for
 
 SERVER = 'exit if fork; setsid; $0 = "server"; sleep 60'
 # Lists the processes that work in the folder $1, which each helper's descendants do.
@@ -30,13 +30,12 @@ def servers_in(folder):
     ]
 
 
-class Run:
+class AuditedRun(Run):
     """A run that has said `done`. Its cleanup command records what still works in `home`."""
 
     def __init__(self, daemon):
-        self.daemon, self.owner = daemon, daemon.spawn()
-        self.id = daemon.ask("open", name="dock", pid=self.owner.pid)["run"]
-        self.work = Path(daemon.ask("folder", run=self.id, name="work")["path"])
+        super().__init__(daemon)
+        self.work = self.folder()
         self.home = Path(daemon.folder, self.id)
         self.home.mkdir()
         daemon.ask("cleanup", run=self.id, command=["sh", "-c", LIST_IN, "sh", str(self.home)], directory="/")
@@ -46,7 +45,7 @@ class Run:
         return self.daemon.ask("helper", run=self.id, command=command, directory=str(self.home))["pid"]
 
     def check_cleaned(self):
-        self.daemon.wait_for_stage(self.id, "forgotten")
+        self.wait_for_stage("forgotten")
         assert (self.home / "left").read_text() == "" and not self.work.exists()
         assert not any(
             cwd == str(self.home) or self.id.encode() in variables
@@ -56,19 +55,19 @@ class Run:
 
 with running() as daemon:
     daemon.spawn("perl", "-MPOSIX", "-e", SERVER, cwd=daemon.folder)
-    live = Run(daemon)
+    live = AuditedRun(daemon)
     live.start("perl", "-MPOSIX", "-e", SERVER)
     wait_for(lambda: servers_in(daemon.folder) and servers_in(live.home))
     [by_hand], [another_runs] = servers_in(daemon.folder), servers_in(live.home)
     try:
-        run = Run(daemon)
+        run = AuditedRun(daemon)
         run.start("perl", "-MPOSIX", "-e", SERVER)
         wait_for(lambda: servers_in(run.home))
         end(run.owner)
         run.check_cleaned()
 
         # It daemonizes while there's no daemon to see that.
-        run = Run(daemon)
+        run = AuditedRun(daemon)
         first = run.start("perl", "-MPOSIX", "-e", f"sleep 2; {SERVER}")
         end(daemon.process)
         end(run.owner)
@@ -95,7 +94,7 @@ for restart in [False, True]:
     with running("--stop-timeout", "1s") as daemon:
         runs = []
         for parent, session, variables, ending in itertools.product(PARENTS, SESSIONS, VARIABLES, ENDINGS):
-            runs.append(Run(daemon))
+            runs.append(AuditedRun(daemon))
             rest = f"open my $file, '>', 'ready'; {ending}"
             code = f"{parent} {session} {variables} exec {{$^X}} 'perl', '-MPOSIX', '-e', shift"
             runs[-1].start("perl", "-MPOSIX", "-e", code, rest)
@@ -111,10 +110,10 @@ for restart in [False, True]:
 
 with running() as daemon:
     # `helper` gives the helper's own number, and its guardian outlasts a signal meant for the daemon.
-    run = Run(daemon)
+    run = AuditedRun(daemon)
     first = run.start("perl", "-MPOSIX", "-e", f"sleep 3; {SERVER}")
     assert processes()[first][1].startswith(b"perl")
-    guardian = int(Path(f"/proc/{first}/stat").read_text().split()[3])
+    guardian = parent_of(first)
     for kind in ["HUP", "INT", "QUIT", "TERM", "USR1", "STOP"]:
         os.kill(guardian, signal.Signals[f"SIG{kind}"])
     wait_for(lambda: servers_in(run.home))
@@ -122,7 +121,7 @@ with running() as daemon:
     run.check_cleaned()
 
     # A helper may start the daemon again. That daemon doesn't wait for itself to stop.
-    run = Run(daemon)
+    run = AuditedRun(daemon)
     restart = 'sleep 3; cd /; setsid env -u SCRATCH_STARTED_FOR -u OLDPWD "$0" serve & sleep 60'
     run.start("sh", "-c", restart, PROGRAM)
     end(daemon.process)

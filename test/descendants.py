@@ -5,13 +5,9 @@ import signal
 import subprocess
 from pathlib import Path
 
-from harness import HELPER, PROGRAM, end, is_running, let_daemon_look, running, server, wait_for
-
-FIRST_THREAD_EXITS = """
-import ctypes, threading, time
-threading.Thread(target=time.sleep, args=[60]).start()
-ctypes.CDLL(None).pthread_exit(None)
-"""
+from harness import (
+    FIRST_THREAD_EXITS, HELPER, PROGRAM, Run, end, is_running, let_daemon_look, running, server, wait_for,
+)
 
 
 def check_held(daemon, name, owners):
@@ -64,8 +60,8 @@ with running() as daemon:
 
 with running() as daemon:
     # A helper may call `run`. Its tag then doesn't make the command's orphans helpers.
-    outer = daemon.scratch("open", "outer", daemon.spawn().pid)
-    daemon.scratch("helper", outer, PROGRAM, "run", "dock", "sh", "-c", "kill -9 $PPID; sleep 60 & echo $! > orphan")
+    outer = Run(daemon, "outer")
+    outer.scratch("helper", PROGRAM, "run", "dock", "sh", "-c", "kill -9 $PPID; sleep 60 & echo $! > orphan")
     orphan = daemon.number_in("orphan")
     check_held(daemon, "dock", [orphan])
     os.kill(orphan, signal.SIGKILL)

@@ -5,7 +5,7 @@ import shutil
 import time
 from pathlib import Path
 
-from harness import end, running
+from harness import Run, end, running
 
 
 def make_deep(top, depth):
@@ -25,12 +25,8 @@ with running() as daemon:
     thesis.parent.mkdir()
     thesis.write_text("precious")
 
-    script = daemon.spawn()
-    run = daemon.scratch("open", "dock", script.pid)
-    odd, deep, large, remade, linked = (
-        Path(daemon.scratch("folder", run, name))
-        for name in ["odd", "deep", "large", "remade", "linked"]
-    )
+    run = Run(daemon)
+    odd, deep, large, remade, linked = map(run.folder, ["odd", "deep", "large", "remade", "linked"])
 
     (odd / "home").symlink_to(thesis.parent)
     (odd / "thesis").symlink_to(thesis)
@@ -54,17 +50,15 @@ with running() as daemon:
     linked.symlink_to(thesis.parent)
 
     # Another run is still using a folder that was moved into one of this run's.
-    other = daemon.scratch("open", "fold", daemon.spawn().pid)
-    host = Path(daemon.scratch("folder", run, "host"))
-    guest = Path(daemon.scratch("folder", other, "guest"))
+    other = Run(daemon, "fold")
+    host = run.folder("host")
+    guest = other.folder("guest")
     for file in [host / "junk", guest / "data", guest / "results"]:
         file.touch()
     daemon.scratch("keep", guest / "results")
     guest.rename(host / "input")
 
-    daemon.scratch("done", run)
-    end(script)
-    daemon.wait_for_stage(run, "forgotten")
+    run.succeed()
     assert set(os.listdir(daemon.root)) == {".daemon", remade.name, linked.name, host.name}
     assert os.listdir(host) == ["input"] and set(os.listdir(host / "input")) == {"data", "results"}
     assert thesis.read_text() == "precious" and (remade / "mine").exists()

@@ -12,6 +12,13 @@ from pathlib import Path
 PROGRAM = os.environ["PROGRAM"]
 HELPER = f'"{PROGRAM}" helper "$SCRATCH_RUN" sleep 60 > helper'
 
+# A Python program that shows as a zombie, though its second thread works on.
+FIRST_THREAD_EXITS = """
+import ctypes, threading, time
+threading.Thread(target=time.sleep, args=[60]).start()
+ctypes.CDLL(None).pthread_exit(None)
+"""
+
 
 def server(file):
     """A shell command whose orphan starts a session, wipes its variables and writes its number."""
@@ -19,7 +26,12 @@ def server(file):
     return f"perl -MPOSIX -e '{code}' </dev/null >/dev/null 2>&1"
 
 
+def left_in(folder):
+    return {os.path.relpath(f"{top}/{name}", folder) for top, a, b in os.walk(folder) for name in a + b}
+
+
 def status_of(pid):
+    """The fields of /proc/PID/stat that come after the process's name."""
     return Path(f"/proc/{pid}/stat").read_text().rpartition(")")[2].split()
 
 
@@ -29,6 +41,17 @@ def parent_of(pid):
 
 def is_paused(pid):
     return status_of(pid)[0] == "T"
+
+
+def is_zombie(pid):
+    return status_of(pid)[0] == "Z"
+
+
+def is_running(pid):
+    try:
+        return not is_zombie(pid)
+    except (FileNotFoundError, ProcessLookupError):  # The second is if it exits as it's read.
+        return False
 
 
 def descendants_of(pid):
@@ -52,13 +75,6 @@ def wait_for(condition, seconds=40):
 
 def let_daemon_look():
     time.sleep(1.5)
-
-
-def is_running(pid):
-    try:
-        return ") Z " not in Path(f"/proc/{pid}/stat").read_text()
-    except (FileNotFoundError, ProcessLookupError):  # The second is if it exits as it's read.
-        return False
 
 
 class Daemon:
@@ -109,9 +125,13 @@ class Daemon:
         wait_for(lambda: path.exists() and path.read_text().endswith("\n"))
         return int(path.read_text())
 
+    def connect(self):
+        connection = socket.socket(socket.AF_UNIX)
+        connection.connect(os.path.relpath(f"{self.root}/.daemon/socket"))
+        return connection
+
     def send(self, line):
-        with socket.socket(socket.AF_UNIX) as connection:
-            connection.connect(os.path.relpath(f"{self.root}/.daemon/socket"))
+        with self.connect() as connection:
             connection.sendall(line + b"\n")
             return json.loads(connection.makefile().readline())
 
@@ -126,6 +146,32 @@ class Daemon:
 
     def wait_for_stage(self, run, stage):
         wait_for(lambda: self.stage(run) == stage)
+
+
+class Run:
+    """A run from `scratch open`. By default its owner is a new process that only sleeps."""
+
+    def __init__(self, daemon, name="dock", owner=None):
+        self.daemon, self.owner = daemon, owner or daemon.spawn()
+        self.id = daemon.scratch("open", name, self.owner.pid)
+
+    def scratch(self, action, *words):
+        return self.daemon.scratch(action, self.id, *words)
+
+    def folder(self, name="work"):
+        return Path(self.scratch("folder", name))
+
+    def stage(self):
+        return self.daemon.stage(self.id)
+
+    def wait_for_stage(self, stage):
+        self.daemon.wait_for_stage(self.id, stage)
+
+    def succeed(self):
+        """Ends it as a success, and waits for it to be cleaned up."""
+        self.scratch("done")
+        end(self.owner)
+        self.wait_for_stage("forgotten")
 
 
 class Shell:

@@ -3,7 +3,7 @@
 import json
 from pathlib import Path
 
-from harness import end, is_running, let_daemon_look, running, wait_for
+from harness import Run, end, is_running, let_daemon_look, running, wait_for
 
 # Each leaves a process behind, and writes its number to the file $1.
 LEAVERS = [
@@ -19,25 +19,24 @@ SAVER = """trap 'sleep 0.2; cp "$1/data" saved; exit' TERM; echo "$GREETING"; sl
 
 for restart in [None, "kill", "terminate"]:
     with running("--stop-timeout", "3s") as daemon:
-        script, bystander = daemon.spawn(), daemon.spawn()
-        run = daemon.scratch("open", "dock", script.pid)
-        work = Path(daemon.scratch("folder", run, "work"))
+        run, bystander = Run(daemon), daemon.spawn()
+        work = run.folder()
         (work / "data").write_text("results")
 
-        absent = {"op": "helper", "run": run, "command": ["no-such-program"], "directory": "/"}
+        absent = {"op": "helper", "run": run.id, "command": ["no-such-program"], "directory": "/"}
         assert daemon.send(json.dumps(absent).encode())["error"].startswith("the helper didn't start")
 
         pids = []
         orphans = [ORPHAN_WITHOUT_VARIABLES] if SESSIONS_HAVE_SERIALS or not restart else []
         for number, line in enumerate(LEAVERS + orphans):
             file = work / str(number)
-            daemon.scratch("helper", run, "sh", "-c", line, "sh", file)
+            run.scratch("helper", "sh", "-c", line, "sh", file)
             wait_for(lambda: file.exists() and file.read_text())
             pids.append(int(file.read_text()))
 
         daemon.env["GREETING"] = "hello"
-        saver = daemon.scratch("helper", run, "sh", "-c", SAVER, "sh", work)
-        log = Path(daemon.root, f".daemon/{run}.log")
+        saver = run.scratch("helper", "sh", "-c", SAVER, "sh", work)
+        log = Path(daemon.root, f".daemon/{run.id}.log")
         wait_for(lambda: log.read_text() == "hello\n")
 
         if restart:
@@ -47,11 +46,11 @@ for restart in [None, "kill", "terminate"]:
         let_daemon_look()
         assert all(map(is_running, pids))
 
-        daemon.scratch("done", run)
-        end(script)
+        run.scratch("done")
+        end(run.owner)
         wait_for(lambda: not (work / "data").exists())
         assert not any(map(is_running, pids)) and bystander.poll() is None
         assert Path(daemon.folder, "saved").read_text() == "results"
-        daemon.wait_for_stage(run, "forgotten")
+        run.wait_for_stage("forgotten")
         assert not log.exists()
         assert restart or not Path(f"/proc/{saver}").exists()

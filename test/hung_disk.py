@@ -11,7 +11,7 @@ import threading
 import time
 from pathlib import Path
 
-from harness import end, running
+from harness import Run, end, running
 
 # These numbers are x86-64's. src/hung_disks.tests runs anywhere.
 SECCOMP, NEWFSTATAT, STATX, OPENAT, OPENAT2 = 317, 262, 332, 257, 437
@@ -86,17 +86,17 @@ with running() as daemon:
     Path(daemon.folder, "share").mkdir()
 
     def begin(owner):
-        run = daemon.scratch("open", "dock", owner.pid)
-        work = Path(daemon.scratch("folder", run, "work"))
+        run = Run(daemon, owner=owner)
+        work = run.folder()
         for name in ["data", "junk"]:
             (work / name).touch()
-        daemon.scratch("done", run)
+        run.scratch("done")
         return run, work
 
     for is_slow in [False, True]:
         owner = daemon.spawn()
         (marking, kept), (other, _) = begin(owner), begin(owner)
-        best = Path(daemon.folder, "share", marking)
+        best = Path(daemon.folder, "share", marking.id)
         best.symlink_to(kept / "data")
         daemon.scratch("keep", best)
         if is_slow:
@@ -105,11 +105,11 @@ with running() as daemon:
             share.is_up.clear()
 
         end(owner)
-        daemon.wait_for_stage(other, "forgotten")
+        other.wait_for_stage("forgotten")
         if not is_slow:
             time.sleep(2)
             assert (kept / "junk").exists()
             share.is_up.set()
 
-        daemon.wait_for_stage(marking, "forgotten")
+        marking.wait_for_stage("forgotten")
         assert os.listdir(kept) == ["data"]

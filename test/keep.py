@@ -3,12 +3,11 @@
 import os
 from pathlib import Path
 
-from harness import end, running
+from harness import Run, end, left_in, running
 
 with running("--min-free", "100") as daemon:
-    script = daemon.spawn()
-    run = daemon.scratch("open", "dock", script.pid)
-    work = Path(daemon.scratch("folder", run, "work"))
+    run = Run(daemon)
+    work = run.folder()
     raw = os.fsdecode(b"\xff name")
     for name in ["try1/model", "try1/junk", "try2/scores", "try3/junk", "plot", "table", "notes", raw]:
         (work / name).parent.mkdir(exist_ok=True)
@@ -39,9 +38,9 @@ with running("--min-free", "100") as daemon:
         (work / "winner").unlink(missing_ok=True)
         (work / "winner").symlink_to(name)
 
-    end(script)
-    daemon.wait_for_stage(run, "forgotten")
-    left = {os.path.relpath(f"{top}/{name}", work) for top, a, b in os.walk(work) for name in a + b}
+    end(run.owner)
+    run.wait_for_stage("forgotten")
+    left = left_in(work)
     assert left == {
         "try1", "try1/model", "best", "try2", "try2/scores", raw, "plot", "table", "notes", "later",
         "away", "latest", "chain", "middle", "try3", "winner", "epoch3",

@@ -5,7 +5,7 @@ import os
 from concurrent.futures import ThreadPoolExecutor
 from pathlib import Path
 
-from harness import end, is_running, running, wait_for
+from harness import Run, end, is_running, running, wait_for
 
 RUNS = int(os.environ.get("RUNS", 200))
 
@@ -48,12 +48,11 @@ with running("--min-free", "100") as daemon:
 
 with running("--min-free", "0") as daemon:
     # Many resume one run at once, which has many folders.
-    script = daemon.spawn()
-    run = daemon.ask("open", name="script", pid=script.pid)["run"]
-    folders = sorted(daemon.ask("folder", run=run, name="n" * 64)["path"] for _ in range(5 * RUNS))
-    end(script)
-    daemon.wait_for_stage(run, "waiting")
-    runs = [daemon.launch('echo "$TMPDIR" >> resumed; exit 3', "--resume", run) for _ in range(RUNS)]
+    failed = Run(daemon, "script")
+    folders = sorted(daemon.ask("folder", run=failed.id, name="n" * 64)["path"] for _ in range(5 * RUNS))
+    end(failed.owner)
+    failed.wait_for_stage("waiting")
+    runs = [daemon.launch('echo "$TMPDIR" >> resumed; exit 3', "--resume", failed.id) for _ in range(RUNS)]
     assert sorted(run.wait() for run in runs) == [1] * (RUNS - 1) + [3]
     daemon.wait_for_failure()
     assert daemon.listed()["folders"] == folders

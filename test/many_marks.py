@@ -2,11 +2,10 @@
 """A run whose marks are together far larger than the store takes in one change."""
 import json
 import os
-import socket
 import time
 from pathlib import Path
 
-from harness import end, running, status_of, wait_for
+from harness import Run, end, running, status_of, wait_for
 
 FILES = int(os.environ.get("FILES", 10_000))
 PATH_BYTES = int(os.environ.get("PATH_BYTES", 3500))
@@ -17,16 +16,14 @@ def cpu_ticks(pid):
 
 
 with running("--min-free", "0") as daemon:
-    script = daemon.spawn()
-    run = daemon.scratch("open", "dock", script.pid)
-    folder = daemon.scratch("folder", run, "work")
+    run = Run(daemon)
+    folder = str(run.folder())
     while len(folder) < PATH_BYTES - 250:
         folder += "/" + "d" * 200
     os.makedirs(folder, exist_ok=True)
     names = {str(number).zfill(PATH_BYTES - len(folder) - 1) for number in range(FILES)}
 
-    with socket.socket(socket.AF_UNIX) as connection:
-        connection.connect(os.path.relpath(f"{daemon.root}/.daemon/socket"))
+    with daemon.connect() as connection:
         stream = connection.makefile("rw")
         for name in names:
             Path(folder, name).touch()
@@ -34,10 +31,10 @@ with running("--min-free", "0") as daemon:
             assert stream.readline() == "{}\n"
 
     Path(folder, "junk").touch()
-    daemon.scratch("done", run)
-    end(script)
+    run.scratch("done")
+    end(run.owner)
     wait_for(lambda: not Path(folder, "junk").exists(), seconds=300)
-    wait_for(lambda: daemon.stage(run) == "forgotten", seconds=60)
+    wait_for(lambda: run.stage() == "forgotten", seconds=60)
     assert set(os.listdir(folder)) == names
 
     def is_idle():

@@ -3,15 +3,8 @@
 import signal
 import subprocess
 import sys
-from pathlib import Path
 
-from harness import end, is_running, let_daemon_look, running, wait_for
-
-FIRST_THREAD_EXITS = """
-import ctypes, threading, time
-threading.Thread(target=time.sleep, args=[300]).start()
-ctypes.CDLL(None).pthread_exit(None)
-"""
+from harness import FIRST_THREAD_EXITS, Run, end, is_running, is_zombie, let_daemon_look, running, wait_for
 
 SECOND_THREAD_EXITS = """
 import sys, threading, time
@@ -23,26 +16,25 @@ time.sleep(300)
 
 with running() as daemon:
     # A paused sharer holds the run, across a kill of the daemon too.
-    script, worker = daemon.spawn(), daemon.spawn()
-    run = daemon.scratch("open", "dock", script.pid)
-    daemon.scratch("share", run, worker.pid)
+    run, worker = Run(daemon), daemon.spawn()
+    run.scratch("share", worker.pid)
     worker.send_signal(signal.SIGSTOP)
-    end(script)
+    end(run.owner)
     end(daemon.process)
     daemon.start()
     let_daemon_look()
-    assert daemon.stage(run) == "in_use"
+    assert run.stage() == "in_use"
 
     # It has gone even if its parent never collects it.
     worker.kill()
-    wait_for(lambda: daemon.stage(run) != "in_use")
+    wait_for(lambda: run.stage() != "in_use")
 
     # This one shows as a zombie too, but is still working.
     threaded = daemon.spawn(sys.executable, "-c", FIRST_THREAD_EXITS)
-    run = daemon.scratch("open", "dock", threaded.pid)
-    wait_for(lambda: ") Z " in Path(f"/proc/{threaded.pid}/stat").read_text())
+    run = Run(daemon, owner=threaded)
+    wait_for(lambda: is_zombie(threaded.pid))
     let_daemon_look()
-    assert daemon.stage(run) == "in_use"
+    assert run.stage() == "in_use"
 
     # A thread's number stands for its process.
     process = daemon.spawn(

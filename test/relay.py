@@ -3,7 +3,7 @@
 import sys
 from pathlib import Path
 
-from harness import end, let_daemon_look, running, wait_for
+from harness import Run, end, let_daemon_look, running, wait_for
 
 # It ends by itself after two minutes, or when the test's folder has gone.
 RELAY = """
@@ -18,19 +18,18 @@ while time.monotonic() < deadline:
 
 for restart in [False, True]:
     with running("--stop-timeout", "1s") as daemon:
-        script = daemon.spawn()
         for _ in range(300):  # On a busy machine, reading /proc takes longer than each one lives.
             daemon.spawn()
-        run = daemon.scratch("open", "dock", script.pid)
-        daemon.scratch("helper", run, sys.executable, "-c", RELAY)
+        run = Run(daemon)
+        run.scratch("helper", sys.executable, "-c", RELAY)
         heartbeat = Path(daemon.folder, "heartbeat")
         wait_for(heartbeat.exists)
         if restart:
             end(daemon.process)
             daemon.start()
 
-        end(script)
-        wait_for(lambda: daemon.stage(run) not in ["in_use", "stopping"])
+        end(run.owner)
+        wait_for(lambda: run.stage() not in ["in_use", "stopping"])
         heartbeat.unlink()
         let_daemon_look()
         assert not heartbeat.exists()

@@ -6,7 +6,7 @@ import subprocess
 import time
 from pathlib import Path
 
-from harness import PROGRAM, end, running, wait_for
+from harness import PROGRAM, Run, end, running, wait_for
 
 JOB = 'echo x >> "$TMPDIR/steps"; echo "$TMPDIR"; test $(wc -l < "$TMPDIR/steps") -ge 3'
 
@@ -87,15 +87,15 @@ with running("--min-free", "0") as daemon:
 
 with running("--min-free", "0") as daemon:
     owner = daemon.spawn()
-    in_use = daemon.scratch("open", "in_use", daemon.spawn().pid)
-    cleaning, bare, deleted, resumed = (daemon.scratch("open", "script", owner.pid) for _ in range(4))
-    folders = {run: daemon.scratch("folder", run, "work") for run in [in_use, cleaning, deleted, resumed]}
-    daemon.scratch("cleanup", cleaning, "sh", "-c", "timeout 100 sh -c 'until [ -e release ]; do sleep 0.1; done'")
+    in_use = Run(daemon, "in_use")
+    cleaning, bare, deleted, resumed = (Run(daemon, "script", owner) for _ in range(4))
+    folders = {run: run.folder() for run in [in_use, cleaning, deleted, resumed]}
+    cleaning.scratch("cleanup", "sh", "-c", "timeout 100 sh -c 'until [ -e release ]; do sleep 0.1; done'")
     end(owner)
     for run, stage in [(cleaning, "cleaning"), (bare, "waiting"), (deleted, "waiting"), (resumed, "waiting")]:
-        daemon.wait_for_stage(run, stage)
+        run.wait_for_stage(stage)
     shutil.rmtree(folders[deleted])
-    assert attempt(daemon, "exit 3", "--resume", resumed) == (3, [])
+    assert attempt(daemon, "exit 3", "--resume", resumed.id) == (3, [])
     daemon.wait_for_failure()
 
     listed = daemon.scratch("list")
@@ -103,17 +103,17 @@ with running("--min-free", "0") as daemon:
         ("dock-0123456789ab", "no such run"),
         ("nonsense", "no such run"),
         ("", "no such run"),
-        (in_use, "is at in_use"),
-        (cleaning, "is at cleaning"),
-        (bare, "has no folder"),
-        (deleted, "is no longer there"),
-        (resumed, "no such run"),
+        (in_use.id, "is at in_use"),
+        (cleaning.id, "is at cleaning"),
+        (bare.id, "has no folder"),
+        (deleted.id, "is no longer there"),
+        (resumed.id, "no such run"),
     ]:
         result = scratch_run(daemon, "--resume", run, "b", "--", "touch", "x")
         assert result.returncode == 1 and reason in result.stderr, result
         assert not Path(daemon.folder, "x").exists() and daemon.scratch("list") == listed
     Path(daemon.folder, "release").touch()
-    daemon.wait_for_stage(cleaning, "waiting")
+    cleaning.wait_for_stage("waiting")
 
 with running("--grace", "6s", "--min-free", "0") as daemon:
     # The folder gets a whole new grace period.
