@@ -1,7 +1,11 @@
+import exec { Script }
 import file_details
 import sockets
 import server/scenarios { kill, power_loss, run_command }
-import ./scene { FakeProcesses, open_run, refusal, scratch, stage_of, start_daemon, with_daemon }
+import ./scene {
+  FakeProcesses, open_run, refusal, scratch, settle, stage_of, start_daemon, start_helper,
+  with_daemon,
+}
 
 with scenarios, Processes = FakeProcesses.new()
 
@@ -16,6 +20,39 @@ test "a run lists its owners and its outcome, even after a power cut" {
     expect listed.starts_with("{run} in_use succeeded 2027-")
     expect listed.ends_with("\n  owner 70\n  owner 71")
   })
+}
+
+test "runs are listed by when they were opened or ended, and each one's lines in a set order" {
+  with_daemon(() => {
+    Exec.register("release", Script {})
+    for owner in [70, 71] { Processes.spawn(owner) }
+    (first, second) = (scratch("open z 70"), scratch("open a 71"))
+    (folder, helper) = (scratch("folder {first} poses"), start_helper(first))
+    for _ in 0..2 { _ = scratch("cleanup {first} release") }
+    _ = scratch("keep {folder}/best")
+    expect listed_lines() == [
+      first,
+      "  owner 70",
+      "  helper {helper}",
+      "  cleanups 2",
+      "  folder {folder}",
+      "  kept {folder}/best",
+      second,
+      "  owner 71",
+    ]
+
+    Processes.exit(70)
+    settle()
+    expect stage_of(first) == "waiting"
+    expect listed_lines().filter(line => not line.starts_with(" ")) == [second, first]
+  })
+}
+
+// What `list` prints, with each heading cut down to its run's id.
+fn listed_lines() -> List<Text> {
+  scratch("list")
+    .lines()
+    .map(line => Text(if line.starts_with(" ") { line } else { line.cut(' ').0 }))
 }
 
 test "a mistaken request is refused with its reason" {

@@ -49,3 +49,14 @@ with running("--min-free", "0") as daemon:
         let_daemon_look()
         assert work.exists() == (code != 0)
         assert not is_running(int(Path(daemon.folder, "left").read_text()))
+
+# A missing program is accepted, and only fails the run when its turn comes.
+with running("--min-free", "0") as daemon:
+    run = Run(daemon)
+    work = run.folder()
+    run.scratch("cleanup", "echo", "bye")
+    run.scratch("cleanup", "no-such-program")
+    run.scratch("done")
+    end(run.owner)
+    daemon.wait_for_failure()
+    assert work.is_dir() and Path(daemon.root, f".daemon/{run.id}.log").read_text() == "bye\n"

@@ -102,6 +102,11 @@ class Daemon:
         command = [PROGRAM, *map(str, words)]
         return os.fsdecode(subprocess.check_output(command, env=self.env, cwd=self.folder)).strip()
 
+    def result_of(self, *words):
+        """Like `scratch`, for a command that may fail."""
+        command = [PROGRAM, *map(str, words)]
+        return subprocess.run(command, env=self.env, cwd=self.folder, capture_output=True, text=True, timeout=30)
+
     def launch(self, script, *options, name="dock", **keywords):
         """Starts a shell script under `scratch run`, in a job of its own. $0 is the program."""
         words = [PROGRAM, "run", *options, name, "--", "sh", "-c", script, PROGRAM]

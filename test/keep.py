@@ -3,7 +3,7 @@
 import os
 from pathlib import Path
 
-from harness import Run, end, left_in, running
+from harness import PROGRAM, Run, end, left_in, running
 
 with running("--min-free", "100") as daemon:
     run = Run(daemon)
@@ -46,3 +46,22 @@ with running("--min-free", "100") as daemon:
         "away", "latest", "chain", "middle", "try3", "winner", "epoch3",
     }, left
     assert all((work / path).is_file() for path in ["latest/model", "chain", "try3/../plot"])
+
+with running() as daemon:
+    # Another hard link to a marked file stays, and a copy goes.
+    script = 'cd "$TMPDIR"; pwd; echo 42 > best; "$0" keep best; ln best hard; cp best copy; "$0" done "$SCRATCH_RUN"'
+    work = daemon.scratch("run", "dock", "--", "sh", "-ec", script, PROGRAM)
+    daemon.wait_for_success()
+    assert left_in(work) == {"best", "hard"}
+
+    # A file that's moved into another run's folder only stays if it's marked there.
+    a, b = Run(daemon), Run(daemon)
+    source, target = a.folder(), b.folder()
+    for name in ["x", "y"]:
+        (source / name).write_text(name)
+        daemon.scratch("keep", source / name)
+        (source / name).rename(target / name)
+    daemon.scratch("keep", target / "y")
+    b.succeed()
+    a.succeed()
+    assert left_in(target) == {"y"} and not source.exists()

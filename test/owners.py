@@ -1,5 +1,5 @@
 #!/usr/bin/env python3
-"""Real owners, as /proc shows them, and what the socket does with bad requests."""
+"""Real owners, as /proc shows them."""
 import signal
 import subprocess
 import sys
@@ -49,7 +49,3 @@ with running() as daemon:
     assert daemon.stage(run) == "in_use"
     end(process)
     daemon.wait_for_stage(run, "waiting")
-
-    for line in [b"", b"\xff", b"[" * 100_000, b'{"op":"open","name":"../x","pid":1}']:
-        assert daemon.send(line)["error"].startswith("the request is invalid")
-    assert daemon.send(b"x" * (2**20 + 1)) == {"error": "the request is over 1 MiB"}

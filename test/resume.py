@@ -11,14 +11,9 @@ from harness import PROGRAM, Run, end, running, wait_for
 JOB = 'echo x >> "$TMPDIR/steps"; echo "$TMPDIR"; test $(wc -l < "$TMPDIR/steps") -ge 3'
 
 
-def scratch_run(daemon, *words):
-    command = [PROGRAM, "run", *words]
-    return subprocess.run(command, env=daemon.env, cwd=daemon.folder, capture_output=True, text=True, timeout=30)
-
-
 def attempt(daemon, script, *options, name="dock"):
     """Returns the script's exit code and the lines that it printed. $0 is the program."""
-    result = scratch_run(daemon, *options, name, "--", "sh", "-c", script, PROGRAM)
+    result = daemon.result_of("run", *options, name, "--", "sh", "-c", script, PROGRAM)
     return result.returncode, result.stdout.splitlines()
 
 
@@ -70,11 +65,11 @@ with running("--min-free", "0") as daemon:
     # A command that can't start loses nothing, and nor does one whose leftovers are stopped.
     _, [folder] = attempt(daemon, JOB)
     run = failed(daemon)
-    assert scratch_run(daemon, "--resume", run, "dock", "--", "/no/such").returncode == 1
+    assert daemon.result_of("run", "--resume", run, "dock", "--", "/no/such").returncode == 1
     assert failed(daemon) == run
     Path(daemon.folder, "garbage").write_text("touch x")
     Path(daemon.folder, "garbage").chmod(0o755)
-    result = scratch_run(daemon, "--resume", run, "dock", "--", "./garbage")
+    result = daemon.result_of("run", "--resume", run, "dock", "--", "./garbage")
     assert result.returncode == 1 and "can't start" in result.stderr, result
     assert attempt(daemon, "sleep 60 >/dev/null 2>&1 &", "--resume", failed(daemon), "--linger", "0s") == (0, [])
     run = failed(daemon)
@@ -109,7 +104,7 @@ with running("--min-free", "0") as daemon:
         (deleted.id, "is no longer there"),
         (resumed.id, "no such run"),
     ]:
-        result = scratch_run(daemon, "--resume", run, "b", "--", "touch", "x")
+        result = daemon.result_of("run", "--resume", run, "b", "--", "touch", "x")
         assert result.returncode == 1 and reason in result.stderr, result
         assert not Path(daemon.folder, "x").exists() and daemon.scratch("list") == listed
     Path(daemon.folder, "release").touch()

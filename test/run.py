@@ -3,9 +3,10 @@
 import os
 import signal
 import subprocess
+import time
 from pathlib import Path
 
-from harness import HELPER, PROGRAM, end, is_running, let_daemon_look, parent_of, running, server
+from harness import HELPER, PROGRAM, end, is_running, let_daemon_look, parent_of, running, server, wait_for
 
 PROBE = r"""#!/bin/bash
 ls /proc/$$/fd; cat <&3; cat <&12; ulimit -a; umask; pwd; printf '%q\n' "$@"
@@ -132,3 +133,12 @@ with running() as daemon:
         command = daemon.number_in(kind.name)
         run.send_signal(kind)
         assert run.wait(timeout=10) == 128 + kind and not is_running(command)
+
+    # Any other signal that `run` can catch is dropped.
+    start = time.monotonic()
+    run = daemon.spawn(PROGRAM, "run", "a", "--", "sleep", "2")
+    wait_for(lambda: daemon.listed("a") and daemon.listed("a")["folders"])
+    time.sleep(1)
+    run.send_signal(signal.SIGUSR1)
+    assert run.wait(timeout=10) == 0 and time.monotonic() - start >= 2
+    daemon.wait_for_success("a")
