@@ -70,7 +70,8 @@ fn clean(id: Str, root: Root, timeout: Duration) {
 
     program =
       database.state().cleanups.get((id, number)) else panic("a command is saved with its count")
-    problem = run_command(program.words(), program.options(id, root.log(id), :tree(0s)), timeout)
+    problem =
+      run_command(program.to_command(), program.options(id, root.log(id), :tree(0s)), timeout)
     if tasks.cancel_reason() is some(reason) { fail reason }
 
     if problem is some(why) {

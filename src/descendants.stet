@@ -1,6 +1,6 @@
 // Finds the processes that descend from the command of a `scratch run`.
 import ./kin
-import ./processes { Identity, Tagged }
+import ./processes { Identity, CensusEntry }
 import ./runs { Launch }
 
 // Returns those that are running, with the command and the keeper. `remembered` has any that were
@@ -14,7 +14,7 @@ pub fn of_run(
   remembered: [Identity],
   was_killed: Bool,
   guardians: Set<Identity>,
-  census: [Tagged],
+  census: [CensusEntry],
 ) -> List<Identity> {
   // No stranger is found, whatever its variables, unless the keeper was killed. That is, any list
   // of numbers with the run's own processes, and their children and sessions, has all that are
@@ -60,14 +60,14 @@ pub fn of_run(
 }
 
 // What a keeper finds below itself. A census leaves out the process that takes it.
-pub fn of_keeper(keeper: Int, census: [Tagged]) -> List<Identity> {
+pub fn of_keeper(keeper: Int, census: [CensusEntry]) -> List<Identity> {
   children = census.filter(process => process.status.parent == keeper)
   running_below(Set.of(children.map(process => process.status.identity)), census)
 }
 
 // Helpers and cleanup commands inherit the variable from the script that asks for them. What tells
 // them apart is a tag that the command didn't have.
-fn with_variable(id: Str, launch: Launch, census: [Tagged]) -> List<Identity> {
+fn with_variable(id: Str, launch: Launch, census: [CensusEntry]) -> List<Identity> {
   claim every found in result {
     any process in census { process.status.identity == found and process.run == id }
   }
@@ -80,7 +80,7 @@ fn with_variable(id: Str, launch: Launch, census: [Tagged]) -> List<Identity> {
 }
 
 // The roots and their descendants, whatever their tags.
-fn running_below(roots: Set<Identity>, census: [Tagged]) -> List<Identity> {
+fn running_below(roots: Set<Identity>, census: [CensusEntry]) -> List<Identity> {
   claim every family: List<Int> {
     if is_closed(family, roots, census) {
       every found in result { family.has(found.pid) }
@@ -95,7 +95,7 @@ fn running_below(roots: Set<Identity>, census: [Tagged]) -> List<Identity> {
     }
   }
 
-  untagged = census.map(process => Tagged { ..process, tag: none })
+  untagged = census.map(process => CensusEntry { ..process, tag: none })
 
   related = Set.of(kin.of_run("", roots, [], untagged))
   census
@@ -104,7 +104,7 @@ fn running_below(roots: Set<Identity>, census: [Tagged]) -> List<Identity> {
 }
 
 // Whether these numbers include the roots', and those of each one's children and session.
-spec fn is_closed(family: [Int], roots: Set<Identity>, census: [Tagged]) -> Bool {
+spec fn is_closed(family: [Int], roots: Set<Identity>, census: [CensusEntry]) -> Bool {
   every process in census {
     status = process.status
     if roots.has(status.identity) or family.has(status.parent) or family.has(status.session) {

@@ -132,7 +132,7 @@ fn start_helper(orders: Instruction, root: Root) -> (exec.Child, Helper) {
 
   program = orders.program()
   options = program.options(orders.run, root.log(orders.run), :new_session)
-  child = started(exec.start_detached(program.words(), options))
+  child = started(exec.start_detached(program.to_command(), options))
   identity = identify(child)
   session_serial: Int? = if Processes.session_serial(identity.pid) is :known(serial) {
     serial

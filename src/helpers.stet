@@ -3,7 +3,7 @@ import exec
 import unix
 import ./guardians { Helper }
 import ./kin
-import ./processes { Identity, Pid, Place, Processes, Session, Tagged }
+import ./processes { Identity, Pid, Place, Processes, Session, CensusEntry }
 import ./progress { Ended }
 import ./protocol { Instruction }
 import ./runs { Run }
@@ -96,7 +96,7 @@ pub fn Stopper.step(edit self) {
   }
 }
 
-fn Stop.signal_survivors(edit self, id: Str, census: [Tagged], patience: Duration) {
+fn Stop.signal_survivors(edit self, id: Str, census: [CensusEntry], patience: Duration) {
   // A census counts as empty only if each process that was ever found is seen to have gone.
   claim every process in old @known { @known.has(process) }
   claim if @empty_censuses > 0 {
@@ -179,7 +179,7 @@ fn Stop.signal_survivors(edit self, id: Str, census: [Tagged], patience: Duratio
 }
 
 // Such a child is another run's, or is this daemon, if a helper started that.
-fn has_foreign_child(guardian: Identity, known: Set<Identity>, census: [Tagged]) -> Bool {
+fn has_foreign_child(guardian: Identity, known: Set<Identity>, census: [CensusEntry]) -> Bool {
   Process.identity().parent == guardian.pid or census.any(process => {
     status = process.status
     status.parent == guardian.pid and not status.has_exited and not known.has(status.identity)

@@ -1,5 +1,5 @@
 // Finds all the processes that a run's helpers have started, however indirectly.
-import ./processes { Identity, Session, Tagged }
+import ./processes { Identity, Session, CensusEntry }
 
 // A process belongs to a run if it's `known` to, if it has the run's tag, if it's in one of the
 // `sessions` that the helpers began, or if its parent or its session's leader belongs. No one sign
@@ -8,7 +8,7 @@ pub fn of_run(
   id: Str,
   known: Set<Identity>,
   sessions: [Session],
-  census: [Tagged],
+  census: [CensusEntry],
 ) -> List<Identity> {
   // Nobody with a sign of belonging is missed.
   claim every process in census {
@@ -39,7 +39,7 @@ pub fn of_run(
 
     count = pids.size
     spec before = pids
-    for at, Tagged { status, tag, session_serial, run: _ } in census {
+    for at, CensusEntry { status, tag, session_serial, run: _ } in census {
       invariant pids.size >= count and (pids.size > count or identical(pids, before))
       invariant pids.size > count or every process in census[..at] {
         if has_sign(process, id, known, sessions)
@@ -63,7 +63,7 @@ pub fn of_run(
   census.map(process => process.status.identity).filter(process => pids.has(process.pid))
 }
 
-spec fn has_sign(process: Tagged, id: Str, known: Set<Identity>, sessions: [Session]) -> Bool {
+spec fn has_sign(process: CensusEntry, id: Str, known: Set<Identity>, sessions: [Session]) -> Bool {
   process.tag == id
     or known.has(process.status.identity)
     or (process.tag is none and any begun in sessions {
@@ -71,7 +71,7 @@ spec fn has_sign(process: Tagged, id: Str, known: Set<Identity>, sessions: [Sess
     })
 }
 
-spec fn descends(process: Tagged, pid: Int) -> Bool {
+spec fn descends(process: CensusEntry, pid: Int) -> Bool {
   process.status.parent == pid or process.status.session == pid
 }
 
@@ -80,7 +80,7 @@ spec fn misses_nobody(
   id: Str,
   known: Set<Identity>,
   sessions: [Session],
-  census: [Tagged],
+  census: [CensusEntry],
 ) -> Bool {
   every process in census {
     has_relative = family.has(process.status.parent) or family.has(process.status.session)
@@ -92,7 +92,7 @@ spec fn misses_nobody(
 
 // Whether some process may be a helper's orphan, and may just as well be the orphan of a later
 // process that had the helper's number. Only a session's serial tells those apart.
-pub fn is_in_doubt(helpers: [Identity], sessions: [Session], census: [Tagged]) -> Bool {
+pub fn is_in_doubt(helpers: [Identity], sessions: [Session], census: [CensusEntry]) -> Bool {
   helpers.any(helper => {
     has_serial = sessions.any(begun => begun.leader == helper.pid)
     not census.any(process => process.status.identity.pid == helper.pid) and census.any(process => {

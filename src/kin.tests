@@ -3,16 +3,22 @@ import ./processes { Pid, Status }
 const helper = Identity { pid: 50, started: 900 }
 const its_session = Session { leader: 50, serial: 7 }
 
-fn process(pid: Pid, parent: Int, session: Int, tag: Text? = none, started: Int = 900) -> Tagged {
+fn process(
+  pid: Pid,
+  parent: Int,
+  session: Int,
+  tag: Text? = none,
+  started: Int = 900,
+) -> CensusEntry {
   identity = Identity { pid, started }
-  Tagged {
+  CensusEntry {
     status: Status { identity, parent, session, has_exited: false },
     tag,
     session_serial: none,
   }
 }
 
-fn found_in(census: [Tagged]) -> List<Pid> {
+fn found_in(census: [CensusEntry]) -> List<Pid> {
   of_run("dock", Set.of([helper]), [its_session], census).map(found => found.pid)
 }
 
@@ -43,7 +49,7 @@ test "a tagged process doesn't bring in its parent, its neighbors or another run
 
 // What becomes of an orphan in session 50, given whether the helper's serial was recorded.
 fn orphan_with(session_serial: Int?, is_recorded: Bool) -> Text {
-  census = [Tagged { ..process(51, parent: 1, session: 50), session_serial }]
+  census = [CensusEntry { ..process(51, parent: 1, session: 50), session_serial }]
   sessions: List<Session> = if is_recorded { [its_session] } else { [] }
   match (
     of_run("dock", Set.of([helper]), sessions, census),
@@ -67,7 +73,7 @@ test orphan_with {
 test "nothing is in doubt if the session's leader is there, or its orphan is tagged or a zombie" {
   orphan = process(51, parent: 1, session: 50)
   newcomer = process(50, parent: 1, session: 50, started: 901)
-  zombie = Tagged { ..orphan, status: Status { ..orphan.status, has_exited: true } }
+  zombie = CensusEntry { ..orphan, status: Status { ..orphan.status, has_exited: true } }
   expect not is_in_doubt([helper], [], [newcomer, orphan])
-  expect not is_in_doubt([helper], [], [Tagged { ..orphan, tag: "fold" }, zombie])
+  expect not is_in_doubt([helper], [], [CensusEntry { ..orphan, tag: "fold" }, zombie])
 }

@@ -5,7 +5,7 @@ import ./descendants
 import ./helpers { empty_censuses_needed }
 import ./leftovers { Countdown }
 import ./pauses
-import ./processes { Identity, Place, Processes, Tagged }
+import ./processes { Identity, Place, Processes, CensusEntry }
 import ./progress { StageLock }
 import ./records
 import ./root { Root }
@@ -54,7 +54,7 @@ fn see(id: Str, run: Run, launch: Launch, root: Root, here: Place) -> Seen {
 // One look at all the runs. They share a census, which is only taken if one of them needs it.
 pub type Round { root: Root, here: Place, census: Census? = none }
 
-data Census { processes: List<Tagged>, guardians: Set<Identity>, keepers: Set<Identity> }
+data Census { processes: List<CensusEntry>, guardians: Set<Identity>, keepers: Set<Identity> }
 
 pub fn Round.new(root: Root, here: Place) -> Round { Round { root, here } }
 

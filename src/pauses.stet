@@ -1,9 +1,9 @@
 // Wakes a paused command whose job has ended. Linux does that for a group which loses its last
 // parent in the session, but the command's parent is the keeper, which was never in it.
-import ./processes { Identity, Processes, Tagged }
+import ./processes { Identity, Processes, CensusEntry }
 
 // Wakes the run's `own` processes in the command's group.
-pub fn wake(group: Int, own: [Identity], census: [Tagged]) {
+pub fn wake(group: Int, own: [Identity], census: [CensusEntry]) {
   // It ends nothing, and signals no stranger, nor a descendant that has left the group.
   claim before Processes.signal(process, kind) {
     kind is :cont and own.has(process) and any found in census {

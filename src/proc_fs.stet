@@ -1,7 +1,7 @@
 // The real provider of `Processes`, which reads /proc.
 import io
 import unix
-import ./processes { Identity, Pid, Place, Processes, Sighting, Status, Tagged, tag_variable }
+import ./processes { Identity, Pid, Place, Processes, Sighting, Status, CensusEntry, tag_variable }
 import ./protocol
 
 // A process may fork and exit between being listed and being read, so a census lists /proc again
@@ -40,7 +40,7 @@ pub ProcFs is Processes {
   }
 
   fn census(self) -> Processes.census {
-    var found = List<Tagged>(), tried = Set.of([1, Process.pid()])
+    var found = List<CensusEntry>(), tried = Set.of([1, Process.pid()])
     for _ in 0..max_listings {
       names = io.list_names("/proc") catch _ { return :unknown }
       pids = names.filter_map(name => Pid.of(try name.to_int())).filter(pid => not tried.has(pid))
@@ -50,7 +50,7 @@ pub ProcFs is Processes {
         tried.add(pid)
         :seen(status) = sighting_of(pid) else continue
         variables = read("/proc/{pid}/environ") else ""
-        found.push(Tagged {
+        found.push(CensusEntry {
           status,
           tag: run_named_by(tag_variable, variables),
           session_serial: session_serial_of(pid),

@@ -84,7 +84,7 @@ test "a thread's number stands for its process, and is refused if that can't be 
   expect processes.look_up(72) is :unreadable and processes.look_up(73) is :absent
 }
 
-test "a census has each process's tag, and leaves out the daemon and process 1" {
+test "a census has each process's tag, and leaves out process 1 and the one that takes it" {
   for pid in [1, 70, 71, 72, Process.pid()] { show(pid) }
   Fs.files["/proc/70/environ"] = copy "A=1\0SCRATCH_STARTED_FOR=dock-0123456789ab\0".bytes
   Fs.files["/proc/71/environ"] = copy "A=SCRATCH_STARTED_FOR=dock-0123456789ab\0".bytes

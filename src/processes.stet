@@ -1,4 +1,4 @@
-// What the daemon can know about other processes, and the rule for when one has gone.
+// What can be known about other processes, and the rule for when one has gone.
 import unix
 
 // Linux never hands out a number above 2^22.
@@ -34,8 +34,8 @@ pub const tag_variable = "SCRATCH_STARTED_FOR"
 // The variable that `scratch run` gives its command, with the run's id.
 pub const run_variable = "SCRATCH_RUN"
 
-// `tag` and `run` are the values of those two variables.
-pub data Tagged { status: Status, tag: Text?, session_serial: Int?, run: Text? = none }
+// One process in a census. `tag` and `run` are the values of those two variables, if it has them.
+pub data CensusEntry { status: Status, tag: Text?, session_serial: Int?, run: Text? = none }
 
 // A session is named by its leader's number, which another can have once it's empty. Its serial
 // isn't used again until a reboot.
@@ -55,8 +55,8 @@ pub port Processes {
   // The serial of the session that a process is in. Not every kernel has them.
   session_serial(pid: Pid) within forever -> known(Int) | unknown
 
-  // Every process that can be read, but for the daemon itself and process 1.
-  census() within forever -> listed(List<Tagged>) | unknown
+  // Every process that can be read, but for process 1 and the one that asks.
+  census() within forever -> listed(List<CensusEntry>) | unknown
 
   // Does nothing if another process has taken the number, or if this user may not signal it.
   signal(process: Identity, kind: unix.SignalKind)

@@ -29,7 +29,7 @@ pub fn own_command(program: Str, arguments: [Text]) -> Command {
 
 pub fn check_exists(command: Words) { exec.check_exists(command_of(command[0], command[1..])) }
 
-pub fn Program.words(self) -> Command { command_of(@command[0], @command[1..]) }
+pub fn Program.to_command(self) -> Command { command_of(@command[0], @command[1..]) }
 
 // Turns this process into the command, with these variables added. It only returns if that fails.
 pub fn become(command: Words, env: Map<Text, Text>) -> system.FsError {

@@ -171,7 +171,7 @@ fn add_cleanup(id: Str, program: Program, root: Root) {
   var run = run_in_use(id)
 
   // Later there will be no script to tell.
-  if program.options(id, root.log(id), :default).why_invalid(program.words()) is some(why) {
+  if program.options(id, root.log(id), :default).why_invalid(program.to_command()) is some(why) {
     fail Refused { reason: "that command could never start: {why}" }
   }
 

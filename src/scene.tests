@@ -7,7 +7,7 @@ import unix
 import server/scenarios { becomes_true, main_host, read_file, run_command, start, wait, write_file }
 import ./client
 import ./main
-import ./processes { Identity, Pid, Place, Processes, Status, Tagged }
+import ./processes { Identity, Pid, Place, Processes, Status, CensusEntry }
 import ./protocol { Refused }
 import ./records { Fact }
 import ./root { Root }
@@ -117,7 +117,7 @@ pub FakeProcesses is Processes {
     visible = @running.values().filter(status => not @hidden.has(status.identity.pid))
     :listed((visible + @live_guardians()).map(status => {
       pid = status.identity.pid
-      Tagged {
+      CensusEntry {
         status,
         tag: @tags.get(pid),
         session_serial: @session_serials.get(pid),

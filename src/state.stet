@@ -153,8 +153,9 @@ pub fn State.protected_from(self, id: Str) -> Set<Stamp> {
 
 fn State.has_marks(self, folder: Str) -> Bool { @kept.count_under(folder) > 0 }
 
-// `not_found` names the run's folders that its removal didn't find. Their marks may be far too many
-// for one change, and are left for `sweep`. They can't go first, or a crash would unmark the files.
+// `not_found` names the run's folders that its removal didn't find. Their marks are left for
+// `sweep`, since dropping very many in one change would hold up all others. They can't go first, or
+// a crash would unmark the files.
 pub fn State.forget(edit self, id: Str, not_found: [Text]) {
   for (name, folder) in @folders_of(id) {
     if not_found.has(name) and @has_marks(name) { @moved.put(name, folder.stamp) }

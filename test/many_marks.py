@@ -1,5 +1,5 @@
 #!/usr/bin/env python3
-"""A run whose marks are together far larger than the store takes in one change."""
+"""A run with very many marks on long paths is finished, and the daemon then goes idle."""
 import json
 import os
 import time
