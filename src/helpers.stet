@@ -7,6 +7,7 @@ import ./processes { Identity, Pid, Place, Processes, Session, CensusEntry }
 import ./progress { Ended }
 import ./protocol { Instruction }
 import ./runs { Run }
+import ./terminations { Termination }
 
 // A census isn't taken in one instant, so it can miss a process that forks and exits meanwhile.
 pub const empty_censuses_needed = 2
@@ -41,7 +42,7 @@ type Stop {
   guardians: List<Identity> = [],
   sessions: List<Session> = [],
   known: Set<Identity> = Set(),
-  kill_at: MonotonicTime? = none,
+  termination: Termination = Termination.new(),
   empty_censuses: Int = 0,
 }
 
@@ -163,19 +164,7 @@ fn Stop.signal_survivors(edit self, id: Str, census: [CensusEntry], patience: Du
   }
 
   @empty_censuses = 0
-  match @kill_at {
-    none => {
-      @kill_at = Clock.monotonic() + patience
-      for process in survivors {
-        Processes.signal(process, :term)
-        Processes.signal(process, :cont)  // A paused process wouldn't act on SIGTERM.
-      }
-    }
-    some(deadline) => if Clock.monotonic() >= deadline {
-      // The last that was read goes first, since it may be about to hand over to a child.
-      for process in reverse survivors { Processes.signal(process, :kill) }
-    }
-  }
+  @termination.signal(survivors, patience)
 }
 
 // Such a child is another run's, or is this daemon, if a helper started that.

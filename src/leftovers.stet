@@ -1,11 +1,12 @@
 // Stops what a command has left running, once the time that `--linger` gave it is up.
 import ./processes { Identity, Processes }
+import ./terminations { Termination }
 
 // This isn't saved, so a restart of the daemon starts the time afresh.
 pub type Countdown {
   named: List<Identity> = [],                 // the command and the sharers at the last look
   pub readonly since: MonotonicTime? = none,  // when they were first found to have all gone
-  kill_at: MonotonicTime? = none,
+  termination: Termination = Termination.new(),
 }
 
 pub fn Countdown.new() -> Countdown {
@@ -28,13 +29,13 @@ pub fn Countdown.is_up(
   claim (@since is not none) == every owner in named { gone.has(owner) }
   claim if @since is some(start) {
     is_unbroken = old @since is not none and every owner in named { (old @named).has(owner) }
-    if is_unbroken { @since == old @since } else { start == now and @kill_at is none }
+    if is_unbroken { @since == old @since } else { start == now and @termination.kill_at is none }
   }
 
   is_waiting = named.any(owner => not gone.has(owner))
   if is_waiting or @since is none or named.any(owner => not @named.has(owner)) {
     @since = if is_waiting { none } else { now }
-    @kill_at = none
+    @termination = Termination.new()
   }
 
   @named = named
@@ -46,24 +47,12 @@ pub fn Countdown.signal(edit self, leftovers: [Identity], patience: Duration) {
   claim before Processes.signal(process, kind) {
     leftovers.has(process)
       and if kind is :kill {
-        old @kill_at is some(deadline) and any Clock.monotonic returned now { now >= deadline }
+        old @termination.kill_at is some(deadline)
+          and any Clock.monotonic returned now { now >= deadline }
       }
   }
 
   claim @since == old @since
 
-  match @kill_at {
-    none => {
-      for process in leftovers {
-        Processes.signal(process, :term)
-        Processes.signal(process, :cont)  // A paused process wouldn't act on SIGTERM.
-      }
-
-      @kill_at = Clock.monotonic() + patience
-    }
-    some(deadline) => if Clock.monotonic() >= deadline {
-      // The last that was read goes first, since it may be about to hand over to a child.
-      for process in reverse leftovers { Processes.signal(process, :kill) }
-    }
-  }
+  @termination.signal(leftovers, patience)
 }
