@@ -1,5 +1,5 @@
 // Finds the processes that descend from the command of a `scratch run`.
-import ./kin
+import ./lineage
 import ./processes { Identity, CensusEntry }
 import ./runs { Launch }
 
@@ -95,9 +95,7 @@ fn running_below(roots: Set<Identity>, census: [CensusEntry]) -> List<Identity> 
     }
   }
 
-  untagged = census.map(process => CensusEntry { ..process, tag: none })
-
-  related = Set.of(kin.of_run("", roots, [], untagged))
+  related = Set.of(lineage.of(roots, census.map(process => process.status)))
   census
     .filter(process => related.has(process.status.identity) and not process.status.has_exited)
     .map(process => process.status.identity)

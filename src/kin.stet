@@ -1,4 +1,5 @@
 // Finds all the processes that a run's helpers have started, however indirectly.
+import ./lineage
 import ./processes { Identity, Session, CensusEntry }
 
 // A process belongs to a run if it's `known` to, if it has the run's tag, if it's in one of the
@@ -29,38 +30,22 @@ pub fn of_run(
     }
   }
 
-  var pids = Set<Int>()
-  loop {
-    invariant every family: List<Int> {
-      if misses_nobody(family, id, known, sessions, census) {
-        every pid in pids { family.has(pid) }
-      }
-    }
+  with_sign = census.filter(process => {
+    process.tag == id
+      or known.has(process.status.identity)
+      or (process.tag is none and sessions.any(begun => {
+        begun.leader == process.status.session and begun.serial == process.session_serial
+      }))
+  })
 
-    count = pids.size
-    spec before = pids
-    for at, CensusEntry { status, tag, session_serial, run: _ } in census {
-      invariant pids.size >= count and (pids.size > count or identical(pids, before))
-      invariant pids.size > count or every process in census[..at] {
-        if has_sign(process, id, known, sessions)
-            or (process.tag is none
-              and (pids.has(process.status.parent) or pids.has(process.status.session))) {
-          pids.has(process.status.identity.pid)
-        }
-      }
+  roots = Set.of(with_sign.map(process => process.status.identity))
 
-      is_related = pids.has(status.parent)
-        or pids.has(status.session)
-        or sessions.any(begun => begun.leader == status.session and begun.serial == session_serial)
-      if tag == id or known.has(status.identity) or (tag is none and is_related) {
-        pids.add(status.identity.pid)
-      }
-    }
+  // A descendant with another run's tag is that run's, and so is what descends from it.
+  candidates = census.filter_map(process => {
+    if process.tag is none or roots.has(process.status.identity) { process.status } else { none }
+  })
 
-    if pids.size == count { break }
-  }
-
-  census.map(process => process.status.identity).filter(process => pids.has(process.pid))
+  lineage.of(roots, candidates)
 }
 
 spec fn has_sign(process: CensusEntry, id: Str, known: Set<Identity>, sessions: [Session]) -> Bool {
