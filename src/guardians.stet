@@ -9,11 +9,10 @@ import exec
 import io
 import json { Json }
 import net
-import sockets
 import streams
 import system
 import tasks
-import unix
+import ./adopters
 import ./processes { Identity, Pid, Processes, tag_variable }
 import ./protocol { Instruction, Refused }
 import ./root { Root }
@@ -49,7 +48,7 @@ pub fn start<E>(orders: Instruction, record: fn(Helper, Identity) fails E) -> (P
   output = Exec.stream(guardian, :output) else panic("the output is a pipe")
   helper = {
     answered = ask(orders, input, output)
-    record(answered, identify(guardian))
+    record(answered, adopters.identify(Exec.pid(guardian), role: "the helper"))
     answered
   } catch e {
     Net.close(input)
@@ -88,22 +87,14 @@ fn started(take result: exec.DetachedResult) -> exec.Child {
   }
 }
 
-fn identify(child: exec.Child) -> Identity {
-  pid = Pid.of(Exec.pid(child)) else panic("a child keeps its number until it's collected")
-  :seen(status) = processes.look(pid)
-    else fail Refused { reason: "the helper can't be read in /proc" }
-  status.identity
-}
-
 pub fn is_guardian(pid: Int) -> Bool {
   words = io.read_text("/proc/{pid}/cmdline") catch _ { return false }
   words == "/proc/self/exe\0guardian\0"
 }
 
-// All that a guardian does. It heeds no signal that it can catch, since one that was meant for the
-// daemon or the helper would otherwise set the orphans free.
+// All that a guardian does.
 pub fn serve(root: Root) {
-  sockets.receive_signals(unix.SignalKind.all.filter(kind => kind.can_be_received), signals => {
+  adopters.catching_signals(signals => {
     var input = io.stdin()
     orders = json.decode<Instruction>(input.read_line() else return)
     (child, helper) = start_helper(orders, root) catch Refused { reason } {
@@ -133,7 +124,7 @@ fn start_helper(orders: Instruction, root: Root) -> (exec.Child, Helper) {
   program = orders.program()
   options = program.options(orders.run, root.log(orders.run), :new_session)
   child = started(exec.start_detached(program.to_command(), options))
-  identity = identify(child)
+  identity = adopters.identify(Exec.pid(child), role: "the helper")
   session_serial: Int? = if Processes.session_serial(identity.pid) is :known(serial) {
     serial
   } else {
@@ -157,8 +148,6 @@ fn stop_orphans() {
 // Collects the children that have exited, and returns whether any may be left.
 fn has_children(helper: exec.ChildId) -> Bool {
   is_helper_running = not Exec.has_ended(helper)
-  while Exec.reap() is :exited(_, _) | :killed(_, _) {}
-
-  // In this order, a child can't be missed by handing over to its own child between the two.
-  is_helper_running or Exec.adopted() is not :ok([]) or Exec.unreaped() is not :ok([])
+  adopters.collect_exited()
+  is_helper_running or adopters.has_orphans(is_ignored: _ => false)
 }

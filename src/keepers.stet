@@ -11,6 +11,7 @@ import net
 import sockets
 import tasks
 import unix
+import ./adopters
 import ./descendants
 import ./guardians
 import ./pauses
@@ -86,7 +87,7 @@ fn open_own_program() -> net.Conn? {
   if Exec.from_file(file.handle, 0) is :ok(program) { program } else { none }
 }
 
-// Like a guardian, it heeds no signal that it can catch.
+// All that a keeper does once it has left the caller's job.
 pub fn serve(root: Root, run: Str, command: Pid) {
   // The exit that's noted is the command's, and the keeper only leaves once it has no descendant.
   claim before records.note(_, noted, fact, _) {
@@ -104,7 +105,7 @@ pub fn serve(root: Root, run: Str, command: Pid) {
       })
   }
 
-  sockets.receive_signals(unix.SignalKind.all.filter(kind => kind.can_be_received), signals => {
+  adopters.catching_signals(signals => {
     // Exec only lists the orphans of a program that has asked for them itself.
     if Exec.adopt_orphans() is :failed(reason) { fail reason }
     connection = net.connect_at(root.meeting_point(run))
@@ -183,12 +184,7 @@ fn wake(group: Int) {
 pub fn peer_of(connection: net.Conn) -> Identity {
   :known(peer) = Sockets.peer_credentials(connection)
     else fail Refused { reason: "the command's processes can't tell each other apart" }
-  identify(peer.process)
-}
-
-pub fn identify(number: Int) -> Identity {
-  if Pid.of(number) is some(pid) and processes.look(pid) is :seen(status) { return status.identity }
-  fail Refused { reason: "process {number} can't be read in /proc" }
+  adopters.identify(peer.process)
 }
 
 // Collects the children that have exited, and returns how the command ended if it's among them.
@@ -208,9 +204,6 @@ pub fn collect(command: Pid) -> Ending? {
 
 // Helpers don't count. They come here if the command started a daemon, and that has exited.
 fn has_descendants() -> Bool {
-  while Exec.reap() is :exited(_, _) | :killed(_, _) {}
-
-  // In this order, a child can't be missed by handing over to its own child between the two.
-  :ok(running) = Exec.adopted() else return true
-  not running.all(pid => guardians.is_guardian(pid)) or Exec.unreaped() is not :ok([])
+  adopters.collect_exited()
+  adopters.has_orphans(is_ignored: guardians.is_guardian)
 }

@@ -11,6 +11,7 @@ import streams
 import system
 import tasks
 import unix
+import ./adopters
 import ./client
 import ./keepers { Ending }
 import ./processes { Identity, Processes }
@@ -34,7 +35,7 @@ pub fn run(root: Root, name: Name, command: Words, linger: Linger?, resume: Text
   }
 
   id = RunId.of(protocol.make_unique(name)) else panic("that makes an id")
-  caller = keepers.identify(Process.pid())
+  caller = adopters.identify(Process.pid())
   (child, keeper, starter) = gather(root, id)
   launch = protocol.Launch {
     run: id,
