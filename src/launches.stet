@@ -4,6 +4,7 @@ import semaphore
 import ./descendants
 import ./helpers { empty_censuses_needed }
 import ./leftovers { Countdown }
+import ./owners
 import ./pauses
 import ./processes { Identity, Place, Processes, CensusEntry }
 import ./progress { StageLock }
@@ -205,14 +206,10 @@ fn Watch.check(
 
   was_cut_short = @was_cut_short
   progress.update(id, latest => {
-    // A run's end is dated by the clock as it's recorded.
-    claim latest.stage is :in_use or any Clock.now returned time { latest.since == time }
-
     latest.record_exit(seen.exit)
     if was_cut_short { latest.report(:failed) }
     latest.remember(left)
-    latest.drop_owners(dropped, Clock.now())
-    if latest.owners.is_empty() { Log.line("{id}: its last owner has gone") }
+    owners.drop_gone(id, edit latest, dropped)
   })
 }
 
