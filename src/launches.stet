@@ -1,132 +1,36 @@
 // Watches the runs of `scratch run`. Among such a run's owners, its keeper stands for all that
 // descends from its command. So if the keeper is killed, it's only dropped once those have gone.
 import semaphore
-import ./descendants
 import ./helpers { empty_censuses_needed }
 import ./leftovers { Countdown }
 import ./owners
 import ./pauses
-import ./processes { Identity, Place, Processes, CensusEntry }
+import ./processes { Identity, Place, Processes }
 import ./progress { StageLock }
 import ./records
 import ./root { Root }
-import ./runs { Launch, Outcome, Run }
+import ./rounds { Round, Seen }
+import ./runs { Launch, Run }
 import ./state { database }
 
-// What was found of a run. `gone` has those of its owners that have gone.
-data Seen { gone: List<Identity>, exit: Outcome, has_command_gone: Bool, was_keeper_killed: Bool }
-
-fn see(id: Str, run: Run, launch: Launch, root: Root, here: Place) -> Seen {
-  claim every owner in result.gone { processes.has_gone(process: owner) returned true }
-
-  // Only the run's own record can spare it a grace period, or show that no descendant is left.
-  claim any records.read(_, asked) returned facts {
-    asked == id
-      and (result.exit is not :succeeded or facts.has(:succeeded))
-      and (result.exit is not :unstarted or facts.has(:unstarted))
-      and result.was_keeper_killed
-        == (run.place == here and result.gone.has(launch.keeper) and not facts.has(:emptied))
-  }
-
-  // An earlier run's work doesn't lose its grace period because a command couldn't start.
-  claim if launch.is_resumed { result.exit is not :unstarted }
-
-  gone = run.owners.filter(owner => processes.has_gone(owner, run.place, here))
-  has_command_gone = gone.has(launch.command) or not run.owners.has(launch.command)
-  is_over = has_command_gone
-    and processes.has_gone(launch.keeper, run.place, here)
-    and processes.has_gone(launch.caller, run.place, here)
-
-  // This comes last, so it has all that those which have gone will ever note.
-  facts = records.read(root, id)
-  noted = records.outcome_of(facts)
-  Seen {
-    gone,
-    exit: match noted {
-      :unreported if is_over => :failed
-      :unstarted if launch.is_resumed => :failed
-      else => noted
-    },
-    has_command_gone,
-    was_keeper_killed: run.place == here and gone.has(launch.keeper) and not facts.has(:emptied),
-  }
-}
-
-// One look at all the runs. They share a census, which is only taken if one of them needs it.
-pub type Round { root: Root, here: Place, census: Census? = none }
-
-data Census { processes: List<CensusEntry>, guardians: Set<Identity>, keepers: Set<Identity> }
-
-pub fn Round.new(root: Root, here: Place) -> Round { Round { root, here } }
-
-fn take_census() -> Census? {
-  :listed(processes) = Processes.census() else return none
-  saved = database.state().runs.all().values()
-  Census {
-    processes,
-    guardians: Set.of(saved.flat_map(run => run.guardians)),
-    keepers: Set.of(saved.filter_map(run => run.launch?.keeper)),
-  }
-}
-
-// Returns none if /proc can't be listed. Inner runs' keepers are among them.
-fn Round.descendants_of(
-  edit self,
-  id: Str,
-  run: Run,
-  launch: Launch,
-  seen: Seen,
-) -> List<Identity>? {
-  if @census is none { @census = take_census() }
-  census = try @census
-  descendants.of_run(
-    id, launch, run.descendants, seen.was_keeper_killed, census.guardians, census.processes,
-  )
-}
-
-// What's left of a run's own work once its command has gone.
-fn Round.leftovers_of(edit self, id: Str, run: Run, launch: Launch, seen: Seen) -> List<Identity> {
-  if run.place != @here or not seen.has_command_gone or not run.owners.has(launch.keeper) {
-    return []
-  }
-
-  found = @descendants_of(id, run, launch, seen) else return []
-  census = @census else panic("they were found in it")
-
-  // The census may be from before the command's exit.
-  found.filter(
-    process => not census.keepers.has(process) and not processes.has_gone(process, run.place, @here)
-  )
-}
-
 // The keeper does this too, but it may have been killed along with `scratch run`.
-fn Round.wake_if_abandoned(edit self, id: Str, run: Run, launch: Launch, seen: Seen) {
+fn wake_if_abandoned(seen: Seen, edit round: Round) {
   // Nothing is woken while `scratch run` is there to do it, and then only this run's processes.
   claim before pauses.wake(_, own, _) {
-    processes.has_gone(process: launch.caller) returned true
-      and any Round.descendants_of(_, asked, _, _, _) returned some(found) {
-        asked == id and found == own
+    processes.has_gone(process: seen.launch.caller) returned true
+      and any Round.descendants_of(_, asked) returned some(found) {
+        asked.id == seen.id and found == own
       }
   }
 
+  launch = seen.launch
   :seen(command) = processes.look(launch.command.pid) else return
   if command.identity != launch.command or not command.is_paused { return }
-  if not processes.has_gone(launch.caller, run.place, @here) { return }
+  if not processes.has_gone(launch.caller, seen.run.place, round.here) { return }
 
-  own = @descendants_of(id, run, launch, seen) else return
-  census = @census else panic("they were found in it")
+  own = round.descendants_of(seen) else return
+  census = round.census else panic("they were found in it")
   pauses.wake(command.group, own, census.processes)
-}
-
-// The owners and the outcome for `list`, which may come just after the command's exit.
-pub fn Round.as_listed(edit self, id: Str, run: Run) -> (List<Identity>, Outcome) {
-  launch = run.launch else return (run.owners, run.outcome)
-  if run.stage is not :in_use { return (run.owners, run.outcome) }
-
-  seen = see(id, run, launch, @root, @here)
-  named = run.owners.filter(owner => owner != launch.keeper and not seen.gone.has(owner))
-  unnamed = @leftovers_of(id, run, launch, seen).filter(process => not named.has(process))
-  (named + unnamed, if run.outcome is :unreported { seen.exit } else { run.outcome })
 }
 
 // Leftovers get `patience` between SIGTERM and SIGKILL.
@@ -169,7 +73,7 @@ fn Watch.check(
   // A keeper that was killed is only dropped once enough censuses in a row have found nobody.
   claim before Run.drop_owners(_, dropped, _) {
     if dropped.has(launch.keeper) {
-      any see(asked, _, _, _, _) returned found {
+      any Round.see(_, asked, _, _) returned found {
         asked == id
           and (not found.was_keeper_killed
             or any Watch.search(watch, _, _) returned _ { watch.empty_censuses >= 2 })
@@ -178,24 +82,18 @@ fn Watch.check(
   }
 
   claim before Run.record_exit(_, exit) {
-    any see(asked, _, _, _, _) returned found { asked == id and found.exit == exit }
+    any Round.see(_, asked, _, _) returned found { asked == id and found.exit == exit }
   }
 
-  seen = see(id, run, launch, round.root, round.here)
+  seen = round.see(id, run, launch)
   if run.place == round.here {
-    if seen.has_command_gone {
-      wake(launch)
-    } else {
-      round.wake_if_abandoned(id, run, launch, seen)
-    }
+    if seen.has_command_gone { wake(launch) } else { wake_if_abandoned(seen, edit round) }
   }
 
-  @stop_leftovers(id, run, launch, seen, patience, edit round)
+  @stop_leftovers(seen, patience, edit round)
 
   var left = List<Identity>()
-  if seen.was_keeper_killed {
-    left = @search(run, round.descendants_of(id, run, launch, seen))
-  }
+  if seen.was_keeper_killed { left = @search(run, round.descendants_of(seen)) }
 
   // If the keeper was killed, `scratch run` may yet note the exit.
   is_held = (seen.exit is :unreported and run.outcome is :unreported)
@@ -213,35 +111,29 @@ fn Watch.check(
   })
 }
 
-fn Watch.stop_leftovers(
-  edit self,
-  id: Str,
-  run: Run,
-  launch: Launch,
-  seen: Seen,
-  patience: Duration,
-  edit round: Round,
-) {
+fn Watch.stop_leftovers(edit self, seen: Seen, patience: Duration, edit round: Round) {
   // Only this run's leftovers are signaled, and only once the time that it was given is up.
   claim never uses Processes.signal except [Countdown.signal]
   claim before Countdown.signal(_, signaled, _) {
-    any Round.leftovers_of(_, asked, _, _, _) returned found { asked == id and found == signaled }
+    any Round.leftovers_of(_, asked) returned found { asked.id == seen.id and found == signaled }
   }
 
   claim before Countdown.signal(_, _, _) {
     any Countdown.is_up(_, linger, named, gone, _) returned true {
-      launch.linger == linger
+      seen.launch.linger == linger
         and gone == seen.gone
-        and every owner in run.owners { owner == launch.keeper or named.has(owner) }
+        and every owner in seen.run.owners { owner == seen.launch.keeper or named.has(owner) }
     }
   }
 
   claim if Countdown.signal called { @was_cut_short }
 
-  linger = launch.linger else return
-  named = run.owners.filter(owner => owner != launch.keeper)
+  linger = seen.launch.linger else return
+  id = seen.id
+  run = seen.run
+  named = run.owners.filter(owner => owner != seen.launch.keeper)
   if not @countdown.is_up(linger, named, seen.gone, Clock.monotonic()) { return }
-  leftovers = round.leftovers_of(id, run, launch, seen)
+  leftovers = round.leftovers_of(seen)
   if leftovers.is_empty() { return }
 
   // The failure is saved first, so that a crash can't pass off work that was cut short as finished.

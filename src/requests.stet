@@ -6,7 +6,6 @@ import server/rules
 import server/saved_state
 import ./folders
 import ./helpers
-import ./launches
 import ./marks
 import ./processes { Identity, Pid, Place }
 import ./programs { Program }
@@ -15,6 +14,7 @@ import ./protocol { Instruction, Listed, Name, Refused, Reply, Request, make_uni
 import ./records
 import ./resumes
 import ./root { Root }
+import ./rounds { Round }
 import ./runs { Outcome, Run }
 import ./state { Folder, State, database }
 
@@ -221,7 +221,7 @@ fn report(id: Str, outcome: Outcome) {
 
 fn list(state: State, root: Root, here: Place) -> List<Listed> {
   root_path = io.real_path(root.path)
-  var listed = List<Listed>(), round = launches.Round.new(root, here)
+  var listed = List<Listed>(), round = Round.new(root, here)
   for (id, saved) in state.runs.all().to_list() {
     run = progress.Ended.get(id) else saved
     (owners, outcome) = round.as_listed(id, run)
