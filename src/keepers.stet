@@ -21,11 +21,6 @@ import ./protocol { Refused }
 import ./records { Fact }
 import ./root { Root }
 
-const wake_interval = 20ms
-
-// How long `scratch run` is given to pause itself, or to catch Ctrl-Z again after `fg`.
-const settling_time = 50ms
-
 pub type Ending = exited(code: Int) | killed(signal: Int)
 
 pub Ending is Json
@@ -112,47 +107,27 @@ pub fn serve(root: Root, run: Str, command: Pid) {
     caller = peer_of(connection)
     ending = wait_for_end(command, caller, connection, signals) else return
     _ = Net.write(connection, json.encode(ending))
-    Processes.signal(caller, :cont)
+    Processes.signal(caller, :cont)  // It only looks for that report after a signal.
     records.note(root, run, ending.fact(), durable: true)
-
-    // `scratch run` may have been about to pause itself just as the command ended.
-    while Process.identity().parent == caller.pid and tasks.sleep(wake_interval) is :woke {
-      Processes.signal(caller, :cont)
-    }
-
-    // If the command led a group, and was killed while that was paused, the rest have no job now.
-    if Exec.adopted() is :ok(orphans) and orphans.any(pid => group_if_paused(pid) == command) {
-      wake(command)
-    }
+    pauses.wake_after_end(command, caller)
 
     while has_descendants() { _ = signals.next() else return }
     records.note(root, run, :emptied)
   })
 }
 
-// Meanwhile it tells `scratch run` when the command is paused, and wakes it when that goes on.
-// `fg` wakes both by itself, and then a SIGCONT from here could undo the next Ctrl-Z.
-//
-// Once `scratch run` has been killed, nobody else would wake the command.
+// Returns none if it's canceled.
 fn wait_for_end(
   command: Pid,
   caller: Identity,
   connection: net.Conn,
   signals: sockets.SignalQueue,
 ) -> Ending? {
-  var was_paused = false, has_caller = true
+  var relay = pauses.Relay.new(command, caller), has_caller = true
   loop {
     if collect(command) is some(ending) { return ending }
 
-    // In this order, a Ctrl-Z between the two can't look like a command that went on alone.
-    is_caller_paused = processes.is_paused(caller)
-    paused_group = group_if_paused(command)
-    is_paused = paused_group is not none
-    if paused_group is some(group) and not has_caller { wake(group) }
-    if is_paused and not is_caller_paused { Processes.signal(caller, :chld) }
-    if was_paused and not is_paused and is_caller_paused { Processes.signal(caller, :cont) }
-
-    was_paused = is_paused
+    relay.step(has_caller)
     if has_caller {
       (has_closed, _) = tasks.race(() => wait_for_close(connection), () => signals.next())
       has_caller = not has_closed
@@ -161,7 +136,7 @@ fn wait_for_end(
     }
 
     if tasks.is_canceled() { return none }
-    if was_paused { _ = tasks.sleep(settling_time) }
+    relay.let_caller_settle()
   }
 }
 
@@ -169,16 +144,6 @@ fn wait_for_end(
 fn wait_for_close(connection: net.Conn) -> Bool {
   var nothing = List<u8>()
   Net.read(connection, edit nothing, 1) is not :canceled
-}
-
-fn group_if_paused(pid: Int) -> Int? {
-  :seen(status) = processes.look(try Pid.of(pid)) else return none
-  if status.is_paused { status.group } else { none }
-}
-
-fn wake(group: Int) {
-  :listed(census) = Processes.census() else return
-  pauses.wake(group, descendants.of_keeper(Process.pid(), census), census)
 }
 
 pub fn peer_of(connection: net.Conn) -> Identity {

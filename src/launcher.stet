@@ -14,6 +14,7 @@ import unix
 import ./adopters
 import ./client
 import ./keepers { Ending }
+import ./pauses
 import ./processes { Identity, Processes }
 import ./programs { Words }
 import ./protocol { Name, Refused, RunId, Linger }
@@ -169,20 +170,10 @@ fn wait_for_end(
       if processes.look(command.pid) is :absent { break }
     }
 
-    kinds = next_signals(signals)
+    kinds = pauses.next_signals(signals)
     if kinds.is_empty() { break }
     for kind in kinds {
-      match kind {
-        :tstp if has_no_shell(caller) => {}
-        // A command that starts a group, as timeout does, leaves a job that it would have led.
-        // With its parent in another session, the kernel wouldn't pause it for SIGTSTP.
-        :term | :hup | :int | :quit | :tstp | :cont | :winch if processes.leads_group(command) =>
-          Processes.signal_group(command.pid, if kind is :tstp { :stop } else { kind })
-        :term | :hup => Processes.signal(command, kind)
-        :chld if processes.is_paused(command) => Processes.signal(caller, :tstp)
-        else => {}
-      }
-
+      handle_signal(kind, command, caller)
       if kind is :int and processes.look(caller.pid) is :seen(own) and own.is_in_foreground {
         was_interrupted = true
       }
@@ -192,19 +183,16 @@ fn wait_for_end(
   fail Refused { reason: "the command has ended, but its keeper was killed before it said how" }
 }
 
-// The group of a terminal's first process, as under `ssh -t`, is no shell's job. So Linux doesn't
-// pause it for Ctrl-Z, and there would be no `fg` to wake a command that was.
-fn has_no_shell(caller: Identity) -> Bool {
-  processes.look(caller.pid) is :seen(own) and own.is_in_foreground and own.group == own.session
-}
-
-// SIGTSTP is only caught during this wait. So Ctrl-Z doesn't pause this process if the command
-// ignores it, but this process can pause itself.
-fn next_signals(signals: sockets.SignalQueue) -> List<unix.SignalKind> {
-  sockets.receive_signals([:tstp], pauses => {
-    (first, second) = tasks.race(() => signals.next(), () => pauses.next())
-    [first, second].filter_map(kind => kind)
-  })
+fn handle_signal(kind: unix.SignalKind, command: Identity, caller: Identity) {
+  match kind {
+    :tstp => pauses.pass_on_ctrl_z(command, caller)
+    :chld => pauses.pause_with_command(command, caller)
+    // A command that starts a group, as timeout does, leaves a job that it would have led.
+    :term | :hup | :int | :quit | :cont | :winch if processes.leads_group(command) =>
+      Processes.signal_group(command.pid, kind)
+    :term | :hup => Processes.signal(command, kind)
+    else => {}
+  }
 }
 
 // All that a starter does. It only returns if the command hasn't started.

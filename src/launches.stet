@@ -13,26 +13,6 @@ import ./rounds { Round, Seen }
 import ./runs { Launch, Run }
 import ./state { database }
 
-// The keeper does this too, but it may have been killed along with `scratch run`.
-fn wake_if_abandoned(seen: Seen, edit round: Round) {
-  // Nothing is woken while `scratch run` is there to do it, and then only this run's processes.
-  claim before pauses.wake(_, own, _) {
-    processes.has_gone(process: seen.launch.caller) returned true
-      and any Round.descendants_of(_, asked) returned some(found) {
-        asked.id == seen.id and found == own
-      }
-  }
-
-  launch = seen.launch
-  :seen(command) = processes.look(launch.command.pid) else return
-  if command.identity != launch.command or not command.is_paused { return }
-  if not processes.has_gone(launch.caller, seen.run.place, round.here) { return }
-
-  own = round.descendants_of(seen) else return
-  census = round.census else panic("they were found in it")
-  pauses.wake(command.group, own, census.processes)
-}
-
 // Leftovers get `patience` between SIGTERM and SIGKILL.
 pub type Watcher { root: Root, here: Place, patience: Duration, watches: Map<Text, Watch> = Map() }
 
@@ -86,10 +66,7 @@ fn Watch.check(
   }
 
   seen = round.see(id, run, launch)
-  if run.place == round.here {
-    if seen.has_command_gone { wake(launch) } else { wake_if_abandoned(seen, edit round) }
-  }
-
+  pauses.wake_stranded(seen, edit round)
   @stop_leftovers(seen, patience, edit round)
 
   var left = List<Identity>()
@@ -151,17 +128,6 @@ fn Watch.stop_leftovers(edit self, seen: Seen, patience: Duration, edit round: R
 
 fn has_new_owner(later: Run, earlier: Run) -> Bool {
   later.owners.any(owner => not earlier.owners.has(owner))
-}
-
-// While either is paused, the exit may not be noted, and the run can't end.
-fn wake(launch: Launch) {
-  claim before Processes.signal(process, kind) {
-    kind is :cont and (process == launch.keeper or process == launch.caller)
-  }
-
-  for process in [launch.keeper, launch.caller] {
-    if processes.is_paused(process) { Processes.signal(process, :cont) }
-  }
 }
 
 // Returns the descendants to remember. Having been found may be all that ties one to the run later.

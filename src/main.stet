@@ -63,8 +63,8 @@ claim never uses Processes.signal except [
   helpers.Stopper.step,
   keepers.serve,
   launcher.wait_for_end,
-  launches.wake,
-  pauses.wake,
+  pauses.wake_keeper_and_caller,
+  pauses.wake_group,
   launches.Watch.stop_leftovers,
 ]
 
