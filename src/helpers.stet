@@ -3,14 +3,11 @@ import exec
 import unix
 import ./guardians { Helper }
 import ./kin
-import ./processes { Identity, Pid, Place, Processes, Session, CensusEntry }
+import ./processes { CensusEntry, Identity, Pid, Place, Processes, Session, empty_censuses_needed }
 import ./progress { Ended }
 import ./protocol { Instruction }
 import ./runs { Run }
 import ./terminations { Termination }
-
-// A census isn't taken in one instant, so it can miss a process that forks and exits meanwhile.
-pub const empty_censuses_needed = 2
 
 // The guardians that are this daemon's children. Each is collected when its run has ended.
 pub shared port Started = Children { add, take_all }

@@ -16,6 +16,7 @@ import ./inventory
 import ./keepers
 import ./launcher
 import ./launches
+import ./leftovers
 import ./owners
 import ./pauses
 import ./policy { Percent, Policy }
@@ -65,7 +66,7 @@ claim never uses Processes.signal except [
   launcher.wait_for_end,
   pauses.wake_keeper_and_caller,
   pauses.wake_group,
-  launches.Watch.stop_leftovers,
+  leftovers.Leftovers.stop_if_due,
 ]
 
 claim never uses Processes.signal_group except [launcher.wait_for_end]
@@ -80,8 +81,8 @@ claim never uses Exec.spawn except [
   programs.become,
 ]
 
-claim never uses runs.Run.drop_owners except [owners.check_all, launches.Watch.check]
-claim never uses runs.Run.record_exit except [launches.Watch.check]
+claim never uses runs.Run.drop_owners except [owners.check_all, launches.WatchedRun.check]
+claim never uses runs.Run.record_exit except [launches.WatchedRun.check]
 claim never uses runs.Run.advance except [progress.advance]
 claim never uses state.State.hand_over except [requests.open_launched_run]
 

@@ -37,6 +37,9 @@ pub const run_variable = "SCRATCH_RUN"
 // One process in a census. `tag` and `run` are the values of those two variables, if it has them.
 pub data CensusEntry { status: Status, tag: Text?, session_serial: Int?, run: Text? = none }
 
+// A census isn't taken in one instant, so it can miss a process that forks and exits meanwhile.
+pub const empty_censuses_needed = 2
+
 // A session is named by its leader's number, which another can have once it's empty. Its serial
 // isn't used again until a reboot.
 pub data Session { leader: Pid, serial: Int }
