@@ -5,6 +5,7 @@ import system
 import tasks
 import ./progress { Ended }
 import ./root { Root }
+import ./run_files
 import ./runs { Run }
 import ./shutdown
 import ./state { database }
@@ -70,8 +71,11 @@ fn clean(id: Str, root: Root, timeout: Duration) {
 
     program =
       database.state().cleanups.get((id, number)) else panic("a command is saved with its count")
-    problem =
-      run_command(program.to_command(), program.options(id, root.log(id), :tree(0s)), timeout)
+    problem = run_command(
+      program.to_command(),
+      program.options(id, run_files.log(root, id), :tree(0s)),
+      timeout,
+    )
     if tasks.cancel_reason() is some(reason) { fail reason }
 
     if problem is some(why) {

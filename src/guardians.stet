@@ -16,6 +16,7 @@ import ./adopters
 import ./processes { Identity, Pid, Processes, tag_variable }
 import ./protocol { Instruction, Refused }
 import ./root { Root }
+import ./run_files
 
 // A guardian's own start of a program gives up after 30 s.
 const answer_timeout = 40s
@@ -122,7 +123,7 @@ fn start_helper(orders: Instruction, root: Root) -> (exec.Child, Helper) {
   }
 
   program = orders.program()
-  options = program.options(orders.run, root.log(orders.run), :new_session)
+  options = program.options(orders.run, run_files.log(root, orders.run), :new_session)
   child = started(exec.start_detached(program.to_command(), options))
   identity = adopters.identify(Exec.pid(child), role: "the helper")
   session_serial: Int? = if Processes.session_serial(identity.pid) is :known(serial) {

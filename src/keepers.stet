@@ -20,6 +20,7 @@ import ./programs
 import ./protocol { Refused }
 import ./records { Fact }
 import ./root { Root }
+import ./run_files
 
 pub type Ending = exited(code: Int) | killed(signal: Int)
 
@@ -103,7 +104,7 @@ pub fn serve(root: Root, run: Str, command: Pid) {
   adopters.catching_signals(signals => {
     // Exec only lists the orphans of a program that has asked for them itself.
     if Exec.adopt_orphans() is :failed(reason) { fail reason }
-    connection = net.connect_at(root.meeting_point(run))
+    connection = net.connect_at(run_files.meeting_point(root, run))
     caller = peer_of(connection)
     ending = wait_for_end(command, caller, connection, signals) else return
     _ = Net.write(connection, json.encode(ending))

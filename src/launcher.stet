@@ -20,6 +20,7 @@ import ./programs { Words }
 import ./protocol { Name, Refused, RunId, Linger }
 import ./records
 import ./root { Root }
+import ./run_files
 
 // `env` has the variables to add to those that the starter inherited.
 data Orders { command: Words, env: Map<Text, Text> }
@@ -76,9 +77,9 @@ pub fn run(root: Root, name: Name, command: Words, linger: Linger?, resume: Text
 
 // Starts the keeper, and returns it and the starter once both are ready.
 fn gather(root: Root, id: Str) -> (exec.ChildId, Peer, Peer) {
-  claim before io.remove(path, _) { path == root.meeting_point(id) }
+  claim before io.remove(path, _) { path == run_files.meeting_point(root, id) }
 
-  listener = net.listen_at(root.meeting_point(id))
+  listener = net.listen_at(run_files.meeting_point(root, id))
   {
     child = keepers.start_copy(["keeper", id])
     (first, second) = tasks.cancel_when(
@@ -86,14 +87,14 @@ fn gather(root: Root, id: Str) -> (exec.ChildId, Peer, Peer) {
       () => _ = Exec.wait_without_reaping(child),
     )
 
-    io.remove(root.meeting_point(id), durable: false)
+    io.remove(run_files.meeting_point(root, id), durable: false)
     if first.identity.pid == Exec.pid(child) {
       (child, first, second)
     } else {
       (child, second, first)
     }
   } catch e {
-    io.remove(root.meeting_point(id), durable: false)
+    io.remove(run_files.meeting_point(root, id), durable: false)
     fail e
   }
 }
@@ -197,7 +198,7 @@ fn handle_signal(kind: unix.SignalKind, command: Identity, caller: Identity) {
 
 // All that a starter does. It only returns if the command hasn't started.
 pub fn start(root: Root, id: Str) -> u8 {
-  connection = net.connect_at(root.meeting_point(id)) catch _ { return 1 }
+  connection = net.connect_at(run_files.meeting_point(root, id)) catch _ { return 1 }
   var lines = streams.LineReader.new(system.no_limit)
   has_line = connection.next_line(edit lines) catch _ { false }
   if has_line and json.try_decode<Orders>(lines.line().utf8_lossy()) is some(orders) {

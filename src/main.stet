@@ -28,8 +28,8 @@ import ./protocol { Name, Refused, Request, RunId }
 import ./records
 import ./removal
 import ./requests
-import ./resumes
 import ./root { Root }
+import ./run_files
 import ./runs
 import ./state
 
@@ -45,10 +45,9 @@ claim never uses files except [
   records.note,
   launcher.gather,
   Exec.replace,
-  removal.remove_files,
-  resumes.drop_sign,
-  resumes.retire,
-  resumes.rule_out,
+  run_files.remove_log_and_record,
+  run_files.make_removal_sign,
+  run_files.drop_removal_sign,
   programs.Program.options,
   Root.prepare,
   Exec.spawn,

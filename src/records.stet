@@ -3,6 +3,7 @@
 // a note needs no space on a full disk, and never undoes another.
 import io
 import ./root { Root }
+import ./run_files
 import ./runs { Outcome }
 
 pub type Fact =
@@ -12,15 +13,15 @@ pub type Fact =
   | emptied    // the keeper outlived the command and all its descendants
 
 pub fn create(root: Root, run: Str) {
-  io.save_new_private(root.record(run), "0".repeat(Fact.all.size))
+  io.save_new_private(run_files.record(root, run), "0".repeat(Fact.all.size))
 }
 
-pub fn discard(root: Root, run: Str) { io.remove(root.record(run)) }
+pub fn discard(root: Root, run: Str) { io.remove(run_files.record(root, run)) }
 
 // Does nothing if there's no record. Losing a note only makes the daemon more careful.
 pub fn note(root: Root, run: Str, fact: Fact, durable: Bool = false) {
   {
-    file = io.open_to_write(root.record(run), create: false)
+    file = io.open_to_write(run_files.record(root, run), create: false)
     file.write_at(Int(fact), "1")
     if durable { file.sync() }
   } catch _ {}
@@ -28,7 +29,7 @@ pub fn note(root: Root, run: Str, fact: Fact, durable: Bool = false) {
 
 // A record that can't be read shows nothing.
 pub fn read(root: Root, run: Str) -> List<Fact> {
-  bytes = io.read(root.record(run)) catch _ { return [] }
+  bytes = io.read(run_files.record(root, run)) catch _ { return [] }
   Fact.all.filter(fact => bytes.get(Int(fact)) == '1')
 }
 

@@ -8,9 +8,8 @@ import ./hangs { Hung }
 import ./marks { Mark }
 import ./policy { Policy }
 import ./progress { Ended }
-import ./records
-import ./resumes
 import ./root { Root }
+import ./run_files
 import ./search { Findings, Search }
 import ./state { Folder, database }
 import ./survey { Survey }
@@ -108,7 +107,8 @@ fn Remover.remove_run(edit self, id: Str) {
   {
     findings = @findings_for(id) else return
     routes = findings.routes_of(database.state().marked_paths_of(id))
-    resumes.rule_out(id, @root)
+    is_stage_saved = database.state().runs.get(id)?.stage == :removing
+    if not is_stage_saved { run_files.make_removal_sign(@root, id) }
     progress.forget(id, not_found: remove_files(@root, id, findings), routes: routes)
   } catch e {
     if tasks.cancel_reason() is some(reason) { fail reason }
@@ -116,7 +116,7 @@ fn Remover.remove_run(edit self, id: Str) {
     return Log.line("{id}: its removal will be tried again in {retry_delay}: {e}")
   }
 
-  resumes.drop_sign(id, @root)
+  run_files.drop_removal_sign(@root, id)
   @retries.swap_remove(id)
   Log.line("{id}: cleaned up")
 }
@@ -176,7 +176,10 @@ fn search_for(root: Root, id: Str, survey: Survey) -> Search? {
 fn remove_files(root: Root, id: Str, findings: Findings) -> List<Text> {
   // Only this run's folders are removed, its log and its record.
   claim never uses files except [folders.remove, io.remove]
-  claim before io.remove(path, _) { path == root.log(id) or path == root.record(id) }
+  claim before io.remove(path, _) {
+    path == run_files.log(root, id) or path == run_files.record(root, id)
+  }
+
   claim before remove_folder(_, _, folder, given) {
     folder.run == id and identical(given, findings)
   }
@@ -191,8 +194,7 @@ fn remove_files(root: Root, id: Str, findings: Findings) -> List<Text> {
     if removal is :missing | :replaced { not_found.push(name) }
   }
 
-  io.remove(root.log(id))
-  records.discard(root, id)
+  run_files.remove_log_and_record(root, id)
   if failure is some(e) { fail e }
   not_found
 }

@@ -15,6 +15,7 @@ import ./records
 import ./resumes
 import ./root { Root }
 import ./rounds { Round }
+import ./run_files
 import ./runs { Outcome, Run }
 import ./state { Folder, State, database }
 
@@ -171,7 +172,8 @@ fn add_cleanup(id: Str, program: Program, root: Root) {
   var run = run_in_use(id)
 
   // Later there will be no script to tell.
-  if program.options(id, root.log(id), :default).why_invalid(program.to_command()) is some(why) {
+  if program.options(id, run_files.log(root, id), :default).why_invalid(program.to_command())
+      is some(why) {
     fail Refused { reason: "that command could never start: {why}" }
   }
 

@@ -7,6 +7,7 @@ import ./progress { Ended }
 import ./protocol { Refused }
 import ./records
 import ./root { Root }
+import ./run_files
 import ./runs { Run }
 import ./state { Folder, database }
 
@@ -30,7 +31,9 @@ pub fn plan(id: Str, root: Root, here: Place) -> Handover {
 
   run = progress.latest(id) else fail Refused { reason: "there's no such run" }
   if why_not(run, here) is some(reason) { fail Refused { reason } }
-  if io.exists(root.removal_sign(id)) { fail Refused { reason: "that run's removal has begun" } }
+  if run_files.has_removal_sign(root, id) {
+    fail Refused { reason: "that run's removal has begun" }
+  }
 
   folders = database.state().folders_of(id)
   (tmpdir, folder) = folders.first_where(((name, _)) => run.tmpdir is none or run.tmpdir == name)
@@ -68,34 +71,12 @@ fn is_in_place(name: Str, folder: Folder, root_path: Str) -> Bool {
 // Drops what's left of a run once its handover has been saved. That stands even if a file stays.
 pub fn retire(id: Str, root: Root) {
   claim never uses files except [io.remove]
-  claim before io.remove(path, _) { path == root.log(id) or path == root.record(id) }
+  claim before io.remove(path, _) {
+    path == run_files.log(root, id) or path == run_files.record(root, id)
+  }
 
   Ended.remove(id)
-  {
-    io.remove(root.log(id))
-    records.discard(root, id)
-  } catch e {
+  run_files.remove_log_and_record(root, id) catch e {
     Log.line("{id}: its log or its record stays: {e}")
   }
-}
-
-// Call this before a run's folders are touched. If its stage couldn't be saved, the next daemon may
-// find it waiting. An empty file can often be made when nothing can be written, and the removal has
-// to go on even if it can't.
-pub fn rule_out(id: Str, root: Root) {
-  claim never uses files except [io.open_to_write]
-  claim before io.open_to_write(path, _, _) { path == root.removal_sign(id) }
-
-  if database.state().runs.get(id)?.stage == :removing { return }
-  _ = io.open_to_write(root.removal_sign(id)) catch e {
-    Log.line("{id}: a restart may forget that its removal has begun: {e}")
-  }
-}
-
-// Call this once the run has been forgotten.
-pub fn drop_sign(id: Str, root: Root) {
-  claim never uses files except [io.remove]
-  claim before io.remove(path, _) { path == root.removal_sign(id) }
-
-  io.remove(root.removal_sign(id), durable: false) catch e { Log.line("{id}: {e}") }
 }

@@ -1,4 +1,5 @@
-// The folder that the daemon works in. Its own files are in .daemon there.
+// The folder that the daemon works in. Its own files are in .daemon there, and so are those that
+// run_files.stet lists for each run.
 import error
 import file_details
 import io
@@ -10,17 +11,6 @@ pub fn Root.new(path: Path) -> Root { Root { path } }
 
 pub fn Root.socket(self) -> Path { "{@path}/.daemon/socket" }
 pub fn Root.store(self) -> Path { "{@path}/.daemon/state" }
-
-// Where the output of a run's programs goes.
-pub fn Root.log(self, run: Str) -> Path { "{@path}/.daemon/{run}.log" }
-
-pub fn Root.record(self, run: Str) -> Path { "{@path}/.daemon/{run}.record" }
-
-// An empty file that shows that a run's removal has begun, if the store couldn't save that.
-pub fn Root.removal_sign(self, run: Str) -> Path { "{@path}/.daemon/{run}.removing" }
-
-// Where `scratch run` listens for a moment. It has just the random end of the id, to keep it short.
-pub fn Root.meeting_point(self, run: Str) -> Path { "{@path}/.daemon/{run.last_bytes(12)}" }
 
 // Whoever could write in these folders could have the daemon run their commands.
 pub fn Root.prepare(self) {
