@@ -29,9 +29,7 @@ pub fn Fingerprint.may_be(self, other: Fingerprint) -> Bool {
 
   claim if @inode != other.inode or @kind != other.kind { not result }
 
-  @inode == other.inode
-    and @kind == other.kind
-    and (@born else other.born) == (other.born else @born)
+  @inode == other.inode and @kind == other.kind and folders.births_may_match(@born, other.born)
 }
 
 // Returns none if nothing is there.
@@ -51,14 +49,7 @@ fn of(
 ) -> Fingerprint {
   kind = Kind.of(found.kind, read_link)
 
-  // Opening a pipe or a device could wait, or disturb whoever uses it.
-  born = if kind is :file | :folder { birth_of(found.inode, open) } else { none }
+  // Opening a pipe or a device could wait, or disturb whoever uses it. Not knowing only keeps more.
+  born = if kind is :file | :folder { folders.birth_of(found.inode, open) } else { none }
   Fingerprint { inode: found.inode, kind, born }
-}
-
-// Whatever goes wrong, none is a safe answer, since that only keeps more.
-fn birth_of(inode: Int, open: fn() -> io.File? fails io.Error) -> Int? {
-  file = try (open() catch _ { none })
-  (stamp, _) = folders.examine(file.handle) catch _ { return none }
-  if stamp.inode == inode { stamp.born } else { none }
 }

@@ -1,4 +1,5 @@
-// Makes and removes scratch folders. Below the root it goes by open handles, which follow no link.
+// Makes, recognizes and removes scratch folders. Below the root, a removal goes by open handles,
+// which follow no link.
 import file_details
 import file_trees { WalkAction, WalkEntry }
 import io
@@ -28,6 +29,27 @@ pub fn create(root: Path, name: Str) -> Stamp {
   file_details.make_folder("{root}/{name}", full_access)
   folder = io.Folder.open_to_read(root).subfolder(name)
   examine(folder.handle).0 catch reason { fail folder.error("", reason) }
+}
+
+// Whether this name is still that of the folder that `create` made, and not of a link or another
+// folder. If its time of birth can't be read, as when it's closed, its inode decides.
+pub fn is_in_place(root: Path, name: Str, stamp: Stamp) -> Bool {
+  path: Path = "{root}/{name}"
+  found = file_details.metadata(path, follow: false) else return false
+  found.kind is :folder
+    and found.inode == stamp.inode
+    and births_may_match(birth_of(found.inode, () => io.open(path)), stamp.born)
+}
+
+// Returns none if anything goes wrong, or if what's opened no longer has this inode.
+pub fn birth_of(inode: Int, open: fn() -> io.File? fails io.Error) -> Int? {
+  file = try (open() catch _ { none })
+  (stamp, _) = examine(file.handle) catch _ { return none }
+  if stamp.inode == inode { stamp.born } else { none }
+}
+
+pub fn births_may_match(first: Int?, second: Int?) -> Bool {
+  first is none or second is none or first == second
 }
 
 // Removes a folder and what's in it, if it's still the one that `create` made. What can't be

@@ -90,7 +90,7 @@ pub fn forget(id: Str, not_found: [Text], routes: [(Text, List<Mark>)]) {
   database.change(rules.no_caller(), (state, tx) => {
     tx.allow_when_full()
     state.forget(id, not_found)
-    for (path, marks) in routes { state.keep_again(path, marks, tx.now) }
+    for (path, marks) in routes { state.pass_on(path, marks, tx.now) }
   })
 
   Ended.remove(id)

@@ -1,7 +1,6 @@
 // Decides whether a run can be resumed, and which of its folders is then TMPDIR.
 import io
-import ./fingerprints { Fingerprint }
-import ./marks { Mark }
+import ./folders
 import ./processes { Place }
 import ./progress { Ended }
 import ./protocol { Refused }
@@ -9,7 +8,7 @@ import ./records
 import ./root { Root }
 import ./run_files
 import ./runs { Run }
-import ./state { Folder, database }
+import ./state { database }
 
 // `tmpdir` is a folder's name in the root, and `path` is where that is.
 pub data Handover { from: Text, tmpdir: Text, path: Text }
@@ -35,12 +34,12 @@ pub fn plan(id: Str, root: Root, here: Place) -> Handover {
     fail Refused { reason: "that run's removal has begun" }
   }
 
-  folders = database.state().folders_of(id)
-  (tmpdir, folder) = folders.first_where(((name, _)) => run.tmpdir is none or run.tmpdir == name)
-    else fail Refused { reason: "that run has no folder" }
-  root_path = io.real_path(root.path)
-  path = "{root_path}/{tmpdir}"
-  if not is_in_place(tmpdir, folder, root_path) {
+  its_folders = database.state().folders_of(id)
+  (tmpdir, folder) = its_folders.first_where(
+    ((name, _)) => run.tmpdir is none or run.tmpdir == name
+  ) else fail Refused { reason: "that run has no folder" }
+  path = "{io.real_path(root.path)}/{tmpdir}"
+  if not folders.is_in_place(root.path, tmpdir, folder.stamp) {
     fail Refused { reason: "that run's folder {path} is no longer there" }
   }
 
@@ -59,13 +58,6 @@ fn why_not(run: Run, here: Place) -> Text? {
 
   if run.stage is not :waiting { return "that run is at {run.stage.name}, and not at waiting" }
   if run.outcome is :succeeded { "that run has succeeded" } else { none }
-}
-
-// Whether its name is still that of the folder that was made, and not of a link or another folder.
-fn is_in_place(name: Str, folder: Folder, root_path: Str) -> Bool {
-  made = Fingerprint { inode: folder.stamp.inode, kind: :folder, born: folder.stamp.born }
-  top = Mark { folder: name, path: "" }
-  top.fingerprint(root_path) is some(found) and found.may_be(made)
 }
 
 // Drops what's left of a run once its handover has been saved. That stands even if a file stays.

@@ -15,7 +15,7 @@ pub data State {
   cleanups: store.Table<(Text, Int), Program> = store.Table(),
   // A folder's key is its name in the root.
   folders: store.Table<Text, Folder, store.InMemory, FolderIndexes> = store.Table(),
-  // When each path was marked to keep, by its folder and its path below that.
+  // When each mark was saved, by its folder and its path below that. marks.stet explains the terms.
   kept: store.Table<(Text, Text), Moment> = store.Table(),
   // Each marked path as it was given, under each folder that it has led through.
   marked_paths: store.Table<(Text, Text), Moment> = store.Table(),
@@ -88,28 +88,37 @@ pub fn State.kept_in(self, folder: Str) -> Set<Text> {
   Set.of(@kept.all().under(folder).keys().map(((_, path)) => path))
 }
 
-// Saves a marked path, and those of its marks that are in scratch folders.
+// Saves a marked path and the marks on its route. The store refuses any that's too long for a key.
 pub fn State.keep(edit self, path: Str, marks: [Mark], now: Moment) {
   for mark in marks {
-    if not @folders.has(mark.folder) { continue }
-    @kept.put((mark.folder, mark.path), now)
-    @marked_paths.put((mark.folder, path), now)
+    @add_mark(mark.folder, mark.path, marked_path: path, now: now)
   }
 }
 
-// Like `keep`, for a path that was accepted earlier, so no key may be too long. A mark that's too
-// deep goes on a folder above it, and a path that's too long isn't followed again.
-pub fn State.keep_again(edit self, path: Str, marks: [Mark], now: Moment) {
+// Saves a forgotten run's marked path for the other runs that it now leads through. It was accepted
+// earlier, so nothing may be refused. A path that's too long just isn't followed again.
+pub fn State.pass_on(edit self, path: Str, marks: [Mark], now: Moment) {
   for mark in marks {
-    if not @folders.has(mark.folder) { continue }
-    var kept = mark.path[..]
-    while kept != "" and not fits_in_key(mark.folder, kept) {
-      kept = kept[..(kept.find_last('/') else 0)]
-    }
-
-    @kept.put((mark.folder, kept), now)
-    if fits_in_key(mark.folder, path) { @marked_paths.put((mark.folder, path), now) }
+    marked_path: Str? = if fits_in_key(mark.folder, path) { path } else { none }
+    @add_mark(mark.folder, nearest_that_fits(mark), marked_path, now)
   }
+}
+
+// Does nothing unless this is a scratch folder.
+fn State.add_mark(edit self, folder: Str, below: Str, marked_path: Str?, now: Moment) {
+  if not @folders.has(folder) { return }
+  @kept.put((folder, below), now)
+  if marked_path is some(path) { @marked_paths.put((folder, path), now) }
+}
+
+// The mark's path or, if that's too long for a key, the nearest folder above it that isn't.
+fn nearest_that_fits(mark: Mark) -> Str {
+  var path = mark.path[..]
+  while path != "" and not fits_in_key(mark.folder, path) {
+    path = path[..(path.find_last('/') else 0)]
+  }
+
+  path
 }
 
 fn fits_in_key(folder: Str, path: Str) -> Bool { folder.size + path.size < max_key_bytes }

@@ -83,12 +83,16 @@ with running("--min-free", "0") as daemon:
 with running("--min-free", "0") as daemon:
     owner = daemon.spawn()
     in_use = Run(daemon, "in_use")
-    cleaning, bare, deleted, resumed = (Run(daemon, "script", owner) for _ in range(4))
-    folders = {run: run.folder() for run in [in_use, cleaning, deleted, resumed]}
+    cleaning, bare, deleted, remade, linked, resumed = (Run(daemon, "script", owner) for _ in range(6))
+    folders = {run: run.folder() for run in [in_use, cleaning, deleted, remade, linked, resumed]}
     cleaning.scratch("cleanup", "sh", "-c", "timeout 100 sh -c 'until [ -e release ]; do sleep 0.1; done'")
     end(owner)
-    for run, stage in [(cleaning, "cleaning"), (bare, "waiting"), (deleted, "waiting"), (resumed, "waiting")]:
-        run.wait_for_stage(stage)
+    cleaning.wait_for_stage("cleaning")
+    for run in [bare, deleted, remade, linked, resumed]:
+        run.wait_for_stage("waiting")
+    folders[remade].rmdir()
+    folders[remade].mkdir()  # On ext4 it gets the old one's inode.
+    folders[linked].symlink_to(folders[linked].rename(Path(daemon.folder, "moved")))
     shutil.rmtree(folders[deleted])
     assert attempt(daemon, "exit 3", "--resume", resumed.id) == (3, [])
     daemon.wait_for_failure()
@@ -102,6 +106,8 @@ with running("--min-free", "0") as daemon:
         (cleaning.id, "is at cleaning"),
         (bare.id, "has no folder"),
         (deleted.id, "is no longer there"),
+        (remade.id, "is no longer there"),
+        (linked.id, "is no longer there"),
         (resumed.id, "no such run"),
     ]:
         result = daemon.result_of("run", "--resume", run, "b", "--", "touch", "x")
