@@ -1,5 +1,5 @@
-// Looks through a run's folders before they're removed. It goes only where a removal would, but
-// also into what's kept.
+// Lists the links and the marked files in a run's folders, for search.stet. It goes only where a
+// removal would, but also into what's kept.
 import file_details
 import file_trees { WalkAction, WalkEntry }
 import io

@@ -5,7 +5,6 @@ import ./owners
 import ./pauses
 import ./processes { Identity, Place, empty_censuses_needed }
 import ./progress
-import ./records
 import ./root { Root }
 import ./rounds { Round, Seen }
 import ./runs { Launch, Run }

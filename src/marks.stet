@@ -1,4 +1,23 @@
-// Works out what a path that's marked to keep stands for.
+// Works out what a path that's marked to keep stands for. Say that W is a scratch folder, W/latest
+// is a link to try3, and a script calls `scratch keep W/latest/model`.
+//
+// - The *marked path* is W/latest/model, just as it was given. It's saved so that it can be
+//   followed again, since its links may change.
+// - A *mark* is one place that a removal spares, with no link on the way to it. Here there are two,
+//   `latest` and `try3/model`. A removal knows only marks, and they're what `list` shows as kept.
+// - A *route* is all the marks that a path needs at one time in order to open. It may pass through
+//   the folders of several runs.
+// - A *marked file* is what was at the end of the route at the marking, here the model itself. It's
+//   saved as a fingerprint, so that it's recognized if it's moved.
+//
+// `keep` saves the path, its marks and its file (state.stet). As a run's removal begins,
+// removal.stet works out what other marks are needed by then:
+//
+// 1. The *survey* follows every run's marked paths, to learn which now lead through this run.
+// 2. The *search* is for this run alone. It follows those paths for their new routes, and takes an
+//    inventory. It then adds marks for the marked files, and for what kept links lead to.
+// 3. That *inventory* is a walk of the run's folders. It lists their links and says where the
+//    marked files are now, but decides nothing.
 import file_details
 import io
 import system

@@ -1,4 +1,5 @@
-// Works out what has to stay in a run's folders, as their removal begins.
+// Works out what has to stay in a run's folders, as their removal begins. marks.stet explains the
+// terms.
 import io
 import ./fingerprints { Fingerprint }
 import ./folders { Stamp }

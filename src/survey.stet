@@ -1,5 +1,5 @@
 // Finds which scratch folders the marked paths lead through now, since their links may have changed
-// since they were marked.
+// since they were marked. marks.stet explains the terms.
 import cores
 import io
 import tasks
