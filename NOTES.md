@@ -1,7 +1,8 @@
 # Notes
 
 ## Open questions
-None.
+- Should a link in a kept folder be followed through a folder that's closed to its owner? Today it isn't,
+  so after `chmod 0 "$TMPDIR"` the link loses its target, which falls short of rule 5.
 
 ## Rules that must always hold
 1. Nothing of my run is cleaned while one of its owners lives, or may live. Under `scratch run`, my
@@ -28,135 +29,85 @@ None.
 
 ## Other rules
 **Owners**
-- The daemon runs its callers' commands, so it serves only its own user.
+- The daemon serves only its own user, and only callers in its own PID namespace.
 - A run from `open` has failed unless someone said `done`, and one owner's `done` speaks for all.
-- The children of an owner that `open` or `share` named aren't owners for that reason. Name them with
-  `share` while it lives.
-- For `open` and `share`, a thread's number stands for its process, which is what `list` shows.
+- `open` and `share` name one process, by its own number or a thread's, and not its children.
 - A zombie has gone. A process that's paused, or that /proc hides, hasn't.
-- A reboot ends every run. A run from another machine or container is never cleaned by this daemon,
-  and nor is one from before the host's name changed, once the daemon has restarted. It stays
-  listed, with its folders.
-- A caller in another PID namespace is refused, since its process numbers aren't the daemon's.
-- Once a run has ended, only `keep` and `--resume` work on it, until its removal begins.
+- A reboot ends every run. One from another machine or container stays listed and is never cleaned. So does
+  one from before the host's name changed, once the daemon has restarted.
+- Once a run has ended, only `keep` and `--resume` work on it, until its removal begins. `--resume` stays
+  refused after a restart, unless the disk couldn't even take an empty file then. Files may then be missing.
 
 **`scratch run`**
-- A run whose command couldn't start is listed as `unstarted` for the moment that it takes to go,
-  unless it resumed another. A script with no `#!` line can't start.
-- When Ctrl-C at its terminal ends the command, `run` ends by SIGINT, so that bash leaves its loop or
-  script. `$?` is 130.
-- Killing `run` or the daemon in the moment before the command starts can leave an empty socket or a
-  tiny file in .daemon. Killing `run` then can also leave a failed run in which nothing ran.
-- Options go before NAME. One that comes after it is taken for the command.
+- An option that comes after NAME is taken for the command.
+- A program that's missing or isn't executable opens no run, and resumes none. If it only shows later that
+  it can't start, as with no `#!` line, its run goes at once as `unstarted`, or has failed if it resumed another.
 - The command doesn't inherit blocked signals, or an ignored SIGPIPE, SIGCHLD or SIGXFSZ.
 - `time scratch run ...` leaves out the command's CPU time and memory.
-- `run` drops every signal that it can catch but SIGTERM and SIGHUP, since one that's sent to the job
-  reaches the command by itself. Those two reach it twice if they're sent to a job that it's still in.
-- A command that starts a process group, as `timeout` does, is passed Ctrl-C, Ctrl-Z, `fg` and the like.
-  It can't ignore Ctrl-Z, and as in a script, it has to take the terminal before it can read from it.
-  But Ctrl-Z does nothing if `run` is in the group of the terminal's first process, as under `ssh -t`.
-- `run` is paused whenever the command is, and goes on when that does. A Ctrl-Z in the instant that
-  `run` is busy with another signal, or waking from `fg`, can pause it though the command goes on.
-- Once `run` has been killed, a paused command isn't woken while something else in its job, such as the
-  calling script, is paused too. Linux may send it SIGHUP first, as to any paused job that loses its shell.
-- If a command that leads a group ends and leaves its children paused there, that group is woken, unless
-  the keeper is killed with it. A descendant that has left the group stays paused.
-- The keeper leaves the caller's session by `setsid`, and `ps` shows it as `/proc/self/fd/0 keeper`. On a
-  machine without that program, or if scratch's file can't be read, SIGKILL to the whole job kills it too.
-- A keeper isn't listed as an owner or stopped as a leftover, even an inner run's.
-- If the keeper is killed, `run` records the exit. If both are, the exit can't be known. Nor
-  can it if they may write no file, as under `ulimit -f 0`.
-- Only once the keeper has been killed does a process count as a descendant for having the run's
-  SCRATCH_RUN, even if that was set by hand. Helpers and cleanup commands never do.
-- A daemon that the command starts is a descendant, so the run is in use until that exits, though it
-  doesn't list or stop itself.
-- Leftovers get SIGTERM once. A process that starts after that only gets the SIGKILL.
-- A `share` after the SIGTERM puts off the SIGKILL too, and the time starts afresh. The run has still failed.
-- An inner run doesn't fail because an outer one stopped its leftovers, if its command exited with 0.
-- If the disk is too full to save that leftovers were stopped, and the daemon then restarts, the run
-  goes by its command's exit.
-
-**`--resume`**
-- A run from `open` that nobody reported on hasn't succeeded, so it can be resumed.
-- The folder for TMPDIR is no longer there if it was moved away, or if a link or another folder has its
-  name. The run's other folders needn't be there.
-- What was marked to keep stays marked.
-- If the command's program is missing or isn't executable, RUN stays as it was. If it only shows later
-  that it can't start, as for a script with no `#!` line, the new run has failed, with a new grace period.
-- A run whose removal has begun is refused, even if that couldn't be saved and a restart lists it at
-  `waiting` again. But if the disk couldn't even take an empty file then, it isn't, and files may be missing.
-- Killing `run` or the daemon just as a run is resumed leaves the folders with RUN, or with a new failed
-  run in which nothing ran. Killing the daemon then can also leave RUN's log and a tiny file in .daemon.
+- `run` drops each signal that it can catch and doesn't pass on, such as SIGUSR1. SIGTERM or SIGHUP to a job
+  that the command is still in reaches it twice. If Ctrl-C ends the command, `run` ends by SIGINT too.
+- A command that starts a process group, as `timeout` does, can't ignore Ctrl-Z, and has to take the terminal
+  before it reads from it. Under a terminal's first process, as with `ssh -t`, Ctrl-Z does nothing.
+- `run` is paused just when the command is, though a Ctrl-Z as it handles another signal can pause it alone.
+- Once `run` is killed, a paused command isn't woken while something else in its job is paused too, and
+  Linux may send it SIGHUP first. Children that a command leaves paused in the group that it led are woken,
+  unless the keeper is killed with it. A descendant that has left the group stays paused.
+- Without `setsid`, or if scratch's file can't be read, SIGKILL to the whole job kills the keeper too.
+- The command's exit can't be known if both `run` and the keeper are killed, or under `ulimit -f 0`.
+- SCRATCH_RUN only makes a process a descendant once the keeper is killed, and never a helper or a cleanup command.
+- `ps` shows a keeper as `/proc/self/fd/0 keeper`, and a helper's guardian as `/proc/self/exe guardian`.
+- A keeper is never listed as an owner or stopped as a leftover, even an inner run's. Nor is the daemon,
+  though one that the command started keeps the run in use.
+- Leftovers get SIGTERM once, so a later process only gets SIGKILL. A `share` in between starts the time
+  afresh. Their run has still failed, unless a full disk and a restart lose that, but an inner run hasn't.
+- `--resume` keeps the marks, and only needs the folder for TMPDIR to be there. A link or another folder
+  with its name won't do.
 
 **Helpers and cleanup commands**
-- Stopping the daemon stops no helper and removes nothing. The next daemon carries on.
-- Each helper has a guardian, which `ps` shows as `/proc/self/exe guardian`. It's the parent of the
-  helper and of all its orphans, outlives the daemon, and exits after the last of them. If it gets
-  SIGKILL, a descendant that has been orphaned, started a session and wiped its variables escapes.
+- Both get the daemon's umask and limits. A cleanup command's variables, secrets and all, are saved in .daemon.
+- A helper whose request fails, or gets no reply, may have run briefly.
 - Each helper that has exited leaves a zombie until its run ends.
-- `cleanup` accepts a program that's missing, and that command fails when its turn comes.
-- A descendant whose SCRATCH_STARTED_FOR has the form of another run's id isn't stopped. Its guardian is
-  ended once nothing else is seen under it, as it is if a helper started the daemon itself.
-- Without a guardian, as for an earlier build's helper, descendants are found by their parent, their
-  session or that variable.
-- A helper whose request fails, or whose daemon is killed before it replies, may have run briefly.
-- Helpers and commands get the daemon's umask and limits, and not their script's. A command whose
-  working folder has gone fails.
-- A helper that keeps handing over to a child is chased, and its run stays at `stopping` meanwhile.
-- Once a helper has exited, its session is told from a later one with its number by
-  /proc/PID/autogroup. On a kernel without that, an untagged process in such a session that isn't under
-  the guardian isn't signaled, and the run stays at `stopping` until it exits.
-- A helper is stopped with its own run, even if it owns another.
-- While a helper can't be killed, its run stays at `stopping`, with its folders.
-- A failed run's helpers and commands don't wait for the grace period.
+- A helper is stopped with its own run, even if it owns another, and not with the daemon.
+- A helper's descendant isn't stopped if its SCRATCH_STARTED_FOR looks like another run's id, and its guardian
+  is then ended. With no guardian, a descendant escapes by being orphaned, starting a session and wiping that variable.
+- A run stays at `stopping` while a helper can't be killed or keeps handing over to a child. On a kernel without
+  /proc/PID/autogroup, it also waits for a process that only a session's number ties to it, and doesn't signal that.
+- A cleanup command that fails or times out fails its run, and the rest still run. One whose program or working
+  folder is missing is accepted, and fails in its turn. What a command leaves running is killed, which is no failure.
+- Cleanup commands have to be safe to repeat. A restart also repeats those that a full disk left unrecorded, and
+  one that timed out or couldn't start within a second of the stop. Their runs' later commands wait for them.
 - At most 64 runs have a cleanup command running at a time, and others that have commands wait.
-- A cleanup command that fails or times out makes its run a failed one, and the rest still run.
-  Whatever a command leaves running is killed as it exits, and that isn't a failure.
-- A command that the daemon's stop interrupts is run again, so it has to be safe to repeat. So are
-  those that finished while the disk was too full to record that, and one that times out or can't
-  start within a second of the stop. Its run's later commands wait for it.
-- A command's variables, with any secrets in them, are saved in the private folder .daemon.
 
 **Folders**
-- SCRATCH_ROOT has to be the user's, and not writable by others. Each new folder is private.
-- Whatever is put in a scratch folder goes with it, even if it's read-only.
-- A folder that was moved away is left alone, and so is one that was made again under its name. Telling
-  the second may need a disk that records times of birth.
-- One that was moved into another scratch folder is left alone too, with the folders that lead to it.
-  But if it has no marks, and its own run has been cleaned up or is that folder's, it goes with that
-  folder. A move into a folder whose removal has begun may not be noticed.
-- A mount isn't entered. A removal that fails is tried again every minute. If a mount hangs inside the
-  folder of a run that has no marks, all removals wait for it.
-- Only files and folders can be kept, and not helpers.
-- A mark is on a path, which needn't exist yet if its parent does.
-- What a path names or leads to when it's marked also stays if it, or a folder above it, is renamed or
-  moved within that run's folders before the removal begins. The old path stays marked too. A marked
-  link that was moved keeps what it leads to from there, within that run's folders.
-- A file that only comes to a marked path after the marking isn't followed if it's then moved.
-- A copy isn't marked, and another hard link stays. A later file with a deleted one's inode goes, if
-  both have a time of birth. That can't be read for a pipe, a socket, an unreadable file or a link,
-  so a later one of the same kind stays, though a link only if it has the same target.
-- A marked path goes on opening. So each link on its way stays, with what the last one then leads to,
-  and so does a folder that it leaves by `..`, though that's emptied (`list` shows it as `folder/.`).
-- As a run's removal begins, each link at any depth in a kept folder keeps what it would if it were
-  marked itself, within that run's folders. If it leads to a folder there, that one's links count too.
-  A dead link or a loop just stays. No mount, and no folder outside the run's, is searched for links.
-- A folder that's closed to its owner is opened to look for links and marked files, and gets its mode
-  back unless that's interrupted there. But no link is followed through it, so after `chmod 0 "$TMPDIR"`
-  a link in a kept folder loses its target.
-- A read-only or closed folder above something that's kept is left open to its owner.
-- A marked path is followed when it's marked, and again as each run's removal begins, for as long as
-  a run that it has led through is listed. What it led to at the marking stays too. If a disk's error
-  stops it being followed, or a disk on its way hangs, just those runs' removals wait, at `removing`.
-  So does a run whose search for links meets such a disk, and a `keep` of such a path.
+- SCRATCH_ROOT has to be the user's, and not writable by others. Each new folder is private, as is .daemon.
+- Whatever is put in a scratch folder goes with it, even if it's read-only. A read-only or closed folder above
+  something that's kept is left open to its owner.
+- A folder that was moved away is left alone. Telling one from a later one with its name may need a disk that
+  records times of birth.
+- A folder that was moved into another scratch folder only goes with that one if it has no marks, and its run is
+  the same or has been cleaned up. A move into a folder whose removal has begun may not be noticed.
+- A mount isn't entered. A removal that fails is tried again every minute.
+- Runs are removed one at a time, so others wait for one with 40,000 folders, which takes about four minutes,
+  or with very many marks. Each removal also follows every listed run's marked paths first.
+- A run's grace period and its age count from when its last owner was found gone. When space is short, it
+  doesn't wait for an older run that's still stopping or cleaning. A quota isn't short space.
+- A kill just as a run is started or resumed can leave a socket, a log or a tiny file in .daemon, or a failed
+  run in which nothing ran. One during `folder` can leave an empty folder that no run has.
+
+**Marks**
+- A marked path needn't exist yet if its parent does, and stays marked if its file moves. But a file that comes
+  to it after the marking isn't followed if that moves.
+- Another hard link to a marked file stays, and a copy goes. A later file of the same kind with a deleted one's
+  inode stays if a time of birth can't be read, as for a pipe, an unreadable file or a link with the same target.
+- Each link on a marked path's way stays, and so does a folder that it leaves by `..`, though that's emptied
+  (`list` shows it as `folder/.`). The path is followed again at each removal, while a run that it has led
+  through is listed. What it leads to then stays too, as does what a moved marked link leads to within its run.
+- If a link in a kept folder leads to another folder of that run's, that one's links count too. A dead link
+  or a loop just stays.
+- A closed folder is opened to look for links and marked files, and gets its mode back unless that's interrupted.
+  No link is followed through it (see the open question).
 - If a marked link comes to lead over 8 KB deep into another run's folder, a folder above that place may
   stay whole. A marked path of nearly that length may not be followed again for that run.
-- A disk counts as hung once a lookup has taken 3 s, and other removals pause that long as it's found.
-  What a marked path has newly come to lead to beyond it, in another run's folder, isn't kept then.
-- Runs are removed one at a time, so others wait for one that has very many marks. Each removal also
-  follows every listed run's marked paths first.
-- What's kept stays where it is, and is then the user's to remove.
-- A run's grace period and its age count from when its last owner was found gone.
-- When space is short, a failed run doesn't wait for an older one that's still stopping or cleaning.
-  A quota isn't short space.
-- A crash during `folder` can leave an empty folder that no run has.
+- If a marked path or a kept link meets a disk that fails or hangs, just the runs that it leads through wait, at
+  `removing`, and a `keep` waits for one that hangs. Other removals pause for the 3 s that it takes to count as hung,
+  and don't keep what the path newly leads to beyond it. All wait for a mount that hangs in a run with no marks.
