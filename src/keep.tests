@@ -1,6 +1,5 @@
 // What `scratch keep` spares. Links are in marked_links.tests, and renames in published.tests.
 import sim
-import tasks
 import server/scenarios { power_loss, run_command, set_disk_fault, wait, write_file }
 import ./processes { Processes }
 import ./scene {

@@ -1,9 +1,7 @@
 // Marks on paths that lead through links, which may then change.
 import exec { Script }
 import io
-import sim
 import system
-import tasks
 import server/scenarios { kill, main_host, run_command, set_disk_fault, wait, write_file }
 import ./processes { Processes }
 import ./scene {

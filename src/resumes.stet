@@ -4,7 +4,6 @@ import ./folders
 import ./processes { Place }
 import ./progress { Ended }
 import ./protocol { Refused }
-import ./records
 import ./root { Root }
 import ./run_files
 import ./runs { Run }
